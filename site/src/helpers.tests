@@ -1,0 +1,44 @@
+import ./grid { Mask, Pixel, empty_mask, neighbors, pixel_at, side }
+
+// Reads a sketch of the grid's top left corner, and gives the pixels that have one of `marks`.
+pub fn marked(sketch: Str, marks: Str) -> List<Pixel> {
+  var found = List<Pixel>()
+  for y, line in sketch.lines() {
+    for x in 0..line.size {
+      if marks.bytes.has(line[x]) { found.push(pixel_at(x, y)) }
+    }
+  }
+
+  found
+}
+
+pub fn mask_of(pixels: [Pixel]) -> Mask {
+  var mask = empty_mask()
+  for pixel in pixels { mask[pixel] = true }
+  mask
+}
+
+// A slow paint bucket that shares no code with the real one. It sweeps the whole grid until
+// nothing more gets wet.
+pub fn slow_area(walls: Mask, start: Pixel) -> Int {
+  var is_wet = empty_mask(), has_changed = true
+  is_wet[start] = not walls[start]
+  while has_changed {
+    has_changed = false
+    for y in 0..side {
+      for x in 0..side {
+        at = y * side + x
+        is_beside_paint = (x > 0 and is_wet[at - 1])
+          or (x < side - 1 and is_wet[at + 1])
+          or (y > 0 and is_wet[at - side])
+          or (y < side - 1 and is_wet[at + side])
+        if is_beside_paint and not walls[at] and not is_wet[at] {
+          is_wet[at] = true
+          has_changed = true
+        }
+      }
+    }
+  }
+
+  is_wet.count(it => it)
+}
