@@ -85,3 +85,87 @@ proof fn counts_the_area(walls: Mask, start: Pixel, filled: [Pixel], is_wet: Mas
   require every pixel: Pixel { is_wet[pixel] == is_joined(walls, start, pixel) }
   claim filled.size == true_area(walls, start)
 }
+
+// All that's joined to `start` is open, is joined to the same pixels, and fills the same area.
+pub proof fn is_one_region(walls: Mask, start: Pixel) {
+  claim every a: Pixel {
+    if is_joined(walls, start, a) {
+      not walls[a] and is_joined(walls, a, start) and true_area(walls, a) == true_area(walls, start)
+    }
+  }
+
+  claim every a: Pixel {
+    every b: Pixel {
+      if is_joined(walls, start, a) {
+        is_joined(walls, a, b) == is_joined(walls, start, b)
+          and is_joined(walls, b, a) == is_joined(walls, start, b)
+      }
+    }
+  }
+
+  prove every a: Pixel {
+    every b: Pixel { is_joined(walls, a, b) == is_joined(walls, b, a) }
+  } by {
+    joins_back(walls, a, b)
+    joins_back(walls, b, a)
+  }
+
+  prove every a: Pixel {
+    every b: Pixel {
+      if is_joined(walls, start, a) { is_joined(walls, a, b) == is_joined(walls, start, b) }
+    }
+  } by {
+    joins_through(walls, start, a, b)
+    joins_through(walls, a, start, b)
+  }
+}
+
+pub proof fn joins_through(walls: Mask, a: Pixel, b: Pixel, c: Pixel) {
+  claim if is_joined(walls, a, b) and is_joined(walls, b, c) { is_joined(walls, a, c) }
+
+  prove every steps: Steps {
+    if is_joined(walls, a, b) and reaches(walls, b, c, steps.count) { is_joined(walls, a, c) }
+  } by {
+    joins_through_within(walls, a, b, c, steps.count)
+  }
+}
+
+proof fn joins_through_within(walls: Mask, a: Pixel, b: Pixel, c: Pixel, steps: Int) {
+  require is_joined(walls, a, b) and reaches(walls, b, c, steps)
+  claim is_joined(walls, a, c)
+  decreases max(steps, 0)
+
+  if b == c { return }
+  prove every last: Pixel {
+    if share_edge(last, c) and reaches(walls, b, last, steps - 1) { is_joined(walls, a, c) }
+  } by {
+    joins_through_within(walls, a, b, last, steps - 1)
+    joins_next(walls, a, last, c)
+  }
+}
+
+proof fn joins_back(walls: Mask, a: Pixel, b: Pixel) {
+  claim if is_joined(walls, a, b) { is_joined(walls, b, a) }
+
+  prove every steps: Steps {
+    if reaches(walls, a, b, steps.count) { is_joined(walls, b, a) }
+  } by {
+    joins_back_within(walls, a, b, steps.count)
+  }
+}
+
+proof fn joins_back_within(walls: Mask, a: Pixel, b: Pixel, steps: Int) {
+  require reaches(walls, a, b, steps)
+  claim is_joined(walls, b, a)
+  decreases max(steps, 0)
+
+  joins_itself(walls, b)
+  if a == b { return }
+  prove every last: Pixel {
+    if share_edge(last, b) and reaches(walls, a, last, steps - 1) { is_joined(walls, b, a) }
+  } by {
+    joins_back_within(walls, a, last, steps - 1)
+    joins_next(walls, b, b, last)
+    joins_through(walls, b, last, a)
+  }
+}

@@ -1,0 +1,81 @@
+// Divides the open pixels into the regions that paint can't get out of.
+import ./flood { fill, is_joined, true_area }
+import ./grid { Mask, Pixel, neighbors, pixel_count }
+
+// Regions are numbered from 0, in the order of their first pixels.
+pub type Regions {
+  pub readonly walls: Mask,
+  pub readonly region_of: [Size?; pixel_count],
+  pub readonly members: List<List<Pixel>>,
+}
+  claim every pixel: Pixel { (@region_of[pixel] is none) == @walls[pixel] }
+  claim agrees_with_paint(@walls, @region_of)
+  claim has_true_sizes(@walls, @region_of, @members)
+
+// Two pixels have the same number just if paint gets from one to the other.
+pub spec fn agrees_with_paint(walls: Mask, region_of: [Size?; pixel_count]) -> Bool {
+  every a: Pixel {
+    every b: Pixel {
+      if region_of[a] is not none { (region_of[a] == region_of[b]) == is_joined(walls, a, b) }
+    }
+  }
+}
+
+pub spec fn has_true_sizes(
+  walls: Mask,
+  region_of: [Size?; pixel_count],
+  members: [List<Pixel>],
+) -> Bool {
+  every pixel: Pixel {
+    if region_of[pixel] is some(region) {
+      region < members.size and members[region].size == true_area(walls, pixel)
+    }
+  }
+}
+
+pub fn Regions.new(walls: Mask) -> Regions {
+  claim result.walls == walls
+
+  var region_of: [Size?; pixel_count] = [none; pixel_count], members = List<List<Pixel>>()
+  for start in 0..pixel_count {
+    invariant every pixel in 0..start { walls[pixel] or region_of[pixel] is not none }
+    invariant every pixel: Pixel {
+      if walls[pixel] { region_of[pixel] is none }
+    }
+
+    invariant agrees_with_paint(walls, region_of)
+    invariant has_true_sizes(walls, region_of, members)
+
+    if walls[start] or region_of[start] is not none { continue }
+    filled = fill(walls, start)
+    proof flood.joins_itself(walls, start)
+    proof flood.is_one_region(walls, start)
+    number(edit region_of, filled, members.size)
+    members.push(filled)
+  }
+
+  Regions { walls, region_of, members }
+}
+
+fn number(edit region_of: [Size?; pixel_count], pixels: [Pixel], region: Size) {
+  claim every pixel: Pixel {
+    region_of[pixel] == if pixels.has(pixel) { some(region) } else { (old region_of)[pixel] }
+  }
+
+  for pixel in pixels { region_of[pixel] = region }
+}
+
+pub fn Regions.count(self) -> Size { @members.size }
+
+pub fn Regions.size_of(self, region: Size) -> Size { @members[region].size }
+
+// The regions that share an edge with a pixel, in order and once each.
+pub fn Regions.beside(self, pixel: Pixel) -> List<Size> {
+  var found = List<Size>()
+  for next in neighbors(pixel) {
+    if @region_of[next] is some(region) and not found.has(region) { found.push(region) }
+  }
+
+  found.sort()
+  found
+}
