@@ -1,6 +1,6 @@
 // Divides the open pixels into the regions that paint can't get out of.
 import ./flood { fill, is_joined, true_area }
-import ./grid { Mask, Pixel, neighbors, pixel_count }
+import ./grid { Mask, Pixel, neighbors, pixel_count, share_edge }
 
 // Regions are numbered from 0, in the order of their first pixels.
 pub type Regions {
@@ -78,4 +78,25 @@ pub fn Regions.beside(self, pixel: Pixel) -> List<Size> {
 
   found.sort()
   found
+}
+
+// Whether this is a wall with two different regions along its edges, so that it could be a gap.
+pub fn Regions.is_divided_by(self, pixel: Pixel) -> Bool {
+  claim result == divides(@walls, pixel)
+
+  open = neighbors(pixel).filter(next => not @walls[next])
+  @walls[pixel] and open.any(a => open.any(b => @region_of[a] != @region_of[b]))
+}
+
+pub spec fn divides(walls: Mask, pixel: Pixel) -> Bool {
+  if not walls[pixel] { return false }
+  any a: Pixel {
+    any b: Pixel {
+      share_edge(pixel, a)
+        and share_edge(pixel, b)
+        and not walls[a]
+        and not walls[b]
+        and not is_joined(walls, a, b)
+    }
+  }
 }

@@ -169,3 +169,45 @@ proof fn joins_back_within(walls: Mask, a: Pixel, b: Pixel, steps: Int) {
     joins_through(walls, b, last, a)
   }
 }
+
+// Adding walls never lets paint go anywhere new.
+pub proof fn more_walls_join_less(fewer: Mask, more: Mask) {
+  require every pixel: Pixel {
+    if fewer[pixel] { more[pixel] }
+  }
+
+  claim every a: Pixel {
+    every b: Pixel {
+      if is_joined(more, a, b) { is_joined(fewer, a, b) }
+    }
+  }
+
+  prove every steps: Steps {
+    every a: Pixel {
+      every b: Pixel {
+        if reaches(more, a, b, steps.count) { is_joined(fewer, a, b) }
+      }
+    }
+  } by {
+    joins_less_within(fewer, more, a, b, steps.count)
+  }
+}
+
+proof fn joins_less_within(fewer: Mask, more: Mask, a: Pixel, b: Pixel, steps: Int) {
+  require every pixel: Pixel {
+    if fewer[pixel] { more[pixel] }
+  }
+
+  require reaches(more, a, b, steps)
+  claim is_joined(fewer, a, b)
+  decreases max(steps, 0)
+
+  joins_itself(fewer, b)
+  if a == b { return }
+  prove every last: Pixel {
+    if share_edge(last, b) and reaches(more, a, last, steps - 1) { is_joined(fewer, a, b) }
+  } by {
+    joins_less_within(fewer, more, a, last, steps - 1)
+    joins_next(fewer, a, last, b)
+  }
+}
