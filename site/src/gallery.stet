@@ -1,0 +1,37 @@
+// The pictures to play, from the easiest to the hardest.
+import ./drawing { Drawing }
+
+pub table Picture | title: Str  | gap_count: Size {
+  toadstool       | "Toadstool" | 1
+  sailboat        | "Sailboat"  | 1
+  ice_cream       | "Ice cream" | 2
+  clownfish       | "Clownfish" | 2
+  cottage         | "Cottage"   | 2
+  balloon         | "Balloon"   | 3
+  owl             | "Owl"       | 3
+  rocket          | "Rocket"    | 4
+}
+
+const toadstool_file: Str = embed "pictures/toadstool.txt"
+const sailboat_file: Str = embed "pictures/sailboat.txt"
+const ice_cream_file: Str = embed "pictures/ice_cream.txt"
+const clownfish_file: Str = embed "pictures/clownfish.txt"
+const cottage_file: Str = embed "pictures/cottage.txt"
+const balloon_file: Str = embed "pictures/balloon.txt"
+const owl_file: Str = embed "pictures/owl.txt"
+const rocket_file: Str = embed "pictures/rocket.txt"
+
+table source(picture: Picture) -> Str {
+  :toadstool => toadstool_file
+  :sailboat  => sailboat_file
+  :ice_cream => ice_cream_file
+  :clownfish => clownfish_file
+  :cottage   => cottage_file
+  :balloon   => balloon_file
+  :owl       => owl_file
+  :rocket    => rocket_file
+}
+
+pub fn Picture.drawing(self) -> Drawing {
+  Drawing.parse(source(self)) else panic("the file for {@name} isn't a drawing")
+}
