@@ -1,0 +1,39 @@
+// Chooses which pixels a drawing secretly lacks.
+import random
+import ./grid { Pixel, pixel_count, share_edge }
+import ./puzzle { Puzzle }
+import ./regions { Regions }
+
+// The pixels of the outline that could be gaps, which anyone can tell by looking at it.
+pub fn gap_sites(rooms: Regions) -> List<Pixel> {
+  var sites = List<Pixel>()
+  for pixel in 0..pixel_count {
+    if rooms.is_divided_by(pixel) { sites.push(pixel) }
+  }
+
+  sites
+}
+
+// The same seed always gives the same gaps. Returns none if the drawing has no place for so many.
+pub fn plant(rooms: Regions, count: Size, seed: Int) -> Puzzle? {
+  claim if result is some(puzzle) {
+    puzzle.gap_count() == count and identical(puzzle.rooms, rooms)
+  }
+
+  var sites = gap_sites(rooms), rng = random.new(seed), gaps = List<Pixel>()
+  rng.shuffle(edit sites)
+
+  // Rooms that already leak into each other are in the same pool. A gap always joins two pools, so
+  // that none is hidden behind a leak that another one makes.
+  var pool_of = List.filled_by(rooms.count(), room => room)
+  for site in sites {
+    if gaps.size == count { break }
+    [first, second] = rooms.beside(site).map(room => pool_of[room]) else continue
+    if first == second or gaps.any(gap => share_edge(gap, site)) { continue }
+    pool_of = pool_of.map(pool => if pool == second { first } else { pool })
+    gaps.push(site)
+  }
+
+  if gaps.size < count { return none }
+  Puzzle.of(rooms, gaps)
+}
