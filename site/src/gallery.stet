@@ -1,15 +1,16 @@
 // The pictures to play, from the easiest to the hardest.
 import ./drawing { Drawing }
 
-pub table Picture | title: Str  | gap_count: Size {
-  toadstool       | "Toadstool" | 1
-  sailboat        | "Sailboat"  | 1
-  ice_cream       | "Ice cream" | 2
-  clownfish       | "Clownfish" | 2
-  cottage         | "Cottage"   | 2
-  balloon         | "Balloon"   | 3
-  owl             | "Owl"       | 3
-  rocket          | "Rocket"    | 4
+// Par is about what it costs to find the gaps by halving each suspect wall.
+pub table Picture | title: Str  | gap_count: Size | par: Int {
+  toadstool       | "Toadstool" | 1               | 7
+  sailboat        | "Sailboat"  | 1               | 7
+  ice_cream       | "Ice cream" | 2               | 10
+  clownfish       | "Clownfish" | 2               | 11
+  cottage         | "Cottage"   | 2               | 11
+  balloon         | "Balloon"   | 3               | 18
+  owl             | "Owl"       | 3               | 18
+  rocket          | "Rocket"    | 4               | 22
 }
 
 const toadstool_file: Str = embed "pictures/toadstool.txt"

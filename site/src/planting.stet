@@ -4,11 +4,11 @@ import ./grid { Pixel, pixel_count, share_edge }
 import ./puzzle { Puzzle }
 import ./regions { Regions }
 
-// The pixels of the outline that could be gaps, which anyone can tell by looking at it.
+// The pixels of the outline that could be gaps, which are those with a room on each side.
 pub fn gap_sites(rooms: Regions) -> List<Pixel> {
   var sites = List<Pixel>()
   for pixel in 0..pixel_count {
-    if rooms.is_divided_by(pixel) { sites.push(pixel) }
+    if rooms.walls[pixel] and rooms.beside(pixel).size == 2 { sites.push(pixel) }
   }
 
   sites

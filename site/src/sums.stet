@@ -60,7 +60,7 @@ fn Search.extend(edit self, sum: Sum, choices: [Size], rest: Int) {
     opened = @doors[door].basins.filter(basin => not sum.basins.has(basin))
     filled = 1 + opened.sum(basin => @sizes[basin])
     if filled > rest { continue }
-    longer = Sum { basins: sum.basins + opened, doors: sum.doors + [door] }
+    longer = Sum { basins: copy sum.basins + opened, doors: copy sum.doors + [door] }
     @extend(longer, choices[at..] + @doors_reached(opened, sum.basins), rest - filled)
   }
 }
