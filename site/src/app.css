@@ -1,0 +1,23 @@
+main {
+  display: grid;
+  grid-template-columns: minmax(0, var(--board-size)) minmax(19rem, 24rem);
+  justify-content: center;
+  align-items: start;
+  gap: 0.75rem 1.5rem;
+  padding: 0.75rem 1rem;
+}
+
+header {
+  grid-column: 1 / -1;
+  display: flex;
+  align-items: center;
+  gap: 0.75rem;
+}
+
+header img { width: 2rem; border-radius: 0 }
+h1 { margin: 0; font-size: 1.5rem; font-weight: 800; white-space: nowrap }
+
+@media (width < 56rem) {
+  main { grid-template-columns: minmax(0, 40rem); padding: 0.5rem }
+  h1 { font-size: 1.25rem }
+}

@@ -1,0 +1,39 @@
+// Finds a place to write each basin's size.
+import ./grid { Mask, Pixel, column, neighbors, pixel_count, row }
+import ./regions { Regions }
+
+pub data Label { at: Pixel, size: Size }
+
+pub fn labels_for(basins: Regions) -> List<Label> {
+  depths = depths_in(basins.walls)
+  basins.members.map(pixels => Label { at: heart_of(pixels, depths), size: pixels.size })
+}
+
+// Of the pixels that are furthest from any wall, the one that's nearest to the middle.
+fn heart_of(pixels: [Pixel], depths: [Int]) -> Pixel {
+  (total_x, total_y) = (pixels.sum(it => Int(column(it))), pixels.sum(it => Int(row(it))))
+  best = pixels.min_by(pixel => {
+    off_x = column(pixel) * pixels.size - total_x
+    off_y = row(pixel) * pixels.size - total_y
+    (-depths[pixel], off_x * off_x + off_y * off_y)
+  })
+
+  best else panic("a basin has no pixels")
+}
+
+// A label needs no more space than this, so deeper pixels are no better.
+const enough_depth = 4
+
+// How many steps each pixel is from a wall or the edge of the grid. Each pass peels off a layer.
+fn depths_in(walls: Mask) -> List<Int> {
+  var depths = walls.map(is_wall => if is_wall { 0 } else { 1 })
+  for depth in 1..enough_depth {
+    for pixel in 0..pixel_count {
+      if depths[pixel] < depth { continue }
+      around = neighbors(pixel)
+      if around.size == 4 and around.all(next => depths[next] >= depth) { depths[pixel] += 1 }
+    }
+  }
+
+  depths
+}

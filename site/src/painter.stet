@@ -1,0 +1,59 @@
+// Draws a scene on a canvas. Lengths are in the picture's pixels.
+import browser
+import ./grid { Pixel, column, row, side }
+import ./labels { Label }
+import ./scene { Scene }
+
+type Pen = CanvasRenderingContext2D
+
+const paper = "#fffdf7"
+const ink = "#26223d"
+const ruling = "rgb(38 34 61 / 0.07)"
+
+pub fn paint(canvas: HTMLCanvasElement, scene: Scene) {
+  pen = canvas.get_context("2d") else return
+  scale = F64(canvas.width) / F64(side)
+  pen.set_transform(scale, 0, 0, scale, 0, 0)
+  pen.fill_style = paper
+  pen.fill_rect(0, 0, side, side)
+  draw_ruling(pen)
+  fill_pixels(pen, scene.ink, ink)
+  for label in scene.labels { draw_label(pen, label) }
+}
+
+fn left(pixel: Pixel) -> F64 { F64(column(pixel)) }
+
+fn top(pixel: Pixel) -> F64 { F64(row(pixel)) }
+
+fn fill_pixels(pen: Pen, pixels: [Pixel], color: Str, inset: F64 = 0.0) {
+  width = 1.0 - 2.0 * inset
+  pen.fill_style = color
+  for pixel in pixels {
+    pen.fill_rect(left(pixel) + inset, top(pixel) + inset, width, width)
+  }
+}
+
+fn draw_ruling(pen: Pen) {
+  pen.fill_style = ruling
+  for line in 1..side {
+    pen.fill_rect(F64(line) - 0.03, 0, 0.06, side)
+    pen.fill_rect(0, F64(line) - 0.03, side, 0.06)
+  }
+}
+
+// Browsers draw a tiny font badly even when it's scaled up, so text is set at ten times the size.
+fn draw_label(pen: Pen, label: Label) {
+  pen.save()
+  pen.translate(left(label.at) + 0.5, top(label.at) + 0.56)
+  pen.scale(0.1, 0.1)
+  pen.font = "700 {if label.size < 10 { 9 } else { 12 }}px system-ui, sans-serif"
+  pen.text_align = :center
+  pen.text_baseline = :middle
+  pen.line_join = :round
+  pen.line_width = 2.5
+  pen.stroke_style = paper
+  pen.stroke_text("{label.size}", 0, 0)
+  pen.fill_style = "#565073"
+  pen.fill_text("{label.size}", 0, 0)
+  pen.restore()
+}
