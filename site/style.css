@@ -14,6 +14,7 @@
   --dam: #f2a516;
   --lead: #f0327f;
   --patch: #12a06c;
+  --lead-text: light-dark(#c9145f, #ff7fb2);
 
   /* The board is as large as it can be while it and its tools fit in the window. */
   --board-size: clamp(20rem, 100dvh - 10.5rem, 52rem);

@@ -1,4 +1,5 @@
 import ./board { Board }
+import ./panel { Panel }
 
 view Page() {
   <main>
@@ -7,5 +8,6 @@ view Page() {
       <h1>"One Missing Pixel"</h1>
     </header>
     <Board/>
+    <Panel/>
   </main>
 }

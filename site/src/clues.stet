@@ -91,12 +91,9 @@ fn Clues.is_one_wall(self, pixels: [Pixel]) -> Bool {
 
 // Where leads overlap, one that's within a single wall says more, and after that a shorter one.
 fn Clues.drop_overlapping_leads(edit self) {
-  var kept = List<Lead>()
-  for lead in @leads.sorted_by(it => (not @is_one_wall(it), it.size)) {
-    if not kept.any(other => overlap(other, lead)) { kept.push(lead) }
+  for lead in replace(edit @leads, []).sorted_by(it => (not @is_one_wall(it), it.size)) {
+    if not @leads.any(other => overlap(other, lead)) { @leads.push(lead) }
   }
-
-  @leads = kept
 }
 
 // A door that every sum uses has a gap. If every sum uses some other door too, then those doors

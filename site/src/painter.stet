@@ -1,5 +1,6 @@
 // Draws a scene on a canvas. Lengths are in the picture's pixels.
 import browser
+import math { tau }
 import ./grid { Pixel, column, row, side }
 import ./labels { Label }
 import ./scene { Scene }
@@ -8,6 +9,7 @@ type Pen = CanvasRenderingContext2D
 
 const paper = "#fffdf7"
 const ink = "#26223d"
+const blue = "#1f6fe0"
 const ruling = "rgb(38 34 61 / 0.07)"
 
 pub fn paint(canvas: HTMLCanvasElement, scene: Scene) {
@@ -16,9 +18,12 @@ pub fn paint(canvas: HTMLCanvasElement, scene: Scene) {
   pen.set_transform(scale, 0, 0, scale, 0, 0)
   pen.fill_style = paper
   pen.fill_rect(0, 0, side, side)
+  for wash in scene.washes { fill_pixels(pen, wash.pixels, wash.color) }
   draw_ruling(pen)
   fill_pixels(pen, scene.ink, ink)
+  if scene.spot is some(spot) { draw_spot(pen, spot) }
   for label in scene.labels { draw_label(pen, label) }
+  if scene.cursor is some(cursor) { draw_cursor(pen, cursor) }
 }
 
 fn left(pixel: Pixel) -> F64 { F64(column(pixel)) }
@@ -38,6 +43,22 @@ fn draw_ruling(pen: Pen) {
   for line in 1..side {
     pen.fill_rect(F64(line) - 0.03, 0, 0.06, side)
     pen.fill_rect(0, F64(line) - 0.03, side, 0.06)
+  }
+}
+
+fn draw_spot(pen: Pen, spot: Pixel) {
+  pen.fill_style = blue
+  pen.begin_path()
+  pen.arc(left(spot) + 0.5, top(spot) + 0.5, 0.36, 0, tau)
+  pen.fill()
+}
+
+// The cursor has a pale edge, so that it shows on ink as well as on paper.
+fn draw_cursor(pen: Pen, cursor: Pixel) {
+  for (color, width) in [(paper, 0.3), (blue, 0.14)] {
+    pen.stroke_style = color
+    pen.line_width = width
+    pen.stroke_rect(left(cursor) - 0.08, top(cursor) - 0.08, 1.16, 1.16)
   }
 }
 

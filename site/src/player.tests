@@ -1,6 +1,24 @@
 // What the page's tests do with the board.
-import test_tabs { BrowserTab, css }
-import ./grid { Pixel, column, row, side }
+import test_tabs { BrowserTab, css, open_tab, wait }
+import ./gallery { Picture }
+import ./grid { Pixel, column, pixel_at, row, side }
+
+// Most tests play the toadstool with its gap in the top of the cap, which is rows 4 and 5 here:
+//
+//     ................######o#................
+//     .............###........###.............
+//
+// The sky has 692 pixels, the cap 281 and the stalk 126.
+pub const gap = pixel_at(22, 4)
+pub const in_sky = pixel_at(2, 2)
+pub const in_cap = pixel_at(20, 19)
+pub const in_stalk = pixel_at(20, 24)
+
+pub const paper = "#fffdf7"
+pub const ink = "#26223d"
+pub const trial_paint = "#7cc4ff"
+
+pub fn open_toadstool() -> BrowserTab { open_deal(:toadstool, 5) }
 
 pub fn board() -> Text { css("#board") }
 
@@ -15,3 +33,34 @@ pub fn color_of(tab: BrowserTab, pixel: Pixel) -> Text {
   color = tab.color_at(board(), x, y)
   "#{color.r.hex(2)}{color.g.hex(2)}{color.b.hex(2)}"
 }
+
+pub fn open_deal(picture: Picture, seed: Int) -> BrowserTab {
+  tab = open_tab("/?picture={picture.name}&seed={seed}")
+  tab.set_frame_rate(5)
+  tab
+}
+
+pub fn point_at(tab: BrowserTab, pixel: Pixel) {
+  (x, y) = position(tab, pixel)
+  tab.point_at(board(), x, y)
+}
+
+pub fn touch(tab: BrowserTab, pixel: Pixel, finger: Int = 1) {
+  (x, y) = position(tab, pixel)
+  tab.finger_down(board(), x, y, finger: finger)
+}
+
+pub fn drag(tab: BrowserTab, from: Pixel, to: Pixel) {
+  point_at(tab, from)
+  tab.pointer_down()
+  point_at(tab, to)
+  tab.pointer_up()
+}
+
+// Clicks a pixel, and waits for any paint to spread.
+pub fn click(tab: BrowserTab, pixel: Pixel) {
+  drag(tab, pixel, pixel)
+  wait(1500ms)
+}
+
+pub fn notebook(tab: BrowserTab) -> List<Text> { tab.texts(css(".notebook li")) }

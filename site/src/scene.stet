@@ -2,4 +2,13 @@
 import ./grid { Pixel }
 import ./labels { Label }
 
-pub data Scene { ink: List<Pixel>, labels: List<Label> = [] }
+// Paint of one color, with its pixels in the order that they get wet.
+pub data Wash { color: Text, pixels: List<Pixel> }
+
+pub data Scene {
+  washes: List<Wash> = [],
+  ink: List<Pixel>,
+  labels: List<Label> = [],
+  spot: Pixel? = none,
+  cursor: Pixel? = none,
+}

@@ -1,0 +1,20 @@
+// A picture, and the seed that decides where its gaps are.
+import ./gallery { Picture }
+import ./game { Game }
+import ./planting { plant }
+
+pub const seed_count = 1_000_000
+
+pub type Seed = Int where 0 <= it < seed_count
+
+pub data Deal { picture: Picture, seed: Seed }
+
+// Reads the parts of a link such as "?picture=owl&seed=7".
+pub fn Deal.parse(picture: Str, seed: Str) -> Deal? {
+  Deal { picture: try Picture.from_name(picture), seed: try Seed.of(try seed.to_int()) }
+}
+
+pub fn Deal.start(self) -> Game {
+  puzzle = plant(@picture.drawing().rooms, @picture.gap_count, @seed)
+  Game(puzzle else panic("{@picture.name} has no place for its gaps"))
+}

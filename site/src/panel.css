@@ -1,0 +1,42 @@
+aside { display: flex; flex-direction: column; gap: 0.75rem; min-height: 0 }
+p, h2, dl, dd { margin: 0 }
+
+header { display: flex; align-items: center; justify-content: space-between; gap: 1rem }
+h2 { font-size: 1.35rem; font-weight: 800 }
+dl { display: flex; gap: 1.1rem; text-align: center }
+dt { font-size: 0.75rem; color: var(--muted-foreground) }
+dd { font-size: 1.25rem; font-weight: 800; line-height: 1.1; font-variant-numeric: tabular-nums }
+
+.readout { display: grid; gap: 0.4rem; align-content: center; min-height: 8.5rem; padding: 1rem }
+.area { color: var(--muted-foreground) }
+
+.area strong {
+  margin-inline-end: 0.5rem;
+  color: var(--primary-text);
+  font-size: 3.25rem;
+  font-weight: 800;
+  line-height: 1;
+  font-variant-numeric: tabular-nums;
+}
+
+.area.leak strong, .outcome.leak { color: var(--lead-text) }
+
+.notebook { margin: 0; padding: 2px; list-style: none; overflow-y: auto }
+.notebook li { margin: 0 }
+
+.notebook button {
+  display: grid;
+  grid-template-columns: 1.25rem 1fr auto 3.25rem;
+  align-items: baseline;
+  gap: 0.5rem;
+  width: 100%;
+  padding: 0.35rem 0.6rem;
+  border-radius: 8px;
+  text-align: start;
+  font-variant-numeric: tabular-nums;
+}
+
+.notebook button:hover, .notebook [aria-pressed="true"] { background: var(--card) }
+.notebook small, .figures { color: var(--muted-foreground) }
+.figures strong { color: var(--foreground) }
+.outcome { text-align: end; font-weight: 700; color: var(--primary-text) }
