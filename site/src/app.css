@@ -17,6 +17,8 @@ header {
 header img { width: 2rem; border-radius: 0 }
 h1 { margin: 0; font-size: 1.5rem; font-weight: 800; white-space: nowrap }
 
+.easel { display: grid; gap: 0.6rem }
+
 @media (width < 56rem) {
   main { grid-template-columns: minmax(0, 40rem); padding: 0.5rem }
   h1 { font-size: 1.25rem }

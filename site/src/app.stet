@@ -1,5 +1,7 @@
+import widgets/tooltips
 import ./board { Board }
 import ./panel { Panel }
+import ./toolbar { Toolbar }
 
 view Page() {
   <main>
@@ -7,7 +9,8 @@ view Page() {
       <img src="/icon.svg" alt=""/>
       <h1>"One Missing Pixel"</h1>
     </header>
-    <Board/>
+    <div class="easel"><Toolbar/><Board/></div>
     <Panel/>
+    <tooltips.Tooltips/>
   </main>
 }

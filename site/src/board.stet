@@ -1,6 +1,6 @@
 // The canvas that the game is played on.
 import browser
-import ./grid { Coordinate, Pixel, pixel_at, side }
+import ./grid { Coordinate, Pixel, column, pixel_at, row, side }
 import ./hand
 import ./painter
 import ./session
@@ -11,14 +11,34 @@ const canvas_size = side * 32
 
 live sizes = staging.labels.map(label => "{label.size}").join(", ")
 
+live whereabouts = hand.cursor.map(pixel => describe(pixel)) else ""
+
+fn describe(pixel: Pixel) -> Text {
+  what = if staging.basins.region_of[pixel] is some(basin) {
+    pixels = staging.basins.members[basin]
+    "{session.drawing.name_of(pixels)}, {pixels.size}"
+  } else if session.game.marks.patches.has(pixel) {
+    "patch"
+  } else if staging.current.dams.has(pixel) {
+    "dam"
+  } else {
+    "outline"
+  }
+
+  "{what} ({column(pixel) + 1}, {row(pixel) + 1})"
+}
+
 // The pointer that's down. Any other finger is ignored until it lifts.
 var pointer: Int? = none
 
+// Off the board there's no pixel, except that a dam which is dragged there ends at the edge.
 fn pixel_under(event: PointerEvent) -> Pixel? {
-  pixel_at(try coordinate(event.x / event.width), try coordinate(event.y / event.height))
+  is_inside = 0.0 <= event.x < event.width and 0.0 <= event.y < event.height
+  if not is_inside and hand.draft is none { return none }
+  pixel_at(coordinate(event.x / event.width), coordinate(event.y / event.height))
 }
 
-fn coordinate(share: F64) -> Coordinate? { Coordinate.of(try (share * F64(side)).floor().to_int()) }
+fn coordinate(share: F64) -> Coordinate { (share * F64(side)).floor().to_int_clamped(0, side - 1) }
 
 fn press(event: PointerEvent) {
   if event.button != 0 or @pointer is not none { return }
@@ -65,4 +85,5 @@ pub view Board() {
       on.pointerleave={if @pointer is none { hand.point_at(none) }}
     ></canvas>
   </div>
+  <p class="caption"><span>{hand.tool.tip}</span> <output>{@whereabouts}</output></p>
 }

@@ -1,11 +1,32 @@
-// What the player is pointing at, and the gesture that's under way.
+// The tool that the player holds, what they're pointing at, and the gesture that's under way.
 import ./grid { Pixel }
+import ./marks { Dam }
 import ./session
 
+pub table Tool | label: Str | tip: Str {
+  pour         | "Pour"     | "Click a room to pour paint in it."
+  dam          | "Dam"      | "Drag to draw a dam. Click one to remove it."
+  patch        | "Patch"    | "Click a pixel to patch it, or to take its patch off."
+}
+
+pub var tool = Tool.pour
 pub var cursor: Pixel? = none
 
 // Where the gesture began.
 pub var anchor: Pixel? = none
+
+// The dam that would be drawn if the gesture ended now.
+pub live draft: Dam? = draft_dam()
+
+fn draft_dam() -> Dam? {
+  if @tool != :dam { return none }
+  Dam { from: try @anchor, to: try @cursor }
+}
+
+pub fn pick(chosen: Tool) {
+  @tool = chosen
+  cancel()
+}
 
 pub fn point_at(pixel: Pixel?) { @cursor = pixel }
 
@@ -13,8 +34,13 @@ pub fn press() { @anchor = @cursor }
 
 // A gesture takes effect where it ends, so a finger can slide to the right pixel first.
 pub fn release() {
-  if @anchor is not none and @cursor is some(spot) { session.pour(spot) }
-  cancel()
+  from = @anchor.take() else return
+  to = @cursor else return
+  match @tool {
+    :pour => session.pour(to)
+    :dam => session.draw_dam(Dam { from, to })
+    :patch => session.toggle_patch(to)
+  }
 }
 
 pub fn cancel() { @anchor = none }

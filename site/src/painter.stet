@@ -10,6 +10,8 @@ type Pen = CanvasRenderingContext2D
 const paper = "#fffdf7"
 const ink = "#26223d"
 const blue = "#1f6fe0"
+const amber = "#f2a516"
+const green = "#12a06c"
 const ruling = "rgb(38 34 61 / 0.07)"
 
 pub fn paint(canvas: HTMLCanvasElement, scene: Scene) {
@@ -20,7 +22,12 @@ pub fn paint(canvas: HTMLCanvasElement, scene: Scene) {
   pen.fill_rect(0, 0, side, side)
   for wash in scene.washes { fill_pixels(pen, wash.pixels, wash.color) }
   draw_ruling(pen)
+  fill_pixels(pen, scene.dams, amber)
   fill_pixels(pen, scene.ink, ink)
+
+  // Where a dam crosses the outline, some ink still shows round it.
+  fill_pixels(pen, scene.dams, amber, inset: 0.14)
+  for patch in scene.patches { draw_patch(pen, patch) }
   if scene.spot is some(spot) { draw_spot(pen, spot) }
   for label in scene.labels { draw_label(pen, label) }
   if scene.cursor is some(cursor) { draw_cursor(pen, cursor) }
@@ -44,6 +51,13 @@ fn draw_ruling(pen: Pen) {
     pen.fill_rect(F64(line) - 0.03, 0, 0.06, side)
     pen.fill_rect(0, F64(line) - 0.03, side, 0.06)
   }
+}
+
+fn draw_patch(pen: Pen, patch: Pixel) {
+  fill_pixels(pen, [patch], green, inset: -0.08)
+  pen.fill_style = paper
+  pen.fill_rect(left(patch) + 0.18, top(patch) + 0.41, 0.64, 0.18)
+  pen.fill_rect(left(patch) + 0.41, top(patch) + 0.18, 0.18, 0.64)
 }
 
 fn draw_spot(pen: Pen, spot: Pixel) {

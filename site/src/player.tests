@@ -16,6 +16,7 @@ pub const in_stalk = pixel_at(20, 24)
 
 pub const paper = "#fffdf7"
 pub const ink = "#26223d"
+pub const amber = "#f2a516"
 pub const trial_paint = "#7cc4ff"
 
 pub fn open_toadstool() -> BrowserTab { open_deal(:toadstool, 5) }
@@ -64,3 +65,21 @@ pub fn click(tab: BrowserTab, pixel: Pixel) {
 }
 
 pub fn notebook(tab: BrowserTab) -> List<Text> { tab.texts(css(".notebook li")) }
+
+pub fn draw_dam(tab: BrowserTab, from: Pixel, to: Pixel) {
+  tab.click("Dam")
+  drag(tab, from, to)
+}
+
+pub fn pour(tab: BrowserTab, spot: Pixel) {
+  tab.click("Pour")
+  click(tab, spot)
+}
+
+pub fn patch(tab: BrowserTab, pixel: Pixel) {
+  tab.click("Patch")
+  drag(tab, pixel, pixel)
+}
+
+// The sizes that are written on the board.
+pub fn sizes(tab: BrowserTab) -> Text { tab.name_of(board()).cut_text("areas of ").1 else "" }

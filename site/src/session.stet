@@ -1,12 +1,17 @@
 // The game that's being played.
 import router
+import extra/undo
 import ./deal { Deal, seed_count }
 import ./flow
 import ./gallery { Picture }
 import ./grid { Pixel }
+import ./marks { Dam, Marks }
 
 pub var deal = linked_deal() else random_deal(:toadstool)
 pub var game = @deal.start()
+
+// Only dams and patches can be undone, since what a pour showed can't be forgotten.
+var history = undo.History<Marks>.new()
 
 // The pour whose paint is on the board.
 pub var shown_pour: Size? = none
@@ -14,6 +19,8 @@ pub var shown_pour: Size? = none
 pub live picture = @deal.picture
 pub live drawing = @picture.drawing()
 pub live pours = @game.pours
+pub live can_undo = @history.can_undo()
+pub live can_clear_dams = not @game.marks.dams.is_empty()
 
 fn linked_deal() -> Deal? {
   Deal.parse(try router.query("picture"), try router.query("seed"))
@@ -26,7 +33,31 @@ pub fn pour(spot: Pixel) {
   if @game.same_pour(spot) is some(index) { show_pour(index) }
 }
 
+// This puts the pour's dams back too, so that the player can carry on from there.
 pub fn show_pour(index: Size) {
+  change_marks(marks => marks.dams = @game.pours[index].marks.dams)
   @shown_pour = index
   flow.start(700ms)
+}
+
+pub fn draw_dam(dam: Dam) { change_marks(marks => marks.draw_dam(dam)) }
+
+pub fn clear_dams() { change_marks(marks => marks.dams.clear()) }
+
+pub fn toggle_patch(pixel: Pixel) { change_marks(marks => marks.toggle_patch(pixel)) }
+
+pub fn undo_marks() {
+  var marks = copy @game.marks
+  if @history.undo(edit marks) { set_marks(marks) }
+}
+
+fn change_marks(change: fn(edit Marks)) {
+  var marks = copy @game.marks
+  @history.change(edit marks, change)
+  set_marks(marks)
+}
+
+fn set_marks(marks: Marks) {
+  @game.play(:mark(marks))
+  @shown_pour = none
 }

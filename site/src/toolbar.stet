@@ -1,0 +1,45 @@
+// The buttons that go with the board.
+import icons { Icon }
+import ./hand { Tool }
+import ./session
+
+table icon_of(tool: Tool) -> icons.Drawing {
+  :pour  => icons.paint_bucket
+  :dam   => icons.fence
+  :patch => icons.bandage
+}
+
+pub view Toolbar() {
+  <div class="toolbar">
+    <div class="tools" role="group" aria-label="Tool">
+      for tool in Tool.all {
+        <button
+          class="tool-{tool.name}"
+          aria-pressed={hand.tool == tool}
+          on.click={hand.pick(tool)}
+        >
+          <Icon name={icon_of(tool)}/>
+          {tool.label}
+        </button>
+      }
+    </div>
+    <button
+      class="ghost icon"
+      aria-label="Undo"
+      data-tip="Undo"
+      disabled={not session.can_undo}
+      on.click={session.undo_marks()}
+    >
+      <Icon name={icons.undo_2}/>
+    </button>
+    <button
+      class="ghost icon"
+      aria-label="Clear dams"
+      data-tip="Clear dams"
+      disabled={not session.can_clear_dams}
+      on.click={session.clear_dams()}
+    >
+      <Icon name={icons.eraser}/>
+    </button>
+  </div>
+}

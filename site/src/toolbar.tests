@@ -1,0 +1,72 @@
+import test_tabs { css }
+import ./grid { pixel_at }
+import ./player {
+  amber, board, click, color_of, drag, draw_dam, gap, in_cap, in_sky, notebook, open_toadstool,
+  paper, patch, point_at, pour, sizes,
+}
+
+with test_tabs
+
+const whole_rooms = "692, 281, 32, 21, 20, 126, 230"
+
+test "the sizes follow a dam while it's being drawn" {
+  tab = open_toadstool()
+  tab.click("Dam")
+  point_at(tab, pixel_at(14, 24))
+  tab.pointer_down()
+  point_at(tab, pixel_at(25, 24))
+
+  // The stalk is 10 wide, and has one row above the dam.
+  expect sizes(tab) == "692, 281, 32, 21, 20, 10, 106, 230"
+  expect color_of(tab, pixel_at(16, 24)) == amber
+}
+
+test "dams tell which stretch of a wall has the gap" {
+  tab = open_toadstool()
+  for x in [16, 20, 23] { draw_dam(tab, pixel_at(x, 0), pixel_at(x, 3)) }
+  pour(tab, pixel_at(18, 1))
+  pour(tab, pixel_at(21, 1))
+  expect notebook(tab) == ["2 part of the sky 8 → 290 +282", "1 part of the sky 12 → 12 held"]
+  expect tab.is_visible("That part of the sky holds 8, so 282 leaked out.")
+}
+
+test "a dam that's dragged off the board ends at its edge" {
+  tab = open_toadstool()
+  tab.click("Dam")
+  point_at(tab, pixel_at(20, 0))
+  tab.pointer_down()
+  tab.point_at(board(), -30.0, 2.0)
+  tab.pointer_up()
+  expect sizes(tab).starts_with("{692 - 21}, ")
+}
+
+test "a dam can be clicked away, cleared, or brought back by Undo" {
+  tab = open_toadstool()
+  expect tab.is_disabled("Undo") and tab.is_disabled("Clear dams")
+  draw_dam(tab, pixel_at(1, 1), pixel_at(5, 1))
+  click(tab, pixel_at(3, 1))
+  expect sizes(tab) == whole_rooms
+  tab.click("Undo")
+  expect color_of(tab, pixel_at(5, 1)) == amber
+  tab.click("Clear dams")
+  expect color_of(tab, pixel_at(5, 1)) == paper
+}
+
+test "a patch on the gap holds paint, and Undo takes back the patch but not the pour" {
+  tab = open_toadstool()
+  patch(tab, gap)
+  expect tab.texts(css("output")) == ["patch (23, 5)"]
+  pour(tab, in_cap)
+  tab.click("Undo")
+  pour(tab, in_cap)
+  expect notebook(tab) == ["2 cap 281 → 974 +693", "1 cap 281 → 281 held"]
+}
+
+test "choosing a pour in the notebook puts its dams back" {
+  tab = open_toadstool()
+  draw_dam(tab, pixel_at(1, 1), pixel_at(5, 1))
+  pour(tab, in_sky)
+  tab.click("Clear dams")
+  tab.click(css(".notebook button"))
+  expect color_of(tab, pixel_at(5, 1)) == amber
+}
