@@ -1,3 +1,4 @@
+import widgets/dialog
 import widgets/tooltips
 import ./board { Board }
 import ./panel { Panel }
@@ -11,6 +12,7 @@ view Page() {
     </header>
     <div class="easel"><Toolbar/><Board/></div>
     <Panel/>
+    <dialog.ConfirmDialog/>
     <tooltips.Tooltips/>
   </main>
 }

@@ -9,7 +9,11 @@ import ./staging
 // This is enough for the largest board on most screens, and the browser scales it down.
 const canvas_size = side * 32
 
-live sizes = staging.labels.map(label => "{label.size}").join(", ")
+live description = if session.is_playing {
+  "{session.picture.title}, with areas of {staging.labels.map(it => "{it.size}").join(", ")}"
+} else {
+  "{session.picture.title}, with gaps at {staging.current.rings.map(it => place(it)).join(" and ")}"
+}
 
 live whereabouts = hand.cursor.map(pixel => describe(pixel)) else ""
 
@@ -25,8 +29,10 @@ fn describe(pixel: Pixel) -> Text {
     "outline"
   }
 
-  "{what} ({column(pixel) + 1}, {row(pixel) + 1})"
+  "{what} {place(pixel)}"
 }
+
+fn place(pixel: Pixel) -> Text { "({column(pixel) + 1}, {row(pixel) + 1})" }
 
 // The pointer that's down. Any other finger is ignored until it lifts.
 var pointer: Int? = none
@@ -77,13 +83,25 @@ pub view Board() {
       width={canvas_size}
       height={canvas_size}
       role="img"
-      aria-label="{session.picture.title}, with areas of {@sizes}"
+      aria-label={@description}
       on.pointerdown={press(event)}
       on.pointermove={move(event)}
       on.pointerup={lift(event)}
       on.pointercancel={interrupt(event)}
       on.pointerleave={if @pointer is none { hand.point_at(none) }}
     ></canvas>
+    if session.spill.running { <div class="spill"><strong>"Still leaking!"</strong></div> }
   </div>
-  <p class="caption"><span>{hand.tool.tip}</span> <output>{@whereabouts}</output></p>
+  <p class="caption">
+    if session.is_playing {
+      <span>{hand.tool.tip}</span>
+      <output>{@whereabouts}</output>
+    } else if session.shown_pour is some(index) {
+      "This is where pour {index + 1} really went. Click the picture to see its colors again."
+    } else if session.game.status == :won {
+      "Each color stays in its own room."
+    } else {
+      "This is how the picture colors itself in as it is."
+    }
+  </p>
 }

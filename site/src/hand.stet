@@ -30,7 +30,9 @@ pub fn pick(chosen: Tool) {
 
 pub fn point_at(pixel: Pixel?) { @cursor = pixel }
 
-pub fn press() { @anchor = @cursor }
+pub fn press() {
+  if session.is_playing { @anchor = @cursor } else { session.show_colors() }
+}
 
 // A gesture takes effect where it ends, so a finger can slide to the right pixel first.
 pub fn release() {

@@ -12,6 +12,7 @@ const ink = "#26223d"
 const blue = "#1f6fe0"
 const amber = "#f2a516"
 const green = "#12a06c"
+const pink = "#f0327f"
 const ruling = "rgb(38 34 61 / 0.07)"
 
 pub fn paint(canvas: HTMLCanvasElement, scene: Scene) {
@@ -29,6 +30,7 @@ pub fn paint(canvas: HTMLCanvasElement, scene: Scene) {
   fill_pixels(pen, scene.dams, amber, inset: 0.14)
   for patch in scene.patches { draw_patch(pen, patch) }
   if scene.spot is some(spot) { draw_spot(pen, spot) }
+  for pixel in scene.rings { draw_ring(pen, pixel) }
   for label in scene.labels { draw_label(pen, label) }
   if scene.cursor is some(cursor) { draw_cursor(pen, cursor) }
 }
@@ -67,7 +69,17 @@ fn draw_spot(pen: Pen, spot: Pixel) {
   pen.fill()
 }
 
-// The cursor has a pale edge, so that it shows on ink as well as on paper.
+// A ring and the cursor each have a pale edge, so that they show on any color.
+fn draw_ring(pen: Pen, pixel: Pixel) {
+  for (color, width) in [(paper, 0.5), (pink, 0.26)] {
+    pen.stroke_style = color
+    pen.line_width = width
+    pen.begin_path()
+    pen.arc(left(pixel) + 0.5, top(pixel) + 0.5, 1.35, 0, tau)
+    pen.stroke()
+  }
+}
+
 fn draw_cursor(pen: Pen, cursor: Pixel) {
   for (color, width) in [(paper, 0.3), (blue, 0.14)] {
     pen.stroke_style = color

@@ -1,4 +1,5 @@
 // What's beside the board: the score, the latest pour and the notebook.
+import ./ending { Ending }
 import ./flow
 import ./report { Report, report_on }
 import ./session
@@ -8,19 +9,34 @@ live reports = session.pours.map(pour => report_on(session.drawing, pour))
 pub view Panel() {
   <aside>
     <Scoreboard/>
-    <section class="card readout" role="status">
-      if @reports.get(session.shown_pour else @reports.size - 1) is some(report) {
-        <Readout report={report}/>
-      } else {
-        <p>
-          "This outline looks closed, but the real one lacks "
-          <strong>{session.picture.gap_count.with_noun("pixel", "pixels")}</strong>
-          ". Paint will find the way through, and all that you'll see is how much it filled."
-        </p>
-      }
-    </section>
+    <div role="status">
+      if session.is_playing { <Latest/> } else { <Ending/> }
+    </div>
     <Notebook/>
+    if session.is_playing {
+      <footer><button class="ghost small" on.click={session.give_up()}>"Give up"</button></footer>
+    }
   </aside>
+}
+
+view Latest() {
+  <section class="card readout">
+    if session.has_spilled {
+      <p>
+        <strong>"These patches still leak. "</strong>
+        "Paint gets from one room to another somewhere. Dams don't count when you color it in."
+      </p>
+    }
+    if @reports.get(session.shown_pour else @reports.size - 1) is some(report) {
+      <Readout report={report}/>
+    } else {
+      <p>
+        "This outline looks closed, but the real one lacks "
+        <strong>{session.picture.gap_count.with_noun("pixel", "pixels")}</strong>
+        ". Paint will find the way through, and all that you'll see is how much it filled."
+      </p>
+    }
+  </section>
 }
 
 view Scoreboard() {

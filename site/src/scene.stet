@@ -12,5 +12,6 @@ pub data Scene {
   patches: List<Pixel> = [],
   labels: List<Label> = [],
   spot: Pixel? = none,
+  rings: List<Pixel> = [],
   cursor: Pixel? = none,
 }

@@ -1,6 +1,7 @@
 // The game that's being played.
 import router
 import extra/undo
+import widgets/dialog
 import ./deal { Deal, seed_count }
 import ./flow
 import ./gallery { Picture }
@@ -19,8 +20,11 @@ pub var shown_pour: Size? = none
 pub live picture = @deal.picture
 pub live drawing = @picture.drawing()
 pub live pours = @game.pours
-pub live can_undo = @history.can_undo()
-pub live can_clear_dams = not @game.marks.dams.is_empty()
+pub live is_playing = @game.status == :playing
+pub live has_spilled = @is_playing and @game.spills.has(@game.marks.patches)
+pub live can_color_in = @is_playing and not @game.marks.patches.is_empty()
+pub live can_undo = @is_playing and @history.can_undo()
+pub live can_clear_dams = @is_playing and not @game.marks.dams.is_empty()
 
 fn linked_deal() -> Deal? {
   Deal.parse(try router.query("picture"), try router.query("seed"))
@@ -37,7 +41,34 @@ pub fn pour(spot: Pixel) {
 pub fn show_pour(index: Size) {
   change_marks(marks => marks.dams = @game.pours[index].marks.dams)
   @shown_pour = index
-  flow.start(700ms)
+  flow.start(if @is_playing { 700ms } else { 2500ms })
+}
+
+pub fn show_colors() {
+  @shown_pour = none
+  flow.start(1400ms)
+}
+
+pub fn color_in() {
+  @game.play(:color_in)
+  if @is_playing { spill() } else { show_colors() }
+}
+
+// The board is covered in paint for as long as this runs.
+pub action spill() {
+  restart if running
+
+  await sleep(1400ms)
+}
+
+pub action give_up() {
+  skip if running
+
+  detail = "You'll see where the gaps were, and this game will be over."
+  if await dialog.confirm("Give up?", detail: detail, accept: "Show me", decline: "Keep looking") {
+    @game.play(:give_up)
+    show_colors()
+  }
 }
 
 pub fn draw_dam(dam: Dam) { change_marks(marks => marks.draw_dam(dam)) }

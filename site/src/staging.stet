@@ -1,16 +1,21 @@
 // Works out the scene from the state of the game.
+import ./coloring
 import ./flood { fill }
 import ./flow
-import ./grid { pixels_in }
+import ./grid { empty_mask, pixels_in }
 import ./hand
 import ./labels { labels_for }
 import ./marks { Marks }
+import ./puzzle { Puzzle }
 import ./regions { Regions }
 import ./scene { Scene, Wash }
 import ./session
 
 const trial_paint = "#7cc4ff"
 const preview = "rgb(124 196 255 / 0.18)"
+
+live outline = session.drawing.rooms.walls
+live shown_pour = session.shown_pour.map(index => session.pours[index])
 
 // A dam counts while it's still being drawn, so that the sizes show what it would cut off.
 live marks = if hand.draft is some(dam) {
@@ -19,39 +24,69 @@ live marks = if hand.draft is some(dam) {
   session.game.marks
 }
 
-pub live basins = Regions(@marks.laid_over(session.drawing.rooms.walls))
-pub live labels = labels_for(@basins)
+pub live basins = Regions(@marks.laid_over(@outline))
 
-live shown_pour = session.shown_pour.map(index => session.pours[index])
+// The scene once its paint has stopped spreading.
+live settled = if session.game.revealed() is some(puzzle) {
+  after_the_game(puzzle)
+} else {
+  during_the_game()
+}
+
+pub live labels = @settled.labels
+
+pub live current = Scene {
+  ..@settled,
+  washes: hover_washes() + @settled.washes.map(wash => spread(wash)),
+  cursor: if session.is_playing { hand.cursor } else { none },
+}
 
 // Trial paint is only drawn where it was meant to go, since the rest is the secret.
-live washes: List<Wash> = if @shown_pour is some(pour) {
-  [
-    Wash {
+fn during_the_game() -> Scene {
+  var washes = List<Wash>()
+  if @shown_pour is some(pour) {
+    washes.push(Wash {
       color: trial_paint,
-      pixels: fill(pour.marks.laid_over(session.drawing.rooms.walls), pour.spot),
-    },
-  ]
-} else {
-  []
+      pixels: fill(pour.marks.laid_over(@outline), pour.spot),
+    })
+  }
+
+  Scene {
+    washes,
+    ink: pixels_in(@outline),
+    dams: @marks.dam_pixels(),
+    patches: @marks.patches,
+    labels: labels_for(@basins),
+    spot: @shown_pour?.spot,
+  }
+}
+
+// The real drawing, either colored in or with a pour that's played back.
+fn after_the_game(puzzle: Puzzle) -> Scene {
+  rings = puzzle.reveal_gaps()
+  if @shown_pour is some(pour) {
+    return Scene {
+      washes: [
+        Wash { color: trial_paint, pixels: fill(puzzle.real_walls(pour.marks.mask()), pour.spot) },
+      ],
+      ink: pixels_in(puzzle.real_walls(empty_mask())),
+      dams: pour.marks.dam_pixels(),
+      patches: pour.marks.patches,
+      spot: pour.spot,
+      rings,
+    }
+  }
+
+  walls = puzzle.real_walls(@marks.patch_mask())
+  Scene { washes: coloring.color_in(session.drawing, walls), ink: pixels_in(walls), rings }
 }
 
 fn hover_washes() -> List<Wash> {
-  if hand.tool != :pour { return [] }
+  if hand.tool != :pour or not session.is_playing { return [] }
   basin = @basins.region_of[hand.cursor else return []] else return []
   [Wash { color: preview, pixels: @basins.members[basin] }]
 }
 
 fn spread(wash: Wash) -> Wash {
   Wash { ..wash, pixels: wash.pixels[..flow.share_of(wash.pixels.size)] }
-}
-
-pub live current = Scene {
-  washes: hover_washes() + @washes.map(wash => spread(wash)),
-  ink: pixels_in(session.drawing.rooms.walls),
-  dams: @marks.dam_pixels(),
-  patches: @marks.patches,
-  labels: @labels,
-  spot: @shown_pour?.spot,
-  cursor: hand.cursor,
 }

@@ -1,12 +1,13 @@
 .toolbar { display: flex; flex-wrap: wrap; align-items: center; gap: 0.5rem 0.25rem }
 .tools { display: flex; gap: 0.375rem; margin-inline-end: 0.25rem }
 .tools button { font-weight: 700 }
+.finish { margin-inline-start: auto; font-weight: 700 }
 
 .tool-pour { --tool: var(--paint) }
 .tool-dam { --tool: #ffcb5c }
 .tool-patch { --tool: #6fe0b2 }
 
-.tools [aria-pressed="true"] {
+.tools [aria-pressed="true"]:enabled {
   border-color: var(--ink);
   background: var(--tool);
   box-shadow: 0 2px 0 var(--ink);

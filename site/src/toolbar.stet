@@ -15,6 +15,7 @@ pub view Toolbar() {
       for tool in Tool.all {
         <button
           class="tool-{tool.name}"
+          disabled={not session.is_playing}
           aria-pressed={hand.tool == tool}
           on.click={hand.pick(tool)}
         >
@@ -40,6 +41,14 @@ pub view Toolbar() {
       on.click={session.clear_dams()}
     >
       <Icon name={icons.eraser}/>
+    </button>
+    <button
+      class="primary finish"
+      disabled={not session.can_color_in}
+      on.click={session.color_in()}
+    >
+      <Icon name={icons.palette}/>
+      "Color it in"
     </button>
   </div>
 }

@@ -1,0 +1,44 @@
+// What's said when a game is over.
+import icons { Icon }
+import ./session
+import ./stars { Stars, against_par, stars_for }
+
+pub view Ending() {
+  live score = session.game.score()
+  live par = session.picture.par
+
+  <section class="card ending">
+    if session.game.status == :won {
+      <StarRow count={stars_for(@score, @par)}/>
+      <h2>"Watertight!"</h2>
+      <p>
+        "You scored {@score}, which is {against_par(@score, @par)}." <small>{@breakdown}</small>
+      </p>
+    } else {
+      <h2>"Here's where it leaked"</h2>
+    }
+    <p class="muted">
+      "Each gap has a ring round it."
+      if not session.pours.is_empty() {
+        " Choose a pour below to watch where its paint really went."
+      }
+    </p>
+  </section>
+}
+
+live breakdown = [
+  (session.pours.size, "pour", "pours"),
+  (session.game.spills.size, "spill", "spills"),
+  (session.game.spare_patches(), "spare patch", "spare patches"),
+]
+  .filter(it => it.0 > 0)
+  .map(((count, one, many)) => count.with_noun(one, many))
+  .join(" + ")
+
+pub view StarRow(count: Stars) {
+  <span class="stars" role="img" aria-label={count.with_noun("star", "stars")}>
+    for place in 1..=3 {
+      <span class.earned={place <= count}><Icon name={icons.star}/></span>
+    }
+  </span>
+}

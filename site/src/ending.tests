@@ -1,0 +1,77 @@
+import test_tabs { css, role, wait }
+import ./grid { pixel_at }
+import ./player {
+  board, click, color_of, draw_dam, gap, in_cap, in_sky, in_stalk, ink, notebook, open_toadstool,
+  paper, patch, pour, trial_paint,
+}
+
+with test_tabs
+
+const sky_blue = "#cdeaf7"
+const cap_red = "#e8483f"
+
+test "patching the gap wins, and the picture colors itself" {
+  tab = open_toadstool()
+  expect tab.is_disabled("Color it in")
+  pour(tab, in_cap)
+  patch(tab, gap)
+  tab.click("Color it in")
+  wait(2s)
+  expect tab.has_text(css(".ending"), "You scored 1, which is 6 under par.")
+  expect tab.is_visible(role(:img, "3 stars"))
+  expect [in_sky, in_cap, gap].map(pixel => color_of(tab, pixel)) == [sky_blue, cap_red, ink]
+}
+
+test "a patch beside the gap wins too, and spills and spare patches are counted" {
+  tab = open_toadstool()
+  patch(tab, pixel_at(21, 4))
+  tab.click("Color it in")
+  wait(2s)
+  patch(tab, pixel_at(22, 3))
+  tab.click("Color it in")
+  wait(2s)
+  expect tab.is_visible("1 spill + 1 spare patch")
+  expect tab.texts(css("dd")) == ["1", "2", "7"]
+  expect color_of(tab, gap) == cap_red
+}
+
+test "a spill says that it still leaks, shows nothing more, and is only charged once" {
+  tab = open_toadstool()
+  draw_dam(tab, gap, gap)
+  patch(tab, pixel_at(21, 4))
+  tab.click("Color it in")
+  expect tab.is_visible("Still leaking!")
+  tab.click("Color it in")
+  wait(2s)
+  expect not tab.is_visible("Still leaking!") and tab.is_visible("These patches still leak.")
+  expect tab.texts(css("dd")) == ["1", "1", "7"] and color_of(tab, in_cap) == paper
+  patch(tab, pixel_at(21, 4))
+  expect not tab.is_visible("These patches still leak.")
+}
+
+test "giving up asks first, and then shows the gap and the flood" {
+  tab = open_toadstool()
+  tab.click("Give up")
+  tab.click("Keep looking")
+  expect color_of(tab, gap) == ink
+  tab.click("Give up")
+  tab.click("Show me")
+  wait(2s)
+  expect tab.name_of(board()) == "Toadstool, with gaps at (23, 5)"
+  expect color_of(tab, gap) == sky_blue and color_of(tab, in_cap) == sky_blue
+  click(tab, in_stalk)
+  expect notebook(tab).is_empty()
+}
+
+test "afterward, a pour plays back through the real drawing" {
+  tab = open_toadstool()
+  pour(tab, in_cap)
+  patch(tab, gap)
+  tab.click("Color it in")
+  tab.click(css(".notebook button"))
+  wait(3s)
+  expect [gap, in_sky, in_stalk].map(it => color_of(tab, it)) == [trial_paint, trial_paint, paper]
+  click(tab, in_sky)
+  wait(1s)
+  expect color_of(tab, in_cap) == cap_red
+}
