@@ -1,15 +1,16 @@
 import test_tabs { css, wait }
 import ./grid { pixel_at }
 import ./player {
-  board, click, color_of, drag, gap, in_cap, in_sky, in_stalk, ink, notebook, open_toadstool, paper,
-  point_at, touch, trial_paint,
+  board, click, color_of, dot, drag, gap, in_cap, in_sky, in_stalk, ink, notebook, open_toadstool,
+  paper, point_at, touch, trial_paint,
 }
 
 with test_tabs
 
 test "the board shows the outline and the size of each room" {
   tab = open_toadstool()
-  expect color_of(tab, pixel_at(16, 4)) == ink and color_of(tab, gap) == ink
+  expect color_of(tab, pixel_at(16, 4)) == dot and color_of(tab, gap) == dot
+  expect color_of(tab, pixel_at(17, 26)) == ink
   expect color_of(tab, pixel_at(15, 4)) == paper
   expect tab.name_of(board()) == "Toadstool, with areas of 692, 281, 32, 21, 20, 126, 230"
   expect tab.texts(css("dd")) == ["1", "0", "7"]
@@ -24,6 +25,7 @@ test "a pour in a sound room fills just that room" {
 
 test "a leak shows in the number, and not on the board" {
   tab = open_toadstool()
+  tab.click("Do the sums for me")
   click(tab, in_cap)
   expect tab.texts(css(".area strong")) == ["{281 + 1 + 692}"]
   expect tab.is_visible("The cap holds 281, so 693 leaked out.")

@@ -1,8 +1,8 @@
 import test_tabs { css, role, wait }
 import ./grid { pixel_at }
 import ./player {
-  board, click, color_of, draw_dam, gap, in_cap, in_sky, in_stalk, ink, notebook, open_toadstool,
-  paper, patch, pour, trial_paint,
+  board, click, color_of, dot, draw_dam, gap, in_cap, in_sky, in_stalk, ink, notebook,
+  open_toadstool, paper, patch, pour, trial_paint,
 }
 
 with test_tabs
@@ -53,7 +53,7 @@ test "giving up asks first, and then shows the gap and the flood" {
   tab = open_toadstool()
   tab.click("Give up")
   tab.click("Keep looking")
-  expect color_of(tab, gap) == ink
+  expect color_of(tab, gap) == dot
   tab.click("Give up")
   tab.click("Show me")
   wait(2s)

@@ -9,6 +9,7 @@ type Pen = CanvasRenderingContext2D
 
 const paper = "#fffdf7"
 const ink = "#26223d"
+const pencil = "#b9b4d6"
 const blue = "#1f6fe0"
 const amber = "#f2a516"
 const green = "#12a06c"
@@ -25,8 +26,10 @@ pub fn paint(canvas: HTMLCanvasElement, scene: Scene) {
   draw_ruling(pen)
   fill_pixels(pen, scene.dams, amber)
   fill_pixels(pen, scene.ink, ink)
+  fill_pixels(pen, scene.doubts, pencil, inset: 0.37)
+  fill_pixels(pen, scene.leads, pink)
 
-  // Where a dam crosses the outline, some ink still shows round it.
+  // Where a dam crosses the outline, some ink or pink still shows round it.
   fill_pixels(pen, scene.dams, amber, inset: 0.14)
   for patch in scene.patches { draw_patch(pen, patch) }
   if scene.spot is some(spot) { draw_spot(pen, spot) }

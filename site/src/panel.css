@@ -1,4 +1,10 @@
 aside { display: flex; flex-direction: column; gap: 0.75rem; min-height: 0 }
+
+/* Beside the board, the panel is just as tall, and a long notebook scrolls inside it. */
+@media (width >= 56rem) {
+  aside { align-self: stretch; contain: size }
+}
+
 p, h2, dl, dd { margin: 0 }
 
 header { display: flex; align-items: center; justify-content: space-between; gap: 1rem }
@@ -20,6 +26,23 @@ dd { font-size: 1.25rem; font-weight: 800; line-height: 1.1; font-variant-numeri
 }
 
 .area.leak strong, .outcome.leak { color: var(--lead-text) }
+
+.workings { margin: 0; padding: 0; list-style: none; font-weight: 600 }
+.workings li { margin: 0 }
+
+.coach {
+  display: flex;
+  gap: 0.6rem;
+  margin-top: 0.75rem;
+  padding: 0.7rem 1rem;
+  border-radius: var(--radius);
+  background: light-dark(#ffe9b0, #40361c);
+}
+
+.coach.spilled { background: light-dark(#ffd9e8, #4d1d33) }
+.coach :global(svg) { flex: none; margin-top: 0.15rem }
+
+footer { display: flex; align-items: center; justify-content: space-between; margin-top: auto }
 
 .notebook { margin: 0; padding: 2px; list-style: none; overflow-y: auto }
 .notebook li { margin: 0 }

@@ -1,7 +1,9 @@
 // What's beside the board: the score, the latest pour and the notebook.
+import icons { Icon }
+import ./coach
 import ./ending { Ending }
 import ./flow
-import ./report { Report, report_on }
+import ./report { Report, report_on, workings }
 import ./session
 
 live reports = session.pours.map(pour => report_on(session.drawing, pour))
@@ -14,29 +16,57 @@ pub view Panel() {
     </div>
     <Notebook/>
     if session.is_playing {
-      <footer><button class="ghost small" on.click={session.give_up()}>"Give up"</button></footer>
+      <footer>
+        <label>
+          <input
+            type="checkbox"
+            role="switch"
+            checked={session.does_sums}
+            on.change={session.set_does_sums(checked)}
+          />
+          "Do the sums for me"
+        </label>
+        <button class="ghost small" on.click={session.give_up()}>"Give up"</button>
+      </footer>
     }
   </aside>
 }
 
 view Latest() {
+  live index = session.shown_pour else @reports.size - 1
+
   <section class="card readout">
-    if session.has_spilled {
-      <p>
-        <strong>"These patches still leak. "</strong>
-        "Paint gets from one room to another somewhere. Dams don't count when you color it in."
-      </p>
-    }
-    if @reports.get(session.shown_pour else @reports.size - 1) is some(report) {
+    if @reports.get(@index) is some(report) {
       <Readout report={report}/>
+      if report.has_leaked() { <Workings index={@index}/> }
     } else {
       <p>
         "This outline looks closed, but the real one lacks "
         <strong>{session.picture.gap_count.with_noun("pixel", "pixels")}</strong>
-        ". Paint will find the way through, and all that you'll see is how much it filled."
+        ". Paint will find the way through, and all that you'll learn is how much it filled."
       </p>
     }
   </section>
+  <p class="coach" class.spilled={session.has_spilled}>
+    if session.has_spilled {
+      <Icon name={icons.droplets}/>
+      <span>
+        <strong>"These patches still leak. "</strong>
+        "Dams don't count when you color it in. Pour with the patches on to see which of them hold."
+      </span>
+    } else {
+      <Icon name={icons.lightbulb}/>
+      <span>{coach.advice(session.game, session.clues)}</span>
+    }
+  </p>
+}
+
+view Workings(index: Int) {
+  if session.clues is some(clues) and session.pours.get(index) is some(pour) {
+    <ul class="workings">
+      for line in workings(session.drawing, clues.read(pour)) { <li>{line}</li> }
+    </ul>
+  }
 }
 
 view Scoreboard() {

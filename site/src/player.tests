@@ -16,6 +16,8 @@ pub const in_stalk = pixel_at(20, 24)
 
 pub const paper = "#fffdf7"
 pub const ink = "#26223d"
+pub const dot = "#b9b4d6"
+pub const pink = "#f0327f"
 pub const amber = "#f2a516"
 pub const trial_paint = "#7cc4ff"
 

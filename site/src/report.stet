@@ -1,7 +1,9 @@
 // Puts a pour into words.
+import ./clues { Reading }
 import ./drawing { Drawing }
 import ./flood { fill }
 import ./game { Pour }
+import ./sums { Sum }
 
 // `size` is how much the basin would hold if it had no gap.
 pub data Report { basin: Text, size: Size, area: Size }
@@ -20,4 +22,38 @@ pub fn Report.verdict(self) -> Text {
   } else {
     "{subject} holds exactly that, so nothing leaked."
   }
+}
+
+const max_sums_shown = 2
+
+// The sums that fit a leak, a line at a time, such as "= 281 + 692 (sky) + 1 gap".
+pub fn workings(drawing: Drawing, reading: Reading) -> List<Text> {
+  sums = reading.sums else return ["There are too many ways to make that number to try them all."]
+  var ways = List<Text>()
+  for sum in sums.sorted_by(it => it.doors.size) {
+    way = spell_out(drawing, reading, sum)
+    if not ways.has(way) { ways.push(way) }
+  }
+
+  var lines = List<Text>()
+  for at, way in ways[..min(ways.size, max_sums_shown)] {
+    lines.push(if at == 0 { "= {way}" } else { "or {way}" })
+  }
+
+  if ways.size > max_sums_shown {
+    lines.push("or {(ways.size - max_sums_shown).with_noun("other sum", "other sums")}")
+  }
+
+  lines
+}
+
+fn spell_out(drawing: Drawing, reading: Reading, sum: Sum) -> Text {
+  var terms: List<Text> = ["{reading.basins.size_of(sum.basins[0])}"]
+  for basin in sum.basins[1..].sorted() {
+    pixels = reading.basins.members[basin]
+    terms.push("{pixels.size} ({drawing.name_of(pixels)})")
+  }
+
+  terms.push(sum.doors.size.with_noun("gap", "gaps"))
+  terms.join(" + ")
 }

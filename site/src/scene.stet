@@ -8,6 +8,8 @@ pub data Wash { color: Text, pixels: List<Pixel> }
 pub data Scene {
   washes: List<Wash> = [],
   ink: List<Pixel>,
+  doubts: List<Pixel> = [],
+  leads: List<Pixel> = [],
   dams: List<Pixel> = [],
   patches: List<Pixel> = [],
   labels: List<Label> = [],

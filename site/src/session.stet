@@ -2,6 +2,7 @@
 import router
 import extra/undo
 import widgets/dialog
+import ./clues { Clues, deduce }
 import ./deal { Deal, seed_count }
 import ./flow
 import ./gallery { Picture }
@@ -17,9 +18,18 @@ var history = undo.History<Marks>.new()
 // The pour whose paint is on the board.
 pub var shown_pour: Size? = none
 
+pub var does_sums = true
+
 pub live picture = @deal.picture
 pub live drawing = @picture.drawing()
 pub live pours = @game.pours
+
+pub live clues: Clues? = if @does_sums {
+  deduce(@drawing.rooms, @picture.gap_count, @pours)
+} else {
+  none
+}
+
 pub live is_playing = @game.status == :playing
 pub live has_spilled = @is_playing and @game.spills.has(@game.marks.patches)
 pub live can_color_in = @is_playing and not @game.marks.patches.is_empty()
@@ -92,3 +102,5 @@ fn set_marks(marks: Marks) {
   @game.play(:mark(marks))
   @shown_pour = none
 }
+
+pub fn set_does_sums(is_on: Bool) { @does_sums = is_on }

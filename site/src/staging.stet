@@ -54,10 +54,13 @@ fn during_the_game() -> Scene {
   Scene {
     washes,
     ink: pixels_in(@outline),
+    doubts: session.clues?.possible else [],
+    leads: session.clues?.leads.flat_map(lead => lead) else [],
     dams: @marks.dam_pixels(),
     patches: @marks.patches,
     labels: labels_for(@basins),
     spot: @shown_pour?.spot,
+    rings: session.clues?.found() else [],
   }
 }
 

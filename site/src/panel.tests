@@ -1,0 +1,52 @@
+import test_tabs { BrowserTab, css }
+import ./grid { pixel_at }
+import ./player {
+  color_of, dot, draw_dam, gap, in_cap, in_sky, in_stalk, ink, open_deal, open_toadstool, patch,
+  pink, pour,
+}
+
+with test_tabs
+
+const on_stalk = pixel_at(14, 25)
+const on_left_of_cap = pixel_at(4, 16)
+
+fn tip(tab: BrowserTab) -> Text { tab.texts(css(".coach")).join("") }
+
+test "a room that holds loses the dots on its walls" {
+  tab = open_toadstool()
+  expect color_of(tab, on_stalk) == dot
+  pour(tab, in_stalk)
+  expect color_of(tab, on_stalk) == ink and color_of(tab, gap) == dot
+  expect tip(tab).starts_with("Only the pixels with a dot")
+}
+
+test "following the tips goes from a leak to a win" {
+  set_time_limit(120s)
+  tab = open_toadstool()
+  pour(tab, in_cap)
+  expect tab.texts(css(".workings li")) == ["= 281 + 692 (sky) + 1 gap"]
+  expect [gap, on_left_of_cap, on_stalk].map(pixel => color_of(tab, pixel)) == [pink, pink, ink]
+
+  // These leave three pixels of the cap's top open to the pocket between them.
+  for x in [19, 23] { draw_dam(tab, pixel_at(x, 0), pixel_at(x, 4)) }
+  pour(tab, pixel_at(21, 1))
+  expect tip(tab).starts_with("There's a gap among the 3 pink pixels.")
+  expect color_of(tab, on_left_of_cap) == ink
+
+  draw_dam(tab, pixel_at(20, 4), pixel_at(21, 4))
+  pour(tab, pixel_at(21, 1))
+  expect tip(tab).starts_with("You've pinned a gap down to one pixel")
+  patch(tab, gap)
+  expect tip(tab) == "Every gap is patched. Color it in!"
+  tab.click("Color it in")
+  expect tab.is_visible("Watertight!") and tab.is_visible("3 pours")
+}
+
+test "with the sums turned off, there's only the number" {
+  tab = open_toadstool()
+  pour(tab, in_cap)
+  expect tab.count(css(".workings li")) == 1
+  tab.click("Do the sums for me")
+  expect tab.count(css(".workings li")) == 0 and color_of(tab, gap) == ink
+  expect tip(tab).starts_with("What leaked is the size of the rooms")
+}
