@@ -1,5 +1,6 @@
 // What's said when a game is over.
 import icons { Icon }
+import ./dealer
 import ./session
 import ./stars { Stars, against_par, stars_for }
 
@@ -23,6 +24,9 @@ pub view Ending() {
         " Choose a pour below to watch where its paint really went."
       }
     </p>
+    <div class="row">
+      <button on.click={dealer.deal_again()}>"New gaps"</button>
+    </div>
   </section>
 }
 

@@ -1,4 +1,5 @@
 // The pictures to play, from the easiest to the hardest.
+import json { Json }
 import ./drawing { Drawing }
 
 // Par is about what it costs to find the gaps by halving each suspect wall.
@@ -12,6 +13,8 @@ pub table Picture | title: Str  | gap_count: Size | par: Int {
   owl             | "Owl"       | 3               | 18
   rocket          | "Rocket"    | 4               | 22
 }
+
+pub Picture is Json
 
 const toadstool_file: Str = embed "pictures/toadstool.txt"
 const sailboat_file: Str = embed "pictures/sailboat.txt"

@@ -1,4 +1,5 @@
 // One attempt at a puzzle.
+import json { Json }
 import ./flood { fill, true_area }
 import ./grid { Mask, Pixel }
 import ./marks { Marks }
@@ -11,6 +12,7 @@ pub data Pour { spot: Pixel, marks: Marks, area: Size }
 pub type Status = playing | won | given_up
 
 pub type Move = mark(Marks) | pour(Pixel) | color_in | give_up
+pub Move is Json
 
 // `spills` has the patches of each attempt to color the picture in that still leaked.
 pub type Game {

@@ -1,8 +1,10 @@
 // What the player puts on top of the drawing. Both dams and patches stop trial paint, but only
 // patches are there when the picture is colored in.
+import json { Json }
 import ./grid { Mask, Pixel, column, empty_mask, pixel_at, row }
 
 pub data Dam { from: Pixel, to: Pixel }
+pub Dam is Json
 
 // A straight line, whose pixels meet at least at their corners. That's enough to hold paint.
 pub fn Dam.pixels(self) -> List<Pixel> {
@@ -21,6 +23,7 @@ pub fn Dam.pixels(self) -> List<Pixel> {
 fn nearest(top: Int, bottom: Int) -> Int { (2 * top + bottom).floor_div(2 * bottom) }
 
 pub data Marks { dams: List<Dam> = [], patches: List<Pixel> = [] }
+pub Marks is Json
 
 pub fn Marks.patch_mask(self) -> Mask {
   claim every pixel: Pixel { result[pixel] == @patches.has(pixel) }

@@ -1,6 +1,7 @@
 // What's beside the board: the score, the latest pour and the notebook.
 import icons { Icon }
 import ./coach
+import ./dealer
 import ./ending { Ending }
 import ./flow
 import ./report { Report, report_on, workings }
@@ -26,7 +27,10 @@ pub view Panel() {
           />
           "Do the sums for me"
         </label>
-        <button class="ghost small" on.click={session.give_up()}>"Give up"</button>
+        <span>
+          <button class="ghost small" on.click={dealer.deal_again()}>"New gaps"</button>
+          <button class="ghost small" on.click={dealer.give_up()}>"Give up"</button>
+        </span>
       </footer>
     }
   </aside>

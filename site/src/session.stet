@@ -1,16 +1,21 @@
-// The game that's being played.
-import router
+// The game that's being played, which is saved after every move.
+import storage
 import extra/undo
-import widgets/dialog
+import ./album { Album, Attempt }
 import ./clues { Clues, deduce }
-import ./deal { Deal, seed_count }
+import ./deal { Deal, Seed, seed_count }
 import ./flow
 import ./gallery { Picture }
+import ./game { Move }
 import ./grid { Pixel }
 import ./marks { Dam, Marks }
 
-pub var deal = linked_deal() else random_deal(:toadstool)
-pub var game = @deal.start()
+live saved = storage.slot("one-missing-pixel", Album {}, on.outside_change: follow_other_tab())
+pub live album = @saved.value
+
+pub var picture = @album.current
+var attempt = attempt_at(@picture)
+pub var game = @attempt.replay(@picture)
 
 // Only dams and patches can be undone, since what a pour showed can't be forgotten.
 var history = undo.History<Marks>.new()
@@ -18,11 +23,10 @@ var history = undo.History<Marks>.new()
 // The pour whose paint is on the board.
 pub var shown_pour: Size? = none
 
-pub var does_sums = true
-
-pub live picture = @deal.picture
+pub live deal = Deal { picture: @picture, seed: @attempt.seed }
 pub live drawing = @picture.drawing()
 pub live pours = @game.pours
+pub live does_sums = @album.does_sums
 
 pub live clues: Clues? = if @does_sums {
   deduce(@drawing.rooms, @picture.gap_count, @pours)
@@ -36,14 +40,57 @@ pub live can_color_in = @is_playing and not @game.marks.patches.is_empty()
 pub live can_undo = @is_playing and @history.can_undo()
 pub live can_clear_dams = @is_playing and not @game.marks.dams.is_empty()
 
-fn linked_deal() -> Deal? {
-  Deal.parse(try router.query("picture"), try router.query("seed"))
+pub fn random_seed() -> Seed { Random.below(seed_count) }
+
+fn attempt_at(chosen: Picture) -> Attempt {
+  @album.attempts.get(chosen) else Attempt { seed: random_seed() }
 }
 
-fn random_deal(picture: Picture) -> Deal { Deal { picture, seed: Random.below(seed_count) } }
+// Goes back to a picture as it was left, or begins it.
+pub fn open(chosen: Picture) {
+  load(chosen, attempt_at(chosen))
+  save()
+}
+
+pub fn start(fresh: Deal) {
+  load(fresh.picture, Attempt { seed: fresh.seed })
+  save()
+}
+
+fn load(chosen: Picture, loaded: Attempt) {
+  @picture = chosen
+  @attempt = loaded
+  @game = loaded.replay(chosen)
+  @history.clear()
+  @shown_pour = none
+  spill.stop()
+}
+
+// Two tabs on the same picture play the same game, so that neither undoes the other's moves.
+fn follow_other_tab() {
+  if @saved.value.attempts.get(@picture) is some(theirs) and theirs != @attempt {
+    load(@picture, theirs)
+  }
+}
+
+fn save() {
+  (chosen, latest) = (@picture, @attempt)
+  won_with = if @game.status == :won { some(@game.score()) } else { none }
+  @saved.change(it => it.keep(chosen, latest, won_with))
+}
+
+fn play(move: Move) {
+  before = copy @game
+  @game.play(move)
+  if @game == before { return }
+  @attempt.add(move)
+  save()
+}
+
+pub fn set_does_sums(is_on: Bool) { @saved.change(it => it.does_sums = is_on) }
 
 pub fn pour(spot: Pixel) {
-  @game.play(:pour(spot))
+  play(:pour(spot))
   if @game.same_pour(spot) is some(index) { show_pour(index) }
 }
 
@@ -60,7 +107,7 @@ pub fn show_colors() {
 }
 
 pub fn color_in() {
-  @game.play(:color_in)
+  play(:color_in)
   if @is_playing { spill() } else { show_colors() }
 }
 
@@ -71,14 +118,9 @@ pub action spill() {
   await sleep(1400ms)
 }
 
-pub action give_up() {
-  skip if running
-
-  detail = "You'll see where the gaps were, and this game will be over."
-  if await dialog.confirm("Give up?", detail: detail, accept: "Show me", decline: "Keep looking") {
-    @game.play(:give_up)
-    show_colors()
-  }
+pub fn give_up() {
+  play(:give_up)
+  show_colors()
 }
 
 pub fn draw_dam(dam: Dam) { change_marks(marks => marks.draw_dam(dam)) }
@@ -99,8 +141,6 @@ fn change_marks(change: fn(edit Marks)) {
 }
 
 fn set_marks(marks: Marks) {
-  @game.play(:mark(marks))
+  play(:mark(marks))
   @shown_pour = none
 }
-
-pub fn set_does_sums(is_on: Bool) { @does_sums = is_on }

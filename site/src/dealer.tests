@@ -1,0 +1,76 @@
+import test_tabs { css, open_blank_tab, open_tab, wait }
+import ./grid { pixel_at }
+import ./player {
+  amber, color_of, draw_dam, gap, in_cap, in_stalk, notebook, open_toadstool, patch, pour,
+}
+
+with test_tabs
+
+const leak = "1 cap 281 → 974 +693"
+
+test "a reload keeps the pours, the dams, the patches and the gaps" {
+  tab = open_toadstool()
+  pour(tab, in_cap)
+  draw_dam(tab, pixel_at(1, 1), pixel_at(5, 1))
+  patch(tab, gap)
+  tab.click("Do the sums for me")
+  tab.reload()
+  expect tab.address() == "/" and notebook(tab) == [leak]
+  expect color_of(tab, pixel_at(3, 1)) == amber and not tab.is_checked("Do the sums for me")
+  tab.click("Color it in")
+  tab.reload()
+  expect tab.is_visible("Watertight!")
+}
+
+test "new gaps ask first if there are pours to lose" {
+  tab = open_toadstool()
+  pour(tab, in_cap)
+  tab.click("New gaps")
+  tab.click("Keep playing")
+  expect notebook(tab) == [leak]
+  tab.click("New gaps")
+  tab.click("Start over")
+  expect notebook(tab).is_empty()
+  tab.click("Give up")
+  tab.click("Show me")
+  expect tab.name_of(css("#board")) != "Toadstool, with gaps at (23, 5)"
+}
+
+test "a link resumes its own game, and asks before it replaces another" {
+  tab = open_toadstool()
+  pour(tab, in_cap)
+  tab.visit("/?picture=toadstool&seed=5")
+  expect notebook(tab) == [leak] and tab.count(css("dialog")) == 0
+  tab.visit("/?picture=toadstool&seed=6")
+  tab.click("Start over")
+  expect notebook(tab).is_empty()
+}
+
+test "a broken link or a damaged save gives a new game" {
+  tab = open_blank_tab()
+  tab.store(
+    :local,
+    "one-missing-pixel",
+    `{"attempts":[["toadstool",{"seed":5,"moves":[{"pour":9999}]}]]}`,
+  )
+  tab.visit("/?picture=owl&seed=-1")
+  expect tab.texts(css("aside h2")) == ["Toadstool"] and notebook(tab).is_empty()
+}
+
+test "two tabs on one picture play the same game" {
+  first = open_toadstool()
+  second = open_tab("/")
+  pour(first, in_cap)
+  pour(second, in_stalk)
+  wait(1s)
+  expect notebook(first) == ["2 stalk 126 → 126 held", leak]
+  expect notebook(second) == notebook(first)
+}
+
+test "the game goes on when nothing can be saved" {
+  tab = open_toadstool()
+  tab.set_storage_full(true)
+  pour(tab, in_cap)
+  pour(tab, in_stalk)
+  expect notebook(tab).size == 2
+}
