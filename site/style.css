@@ -21,3 +21,6 @@
 }
 
 body { background: none }
+
+/* At the bottom, a toast would cover the panel's buttons. */
+.toasts { --toasts-inset: 3.25rem 1rem auto auto }

@@ -45,3 +45,9 @@ pub fn Album.keep(edit self, picture: Picture, attempt: Attempt, won_with: Int?)
     @best_scores[picture] = min(score, @best_scores.get(picture) else score)
   }
 }
+
+// The next picture that hasn't been won yet, going round to the start if need be.
+pub fn Album.next_to_win(self, after: Picture) -> Picture? {
+  later = Picture.all[Int(after) + 1..] + Picture.all[..Int(after)]
+  later.first_where(picture => not @best_scores.has(picture))
+}

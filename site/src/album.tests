@@ -21,3 +21,11 @@ test "the best score is the lowest of the wins" {
 
   expect album.best_scores.get(:owl) == 6 and album.best_scores.size == 1
 }
+
+test "the next picture skips those that are won, and there's none once they all are" {
+  var album = Album {}
+  album.keep(:toadstool, Attempt { seed: 1 }, 5)
+  expect album.next_to_win(:rocket) == :sailboat
+  for picture in Picture.all { album.keep(picture, Attempt { seed: 1 }, 5) }
+  expect album.next_to_win(:owl) is none
+}

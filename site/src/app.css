@@ -1,9 +1,9 @@
 main {
   display: grid;
-  grid-template-columns: minmax(0, var(--board-size)) minmax(19rem, 24rem);
+  grid-template-columns: auto minmax(0, var(--board-size)) minmax(19rem, 24rem);
   justify-content: center;
   align-items: start;
-  gap: 0.75rem 1.5rem;
+  gap: 0.75rem 1.25rem;
   padding: 0.75rem 1rem;
 }
 
@@ -15,9 +15,9 @@ header {
 }
 
 header img { width: 2rem; border-radius: 0 }
-h1 { margin: 0; font-size: 1.5rem; font-weight: 800; white-space: nowrap }
+h1 { flex: 1; margin: 0; font-size: 1.5rem; font-weight: 800; white-space: nowrap }
 
-.easel { display: grid; gap: 0.6rem }
+#easel { position: relative; display: grid; gap: 0.6rem }
 
 @media (width < 56rem) {
   main { grid-template-columns: minmax(0, 40rem); padding: 0.5rem }

@@ -9,6 +9,8 @@ pub type Seed = Int where 0 <= it < seed_count
 
 pub data Deal { picture: Picture, seed: Seed }
 
+pub fn Deal.query(self) -> Text { "?picture={@picture.name}&seed={@seed}" }
+
 // Reads the parts of a link such as "?picture=owl&seed=7".
 pub fn Deal.parse(picture: Str, seed: Str) -> Deal? {
   Deal { picture: try Picture.from_name(picture), seed: try Seed.of(try seed.to_int()) }

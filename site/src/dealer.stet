@@ -1,6 +1,8 @@
 // Beginning and ending games, which means asking first if some work would be lost.
+import browser
 import router
 import widgets/dialog
+import widgets/toasts
 import ./deal { Deal }
 import ./gallery { Picture }
 import ./hand
@@ -9,6 +11,9 @@ import ./session
 pub fn open(picture: Picture) {
   session.open(picture)
   hand.pick(:pour)
+
+  // On a phone, the pictures are far below the board.
+  Window.scroll_into_view("easel")
 }
 
 pub action deal_again() {
@@ -23,6 +28,17 @@ pub action give_up() {
   detail = "You'll see where the gaps were, and this game will be over."
   if await dialog.confirm("Give up?", detail: detail, accept: "Show me", decline: "Keep looking") {
     session.give_up()
+  }
+}
+
+pub action share() {
+  skip if running
+
+  link = "{window.location.origin}/{session.deal.query()}"
+  if await Clipboard.write(link) {
+    toasts.show("Link copied. Whoever opens it gets the same gaps as you.", kind: :success)
+  } else {
+    toasts.show("This browser wouldn't copy the link, which is {link}", duration: 30s)
   }
 }
 

@@ -15,6 +15,9 @@ pub view Ending() {
       <p>
         "You scored {@score}, which is {against_par(@score, @par)}." <small>{@breakdown}</small>
       </p>
+      if session.album.next_to_win(session.picture) is none {
+        <p><strong>"That's every picture colored in."</strong></p>
+      }
     } else {
       <h2>"Here's where it leaked"</h2>
     }
@@ -26,6 +29,9 @@ pub view Ending() {
     </p>
     <div class="row">
       <button on.click={dealer.deal_again()}>"New gaps"</button>
+      if session.album.next_to_win(session.picture) is some(next) {
+        <button class="primary" on.click={dealer.open(next)}>"Next picture"</button>
+      }
     </div>
   </section>
 }

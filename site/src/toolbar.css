@@ -17,4 +17,7 @@
 @media (width < 36rem) {
   .tools { flex: 1 }
   .tools button { flex: 1; padding-inline: 0.5rem }
+
+  /* There's no space for this beside the tools, so it goes under the board, beside the caption. */
+  .finish { position: absolute; inset: auto 0 0 auto }
 }

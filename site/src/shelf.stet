@@ -1,0 +1,51 @@
+// The row of pictures to choose from. Each is an outline until it has been won.
+import browser
+import ./coloring
+import ./dealer
+import ./ending { StarRow }
+import ./gallery { Picture }
+import ./grid { pixels_in, side }
+import ./painter
+import ./scene { Scene }
+import ./session
+import ./stars { stars_for }
+
+pub view Shelf() {
+  <nav aria-label="Pictures">
+    for picture in Picture.all {
+      <Thumbnail picture={picture} best={session.album.best_scores.get(picture)}/>
+    }
+  </nav>
+}
+
+view Thumbnail(picture: Picture, best: Int?) {
+  live gaps = picture.gap_count.with_noun("gap", "gaps")
+  live record = if best is some(score) { ", best score {score}" } else { "" }
+
+  <button
+    class="plain"
+    aria-label={picture.title}
+    aria-current={if session.picture == picture { "true" }}
+    data-tip="{picture.title}: {@gaps}{@record}"
+    on.click={dealer.open(picture)}
+  >
+    <canvas
+      key={best is none}
+      width={side * 4}
+      height={side * 4}
+      aria-hidden="true"
+      on.mount={painter.paint(element, thumbnail(picture, best is not none))}
+    ></canvas>
+    if best is some(score) {
+      <StarRow count={stars_for(score, picture.par)}/>
+    } else {
+      <small>{@gaps}</small>
+    }
+  </button>
+}
+
+fn thumbnail(picture: Picture, is_won: Bool) -> Scene {
+  drawing = picture.drawing()
+  washes = if is_won { coloring.color_in(drawing, drawing.rooms.walls) } else { [] }
+  Scene { washes, ink: pixels_in(drawing.rooms.walls) }
+}
