@@ -3,17 +3,16 @@
 @palette { color: #1f6fe0; gray: warm }
 
 :root {
-  background: light-dark(#f5efe3, #1b1926);
+  background: light-dark(#f5efe3, #0f0d0b);
   --radius: 10px;
   --font-heading: ui-rounded, "SF Pro Rounded", "Nunito", system-ui, sans-serif;
 
-  /* The board's own colors, which painter.stet has too. */
   --paper: #fffdf7;
   --ink: #26223d;
-  --paint: #7cc4ff;
-  --dam: #f2a516;
+  --pour: #7cc4ff;
+  --dam: #ffcb5c;
+  --patch: #6fe0b2;
   --lead: #f0327f;
-  --patch: #12a06c;
   --lead-text: light-dark(#c9145f, #ff7fb2);
 
   /* The board is as large as it can be while it and its tools fit in the window. */

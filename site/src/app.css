@@ -1,6 +1,6 @@
 main {
   display: grid;
-  grid-template-columns: auto minmax(0, var(--board-size)) minmax(19rem, 24rem);
+  grid-template-columns: 4.75rem minmax(0, var(--board-size)) minmax(19rem, 24rem);
   justify-content: center;
   align-items: start;
   gap: 0.75rem 1.25rem;
@@ -14,7 +14,7 @@ header {
   gap: 0.75rem;
 }
 
-header img { width: 2rem; border-radius: 0 }
+header img { width: 2.25rem; padding: 0.25rem; border-radius: 6px; background: var(--paper) }
 h1 { flex: 1; margin: 0; font-size: 1.5rem; font-weight: 800; white-space: nowrap }
 
 #easel { position: relative; display: grid; gap: 0.6rem }

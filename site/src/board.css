@@ -7,6 +7,8 @@
   box-shadow: 0 6px 0 rgb(38 34 61 / 0.14);
 }
 
+.frame:has(:focus-visible) { outline: 3px solid var(--primary-text); outline-offset: 2px }
+
 canvas { display: block; width: 100%; aspect-ratio: 1; cursor: crosshair; touch-action: none; user-select: none }
 
 /* A spill runs down over the whole board, so that it shows nothing about where the leak is. */

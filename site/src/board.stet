@@ -69,6 +69,21 @@ fn interrupt(event: PointerEvent) {
   hand.cancel()
 }
 
+fn hear_key(event: KeyEvent) {
+  if event.ctrl or event.alt or event.meta { return }
+  stride = if event.shift { 5 } else { 1 }
+  match event.key {
+    "ArrowLeft" => hand.step(-stride, 0)
+    "ArrowRight" => hand.step(stride, 0)
+    "ArrowUp" => hand.step(0, -stride)
+    "ArrowDown" => hand.step(0, stride)
+    "Enter" | " " => if not event.repeat { hand.tap() }
+    else => return
+  }
+
+  event.prevent_default()
+}
+
 pub view Board() {
   task repaint {
     restart on staging.current
@@ -82,8 +97,11 @@ pub view Board() {
       id="board"
       width={canvas_size}
       height={canvas_size}
-      role="img"
+      role="application"
+      tabindex="0"
       aria-label={@description}
+      on.keydown={hear_key(event)}
+      on.blur={hand.cancel()}
       on.pointerdown={press(event)}
       on.pointermove={move(event)}
       on.pointerup={lift(event)}

@@ -6,7 +6,7 @@ small { display: block; color: var(--muted-foreground) }
 .stars { display: flex; color: #c9c2b4 }
 .stars span { display: flex }
 .stars :global(svg) { width: 1em; height: 1em; fill: currentColor }
-.earned { color: var(--dam) }
+.earned { color: #f2a516 }
 .ending .stars { gap: 0.25rem; font-size: 2.25rem }
 
 @media (prefers-reduced-motion: no-preference) {

@@ -1,5 +1,5 @@
 // The tool that the player holds, what they're pointing at, and the gesture that's under way.
-import ./grid { Pixel }
+import ./grid { Pixel, column, pixel_at, row, side }
 import ./marks { Dam }
 import ./session
 
@@ -29,6 +29,22 @@ pub fn pick(chosen: Tool) {
 }
 
 pub fn point_at(pixel: Pixel?) { @cursor = pixel }
+
+// The first step only brings the cursor on, in the middle of the board.
+pub fn step(across: Int, down: Int) {
+  @cursor = if @cursor is some(from) {
+    pixel_at((column(from) + across).clamp(0, side - 1), (row(from) + down).clamp(0, side - 1))
+  } else {
+    pixel_at(side / 2, side / 2)
+  }
+}
+
+// A key does a whole gesture at once, except that a dam takes a press at each end.
+pub fn tap() {
+  is_first_end = @anchor is none
+  if is_first_end { press() }
+  if not is_first_end or @tool != :dam { release() }
+}
 
 pub fn press() {
   if session.is_playing { @anchor = @cursor } else { session.show_colors() }

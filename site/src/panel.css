@@ -42,6 +42,8 @@ dd { font-size: 1.25rem; font-weight: 800; line-height: 1.1; font-variant-numeri
 .coach.spilled { background: light-dark(#ffd9e8, #4d1d33) }
 .coach :global(svg) { flex: none; margin-top: 0.15rem }
 
+.primer { padding: 0.5rem 0.25rem; overflow-y: auto }
+
 footer { display: flex; align-items: center; justify-content: space-between; margin-top: auto }
 
 .notebook { margin: 0; padding: 2px; list-style: none; overflow-y: auto }

@@ -4,6 +4,7 @@ import ./coach
 import ./dealer
 import ./ending { Ending }
 import ./flow
+import ./help { Steps }
 import ./report { Report, report_on, workings }
 import ./session
 
@@ -15,6 +16,7 @@ pub view Panel() {
     <div role="status">
       if session.is_playing { <Latest/> } else { <Ending/> }
     </div>
+    if session.is_playing and session.pours.is_empty() { <div class="primer"><Steps/></div> }
     <Notebook/>
     if session.is_playing {
       <footer>

@@ -25,7 +25,7 @@ small { padding-block: 0.05rem; color: var(--muted-foreground); font-size: 0.7re
 
 @media (width >= 56rem) {
   nav {
-    --thumbnail: min(4.5rem, (var(--board-size) + 4rem) / 8 - 1.75rem);
+    --thumbnail: min(4rem, (var(--board-size) + 4rem) / 8 - 1.75rem);
     flex-direction: column;
     justify-content: space-between;
     align-self: stretch;

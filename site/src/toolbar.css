@@ -1,11 +1,11 @@
 .toolbar { display: flex; flex-wrap: wrap; align-items: center; gap: 0.5rem 0.25rem }
 .tools { display: flex; gap: 0.375rem; margin-inline-end: 0.25rem }
-.tools button { font-weight: 700 }
+.tools button { border: 1px solid var(--border); background: var(--card); font-weight: 700 }
 .finish { margin-inline-start: auto; font-weight: 700 }
 
-.tool-pour { --tool: var(--paint) }
-.tool-dam { --tool: #ffcb5c }
-.tool-patch { --tool: #6fe0b2 }
+.tool-pour { --tool: var(--pour) }
+.tool-dam { --tool: var(--dam) }
+.tool-patch { --tool: var(--patch) }
 
 .tools [aria-pressed="true"]:enabled {
   border-color: var(--ink);

@@ -1,0 +1,53 @@
+import test_tabs { BrowserTab, css, role }
+import ./grid { pixel_at }
+import ./player { board, notebook, open_toadstool, point_at, sizes }
+
+with test_tabs
+
+fn press_all(tab: BrowserTab, keys: Str) {
+  for key in keys.split(' ') { tab.press(key) }
+}
+
+test "a whole game can be played with the keys" {
+  tab = open_toadstool()
+  tab.focus(board())
+  press_all(tab, "up enter")
+  expect notebook(tab) == ["1 cap 281 → 974 +693"]
+  press_all(tab, "shift+up shift+up shift+up up right right 3 space")
+  expect tab.texts(css("output")) == ["patch (23, 5)"]
+  tab.press_in("Color it in", "enter")
+  expect tab.is_visible("Watertight!")
+}
+
+test "a dam takes a press at each end, and can be cleared and brought back" {
+  tab = open_toadstool()
+  tab.focus(board())
+  press_all(tab, "2 up enter right right enter right")
+  expect sizes(tab).starts_with("692, 278,")
+  tab.press("c")
+  expect sizes(tab).starts_with("692, 281,")
+  tab.press("ctrl+z")
+  expect sizes(tab).starts_with("692, 278,")
+}
+
+test "Escape, or a change of tool, drops a dam that's being dragged" {
+  tab = open_toadstool()
+  for key in ["escape", "1"] {
+    tab.press("2")
+    point_at(tab, pixel_at(1, 1))
+    tab.pointer_down()
+    point_at(tab, pixel_at(5, 1))
+    expect sizes(tab).starts_with("687,")
+    tab.press(key)
+    tab.pointer_up()
+    expect sizes(tab).starts_with("692,") and notebook(tab).is_empty()
+  }
+}
+
+test "the help opens and closes" {
+  tab = open_toadstool()
+  tab.press("?")
+  expect tab.is_visible(role(:dialog, "How to play"))
+  tab.click("Close")
+  expect not tab.is_visible(role(:dialog, "How to play"))
+}

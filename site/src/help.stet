@@ -1,0 +1,57 @@
+// How to play.
+import icons { Icon }
+import widgets/dialog
+import widgets/shortcuts
+import ./commands
+
+pub view Steps() {
+  <ol class="steps">
+    <li>
+      <span class="chip pour"><Icon name={icons.paint_bucket}/></span>
+      <span><b>"Pour"</b> " paint, and compare the number with the sizes written in the rooms."</span>
+    </li>
+    <li>
+      <span class="chip dam"><Icon name={icons.fence}/></span>
+      <span><b>"Dam"</b> " off part of a leaky wall, and pour again to see which part leaks."</span>
+    </li>
+    <li>
+      <span class="chip patch"><Icon name={icons.bandage}/></span>
+      <span><b>"Patch"</b> " each gap, and then color the picture in."</span>
+    </li>
+  </ol>
+}
+
+pub view Help(on.close) {
+  <dialog.Dialog class="help" aria-label="How to play" on.close={on.close()}>
+    <header>
+      <h2>"How to play"</h2>
+      <button class="ghost icon" aria-label="Close" on.click={on.close()}><Icon name={icons.x}/></button>
+    </header>
+    <Steps/>
+    <h3>"Paint and gaps"</h3>
+    <p>
+      "Paint crosses the edges of pixels, and never slips between corners. A gap is one pixel, which "
+      "fills like any other. So a room of 40 that leaks into a room of 12 gives 53. No two gaps share an edge, "
+      "and no two are between the same rooms."
+    </p>
+    <h3>"Score"</h3>
+    <p>
+      "Lower is better. Each pour costs 1, and so does each spill, which is coloring in while it still "
+      "leaks. You get one free patch for each gap, and spare ones cost 1. Dams are free. Par earns "
+      "three stars, and twice par earns two."
+    </p>
+    <h3>"Dots and pink"</h3>
+    <p>
+      "While the page does the sums, a dot marks each pixel that could still be a gap, and pink marks "
+      "where one has to be. It only knows the numbers that you do."
+    </p>
+    <h3>"How to beat par"</h3>
+    <p>
+      "Halving a wall works, but the number is exact, so it can tell you more than yes or no. Dam the "
+      "far side of the wall into pockets of different sizes, and one pour says which of them filled."
+    </p>
+    <h3>"Keys"</h3>
+    <p>"On the board, the arrows move, faster with Shift, and Enter or Space uses the tool. A dam takes a press at each end."</p>
+    <shortcuts.Sheet commands={commands.all}/>
+  </dialog.Dialog>
+}
