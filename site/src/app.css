@@ -17,7 +17,7 @@ header {
 header img { width: 2.25rem; padding: 0.25rem; border-radius: 6px; background: var(--paper) }
 h1 { flex: 1; margin: 0; font-size: 1.5rem; font-weight: 800; white-space: nowrap }
 
-#easel { position: relative; display: grid; gap: 0.6rem }
+#easel { container-type: inline-size; position: relative; display: grid; gap: 0.6rem }
 
 @media (width < 56rem) {
   main { grid-template-columns: minmax(0, 40rem); padding: 0.5rem }

@@ -75,3 +75,23 @@ test "an interrupted touch pours nothing, and a second finger is ignored" {
   tab.finger_up()
   expect notebook(tab) == ["1 stalk 126 → 126 held"]
 }
+
+test "on a phone, the page fits, and a loupe shows what's under a finger until it lifts" {
+  tab = open_toadstool()
+  tab.resize(360, 740)
+  expect not tab.overflows_horizontally(css("html"))
+  tab.click("Do the sums for me")
+  tab.click("Patch")
+  expect color_of(tab, pixel_at(7, 7)) == paper
+  touch(tab, gap)
+  expect color_of(tab, pixel_at(7, 7)) == ink
+  tab.finger_up()
+  expect color_of(tab, pixel_at(7, 7)) == paper
+}
+
+test "random clicks, keys and reloads never break the page" {
+  set_time_limit(180s)
+  tab = open_toadstool()
+  tab.run_random_steps(60)
+  expect tab.is_visible("One Missing Pixel")
+}

@@ -46,7 +46,7 @@ canvas { display: block; width: 100%; aspect-ratio: 1; cursor: crosshair; touch-
 
 output { white-space: nowrap; font-variant-numeric: tabular-nums }
 
-@media (width < 36rem) {
+@container (width < 31rem) {
   .caption { align-items: center; min-height: 2.75rem; padding-inline-end: 8.5rem; line-height: 1.2 }
   output { position: absolute; clip-path: inset(50%) }
 }

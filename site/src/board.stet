@@ -36,6 +36,9 @@ fn place(pixel: Pixel) -> Text { "({column(pixel) + 1}, {row(pixel) + 1})" }
 
 // The pointer that's down. Any other finger is ignored until it lifts.
 var pointer: Int? = none
+var is_finger = false
+
+live touched = if @is_finger and @pointer is not none { staging.current.cursor } else { none }
 
 // Off the board there's no pixel, except that a dam which is dragged there ends at the edge.
 fn pixel_under(event: PointerEvent) -> Pixel? {
@@ -49,6 +52,7 @@ fn coordinate(share: F64) -> Coordinate { (share * F64(side)).floor().to_int_cla
 fn press(event: PointerEvent) {
   if event.button != 0 or @pointer is not none { return }
   @pointer = event.id
+  @is_finger = event.touch
   hand.point_at(pixel_under(event))
   hand.press()
 }
@@ -86,10 +90,12 @@ fn hear_key(event: KeyEvent) {
 
 pub view Board() {
   task repaint {
-    restart on staging.current
+    restart on staging.current, @touched
 
     await next_draw()
-    painter.paint(document.element("canvas#board"), staging.current)
+    canvas = document.element("canvas#board")
+    painter.paint(canvas, staging.current)
+    if @touched is some(pixel) { painter.add_loupe(canvas, pixel) }
   }
 
   <div class="frame">

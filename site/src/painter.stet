@@ -38,6 +38,24 @@ pub fn paint(canvas: HTMLCanvasElement, scene: Scene) {
   if scene.cursor is some(cursor) { draw_cursor(pen, cursor) }
 }
 
+// How many pixels the loupe shows on each side of the one that's touched, and how large each is.
+const loupe_reach = 3.0
+const loupe_zoom = 2.0
+
+// Magnifies what's under a finger, in whichever top corner is further from it.
+pub fn add_loupe(canvas: HTMLCanvasElement, touched: Pixel) {
+  pen = canvas.get_context("2d") else return
+  scale = F64(canvas.width) / F64(side)
+  span = 2.0 * loupe_reach + 1.0
+  size = span * loupe_zoom
+  x = if column(touched) < side / 2 { F64(side) - size - 1.0 } else { 1.0 }
+  (from_x, from_y) = (left(touched) - loupe_reach, top(touched) - loupe_reach)
+
+  pen.fill_style = ink
+  pen.fill_rect(x - 0.3, 0.7, size + 0.6, size + 0.6)
+  pen.draw_image(canvas, from_x * scale, from_y * scale, span * scale, span * scale, x, 1.0, size, size)
+}
+
 fn left(pixel: Pixel) -> F64 { F64(column(pixel)) }
 
 fn top(pixel: Pixel) -> F64 { F64(row(pixel)) }

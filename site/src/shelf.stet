@@ -31,8 +31,8 @@ view Thumbnail(picture: Picture, best: Int?) {
   >
     <canvas
       key={best is none}
-      width={side * 4}
-      height={side * 4}
+      width={side * 3}
+      height={side * 3}
       aria-hidden="true"
       on.mount={painter.paint(element, thumbnail(picture, best is not none))}
     ></canvas>

@@ -14,7 +14,7 @@
   color: var(--ink);
 }
 
-@media (width < 36rem) {
+@container (width < 31rem) {
   .tools { flex: 1 }
   .tools button { flex: 1; padding-inline: 0.5rem }
 
