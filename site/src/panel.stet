@@ -70,7 +70,7 @@ view Latest() {
 view Workings(index: Int) {
   if session.clues is some(clues) and session.pours.get(index) is some(pour) {
     <ul class="workings">
-      for line in workings(session.drawing, clues.read(pour)) { <li>{line}</li> }
+      for line in workings(session.drawing, clues.read(pour), pour.area) { <li>{line}</li> }
     </ul>
   }
 }

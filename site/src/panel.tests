@@ -24,7 +24,7 @@ test "following the tips goes from a leak to a win" {
   set_time_limit(120s)
   tab = open_toadstool()
   pour(tab, in_cap)
-  expect tab.texts(css(".workings li")) == ["= 281 + 692 (sky) + 1 gap"]
+  expect tab.texts(css(".workings li")) == ["974 = 281 + 692 (sky) + 1 gap"]
   expect [gap, on_left_of_cap, on_stalk].map(pixel => color_of(tab, pixel)) == [pink, pink, ink]
 
   // These leave three pixels of the cap's top open to the pocket between them.

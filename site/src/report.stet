@@ -26,8 +26,8 @@ pub fn Report.verdict(self) -> Text {
 
 const max_sums_shown = 2
 
-// The sums that fit a leak, a line at a time, such as "= 281 + 692 (sky) + 1 gap".
-pub fn workings(drawing: Drawing, reading: Reading) -> List<Text> {
+// The sums that fit a leak, a line at a time, such as "974 = 281 + 692 (sky) + 1 gap".
+pub fn workings(drawing: Drawing, reading: Reading, area: Size) -> List<Text> {
   sums = reading.sums else return ["There are too many ways to make that number to try them all."]
   var ways = List<Text>()
   for sum in sums.sorted_by(it => it.doors.size) {
@@ -37,7 +37,7 @@ pub fn workings(drawing: Drawing, reading: Reading) -> List<Text> {
 
   var lines = List<Text>()
   for at, way in ways[..min(ways.size, max_sums_shown)] {
-    lines.push(if at == 0 { "= {way}" } else { "or {way}" })
+    lines.push(if at == 0 { "{area} = {way}" } else { "or {way}" })
   }
 
   if ways.size > max_sums_shown {
