@@ -8,7 +8,9 @@ pub view Steps() {
   <ol class="steps">
     <li>
       <span class="chip pour"><Icon name={icons.paint_bucket}/></span>
-      <span><b>"Pour"</b> " paint, and compare the number with the sizes written in the rooms."</span>
+      <span>
+        <b>"Pour"</b> " paint, and compare the number with the sizes written in the rooms."
+      </span>
     </li>
     <li>
       <span class="chip dam"><Icon name={icons.fence}/></span>
@@ -25,7 +27,9 @@ pub view Help(on.close) {
   <dialog.Dialog class="help" aria-label="How to play" on.close={on.close()}>
     <header>
       <h2>"How to play"</h2>
-      <button class="ghost icon" aria-label="Close" on.click={on.close()}><Icon name={icons.x}/></button>
+      <button class="ghost icon" aria-label="Close" on.click={on.close()}>
+        <Icon name={icons.x}/>
+      </button>
     </header>
     <Steps/>
     <h3>"Paint and gaps"</h3>
@@ -51,7 +55,9 @@ pub view Help(on.close) {
       "far side of the wall into pockets of different sizes, and one pour says which of them filled."
     </p>
     <h3>"Keys"</h3>
-    <p>"On the board, the arrows move, faster with Shift, and Enter or Space uses the tool. A dam takes a press at each end."</p>
+    <p>
+      "On the board, the arrows move, faster with Shift, and Enter or Space uses the tool. A dam takes a press at each end."
+    </p>
     <shortcuts.Sheet commands={commands.all}/>
   </dialog.Dialog>
 }

@@ -53,7 +53,17 @@ pub fn add_loupe(canvas: HTMLCanvasElement, touched: Pixel) {
 
   pen.fill_style = ink
   pen.fill_rect(x - 0.3, 0.7, size + 0.6, size + 0.6)
-  pen.draw_image(canvas, from_x * scale, from_y * scale, span * scale, span * scale, x, 1.0, size, size)
+  pen.draw_image(
+    canvas,
+    from_x * scale,
+    from_y * scale,
+    span * scale,
+    span * scale,
+    x,
+    1.0,
+    size,
+    size,
+  )
 }
 
 fn left(pixel: Pixel) -> F64 { F64(column(pixel)) }

@@ -46,7 +46,7 @@ dd { font-size: 1.25rem; font-weight: 800; line-height: 1.1; font-variant-numeri
 
 footer { display: flex; align-items: center; justify-content: space-between; margin-top: auto }
 
-.notebook { margin: 0; padding: 2px; list-style: none; overflow-y: auto }
+.notebook { min-height: 2.5rem; margin: 0; padding: 2px; list-style: none; overflow-y: auto }
 .notebook li { margin: 0 }
 
 .notebook button {

@@ -1,5 +1,9 @@
-import test_tabs { BrowserTab, css }
-import ./grid { pixel_at }
+import json
+import random
+import test_tabs { BrowserTab, css, open_blank_tab }
+import ./album { Album, Attempt }
+import ./grid { pixel_at, pixel_count }
+import ./marks { Dam, Marks }
 import ./player {
   color_of, dot, draw_dam, gap, in_cap, in_sky, in_stalk, ink, open_deal, open_toadstool, patch,
   pink, pour,
@@ -49,4 +53,31 @@ test "with the sums turned off, there's only the number" {
   tab.click("Do the sums for me")
   expect tab.count(css(".workings li")) == 0 and color_of(tab, gap) == ink
   expect tip(tab).starts_with("What leaked is the size of the rooms")
+}
+
+// A saved game of the hardest picture, with forty tries at pouring among a dozen dams.
+fn long_game() -> Album {
+  var attempt = Attempt { seed: 3 }, rng = random.new(1), album = Album {}
+  for _ in 0..40 {
+    dams = List.filled_by(12, _ => Dam { from: rng.below(pixel_count), to: rng.below(pixel_count) })
+    attempt.add(:mark(Marks { dams }))
+    attempt.add(:pour(rng.below(pixel_count)))
+  }
+
+  attempt.add(:mark(Marks {}))
+  album.keep(:rocket, attempt, none)
+  album
+}
+
+test "a long notebook scrolls, and leaves the panel's buttons on the screen" {
+  set_time_limit(120s)
+  tab = open_blank_tab()
+  tab.store(:local, "one-missing-pixel", json.encode(long_game()))
+  tab.visit("/")
+  pours = tab.count(css(".notebook li"))
+  expect pours > 20
+  pour(tab, 0)
+  expect tab.count(css(".notebook li")) == pours + 1
+  draw_dam(tab, 0, pixel_at(30, 30))
+  expect tab.bounding_box("Give up").y < 780.0
 }

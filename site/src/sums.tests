@@ -50,3 +50,10 @@ test "a gap that's under a dam adds nothing" {
   over = Marks { dams: [Dam { from: pixel_at(3, 2), to: pixel_at(5, 2) }] }
   expect sums_for(6 + 1 + 9, 1, marks: over) == []
 }
+
+test "the search gives up, and claims nothing, when there are too many sums to try" {
+  basins = Regions(mask_of(marked(four_rooms, "#")))
+  dead_ends = List.filled_by(60, pixel => Door { basins: [1], pixels: [pixel] })
+  pour = Pour { spot: pixel_at(4, 0), marks: Marks {}, area: 6 + 4 }
+  expect find_sums(basins, dead_ends, pour, 4) is none
+}
