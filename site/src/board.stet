@@ -49,8 +49,11 @@ fn pixel_under(event: PointerEvent) -> Pixel? {
 
 fn coordinate(share: F64) -> Coordinate { (share * F64(side)).floor().to_int_clamped(0, side - 1) }
 
+fn is_extra_finger(event: PointerEvent) -> Bool { @pointer is some(id) and id != event.id }
+
+// A press always starts afresh, since a menu that opens during a drag can swallow its release.
 fn press(event: PointerEvent) {
-  if event.button != 0 or @pointer is not none { return }
+  if event.button != 0 or is_extra_finger(event) { return }
   @pointer = event.id
   @is_finger = event.touch
   hand.point_at(pixel_under(event))
@@ -58,7 +61,7 @@ fn press(event: PointerEvent) {
 }
 
 fn move(event: PointerEvent) {
-  if @pointer is none or @pointer == event.id { hand.point_at(pixel_under(event)) }
+  if not is_extra_finger(event) { hand.point_at(pixel_under(event)) }
 }
 
 fn lift(event: PointerEvent) {
