@@ -1,6 +1,6 @@
 // One attempt at a puzzle.
 import json { Json }
-import ./flood { fill, true_area }
+import ./flood { fill, is_joined, true_area }
 import ./grid { Mask, Pixel }
 import ./marks { Marks }
 import ./puzzle { Puzzle, separates }
@@ -35,6 +35,15 @@ spec fn is_sealed(puzzle: Puzzle, marks: Marks) -> Bool {
   separates(puzzle.rooms.walls, puzzle.real_walls(marks.patch_mask()))
 }
 
+spec fn is_open(puzzle: Puzzle, marks: Marks, spot: Pixel) -> Bool {
+  not marks.laid_over(puzzle.rooms.walls)[spot]
+}
+
+// The pour had these marks, and was in the basin that has this spot.
+spec fn answers(puzzle: Puzzle, pour: Pour, marks: Marks, spot: Pixel) -> Bool {
+  pour.marks == marks and is_joined(marks.laid_over(puzzle.rooms.walls), spot, pour.spot)
+}
+
 pub fn Game.new(puzzle: Puzzle) -> Game { Game { puzzle } }
 
 pub fn Game.rooms(self) -> Regions { @puzzle.rooms }
@@ -67,20 +76,21 @@ pub fn Game.play(edit self, move: Move) {
     (@status == :won) == (move == :color_in and is_sealed(@puzzle, old @marks))
   }
 
-  // A pour in the open is answered, unless it has been already.
-  claim if old @status == :playing and move is :pour(spot) and (old self).is_new_pour(spot) {
-    @pours.last() is some(pour)
-      and pour.spot == spot
-      and pour.marks == old @marks
-      and @pours == old @pours + [pour]
+  // A pour in the open always has its answer afterward.
+  claim if old @status == :playing and move is :pour(spot) and is_open(@puzzle, old @marks, spot) {
+    any pour in @pours { answers(@puzzle, pour, old @marks, spot) }
   }
 
+  // Marks can go anywhere, no answer is ever lost, and a game that's over stays as it ended.
+  claim if old @status == :playing and move is :mark(marks) { @marks == marks }
+  claim @pours.size >= old @pours.size and @pours[..old @pours.size] == old @pours
   claim if old @status != :playing { identical(self, old self) }
 
   if @status != :playing { return }
   match move {
     :mark(marks) => @marks = marks
     :pour(spot) => if @is_new_pour(spot) {
+      proof flood.joins_itself(@visible_walls(), spot)
       @pours.push(Pour { spot, marks: @marks, area: @puzzle.measure(@marks.mask(), spot) })
     }
     :color_in => if @puzzle.is_sealed_by(@marks.patch_mask()) {

@@ -36,7 +36,13 @@ pub fn Marks.patch_mask(self) -> Mask {
 pub fn Marks.dam_pixels(self) -> List<Pixel> { @dams.flat_map(dam => dam.pixels()) }
 
 // Everything here that stops trial paint.
-pub fn Marks.mask(self) -> Mask { @laid_over(empty_mask()) }
+pub fn Marks.mask(self) -> Mask {
+  claim every pixel: Pixel {
+    result[pixel] == (@dam_pixels().has(pixel) or @patches.has(pixel))
+  }
+
+  @laid_over(empty_mask())
+}
 
 pub fn Marks.laid_over(self, walls: Mask) -> Mask {
   claim every pixel: Pixel {
