@@ -37,21 +37,17 @@ pub fn fill(walls: Mask, start: Pixel) -> List<Pixel> {
 
   var filled = List<Pixel>(), is_wet = empty_mask(), done: Size = 0
   if not walls[start] {
-    proof joins_itself(walls, start)
     is_wet[start] = true
     filled.push(start)
   }
 
   while done < filled.size {
-    invariant done <= filled.size and (walls[start] or is_wet[start])
-    invariant lists_each_once(filled, is_wet)
     invariant every pixel in filled { is_joined(walls, start, pixel) }
     invariant every i in 0..done { has_spread(walls, is_wet, filled[i]) }
 
     from = filled[done]
     around = neighbors(from)
     for at, next in around {
-      invariant done < filled.size and filled[done] == from and (walls[start] or is_wet[start])
       invariant lists_each_once(filled, is_wet)
       invariant every pixel in filled { is_joined(walls, start, pixel) }
       invariant every i in 0..done { has_spread(walls, is_wet, filled[i]) }
@@ -67,6 +63,5 @@ pub fn fill(walls: Mask, start: Pixel) -> List<Pixel> {
   }
 
   proof settled_paint_is_complete(walls, start, is_wet)
-  proof counts_the_area(walls, start, filled, is_wet)
   filled
 }

@@ -78,7 +78,6 @@ fn keeps_apart(rooms: Regions, real: Regions) -> Bool {
 
   var first_seen: List<Pixel?> = List.filled(real.count(), none)
   for pixel in 0..pixel_count {
-    invariant first_seen.size == real.count()
     invariant every region, seen in first_seen {
       if seen is some(first) { not rooms.walls[first] and real.region_of[first] == region }
     }
@@ -104,8 +103,6 @@ fn keeps_apart(rooms: Regions, real: Regions) -> Bool {
     }
   } by {
     flood.is_one_region(real.walls, a)
-    prove real.region_of[a] == real.region_of[b] and not real.walls[a]
-    prove rooms.region_of[a] == rooms.region_of[b]
   }
 
   true

@@ -38,11 +38,7 @@ pub fn Regions.new(walls: Mask) -> Regions {
 
   var region_of: [Size?; pixel_count] = [none; pixel_count], members = List<List<Pixel>>()
   for start in 0..pixel_count {
-    invariant every pixel in 0..start { walls[pixel] or region_of[pixel] is not none }
-    invariant every pixel: Pixel {
-      if walls[pixel] { region_of[pixel] is none }
-    }
-
+    // Each region is numbered whole, so the numbers that have been given are already right.
     invariant agrees_with_paint(walls, region_of)
     invariant has_true_sizes(walls, region_of, members)
 

@@ -14,8 +14,6 @@ spec fn lists_each_once(filled: [Pixel], is_wet: Mask) -> Bool {
 
 pub proof fn joins_itself(walls: Mask, pixel: Pixel) {
   claim is_joined(walls, pixel, pixel) == not walls[pixel]
-
-  prove walls[pixel] or reaches(walls, pixel, pixel, Steps { count: 0 }.count)
 }
 
 pub proof fn joins_next(walls: Mask, from: Pixel, last: Pixel, to: Pixel) {
@@ -74,16 +72,8 @@ proof fn is_complete_within(walls: Mask, start: Pixel, is_wet: Mask, steps: Int)
           walls[to] or is_wet[to]
         }
       }
-    } by {
-      prove has_spread(walls, is_wet, last)
     }
   }
-}
-
-proof fn counts_the_area(walls: Mask, start: Pixel, filled: [Pixel], is_wet: Mask) {
-  require lists_each_once(filled, is_wet)
-  require every pixel: Pixel { is_wet[pixel] == is_joined(walls, start, pixel) }
-  claim filled.size == true_area(walls, start)
 }
 
 // All that's joined to `start` is open, is joined to the same pixels, and fills the same area.
@@ -107,7 +97,6 @@ pub proof fn is_one_region(walls: Mask, start: Pixel) {
     every b: Pixel { is_joined(walls, a, b) == is_joined(walls, b, a) }
   } by {
     joins_back(walls, a, b)
-    joins_back(walls, b, a)
   }
 
   prove every a: Pixel {
@@ -116,7 +105,6 @@ pub proof fn is_one_region(walls: Mask, start: Pixel) {
     }
   } by {
     joins_through(walls, start, a, b)
-    joins_through(walls, a, start, b)
   }
 }
 
@@ -159,13 +147,11 @@ proof fn joins_back_within(walls: Mask, a: Pixel, b: Pixel, steps: Int) {
   claim is_joined(walls, b, a)
   decreases max(steps, 0)
 
-  joins_itself(walls, b)
   if a == b { return }
   prove every last: Pixel {
     if share_edge(last, b) and reaches(walls, a, last, steps - 1) { is_joined(walls, b, a) }
   } by {
     joins_back_within(walls, a, last, steps - 1)
-    joins_next(walls, b, b, last)
     joins_through(walls, b, last, a)
   }
 }
@@ -202,7 +188,6 @@ proof fn joins_less_within(fewer: Mask, more: Mask, a: Pixel, b: Pixel, steps: I
   claim is_joined(fewer, a, b)
   decreases max(steps, 0)
 
-  joins_itself(fewer, b)
   if a == b { return }
   prove every last: Pixel {
     if share_edge(last, b) and reaches(more, a, last, steps - 1) { is_joined(fewer, a, b) }

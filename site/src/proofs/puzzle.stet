@@ -19,7 +19,7 @@ pub proof fn every_gap_leaks(puzzle: Puzzle, patches: Mask, gap: Pixel) {
       }
     }
   } by {
-    flood.joins_itself(walls, a)
+    // Paint steps from one side into the gap, and from there to the other side.
     flood.joins_next(walls, a, a, gap)
     flood.joins_next(walls, a, gap, b)
   }
