@@ -75,3 +75,26 @@ test "afterward, a pour plays back through the real drawing" {
   wait(1s)
   expect color_of(tab, in_cap) == cap_red
 }
+
+test "a pour plays back with the dams that it had" {
+  tab = open_toadstool()
+  draw_dam(tab, pixel_at(21, 3), pixel_at(23, 3))
+  pour(tab, in_cap)
+  tab.click("Clear dams")
+  tab.click("Give up")
+  tab.click("Show me")
+  tab.click(css(".notebook button"))
+  wait(3s)
+  expect notebook(tab) == ["1 cap 281 → 282 +1"]
+  expect color_of(tab, gap) == trial_paint and color_of(tab, in_sky) == paper
+}
+
+test "a win that's over par earns two stars" {
+  set_time_limit(120s)
+  tab = open_toadstool()
+  for x in 0..8 { patch(tab, pixel_at(x, 0)) }
+  patch(tab, gap)
+  tab.click("Color it in")
+  expect tab.has_text(css(".ending"), "You scored 8, which is 1 over par.")
+  expect tab.count(role(:img, "2 stars")) == 2 and tab.count(css(".ending .earned")) == 2
+}

@@ -5,8 +5,8 @@ import ./album { Album, Attempt }
 import ./grid { pixel_at, pixel_count }
 import ./marks { Dam, Marks }
 import ./player {
-  color_of, dot, draw_dam, gap, in_cap, in_sky, in_stalk, ink, open_deal, open_toadstool, patch,
-  pink, pour,
+  color_of, dot, draw_dam, gap, has_speck, in_cap, in_sky, in_stalk, ink, open_deal, open_toadstool,
+  patch, pink, pour,
 }
 
 with test_tabs
@@ -40,6 +40,7 @@ test "following the tips goes from a leak to a win" {
   draw_dam(tab, pixel_at(20, 4), pixel_at(21, 4))
   pour(tab, pixel_at(21, 1))
   expect tip(tab).starts_with("You've pinned a gap down to one pixel")
+  expect has_speck(tab, pixel_at(22, 3), pink)
   patch(tab, gap)
   expect tip(tab) == "Every gap is patched. Color it in!"
   tab.click("Color it in")

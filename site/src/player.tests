@@ -18,6 +18,8 @@ pub const paper = "#fffdf7"
 pub const ink = "#26223d"
 pub const dot = "#b9b4d6"
 pub const pink = "#f0327f"
+pub const green = "#12a06c"
+pub const label_gray = "#565073"
 pub const amber = "#f2a516"
 pub const trial_paint = "#7cc4ff"
 
@@ -33,8 +35,24 @@ fn position(tab: BrowserTab, pixel: Pixel) -> (F64, F64) {
 
 pub fn color_of(tab: BrowserTab, pixel: Pixel) -> Text {
   (x, y) = position(tab, pixel)
+  color_at(tab, x, y)
+}
+
+fn color_at(tab: BrowserTab, x: F64, y: F64) -> Text {
   color = tab.color_at(board(), x, y)
   "#{color.r.hex(2)}{color.g.hex(2)}{color.b.hex(2)}"
+}
+
+// Whether any of a grid of points within the pixel has this color, as a thin mark would.
+pub fn has_speck(tab: BrowserTab, pixel: Pixel, color: Str) -> Bool {
+  (x, y) = position(tab, pixel)
+  for down in -6..=6 by 2 {
+    for across in -6..=6 by 2 {
+      if color_at(tab, x + F64(across), y + F64(down)) == color { return true }
+    }
+  }
+
+  false
 }
 
 pub fn open_deal(picture: Picture, seed: Int) -> BrowserTab {

@@ -1,8 +1,8 @@
 import test_tabs { css }
 import ./grid { pixel_at }
 import ./player {
-  amber, board, click, color_of, drag, draw_dam, gap, in_cap, in_sky, notebook, open_toadstool,
-  paper, patch, point_at, pour, sizes,
+  amber, board, click, color_of, drag, draw_dam, gap, green, has_speck, trial_paint, in_cap, in_sky,
+  notebook, open_toadstool, paper, patch, point_at, pour, sizes,
 }
 
 with test_tabs
@@ -28,6 +28,7 @@ test "dams tell which stretch of a wall has the gap" {
   pour(tab, pixel_at(21, 1))
   expect notebook(tab) == ["2 part of the sky 8 → 290 +282", "1 part of the sky 12 → 12 held"]
   expect tab.is_visible("That part of the sky holds 8, so 282 leaked out.")
+  expect color_of(tab, pixel_at(22, 3)) == trial_paint and color_of(tab, in_sky) == paper
 }
 
 test "a dam that's dragged off the board ends at its edge" {
@@ -55,7 +56,7 @@ test "a dam can be clicked away, cleared, or brought back by Undo" {
 test "a patch on the gap holds paint, and Undo takes back the patch but not the pour" {
   tab = open_toadstool()
   patch(tab, gap)
-  expect tab.texts(css("output")) == ["patch (23, 5)"]
+  expect tab.texts(css("output")) == ["patch (23, 5)"] and has_speck(tab, gap, green)
   pour(tab, in_cap)
   tab.click("Undo")
   pour(tab, in_cap)
