@@ -24,6 +24,16 @@ pub type Game {
 }
   // Every area that has been reported is exact.
   claim every pour in @pours { is_exact(@puzzle, pour) }
+  // Nobody is charged for a pour on a wall, or twice for the same question.
+  claim every pour in @pours { is_open(@puzzle, pour.marks, pour.spot) }
+  claim every later, pour in @pours {
+    every earlier in 0..later { not answers(@puzzle, @pours[earlier], pour.marks, pour.spot) }
+  }
+  // Nobody is charged for patches that would have won, or twice for the same ones.
+  claim every patches in @spills { not is_sealed(@puzzle, Marks { patches }) }
+  claim every later, patches in @spills {
+    every earlier in 0..later { @spills[earlier] != patches }
+  }
   // No game is won while paint can get from one room to another.
   claim if @status == :won { is_sealed(@puzzle, @marks) }
 
@@ -44,7 +54,18 @@ spec fn answers(puzzle: Puzzle, pour: Pour, marks: Marks, spot: Pixel) -> Bool {
   pour.marks == marks and is_joined(marks.laid_over(puzzle.rooms.walls), spot, pour.spot)
 }
 
-pub fn Game.new(puzzle: Puzzle) -> Game { Game { puzzle } }
+// The spot is open, and no pour so far has its answer.
+spec fn Game.is_new_question(self, spot: Pixel) -> Bool {
+  is_open(@puzzle, @marks, spot)
+    and every pour in @pours { not answers(@puzzle, pour, @marks, spot) }
+}
+
+pub fn Game.new(puzzle: Puzzle) -> Game {
+  claim identical(result.puzzle, puzzle) and result.status == :playing
+  claim result.marks == Marks {} and result.pours.is_empty() and result.spills.is_empty()
+
+  Game { puzzle }
+}
 
 pub fn Game.rooms(self) -> Regions { @puzzle.rooms }
 
@@ -53,6 +74,7 @@ pub fn Game.gap_count(self) -> Size { @puzzle.gap_count() }
 // The hidden drawing, which stays hidden until the game is over.
 pub fn Game.revealed(self) -> Puzzle? {
   claim (result is none) == (@status == :playing)
+  claim if result is some(puzzle) { identical(puzzle, @puzzle) }
 
   if @status == :playing { none } else { @puzzle }
 }
@@ -62,6 +84,12 @@ pub fn Game.visible_walls(self) -> Mask { @marks.laid_over(@puzzle.rooms.walls) 
 
 // An earlier pour that had the same marks and the same basin, and so has the answer already.
 pub fn Game.same_pour(self, spot: Pixel) -> Size? {
+  claim if result is some(index) {
+    index < @pours.size and answers(@puzzle, @pours[index], @marks, spot)
+  } else {
+    every pour in @pours { not answers(@puzzle, pour, @marks, spot) }
+  }
+
   basin = fill(@visible_walls(), spot)
   @pours.find_where(pour => pour.marks == @marks and basin.has(pour.spot))
 }
@@ -85,6 +113,26 @@ pub fn Game.play(edit self, move: Move) {
   claim if old @status == :playing and move is :mark(marks) { @marks == marks }
   claim @pours.size >= old @pours.size and @pours[..old @pours.size] == old @pours
   claim if old @status != :playing { identical(self, old self) }
+
+  // Only giving up gives the game up, and only marking changes the marks.
+  claim if old @status == :playing { (@status == :given_up) == (move == :give_up) }
+  claim if move is not :mark(_) { identical(@marks, old @marks) }
+
+  // A new question adds one pour, with its spot and the marks as they stand. Nothing else adds any.
+  claim if old @status == :playing and move is :pour(spot) and (old self).is_new_question(spot) {
+    @pours.size == old @pours.size + 1
+      and @pours[old @pours.size].spot == spot
+      and @pours[old @pours.size].marks == @marks
+  } else {
+    identical(@pours, old @pours)
+  }
+
+  // A failed coloring adds one spill, unless those patches have failed before. Nothing else does.
+  claim if move == :color_in and @status == :playing and not (old @spills).has(@marks.patches) {
+    @spills == old @spills + [@marks.patches]
+  } else {
+    identical(@spills, old @spills)
+  }
 
   if @status != :playing { return }
   match move {
@@ -110,4 +158,8 @@ fn Game.is_new_pour(self, spot: Pixel) -> Bool {
 pub fn Game.spare_patches(self) -> Size { max(@marks.patches.size - @gap_count(), 0) }
 
 // As in golf, a lower score is better.
-pub fn Game.score(self) -> Int { @pours.size + @spills.size + @spare_patches() }
+pub fn Game.score(self) -> Int {
+  claim result == @pours.size + @spills.size + max(@marks.patches.size - @puzzle.gap_count(), 0)
+
+  @pours.size + @spills.size + @spare_patches()
+}
