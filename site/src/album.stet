@@ -20,14 +20,21 @@ pub fn Attempt.replay(self, picture: Picture) -> Game {
   game
 }
 
-pub data Album {
-  current: Picture = :toadstool,
-  attempts: Map<Picture, Attempt> = Map(),
-  best_scores: Map<Picture, Int> = Map(),
-  does_sums: Bool = true,
+// Other files can't write the attempts or the scores, so those only change by `keep`.
+pub type Album {
+  pub readonly current: Picture = :toadstool,
+  pub readonly attempts: Map<Picture, Attempt> = Map(),
+  pub readonly best_scores: Map<Picture, Int> = Map(),
+  pub does_sums: Bool = true,
 }
 
 pub Album is Json
+
+pub fn Album.new() -> Album {
+  claim result.attempts.is_empty() and result.best_scores.is_empty()
+
+  Album {}
+}
 
 // Keeps the latest attempt at a picture. `won_with` is its score, if it has been won.
 pub fn Album.keep(edit self, picture: Picture, attempt: Attempt, won_with: Int?) {
@@ -38,6 +45,19 @@ pub fn Album.keep(edit self, picture: Picture, attempt: Attempt, won_with: Int?)
 
   claim if won_with is some(score) { @best_scores.get(picture) is some(best) and best <= score }
   claim if won_with is none { identical(@best_scores, old @best_scores) }
+
+  // Every best score was earned: it's the one that its picture had, or the one just won there.
+  claim every other, best in @best_scores {
+    (old @best_scores).get(other) == best or (other == picture and won_with == best)
+  }
+
+  // This game is the one to come back to, and no other picture's is touched.
+  claim @current == picture and @attempts.get(picture) == attempt
+  claim every other: Picture {
+    if other != picture { @attempts.get(other) == (old @attempts).get(other) }
+  }
+
+  claim @does_sums == old @does_sums
 
   @current = picture
   @attempts[picture] = attempt

@@ -163,3 +163,11 @@ pub fn Game.score(self) -> Int {
 
   @pours.size + @spills.size + @spare_patches()
 }
+
+// The score to put on record, which only a win has.
+pub fn Game.winning_score(self) -> Int? {
+  claim (result is not none) == (@status == :won)
+  claim if result is some(score) { score == @score() and is_sealed(@puzzle, @marks) }
+
+  if @status == :won { @score() } else { none }
+}

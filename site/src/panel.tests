@@ -58,7 +58,7 @@ test "with the sums turned off, there's only the number" {
 
 // A saved game of the hardest picture, with forty tries at pouring among a dozen dams.
 fn long_game() -> Album {
-  var attempt = Attempt { seed: 3 }, rng = random.new(1), album = Album {}
+  var attempt = Attempt { seed: 3 }, rng = random.new(1), album = Album()
   for _ in 0..40 {
     dams = List.filled_by(12, _ => Dam { from: rng.below(pixel_count), to: rng.below(pixel_count) })
     attempt.add(:mark(Marks { dams }))

@@ -10,7 +10,7 @@ import ./game { Move }
 import ./grid { Pixel }
 import ./marks { Dam, Marks }
 
-live saved = storage.slot("one-missing-pixel", Album {}, on.outside_change: follow_other_tab())
+live saved = storage.slot("one-missing-pixel", Album(), on.outside_change: follow_other_tab())
 pub live album = @saved.value
 
 pub var picture = @album.current
@@ -74,8 +74,7 @@ fn follow_other_tab() {
 }
 
 fn save() {
-  (chosen, latest) = (@picture, @attempt)
-  won_with = if @game.status == :won { some(@game.score()) } else { none }
+  (chosen, latest, won_with) = (@picture, @attempt, @game.winning_score())
   @saved.change(it => it.keep(chosen, latest, won_with))
 }
 

@@ -1,5 +1,5 @@
 import test_tabs { BrowserTab, css, open_tab, role }
-import ./player { gap, in_cap, notebook, open_toadstool, patch, pour }
+import ./player { gap, in_cap, in_stalk, notebook, open_toadstool, patch, pour }
 
 with test_tabs
 
@@ -37,6 +37,28 @@ test "a win colors the thumbnail in for good, and leads on to the next picture" 
   tab.click("New gaps")
   expect is_thumbnail_colored(tab) and tab.is_visible(role(:img, "3 stars"))
   expect tab.attribute("Toadstool", "data-tip") == "Toadstool: 1 gap, best score 1"
+}
+
+fn tip_of(tab: BrowserTab, picture: Str) -> Text { tab.attribute(picture, "data-tip") else "" }
+
+test "only a win sets a best score, and only for its own picture" {
+  tab = open_toadstool()
+  patch(tab, gap)
+  tab.click("Give up")
+  tab.click("Show me")
+  expect tip_of(tab, "Toadstool") == "Toadstool: 1 gap"
+
+  // The link starts the same gaps again once they've been replaced.
+  tab.click("New gaps")
+  tab.visit("/?picture=toadstool&seed=5")
+  pour(tab, in_cap)
+  pour(tab, in_stalk)
+  patch(tab, gap)
+  tab.click("Color it in")
+  tab.click("New gaps")
+  tab.click("Sailboat")
+  expect tip_of(tab, "Toadstool") == "Toadstool: 1 gap, best score 2"
+  expect tip_of(tab, "Sailboat") == "Sailboat: 1 gap"
 }
 
 test "a shared link gives a friend the same gaps" {
