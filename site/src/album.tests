@@ -29,3 +29,24 @@ test "the next picture skips those that are won, and there's none once they all 
   for picture in Picture.all { album.keep(picture, Attempt { seed: 1 }, 5) }
   expect album.next_to_win(:owl) is none
 }
+
+// The first release wrote this, with a move of each kind.
+const first_save = concat([
+  `{"current":"owl","attempts":[["toadstool",{"seed":5,"moves":[`,
+  `{"mark":{"dams":[{"from":141,"to":143}],"patches":[181]}},{"pour":780},"color_in",`,
+  `{"mark":{"dams":[],"patches":[182]}},"color_in"]}],`,
+  `["owl",{"seed":7,"moves":[{"pour":339},"give_up"]}]],`,
+  `"best_scores":[["toadstool",2]],"does_sums":false}`,
+])
+
+test "an old save still plays back to the same games" {
+  album = json.decode<Album>(first_save)
+  expect album.current == :owl and album.best_scores.get(:toadstool) == 2 and not album.does_sums
+
+  toadstool = album.attempts[:toadstool].replay(:toadstool)
+  expect toadstool.pours.map(pour => pour.area) == [281 + 1]
+  expect toadstool.spills == [[181]] and toadstool.winning_score() == 2
+
+  owl = album.attempts[:owl].replay(:owl)
+  expect owl.pours.map(pour => pour.area) == [182 + 34 + 1] and owl.status == :given_up
+}
