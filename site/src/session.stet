@@ -73,7 +73,7 @@ fn follow_other_tab() {
   }
 }
 
-fn save() {
+pub fn save() {
   (chosen, latest, won_with) = (@picture, @attempt, @game.winning_score())
   @saved.change(it => it.keep(chosen, latest, won_with))
 }

@@ -75,3 +75,12 @@ test "a shared link gives a friend the same gaps" {
   expect friend.name_of(css("#board")).starts_with("Owl, with gaps at")
   expect friend.name_of(css("#board")) == tab.name_of(css("#board"))
 }
+
+test "a link that's shared before the first move is still your own game after a reload" {
+  tab = open_tab("/")
+  tab.click("Share")
+  link = tab.copied()
+  tab.reload()
+  tab.click("Share")
+  expect link is not none and tab.copied() == link
+}
