@@ -34,7 +34,8 @@ pub action give_up() {
 pub action share() {
   skip if running
 
-  // A first visit's gaps aren't saved until a move is made, so a reload would leave the link behind.
+  // A first visit's gaps aren't saved until a move is made, so a reload would leave the link
+  // behind.
   session.save()
   link = "{window.location.origin}/{session.deal.query()}"
   if await Clipboard.write(link) {

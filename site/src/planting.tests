@@ -13,6 +13,23 @@ test "each gap joins two regions that the other gaps leave apart" (picture: Pict
   expect real.count() == puzzle.rooms.count() - picture.gap_count
 }
 
+// A gap has rooms on two sides, so it's beside at most two sites, and a wall with more than two for
+// each gap always has a site left. If such walls can join up as many pools as there are gaps, then
+// fewer gaps always leave one of them between two pools.
+test "every picture has so many long walls that no seed can run out of places" {
+  picture = each(Picture.all)
+  rooms = picture.drawing().rooms
+  var walls = Map<List<Size>, List<Pixel>>()
+  for site in gap_sites(rooms) { walls.get_or_insert(rooms.beside(site), []).push(site) }
+
+  var opened = copy rooms.walls
+  for _, sites in walls {
+    if sites.size > 2 * picture.gap_count { opened[sites[sites.size / 2]] = false }
+  }
+
+  expect Regions(opened).count() <= rooms.count() - picture.gap_count
+}
+
 test "a seed decides the gaps" {
   expect planted(:owl, 7).reveal_gaps() == planted(:owl, 7).reveal_gaps()
   expect planted(:owl, 7).reveal_gaps() != planted(:owl, 8).reveal_gaps()

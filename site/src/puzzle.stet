@@ -11,6 +11,7 @@ pub type Puzzle { pub readonly rooms: Regions, gaps: List<Pixel> }
   claim @gaps.size >= 1
   claim every gap in @gaps { divides(@rooms.walls, gap) }
   claim are_apart(@gaps)
+  claim are_in_different_walls(@rooms, @gaps)
 
 // Gaps are single pixels, so no two are the same or share an edge.
 spec fn are_apart(gaps: [Pixel]) -> Bool {
@@ -19,15 +20,31 @@ spec fn are_apart(gaps: [Pixel]) -> Bool {
   }
 }
 
-// Returns none unless each of these pixels would really be a leak.
+// Each gap is between just two rooms, and no two are between the same ones. The player is told
+// this, and the dots and the pink rest on it.
+pub spec fn are_in_different_walls(rooms: Regions, gaps: [Pixel]) -> Bool {
+  every j in 0..gaps.size {
+    rooms.beside(gaps[j]).size == 2
+      and every i in 0..j { rooms.beside(gaps[i]) != rooms.beside(gaps[j]) }
+  }
+}
+
+pub spec fn could_be_gaps(rooms: Regions, gaps: [Pixel]) -> Bool {
+  are_apart(gaps)
+    and are_in_different_walls(rooms, gaps)
+    and every gap in gaps { divides(rooms.walls, gap) }
+}
+
+// Returns none unless each of these pixels would really be a leak, in a wall of its own.
 pub fn Puzzle.of(rooms: Regions, gaps: [Pixel]) -> Puzzle? {
-  claim (result is not none)
-    == (gaps.size >= 1 and are_apart(gaps) and every gap in gaps { divides(rooms.walls, gap) })
+  claim (result is not none) == (gaps.size >= 1 and could_be_gaps(rooms, gaps))
   claim if result is some(puzzle) { identical(puzzle.rooms, rooms) and puzzle.gaps == gaps }
 
   if gaps.is_empty() { return none }
   for at, gap in gaps {
-    if not rooms.is_divided_by(gap) { return none }
+    sides = rooms.beside(gap)
+    if not rooms.is_divided_by(gap) or sides.size != 2 { return none }
+    if gaps[..at].any(other => rooms.beside(other) == sides) { return none }
     if gaps[..at].any(other => other == gap or share_edge(other, gap)) { return none }
   }
 

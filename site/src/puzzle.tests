@@ -29,7 +29,22 @@ test "a gap has to be a wall between two rooms, and apart from the others" {
   expect Puzzle.of(rooms(), [pixel_at(3, 3)]) is none
   expect Puzzle.of(rooms(), [pixel_at(3, 1), pixel_at(3, 1)]) is none
   expect Puzzle.of(rooms(), [pixel_at(3, 1), pixel_at(3, 2)]) is none
-  expect Puzzle.of(rooms(), [pixel_at(3, 0), pixel_at(3, 2)]) is not none
+  expect Puzzle.of(rooms(), [pixel_at(3, 0), pixel_at(6, 3)]) is not none
+}
+
+test "two gaps can't be between the same rooms" {
+  expect Puzzle.of(rooms(), [pixel_at(3, 0), pixel_at(3, 2)]) is none
+}
+
+test "a gap can't open onto three rooms" {
+  sketch = """
+    .#.#
+    .o.#
+    #.#.
+    """
+  three_rooms = Regions(mask_of(marked(sketch, "#o")))
+  expect three_rooms.is_divided_by(pixel_at(1, 1))
+  expect Puzzle.of(three_rooms, marked(sketch, "o")) is none
 }
 
 test "a patch seals the rooms from on the gap, or from either side of it" {

@@ -67,8 +67,23 @@ pub fn Regions.size_of(self, region: Size) -> Size { @members[region].size }
 
 // The regions that share an edge with a pixel, in order and once each.
 pub fn Regions.beside(self, pixel: Pixel) -> List<Size> {
+  claim every region: Size {
+    result.has(region) == any next: Pixel { share_edge(pixel, next) and @region_of[next] == region }
+  }
+
+  claim every later in 1..result.size { result[later - 1] < result[later] }
+
   var found = List<Size>()
-  for next in neighbors(pixel) {
+  around = neighbors(pixel)
+  for at, next in around {
+    invariant every region: Size {
+      found.has(region) == any i in 0..at { @region_of[around[i]] == region }
+    }
+
+    invariant every j in 0..found.size {
+      every i in 0..j { found[i] != found[j] }
+    }
+
     if @region_of[next] is some(region) and not found.has(region) { found.push(region) }
   }
 
@@ -95,4 +110,12 @@ pub spec fn divides(walls: Mask, pixel: Pixel) -> Bool {
         and not is_joined(walls, a, b)
     }
   }
+}
+
+pub proof fn a_wall_with_two_sides_divides(regions: Regions, pixel: Pixel) {
+  require regions.walls[pixel] and regions.beside(pixel).size == 2
+  claim divides(regions.walls, pixel)
+
+  sides = regions.beside(pixel)
+  prove sides.has(sides[0]) and sides.has(sides[1]) and sides[0] != sides[1]
 }
