@@ -1,10 +1,12 @@
 import random
 import ./gallery { Picture }
 import ./game { Game }
-import ./grid { neighbors, pixel_at, pixel_count }
+import ./grid { column, neighbors, pixel_at, pixel_count, pixels_in, row, side }
+import ./flood { fill }
 import ./helpers { marked, mask_of }
 import ./marks { Dam, Marks }
 import ./planting { plant }
+import ./puzzle { Puzzle }
 
 // Rooms of 6, 12 and 6 pixels, with the rest of the grid sealed off by a double wall.
 const three_rooms = """
@@ -80,6 +82,110 @@ test "after any dams and pours, no gap is ruled out and every lead has one" (
   clues = clues_of(game)
   expect gaps.all(gap => clues.possible.has(gap))
   expect clues.leads.all(lead => overlap(lead, gaps))
+}
+
+// Expects all that the page tells the player to be true of this puzzle.
+fn expect_true_clues(puzzle: Puzzle, pours: [Pour]) {
+  gaps = puzzle.reveal_gaps()
+  clues = deduce(puzzle.rooms, gaps.size, pours)
+  expect gaps.all(gap => clues.possible.has(gap))
+  expect clues.leads.all(lead => lead.any(pixel => gaps.has(pixel)))
+  expect clues.found().all(pixel => gaps.has(pixel))
+
+  // The tip counts each lead as a different gap.
+  pink = clues.leads.flat_map(lead => lead)
+  expect Set.of(pink).size == pink.size
+
+  // One of the sums that are offered for a pour is what really happened.
+  for pour in pours {
+    reading = clues.read(pour)
+    sums = reading.sums else continue
+    wet = fill(puzzle.real_walls(pour.marks.mask()), pour.spot)
+    wet_basins = Set.of(wet.filter_map(pixel => reading.basins.region_of[pixel]))
+    wet_gaps = gaps.count(gap => wet.has(gap))
+    expect sums.any(sum => Set.of(sum.basins) == wet_basins and sum.doors.size == wet_gaps)
+  }
+}
+
+fn pixel_near(edit rng: random.Rng, pixel: Pixel, reach: Int) -> Pixel {
+  x = column(pixel) + rng.between(-reach, reach)
+  y = row(pixel) + rng.between(-reach, reach)
+  pixel_at(x.clamp(0, side - 1), y.clamp(0, side - 1))
+}
+
+// Short dams and a few patches, which cut the rooms round a pixel into small pockets.
+fn pockets_round(edit rng: random.Rng, pixel: Pixel) -> Marks {
+  var marks = Marks {}
+  for _ in 0..rng.below(9) {
+    marks.draw_dam(Dam { from: pixel_near(edit rng, pixel, 4), to: pixel_near(edit rng, pixel, 4) })
+  }
+
+  for _ in 0..rng.below(3) { marks.toggle_patch(pixel_near(edit rng, pixel, 1)) }
+  marks
+}
+
+test "the clues stay true after each pour in the rooms and pockets round a gap" (
+  picture: Picture,
+  seed: u32,
+) {
+  set_time_limit(120s)
+  puzzle = plant(picture.drawing().rooms, picture.gap_count, seed) else panic("no gaps")
+  var game = Game(puzzle), rng = random.new(seed)
+  for _ in 0..10 {
+    // Pockets round a sound pixel matter too, since those must not turn pink.
+    targets = if rng.chance(0.75) { puzzle.reveal_gaps() } else { gap_sites(puzzle.rooms) }
+    target = targets[rng.below(targets.size)]
+    game.play(:mark(pockets_round(edit rng, target)))
+    beside = neighbors(target).filter(pixel => not game.visible_walls()[pixel])
+    game.play(:pour(rng.choice(beside) else pixel_near(edit rng, target, 2)))
+    expect_true_clues(puzzle, game.pours)
+  }
+}
+
+// Rooms of 4, 4, 2 and 2 pixels in a ring, and the rest of the grid, which is beside one of them.
+// They're so small that many sums come to the same number.
+const ring_of_rooms = """
+  ..#..##
+  ..#..##
+  #######
+  ..#..#.
+  ######.
+  ######.
+  """
+
+// Every puzzle that has this many gaps, in these rooms.
+fn all_puzzles(rooms: Regions, gap_count: Size) -> List<Puzzle> {
+  var choices: List<List<Pixel>> = [[]]
+  for _ in 0..gap_count {
+    choices = choices.flat_map(gaps => {
+      later = pixels_in(rooms.walls).filter(pixel => gaps.all(gap => gap < pixel))
+      later.map(pixel => gaps + [pixel]).filter(longer => Puzzle.of(rooms, longer) is not none)
+    })
+  }
+
+  choices.filter_map(gaps => Puzzle.of(rooms, gaps))
+}
+
+test "in a small world, the clues are true of every puzzle, with a dam on any one pixel" {
+  set_time_limit(120s)
+  rooms = Regions(mask_of(marked(ring_of_rooms, "#")))
+
+  // The five walls have 2, 2, 2, 1 and 1 places, and each can have one gap.
+  (gap_count, puzzle_count) = each((1, 8), (2, 25), (3, 38), (4, 28))
+  puzzles = all_puzzles(rooms, gap_count)
+  expect puzzles.size == puzzle_count
+
+  for puzzle in puzzles {
+    for dammed in marked(ring_of_rooms, ".") + gap_sites(rooms) {
+      var game = Game(puzzle)
+      game.play(:mark(Marks { dams: [Dam { from: dammed, to: dammed }] }))
+      for basin in Regions(game.visible_walls()).members { game.play(:pour(basin[0])) }
+
+      // A lone pour leaves the most sums open, and all of them together draw the most conclusions.
+      for pour in game.pours { expect_true_clues(puzzle, [pour]) }
+      expect_true_clues(puzzle, game.pours)
+    }
+  }
 }
 
 // Plays as a careful beginner would, by pouring beside half of a lead with all else covered.
