@@ -1,25 +1,88 @@
 // Colors a picture in, with the same paint bucket as the trial pours.
 import ./drawing { Drawing }
 import ./flood { fill }
-import ./grid { Mask, empty_mask }
+import ./grid { Mask, Pixel, empty_mask }
 import ./labels { labels_for }
+import ./puzzle { separates }
+import ./regions { Regions }
 import ./scene { Wash }
+
+part proofs/coloring
+
+// Paint of some color is on this pixel.
+spec fn is_painted(washes: [Wash], pixel: Pixel) -> Bool {
+  any wash in washes { wash.pixels.has(pixel) }
+}
+
+// No paint is in a room whose color is different.
+spec fn keeps_to_its_rooms(drawing: Drawing, wash: Wash) -> Bool {
+  every pixel in wash.pixels {
+    if drawing.rooms.region_of[pixel] is some(room) { wash.color == drawing.swatches[room].color }
+  }
+}
 
 // Pours each room's color at its middle, starting with the largest. Where `walls` has a leak, that
 // color floods the other room too.
 pub fn color_in(drawing: Drawing, walls: Mask) -> List<Wash> {
+  // No open pixel of a room is left blank, and no wall is painted.
+  claim every pixel: Pixel {
+    if not walls[pixel] and not drawing.rooms.walls[pixel] { is_painted(result, pixel) }
+  }
+
+  claim every wash in result {
+    every pixel in wash.pixels { not walls[pixel] }
+  }
+
+  // With any walls that win the game, each room gets its own color and no other.
+  claim if separates(drawing.rooms.walls, walls) {
+    every wash in result { keeps_to_its_rooms(drawing, wash) }
+  }
+
   rooms = drawing.rooms
   labels = labels_for(rooms)
   var washes = List<Wash>(), is_wet = empty_mask()
-  for room in List.filled_by(rooms.count(), it => it).sorted_by(it => -rooms.size_of(it)) {
+  order = List.filled_by(rooms.count(), it => it).sorted_by(it => -rooms.size_of(it))
+  for done, room in order {
+    invariant is_sound_so_far(drawing, walls, washes, is_wet)
+    invariant are_all_done(rooms, order[..done], walls, is_wet)
+
     // Spare patches may have cut the room into pieces, and each needs a pour of its own.
-    for spot in [labels[room].at] + rooms.members[room] {
+    spots = [labels[room].at] + rooms.members[room]
+    for at, spot in spots {
+      invariant is_sound_so_far(drawing, walls, washes, is_wet)
+      invariant are_all_done(rooms, order[..done], walls, is_wet)
+      invariant every i in 0..at { walls[spots[i]] or is_wet[spots[i]] }
+
       if walls[spot] or is_wet[spot] { continue }
       pixels = fill(walls, spot)
-      for pixel in pixels { is_wet[pixel] = true }
+      proof flood.joins_itself(walls, spot)
+      proof flood.is_one_region(walls, spot)
+      prove rooms.region_of[spot] == room
+      wet(edit is_wet, pixels)
       washes.push(Wash { color: drawing.swatches[room].color, pixels })
     }
   }
 
+  prove every room in 0..rooms.count() { order.has(room) }
+  prove every room in 0..rooms.count() {
+    every pixel in rooms.members[room] { walls[pixel] or is_wet[pixel] }
+  } by {
+    prove order.has(room)
+  }
+
+  prove every pixel: Pixel {
+    if rooms.region_of[pixel] is some(room) {
+      room < rooms.count() and rooms.members[room].has(pixel)
+    }
+  }
+
+  prove every pixel: Pixel { rooms.walls[pixel] or walls[pixel] or is_wet[pixel] }
+
   washes
+}
+
+fn wet(edit is_wet: Mask, pixels: [Pixel]) {
+  claim every pixel: Pixel { is_wet[pixel] == (pixels.has(pixel) or (old is_wet)[pixel]) }
+
+  for pixel in pixels { is_wet[pixel] = true }
 }

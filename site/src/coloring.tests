@@ -1,5 +1,9 @@
+import random
+import ./deal { Deal }
 import ./gallery { Picture }
-import ./grid { pixel_at }
+import ./grid { neighbors, pixel_at, pixel_count }
+import ./helpers { mask_of }
+import ./planting { plant }
 
 test "a whole outline gives each room its own color" (picture: Picture) {
   drawing = picture.drawing()
@@ -17,4 +21,32 @@ test "a room that patches have cut in two is colored on both sides" {
   for x in 15..25 { walls[pixel_at(x, 24)] = true }
   stalk = color_in(drawing, walls).filter(wash => wash.color == "#fbeed2")
   expect stalk.map(wash => wash.pixels.size).sorted() == [10, 106]
+}
+
+test "after any winning patches, each open pixel of a room is painted once, in that room's color" (
+  deal: Deal,
+) {
+  set_time_limit(120s)
+  drawing = deal.picture.drawing()
+  puzzle = plant(drawing.rooms, deal.picture.gap_count, deal.seed) else panic("no gaps")
+
+  // Each gap is shut off from one of its rooms, among enough spare patches to cut the rooms up.
+  var rng = random.new(deal.seed)
+  var patches: List<Pixel> = List.filled_by(rng.below(700), _ => rng.below(pixel_count))
+  for gap in puzzle.reveal_gaps() {
+    shut = drawing.rooms.beside(gap)[rng.below(2)]
+    patches.extend(neighbors(gap).filter(pixel => drawing.rooms.region_of[pixel] == shut))
+  }
+
+  expect puzzle.is_sealed_by(mask_of(patches))
+  var coats = List.filled(pixel_count, List<Text>())
+  for wash in color_in(drawing, puzzle.real_walls(mask_of(patches))) {
+    for pixel in wash.pixels { coats[pixel].push(wash.color) }
+  }
+
+  for room, pixels in drawing.rooms.members {
+    for pixel in pixels {
+      expect coats[pixel] == if patches.has(pixel) { [] } else { [drawing.swatches[room].color] }
+    }
+  }
 }

@@ -17,6 +17,10 @@ pub fn Deal.parse(picture: Str, seed: Str) -> Deal? {
 }
 
 pub fn Deal.start(self) -> Game {
+  // The page takes the rooms and the number of gaps from the picture, so the game has to agree.
+  claim identical(result.rooms(), @picture.drawing().rooms)
+    and result.gap_count() == @picture.gap_count
+
   puzzle = plant(@picture.drawing().rooms, @picture.gap_count, @seed)
   Game(puzzle else panic("{@picture.name} has no place for its gaps"))
 }

@@ -1,8 +1,9 @@
 import test_tabs { css, role, wait }
-import ./grid { pixel_at }
+import ./gallery { Picture }
+import ./grid { Pixel, column, pixel_at, row }
 import ./player {
-  board, click, color_of, dot, draw_dam, gap, in_cap, in_sky, in_stalk, ink, notebook,
-  open_toadstool, paper, patch, pour, trial_paint,
+  all_colors, open_deal, board, click, color_of, dot, draw_dam, gap, in_cap, in_sky, in_stalk, ink,
+  notebook, open_toadstool, paper, patch, pour, trial_paint,
 }
 
 with test_tabs
@@ -33,6 +34,33 @@ test "a patch beside the gap wins too, and spills and spare patches are counted"
   expect tab.is_visible("1 spill + 1 spare patch")
   expect tab.texts(css("dd")) == ["1", "2", "7"]
   expect color_of(tab, gap) == cap_red
+}
+
+fn is_under_ring(pixel: Pixel, gap_at: Pixel) -> Bool {
+  (column(pixel) - column(gap_at)).abs() <= 1 and (row(pixel) - row(gap_at)).abs() <= 1
+}
+
+test "after a win with patches in odd places and a dam left on, each room has its own color" {
+  set_time_limit(120s)
+  tab = open_deal(:rocket, 0)
+  gaps = [pixel_at(22, 13), pixel_at(14, 25), pixel_at(13, 19), pixel_at(34, 7)]
+
+  // These are on one gap, beside two, and on both sides of another. The rest cut off a corner.
+  patches = [(22, 13), (14, 24), (34, 8), (12, 19), (14, 19), (1, 0), (0, 1)].map(
+    ((x, y)) => pixel_at(x, y)
+  )
+  for pixel in patches { patch(tab, pixel) }
+  draw_dam(tab, pixel_at(0, 20), pixel_at(39, 20))
+  tab.click("Color it in")
+  wait(2s)
+  expect tab.is_visible("Watertight!")
+
+  drawing = Picture.rocket.drawing()
+  for pixel, color in all_colors(tab) {
+    if gaps.any(it => is_under_ring(pixel, it)) { continue }
+    room = if patches.has(pixel) { none } else { drawing.rooms.region_of[pixel] }
+    expect (pixel, color) == (pixel, room.map(it => drawing.swatches[it].color) else ink)
+  }
 }
 
 test "a spill says that it still leaks, shows nothing more, and is only charged once" {

@@ -1,16 +1,25 @@
 // Finds a place to write each basin's size.
+import ./flood { true_area }
 import ./grid { Mask, Pixel, column, neighbors, pixel_count, row }
 import ./regions { Regions }
 
 pub data Label { at: Pixel, size: Size }
 
 pub fn labels_for(basins: Regions) -> List<Label> {
+  // Each basin has one label, which is inside it and gives its exact size.
+  claim result.size == basins.count()
+  claim every basin, label in result {
+    basins.region_of[label.at] == basin and label.size == true_area(basins.walls, label.at)
+  }
+
   depths = depths_in(basins.walls)
   basins.members.map(pixels => Label { at: heart_of(pixels, depths), size: pixels.size })
 }
 
 // Of the pixels that are furthest from any wall, the one that's nearest to the middle.
 fn heart_of(pixels: [Pixel], depths: [Int]) -> Pixel {
+  claim pixels.has(result)
+
   (total_x, total_y) = (pixels.sum(it => Int(column(it))), pixels.sum(it => Int(row(it))))
   best = pixels.min_by(pixel => {
     off_x = column(pixel) * pixels.size - total_x

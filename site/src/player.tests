@@ -1,7 +1,7 @@
 // What the page's tests do with the board.
 import test_tabs { BrowserTab, css, open_tab, wait }
 import ./gallery { Picture }
-import ./grid { Pixel, column, pixel_at, row, side }
+import ./grid { Pixel, column, pixel_at, pixel_count, row, side }
 
 // Most tests play the toadstool with its gap in the top of the cap, which is rows 4 and 5 here:
 //
@@ -36,6 +36,14 @@ fn position(tab: BrowserTab, pixel: Pixel) -> (F64, F64) {
 pub fn color_of(tab: BrowserTab, pixel: Pixel) -> Text {
   (x, y) = position(tab, pixel)
   color_at(tab, x, y)
+}
+
+// The color at the middle of each pixel.
+pub fn all_colors(tab: BrowserTab) -> List<Text> {
+  scale = tab.bounding_box(board()).width / F64(side)
+  List.filled_by(pixel_count, pixel => {
+    color_at(tab, (F64(column(pixel)) + 0.5) * scale, (F64(row(pixel)) + 0.5) * scale)
+  })
 }
 
 fn color_at(tab: BrowserTab, x: F64, y: F64) -> Text {

@@ -11,6 +11,7 @@ pub type Regions {
   claim every pixel: Pixel { (@region_of[pixel] is none) == @walls[pixel] }
   claim agrees_with_paint(@walls, @region_of)
   claim has_true_sizes(@walls, @region_of, @members)
+  claim has_true_members(@region_of, @members)
 
 // Two pixels have the same number just if paint gets from one to the other.
 pub spec fn agrees_with_paint(walls: Mask, region_of: [Size?; pixel_count]) -> Bool {
@@ -33,6 +34,14 @@ pub spec fn has_true_sizes(
   }
 }
 
+// Each region lists just the pixels that have its number.
+pub spec fn has_true_members(region_of: [Size?; pixel_count], members: [List<Pixel>]) -> Bool {
+  every region, pixels in members {
+    not pixels.is_empty()
+      and every pixel: Pixel { pixels.has(pixel) == (region_of[pixel] == region) }
+  }
+}
+
 pub fn Regions.new(walls: Mask) -> Regions {
   claim result.walls == walls
 
@@ -41,6 +50,7 @@ pub fn Regions.new(walls: Mask) -> Regions {
     // Each region is numbered whole, so the numbers that have been given are already right.
     invariant agrees_with_paint(walls, region_of)
     invariant has_true_sizes(walls, region_of, members)
+    invariant has_true_members(region_of, members)
 
     if walls[start] or region_of[start] is not none { continue }
     filled = fill(walls, start)
