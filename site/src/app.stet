@@ -5,10 +5,20 @@ import widgets/tooltips
 import ./board { Board }
 import ./commands
 import ./dealer
+import ./game { Game }
 import ./help { Help }
 import ./panel { Panel }
+import ./planting
+import ./puzzle { Puzzle }
+import ./session
 import ./shelf { Shelf }
 import ./toolbar { Toolbar }
+
+// The page knows the seed, so it could work the gaps out, or try moves on a copy of the game. It
+// only ever plants them to load a game, and only plays the moves that the player made.
+claim never uses planting.plant except [session.load, session.first_game]
+claim never uses Puzzle.of except [session.load, session.first_game]
+claim never uses Game.play except [session.play, session.load, session.first_game]
 
 view Page() {
   <main on.keydown={commands.hear(event)}>

@@ -6,6 +6,8 @@ import ./marks { Marks }
 import ./puzzle { Puzzle, separates }
 import ./regions { Regions }
 
+part proofs/game
+
 // All that the player learns from a pour is its `area`.
 pub data Pour { spot: Pixel, marks: Marks, area: Size }
 

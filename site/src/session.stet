@@ -6,7 +6,7 @@ import ./clues { Clues, deduce }
 import ./deal { Deal, Seed, seed_count }
 import ./flow
 import ./gallery { Picture }
-import ./game { Move }
+import ./game { Game, Move }
 import ./grid { Pixel }
 import ./marks { Dam, Marks }
 
@@ -15,7 +15,7 @@ pub live album = @saved.value
 
 pub var picture = @album.current
 var attempt = attempt_at(@picture)
-pub var game = @attempt.replay(@picture)
+pub var game = first_game()
 
 // Only dams and patches can be undone, since what a pour showed can't be forgotten.
 var history = undo.History<Marks>.new()
@@ -45,6 +45,8 @@ pub fn random_seed() -> Seed { Random.below(seed_count) }
 fn attempt_at(chosen: Picture) -> Attempt {
   @album.attempts.get(chosen) else Attempt { seed: random_seed() }
 }
+
+fn first_game() -> Game { @attempt.replay(@picture) }
 
 // Goes back to a picture as it was left, or begins it.
 pub fn open(chosen: Picture) {
