@@ -38,12 +38,15 @@ pub fn color_of(tab: BrowserTab, pixel: Pixel) -> Text {
   color_at(tab, x, y)
 }
 
-// The color at the middle of each pixel.
-pub fn all_colors(tab: BrowserTab) -> List<Text> {
+// The color at the middle of each of these pixels.
+pub fn colors_of(tab: BrowserTab, pixels: [Pixel]) -> List<Text> {
   scale = tab.bounding_box(board()).width / F64(side)
-  List.filled_by(pixel_count, pixel => {
-    color_at(tab, (F64(column(pixel)) + 0.5) * scale, (F64(row(pixel)) + 0.5) * scale)
-  })
+  pixels.map(it => color_at(tab, (F64(column(it)) + 0.5) * scale, (F64(row(it)) + 0.5) * scale))
+}
+
+// This takes some seconds.
+pub fn all_colors(tab: BrowserTab) -> List<Text> {
+  colors_of(tab, List.filled_by(pixel_count, pixel => pixel))
 }
 
 fn color_at(tab: BrowserTab, x: F64, y: F64) -> Text {
@@ -63,8 +66,8 @@ pub fn has_speck(tab: BrowserTab, pixel: Pixel, color: Str) -> Bool {
   false
 }
 
-pub fn open_deal(picture: Picture, seed: Int) -> BrowserTab {
-  tab = open_tab("/?picture={picture.name}&seed={seed}")
+pub fn open_deal(picture: Picture, seed: Int, browser: Str = "tab") -> BrowserTab {
+  tab = open_tab("/?picture={picture.name}&seed={seed}", browser: browser)
   tab.set_frame_rate(5)
   tab
 }
