@@ -1,26 +1,57 @@
 // What the player puts on top of the drawing. Both dams and patches stop trial paint, but only
 // patches are there when the picture is colored in.
 import json { Json }
-import ./grid { Mask, Pixel, column, empty_mask, pixel_at, row }
+import ./grid { Coordinate, Mask, Pixel, column, empty_mask, pixel_at, row, side }
 
 pub data Dam { from: Pixel, to: Pixel }
 pub Dam is Json
 
-// A straight line, whose pixels meet at least at their corners. That's enough to hold paint.
-pub fn Dam.pixels(self) -> List<Pixel> {
-  across = column(@to) - column(@from)
-  down = row(@to) - row(@from)
-  steps = max(across.abs(), down.abs())
-  if steps == 0 { return [@from] }
-  List.filled_by(steps + 1, step => {
-    x = column(@from) + nearest(across * step, steps)
-    y = row(@from) + nearest(down * step, steps)
-    pixel_at(x, y)
-  })
+// The pixels are the same, or meet at an edge or a corner.
+spec fn touch(a: Pixel, b: Pixel) -> Bool {
+  (column(a) - column(b)).abs() <= 1 and (row(a) - row(b)).abs() <= 1
 }
 
-// The whole number that's nearest to a fraction.
-fn nearest(top: Int, bottom: Int) -> Int { (2 * top + bottom).floor_div(2 * bottom) }
+// A straight line, whose pixels meet at least at their corners. That's enough to hold paint.
+pub fn Dam.pixels(self) -> List<Pixel> {
+  claim never panics
+  claim result.first() == @from and result.last() == @to
+  claim every later in 1..result.size { touch(result[later - 1], result[later]) }
+
+  steps = max((column(@to) - column(@from)).abs(), (row(@to) - row(@from)).abs())
+  if steps == 0 { return [@from] }
+  prove every step in 1..=steps {
+    touch(@pixel_after(step - 1, steps), @pixel_after(step, steps))
+  } by {
+    moves_by_one(column(@from), column(@to), step, steps)
+    moves_by_one(row(@from), row(@to), step, steps)
+  }
+
+  List.filled_by(steps + 1, step => @pixel_after(step, steps))
+}
+
+fn Dam.pixel_after(self, step: Int, steps: Int) -> Pixel {
+  require 0 <= step <= steps and 0 < steps < side
+  claim column(result) == along(column(@from), column(@to), step, steps)
+  claim row(result) == along(row(@from), row(@to), step, steps)
+
+  pixel_at(along(column(@from), column(@to), step, steps), along(row(@from), row(@to), step, steps))
+}
+
+// The coordinate that's nearest to this fraction of the way.
+fn along(from: Coordinate, to: Coordinate, step: Int, steps: Int) -> Coordinate {
+  require 0 <= step <= steps and 0 < steps < side
+  claim never panics
+  claim 2 * ((result - from) * steps - (to - from) * step).abs() <= steps
+  claim if step == 0 { result == from }
+  claim if step == steps { result == to }
+
+  from + (2 * (to - from) * step + steps).floor_div(2 * steps)
+}
+
+proof fn moves_by_one(from: Coordinate, to: Coordinate, step: Int, steps: Int) {
+  require 0 < step <= steps < side and (to - from).abs() <= steps
+  claim (along(from, to, step, steps) - along(from, to, step - 1, steps)).abs() <= 1
+}
 
 pub data Marks { dams: List<Dam> = [], patches: List<Pixel> = [] }
 pub Marks is Json
@@ -56,6 +87,13 @@ pub fn Marks.laid_over(self, walls: Mask) -> Mask {
 
 // The patches are kept in order, so that the same ones always compare as equal.
 pub fn Marks.toggle_patch(edit self, pixel: Pixel) {
+  claim identical(@dams, old @dams)
+  claim every other: Pixel {
+    if other != pixel { @patches.has(other) == (old @patches).has(other) }
+  }
+
+  claim if not (old @patches).has(pixel) { @patches.has(pixel) }
+
   if @patches.find(pixel) is some(at) {
     _ = @patches.remove(at)
   } else {

@@ -11,6 +11,15 @@ test "a dam follows the straight line between its ends" {
   expect Dam { from: 0, to: pixel_at(6, 2) }.pixels() == marked(sketch, "o")
 }
 
+// A saved pour keeps only the ends of its dams, so this choice can't change either.
+test "halfway between two pixels, a dam takes the lower one or the one on the right" {
+  for (from, to) in [((0, 0), (2, 1)), ((0, 1), (2, 0)), ((0, 0), (1, 2)), ((1, 0), (0, 2))] {
+    (start, end) = (pixel_at(from.0, from.1), pixel_at(to.0, to.1))
+    expect Dam { from: start, to: end }.pixels() == [start, pixel_at(1, 1), end]
+    expect Dam { from: end, to: start }.pixels() == [end, pixel_at(1, 1), start]
+  }
+}
+
 test "a dam covers both of its ends" (dam: Dam) {
   expect dam.pixels().first() == dam.from and dam.pixels().last() == dam.to
 }
