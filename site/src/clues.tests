@@ -51,6 +51,12 @@ test "pockets of different sizes find a gap in one pour" {
   expect clues_from([pour]).found() == [pixel_at(2, 2)]
 }
 
+test "a door isn't pink if some sum does without it" {
+  doors = [Door { basins: [0], pixels: [1, 2] }, Door { basins: [0], pixels: [3] }]
+  sums = [Sum { basins: [0], doors: [0, 0] }, Sum { basins: [0], doors: [0, 1] }]
+  expect leads_from(doors, sums) == [[1, 2]]
+}
+
 fn new_game(picture: Picture, seed: Int) -> Game {
   Game(plant(picture.drawing().rooms, picture.gap_count, seed) else panic("no place for the gaps"))
 }
