@@ -42,6 +42,7 @@ pub fn fill(walls: Mask, start: Pixel) -> List<Pixel> {
   }
 
   while done < filled.size {
+    // Paint only gets where it should, and has gone on from each pixel that's done.
     invariant every pixel in filled { is_joined(walls, start, pixel) }
     invariant every i in 0..done { has_spread(walls, is_wet, filled[i]) }
 

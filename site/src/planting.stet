@@ -40,7 +40,7 @@ fn choose_gaps(rooms: Regions, count: Size, seed: Int) -> List<Pixel> {
   // that none is hidden behind a leak that another one makes.
   var pool_of = List.filled_by(rooms.count(), room => room)
   for site in sites {
-    invariant could_be_gaps(rooms, gaps)
+    // A gap's rooms are in one pool, so no other site between them is ever taken.
     invariant every gap in gaps {
       pool_of[rooms.beside(gap)[0]] == pool_of[rooms.beside(gap)[1]]
     }

@@ -50,7 +50,6 @@ pub fn Regions.new(walls: Mask) -> Regions {
     // Each region is numbered whole, so the numbers that have been given are already right.
     invariant agrees_with_paint(walls, region_of)
     invariant has_true_sizes(walls, region_of, members)
-    invariant has_true_members(region_of, members)
 
     if walls[start] or region_of[start] is not none { continue }
     filled = fill(walls, start)

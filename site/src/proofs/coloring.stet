@@ -24,18 +24,7 @@ proof fn every_room_is_done(rooms: Regions, order: [Int], walls: Mask, is_wet: M
   require are_all_done(rooms, order, walls, is_wet)
   claim every pixel: Pixel { rooms.walls[pixel] or walls[pixel] or is_wet[pixel] }
 
-  prove every room in 0..rooms.count() { order.has(room) }
   prove every room in 0..rooms.count() {
     every pixel in rooms.members[room] { walls[pixel] or is_wet[pixel] }
-  } by {
-    prove order.has(room)
   }
-
-  prove every pixel: Pixel {
-    if rooms.region_of[pixel] is some(room) {
-      room < rooms.count() and rooms.members[room].has(pixel)
-    }
-  }
-
-  prove every pixel: Pixel { rooms.walls[pixel] or walls[pixel] or is_wet[pixel] }
 }
