@@ -32,38 +32,60 @@ include one in pink. It works from the same numbers as you do, and you can turn 
 
 ## The rules that it keeps
 
-These are **proved**, for any outline, gaps and moves:
+These are **proved**, for any outline, gaps and moves. A proof says nothing of a call that panics or
+never ends.
 
 | Rule | Where, in site/src |
 |-|-|
 | Paint spreads only through shared edges, and fills every pixel that it can reach that way. | `fill` in flood.stet |
 | Every area in a game's record is the exact count for the hidden drawing, with that pour's dams and patches. A pour on an open pixel always gets its answer. | `Game` in game.stet |
-| The sizes worked out for the rooms, and for the parts that dams cut off, are exact. | `Regions` in regions.stet |
-| Every gap is a pixel of the outline with different rooms beside it. It leaks until it or a pixel beside it is patched. | `Puzzle` in puzzle.stet, and proofs/puzzle.stet |
-| No dam, patch or pour alters the hidden drawing. | `Game.play` |
-| Coloring in wins just when the patches keep every room from every other, wherever they are and however many. Patching the gaps always does. | `Game.play`, and proofs/puzzle.stet |
-| Recording a game never loses a best score, or makes one worse. | `Album.keep` in album.stet |
+| The sizes worked out for the rooms, and for the parts that dams cut off, are exact, and each label is inside its own. | `Regions` in regions.stet, and `labels_for` in labels.stet |
+| Every gap is a pixel of the outline with just two rooms beside it. It leaks until it or a pixel beside it is patched. | `Puzzle` in puzzle.stet, and proofs/puzzle.stet |
+| No two gaps share an edge, or are between the same rooms. Planting never chooses any that would. | The same, and `choose_gaps` in planting.stet |
+| No dam, patch or pour alters the hidden drawing. Pouring and coloring in leave the dams and patches as they were. | `Game.play` |
+| A dam runs unbroken from one of its ends to the other. | `Dam.pixels` in marks.stet |
+| Coloring in wins just when the patches keep every room from every other, wherever they are and however many. Patching the gaps always does. A game ends only by that, or by giving up. | `Game.play`, and proofs/puzzle.stet |
+| The score is one for each new pour, each failed coloring with new patches, and each spare patch. A pour isn't new if an earlier one had the same patches, the same dams in the same order, and a spot in the same visible area. | `Game.play` and `Game.score` |
+| With any winning patches, every unpatched pixel of a room is given that room's color and no other. A gap isn't in a room, so one that's patched all round stays blank. | `color_in` in coloring.stet |
+| Until it's over, a game tells nothing of where its gaps are but each pour's number, and that a coloring failed. This covers each method that `Game` has today, and a new one has to be added. | proofs/game.stet |
+| Recording a game leaves its picture with the lower of its best score and the score just won. It changes no other picture's score or game. Only a won game has a score to record. | `Album.keep` in album.stet, and `Game.winning_score` |
 
-These are **only tested**:
+The **compiler checks** the claims in app.stet: the page only plants gaps to load a game, and only
+plays a move to load one or in `session.play`, which saves it. So the code that draws can't plant
+the gaps again from the seed, or try a pour on a copy of the game.
 
-- Which pixels a dam covers, and that a dam holds paint at any angle.
-- That each picture has places for its gaps, and that each gap joins rooms which the other gaps
-  leave apart. So no two gaps are between the same rooms.
-- That the dots never rule out a real gap, that pink always includes one, and that following them
-  wins. If a maze of dams allows too many sums, the page says so, and that pour adds no clue.
-- The score, the stars and par.
-- All that the page draws and says, its gestures and keys, saving, and links.
+The proofs stop at those functions. These are **only tested**:
+
+- That the page gives them the right values and shows their answers. That includes the walls that
+  it colors in with, and the picture and score that it records.
+- That all the page draws and says keeps the secret. secret.tests plays two sets of gaps that give
+  the same numbers, side by side. After each step, it compares the words, and the colors round the
+  gaps and in each room. At the end, it compares the middle of every pixel, and each element's
+  classes and labels.
+- That the dots never rule out a real gap, that pink always includes one, that one of the sums is
+  the true one, and that following them wins. That's tried in pockets round the gaps, and on every
+  puzzle of a small drawing. If a maze of dams allows too many sums, the page says so, and that pour
+  adds no clue.
+- That a dam is straight, and holds paint at any angle.
+- That each picture has places for its gaps with any seed, and that each gap joins rooms which the
+  other gaps leave apart.
+- That links and saves keep their meaning. deal.tests pins each picture's outline and its gaps for
+  300 seeds, and album.tests plays back an old save.
+- Reading a picture's file, the stars and par, gestures and keys, and saving.
+
+Two things are **checked at run time**, and panic if they fail: that a picture's file is a drawing,
+and that a deal has found places for all its gaps.
 
 The gaps come from a seed that's in the link and in the browser's storage, so they're hidden from
-a player but not from a programmer.
+a player but not from a programmer, who could also edit a saved best score.
 
 ## The code
 
 In site/src, the rules are plain functions, from grid.stet up to game.stet. sums.stet and
 clues.stet do the deduction. session.stet holds the game, and hand.stet the gesture. staging.stet
 turns those into a scene, which painter.stet draws. Each picture is a text file in pictures/, with
-a row in gallery.stet. Links and saved games keep only a seed, so editing a picture or
-planting.stet moves their gaps.
+a row in gallery.stet. Links and saved games keep only a seed, so editing a picture's outline or
+planting.stet would move their gaps, and deal.tests fails if it does. Add a new picture instead.
 
 The page uses Stet's look, icons, dialogs, toasts, tooltips, shortcuts and undo. It leaves out
 extra/zoomable and extra/gestures, since they take a drag to mean a pan, and here it draws a dam.
