@@ -45,3 +45,9 @@ test "patching a pixel twice takes the patch off" {
   for pixel in [9, 5, 7, 9] { marks.toggle_patch(pixel) }
   expect marks.patches == [5, 7]
 }
+
+test "drawing a dam over itself, from either end, leaves one dam to click away" {
+  var marks = Marks {}
+  for (from, to) in [(0, 4), (0, 4), (4, 0), (2, 2)] { marks.draw_dam(Dam { from, to }) }
+  expect marks.dams.is_empty()
+}

@@ -71,3 +71,24 @@ test "choosing a pour in the notebook puts its dams back" {
   tab.click(css(".notebook button"))
   expect color_of(tab, pixel_at(5, 1)) == amber
 }
+
+test "a dam that's drawn again from its other end is the same question, and is free" {
+  tab = open_toadstool()
+  draw_dam(tab, pixel_at(1, 1), pixel_at(5, 1))
+  pour(tab, in_cap)
+  tab.click("Clear dams")
+  draw_dam(tab, pixel_at(5, 1), pixel_at(1, 1))
+  pour(tab, in_cap)
+  expect notebook(tab) == ["1 cap 281 → 969 +688"]
+}
+
+test "a patch in place of a dam is the same question, and asking it doesn't bring the dam back" {
+  tab = open_toadstool()
+  draw_dam(tab, gap, gap)
+  pour(tab, in_cap)
+  tab.click("Clear dams")
+  patch(tab, gap)
+  pour(tab, in_cap)
+  expect notebook(tab) == ["1 cap 281 → 281 held"] and tab.is_disabled("Clear dams")
+  expect color_of(tab, pixel_at(22, 5)) == trial_paint
+}
