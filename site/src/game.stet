@@ -51,9 +51,10 @@ spec fn is_open(puzzle: Puzzle, marks: Marks, spot: Pixel) -> Bool {
   not marks.laid_over(puzzle.rooms.walls)[spot]
 }
 
-// The pour had these marks, and was in the basin that has this spot.
+// The pour had the same pixels covered, however they were drawn, and was in this spot's basin.
 spec fn answers(puzzle: Puzzle, pour: Pour, marks: Marks, spot: Pixel) -> Bool {
-  pour.marks == marks and is_joined(marks.laid_over(puzzle.rooms.walls), spot, pour.spot)
+  pour.marks.mask() == marks.mask()
+    and is_joined(marks.laid_over(puzzle.rooms.walls), spot, pour.spot)
 }
 
 // The spot is open, and no pour so far has its answer.

@@ -64,7 +64,11 @@ pub fn Marks.patch_mask(self) -> Mask {
   mask
 }
 
-pub fn Marks.dam_pixels(self) -> List<Pixel> { @dams.flat_map(dam => dam.pixels()) }
+pub fn Marks.dam_pixels(self) -> List<Pixel> {
+  claim every pixel: Pixel { result.has(pixel) == any dam in @dams { dam.pixels().has(pixel) } }
+
+  @dams.flat_map(dam => dam.pixels())
+}
 
 // Everything here that stops trial paint.
 pub fn Marks.mask(self) -> Mask {
