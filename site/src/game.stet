@@ -85,7 +85,7 @@ pub fn Game.revealed(self) -> Puzzle? {
 // What stops paint, as far as the player can see.
 pub fn Game.visible_walls(self) -> Mask { @marks.laid_over(@puzzle.rooms.walls) }
 
-// An earlier pour that had the same marks and the same basin, and so has the answer already.
+// An earlier pour with the same pixels covered and the same basin, which has the answer already.
 pub fn Game.same_pour(self, spot: Pixel) -> Size? {
   claim if result is some(index) {
     index < @pours.size and answers(@puzzle, @pours[index], @marks, spot)
@@ -94,7 +94,8 @@ pub fn Game.same_pour(self, spot: Pixel) -> Size? {
   }
 
   basin = fill(@visible_walls(), spot)
-  @pours.find_where(pour => pour.marks == @marks and basin.has(pour.spot))
+  covered = @marks.mask()
+  @pours.find_where(pour => basin.has(pour.spot) and pour.marks.mask() == covered)
 }
 
 // This is the only way to change a game.

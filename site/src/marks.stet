@@ -65,7 +65,9 @@ pub fn Marks.patch_mask(self) -> Mask {
 }
 
 pub fn Marks.dam_pixels(self) -> List<Pixel> {
-  claim every pixel: Pixel { result.has(pixel) == any dam in @dams { dam.pixels().has(pixel) } }
+  claim every pixel: Pixel {
+    result.has(pixel) == any dam in @dams { dam.pixels().has(pixel) }
+  }
 
   @dams.flat_map(dam => dam.pixels())
 }
@@ -111,7 +113,7 @@ pub fn Marks.toggle_patch(edit self, pixel: Pixel) {
 pub fn Marks.draw_dam(edit self, dam: Dam) {
   if dam.from == dam.to and @dams.find_last_where(it => it.pixels().has(dam.from)) is some(at) {
     _ = @dams.remove(at)
-  } else if not @dams.has(dam) {
+  } else if not @dams.has(dam) and not @dams.has(Dam { from: dam.to, to: dam.from }) {
     @dams.push(dam)
   }
 }

@@ -92,12 +92,16 @@ pub fn set_does_sums(is_on: Bool) { @saved.change(it => it.does_sums = is_on) }
 
 pub fn pour(spot: Pixel) {
   play(:pour(spot))
-  if @game.same_pour(spot) is some(index) { show_pour(index) }
+  if @game.same_pour(spot) is some(index) { show_paint(index) }
 }
 
 // This puts the pour's dams back too, so that the player can carry on from there.
 pub fn show_pour(index: Size) {
   change_marks(marks => marks.dams = @game.pours[index].marks.dams)
+  show_paint(index)
+}
+
+fn show_paint(index: Size) {
   @shown_pour = index
   flow.start(if @is_playing { 700ms } else { 2500ms })
 }
