@@ -46,6 +46,16 @@ test "a link resumes its own game, and asks before it replaces another" {
   expect notebook(tab).is_empty()
 }
 
+test "a friend's link doesn't wipe out dams, patches and a spill without asking" {
+  tab = open_toadstool()
+  draw_dam(tab, pixel_at(1, 1), pixel_at(5, 1))
+  patch(tab, in_stalk)
+  tab.click("Color it in")
+  tab.visit("/?picture=toadstool&seed=6")
+  tab.click("Keep playing")
+  expect color_of(tab, pixel_at(3, 1)) == amber and tab.texts(css("dd")) == ["1", "1", "7"]
+}
+
 test "a broken link or a damaged save gives a new game" {
   tab = open_blank_tab()
   tab.store(
