@@ -20,6 +20,13 @@ claim never uses planting.plant except [session.load, session.first_game]
 claim never uses Puzzle.of except [session.load, session.first_game]
 claim never uses Game.play except [session.play, session.load, session.first_game]
 
+// A game that has been begun is only replaced or given up if the player has agreed to that.
+claim before session.start(_) {
+  Game.has_work_to_lose returned false or dialog.confirm returned true
+}
+
+claim before session.give_up() { dialog.confirm returned true }
+
 view Page() {
   <main on.keydown={commands.hear(event)}>
     <header>

@@ -159,6 +159,12 @@ fn Game.is_new_pour(self, spot: Pixel) -> Bool {
   not @visible_walls()[spot] and @same_pour(spot) is none
 }
 
+pub fn Game.has_work_to_lose(self) -> Bool {
+  claim result == (@status == :playing and self != Game(@puzzle))
+
+  @status == :playing and (@marks != Marks {} or not @pours.is_empty() or not @spills.is_empty())
+}
+
 pub fn Game.spare_patches(self) -> Size { max(@marks.patches.size - @gap_count(), 0) }
 
 // As in golf, a lower score is better.

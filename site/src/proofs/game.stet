@@ -24,6 +24,7 @@ pub proof fn questions_keep_the_secret(a: Game, b: Game, spot: Pixel) {
   claim identical(a.rooms(), b.rooms()) and a.gap_count() == b.gap_count()
   claim identical(a.visible_walls(), b.visible_walls())
   claim a.same_pour(spot) == b.same_pour(spot)
+  claim a.has_work_to_lose() == b.has_work_to_lose()
   claim a.score() == b.score() and a.spare_patches() == b.spare_patches()
 }
 
