@@ -54,8 +54,8 @@ task follow_link {
 }
 
 fn replace_game(fresh: Deal) {
-  if session.is_playing and not session.pours.is_empty() {
-    detail = "You're partway through this picture, and your pours will be lost."
+  if session.game.has_work_to_lose() {
+    detail = "You're partway through this picture, and your pours, dams and patches will be lost."
     is_sure = await dialog.confirm(
       "Start over with new gaps?",
       detail: detail,
