@@ -77,6 +77,17 @@ test "two tabs on one picture play the same game" {
   expect notebook(second) == notebook(first)
 }
 
+test "giving up doesn't end a game that another tab began while the question was open" {
+  first = open_toadstool()
+  second = open_tab("/")
+  first.click("Give up")
+  second.click("New gaps")
+  pour(second, in_cap)
+  first.click("Show me")
+  wait(1s)
+  expect second.is_visible("Give up") and notebook(second).size == 1
+}
+
 test "the game goes on when nothing can be saved" {
   tab = open_toadstool()
   tab.set_storage_full(true)
