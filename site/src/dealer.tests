@@ -88,6 +88,30 @@ test "giving up doesn't end a game that another tab began while the question was
   expect second.is_visible("Give up") and notebook(second).size == 1
 }
 
+test "a yes only ever applies to the game that was asked about" {
+  (ask, yes) = each(
+    ("Give up", "Show me"),
+    ("New gaps", "Start over"),
+    ("/?picture=toadstool&seed=6", "Start over"),
+  )
+  is_replaced = each(false, true)
+  first = open_toadstool()
+  pour(first, in_cap)
+  if ask.starts_with("/") { first.visit(ask) } else { first.click(ask) }
+
+  second = open_tab("/")
+  if is_replaced {
+    second.click("New gaps")
+    second.click("Start over")
+  }
+
+  pour(second, in_stalk)
+  theirs = second.stored(:local, "one-missing-pixel")
+  first.click(yes)
+  wait(1s)
+  expect (second.stored(:local, "one-missing-pixel") == theirs) == is_replaced
+}
+
 test "the game goes on when nothing can be saved" {
   tab = open_toadstool()
   tab.set_storage_full(true)
