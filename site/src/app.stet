@@ -22,10 +22,11 @@ claim never uses Game.play except [session.play, session.load, session.first_gam
 
 // A game that has been begun is only replaced or given up if the player has agreed to that.
 claim before session.start(_) {
-  Game.has_work_to_lose returned false or dialog.confirm returned true
+  Game.has_work_to_lose returned false or dealer.confirm returned true
 }
 
-claim before session.give_up() { dialog.confirm returned true }
+claim before session.give_up() { dealer.confirm returned true }
+claim never uses dialog.confirm except [dealer.confirm]
 
 view Page() {
   <main on.keydown={commands.hear(event)}>

@@ -26,7 +26,7 @@ pub action give_up() {
   skip if running
 
   detail = "You'll see where the gaps were, and this game will be over."
-  if await dialog.confirm("Give up?", detail: detail, accept: "Show me", decline: "Keep looking") {
+  if await confirm("Give up?", detail, accept: "Show me", decline: "Keep looking") {
     session.give_up()
   }
 }
@@ -56,9 +56,9 @@ task follow_link {
 fn replace_game(fresh: Deal) {
   if session.game.has_work_to_lose() {
     detail = "You're partway through this picture, and your pours, dams and patches will be lost."
-    is_sure = await dialog.confirm(
+    is_sure = await confirm(
       "Start over with new gaps?",
-      detail: detail,
+      detail,
       accept: "Start over",
       decline: "Keep playing",
     )
@@ -67,4 +67,18 @@ fn replace_game(fresh: Deal) {
 
   session.start(fresh)
   hand.pick(:pour)
+}
+
+// Another tab may begin a new game while a question is open, and a yes doesn't apply to that one.
+fn confirm(title: Str, detail: Str, accept: Str, decline: Str) -> Bool {
+  claim if result { dialog.confirm returned true }
+
+  asked_about = copy session.deal
+  if not await dialog.confirm(title, detail: detail, accept: accept, decline: decline) {
+    return false
+  }
+
+  if session.deal == asked_about { return true }
+  toasts.show("Another tab has begun a new game here, so it was left alone.")
+  false
 }
