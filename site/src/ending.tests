@@ -36,6 +36,14 @@ test "a patch beside the gap wins too, and spills and spare patches are counted"
   expect color_of(tab, gap) == cap_red
 }
 
+test "a gap that's patched on both sides isn't left as a hole in the picture" {
+  tab = open_toadstool()
+  for y in [3, 5] { patch(tab, pixel_at(22, y)) }
+  tab.click("Color it in")
+  wait(2s)
+  expect tab.is_visible("Watertight!") and color_of(tab, gap) == sky_blue
+}
+
 fn is_under_ring(pixel: Pixel, gap_at: Pixel) -> Bool {
   (column(pixel) - column(gap_at)).abs() <= 1 and (row(pixel) - row(gap_at)).abs() <= 1
 }
