@@ -24,9 +24,13 @@ spec fn keeps_to_its_rooms(drawing: Drawing, wash: Wash) -> Bool {
 // Pours each room's color at its middle, starting with the largest. Where `walls` has a leak, that
 // color floods the other room too.
 pub fn color_in(drawing: Drawing, walls: Mask) -> List<Wash> {
-  // No open pixel of a room is left blank, and no wall is painted.
+  // No open pixel is left blank, in a room or in a gap between two, and no wall is painted.
   claim every pixel: Pixel {
     if not walls[pixel] and not drawing.rooms.walls[pixel] { is_painted(result, pixel) }
+  }
+
+  claim every pixel: Pixel {
+    if not walls[pixel] and drawing.rooms.beside(pixel).size == 2 { is_painted(result, pixel) }
   }
 
   claim every wash in result {

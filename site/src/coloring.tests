@@ -23,19 +23,20 @@ test "a room that patches have cut in two is colored on both sides" {
   expect stalk.map(wash => wash.pixels.size).sorted() == [10, 106]
 }
 
-test "after any winning patches, each open pixel of a room is painted once, in that room's color" (
+test "after any winning patches, each open pixel is painted once, in the color of its room" (
   deal: Deal,
 ) {
   set_time_limit(120s)
   drawing = deal.picture.drawing()
   puzzle = plant(drawing.rooms, deal.picture.gap_count, deal.seed) else panic("no gaps")
 
-  // Each gap is shut off from one of its rooms, among enough spare patches to cut the rooms up.
+  // Each gap is shut off from one room or both, among enough spare patches to cut the rooms up.
   var rng = random.new(deal.seed)
   var patches: List<Pixel> = List.filled_by(rng.below(700), _ => rng.below(pixel_count))
   for gap in puzzle.reveal_gaps() {
-    shut = drawing.rooms.beside(gap)[rng.below(2)]
-    patches.extend(neighbors(gap).filter(pixel => drawing.rooms.region_of[pixel] == shut))
+    for shut in rng.sample(drawing.rooms.beside(gap), 1 + rng.below(2)) {
+      patches.extend(neighbors(gap).filter(pixel => drawing.rooms.region_of[pixel] == shut))
+    }
   }
 
   expect puzzle.is_sealed_by(mask_of(patches))
@@ -48,5 +49,9 @@ test "after any winning patches, each open pixel of a room is painted once, in t
     for pixel in pixels {
       expect coats[pixel] == if patches.has(pixel) { [] } else { [drawing.swatches[room].color] }
     }
+  }
+
+  for gap in puzzle.reveal_gaps().filter(it => not patches.has(it)) {
+    expect drawing.rooms.beside(gap).any(room => coats[gap] == [drawing.swatches[room].color])
   }
 }
