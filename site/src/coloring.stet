@@ -3,6 +3,7 @@ import ./drawing { Drawing }
 import ./flood { fill }
 import ./grid { Mask, Pixel, empty_mask }
 import ./labels { labels_for }
+import ./planting { gap_sites }
 import ./puzzle { separates }
 import ./regions { Regions }
 import ./scene { Wash }
@@ -68,6 +69,19 @@ pub fn color_in(drawing: Drawing, walls: Mask) -> List<Wash> {
   }
 
   proof every_room_is_done(rooms, order, walls, is_wet)
+
+  // No pour gets to a gap that's patched all round, so it's given the color of one of its rooms.
+  sites = gap_sites(rooms)
+  for at, site in sites {
+    invariant is_sound_so_far(drawing, walls, washes, is_wet)
+    invariant every pixel: Pixel { rooms.walls[pixel] or walls[pixel] or is_wet[pixel] }
+    invariant every i in 0..at { walls[sites[i]] or is_wet[sites[i]] }
+
+    if walls[site] or is_wet[site] { continue }
+    is_wet[site] = true
+    washes.push(Wash { color: drawing.swatches[rooms.beside(site)[0]].color, pixels: [site] })
+  }
+
   washes
 }
 
