@@ -56,6 +56,16 @@ test "with the sums turned off, there's only the number" {
   expect tip(tab).starts_with("What leaked is the size of the rooms")
 }
 
+test "a pour that only held because of a patch says so once the patch is off" {
+  tab = open_toadstool()
+  patch(tab, gap)
+  pour(tab, in_cap)
+  patch(tab, gap)
+  tab.click(css(".notebook button"))
+  expect tab.is_visible("The cap holds exactly that, so nothing leaked.")
+  expect tab.is_visible("This pour was made with a patch at (23, 5).")
+}
+
 // A saved game of the hardest picture, with forty tries at pouring among a dozen dams.
 fn long_game() -> Album {
   var attempt = Attempt { seed: 3 }, rng = random.new(1), album = Album()
