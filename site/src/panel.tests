@@ -66,6 +66,24 @@ test "a pour that only held because of a patch says so once the patch is off" {
   expect tab.is_visible("This pour was made with a patch at (23, 5).")
 }
 
+test "paint is only shown among other patches than it had if the page says what it had" {
+  set_time_limit(120s)
+  (had, words) = each(
+    (Marks {}, "no patches"),
+    (Marks { dams: [Dam { from: 0, to: 5 }], patches: [gap] }, "a patch at (23, 5)"),
+    (Marks { patches: [40, gap] }, "patches at (1, 2), (23, 5)"),
+  )
+  now = each(Marks {}, Marks { patches: [gap] }, Marks { patches: [40, 41] })
+  var album = Album()
+  album.keep(:toadstool, Attempt { seed: 5, moves: [:mark(had), :pour(in_cap), :mark(now)] }, none)
+  tab = open_blank_tab()
+  tab.store(:local, "one-missing-pixel", json.encode(album))
+  tab.visit("/")
+  tab.click(css(".notebook button"))
+  expect tab.texts(css(".other-patches"))
+    == if had.patches == now.patches { [] } else { ["This pour was made with {words}."] }
+}
+
 // A saved game of the hardest picture, with forty tries at pouring among a dozen dams.
 fn long_game() -> Album {
   var attempt = Attempt { seed: 3 }, rng = random.new(1), album = Album()
