@@ -1,8 +1,9 @@
 // The canvas that the game is played on.
 import browser
-import ./grid { Coordinate, Pixel, column, pixel_at, row, side }
+import ./grid { Coordinate, Pixel, pixel_at, side }
 import ./hand
 import ./painter
+import ./report { place }
 import ./session
 import ./staging
 
@@ -31,8 +32,6 @@ fn describe(pixel: Pixel) -> Text {
 
   "{what} {place(pixel)}"
 }
-
-fn place(pixel: Pixel) -> Text { "({column(pixel) + 1}, {row(pixel) + 1})" }
 
 // The pointer that's down. Any other finger is ignored until it lifts.
 var pointer: Int? = none

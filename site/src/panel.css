@@ -27,6 +27,8 @@ dd { font-size: 1.25rem; font-weight: 800; line-height: 1.1; font-variant-numeri
 
 .area.leak strong, .outcome.leak { color: var(--lead-text) }
 
+.other-patches { color: var(--lead-text) }
+
 .workings { margin: 0; padding: 0; list-style: none; font-weight: 600 }
 .workings li { margin: 0 }
 

@@ -5,7 +5,7 @@ import ./dealer
 import ./ending { Ending }
 import ./flow
 import ./help { Steps }
-import ./report { Report, report_on, workings }
+import ./report { Report, patches_in_words, report_on, workings }
 import ./session
 
 live reports = session.pours.map(pour => report_on(session.drawing, pour))
@@ -44,6 +44,7 @@ view Latest() {
   <section class="card readout">
     if @reports.get(@index) is some(report) {
       <Readout report={report}/>
+      <OtherPatches/>
       if report.has_leaked() { <Workings index={@index}/> }
     } else {
       <p>
@@ -65,6 +66,16 @@ view Latest() {
       <span>{coach.advice(session.game, session.clues)}</span>
     }
   </p>
+}
+
+// A pour from the notebook gets its dams back but not its patches, so its number may not be true of
+// the board as it stands.
+view OtherPatches() {
+  marks = session.pours[session.shown_pour else return].marks
+
+  if marks.mask() != session.game.marks.mask() {
+    <p class="other-patches">"This pour was made with {patches_in_words(marks.patches)}."</p>
+  }
 }
 
 view Workings(index: Int) {

@@ -3,6 +3,7 @@ import ./clues { Reading }
 import ./drawing { Drawing }
 import ./flood { fill }
 import ./game { Pour }
+import ./grid { Pixel, column, row }
 import ./sums { Sum }
 
 // `size` is how much the basin would hold if it had no gap.
@@ -21,6 +22,16 @@ pub fn Report.verdict(self) -> Text {
     "{subject} holds {@size}, so {@area - @size} leaked out."
   } else {
     "{subject} holds exactly that, so nothing leaked."
+  }
+}
+
+pub fn place(pixel: Pixel) -> Text { "({column(pixel) + 1}, {row(pixel) + 1})" }
+
+pub fn patches_in_words(patches: [Pixel]) -> Text {
+  match patches {
+    [] => "no patches"
+    [only] => "a patch at {place(only)}"
+    else => "patches at {patches.map(it => place(it)).join(", ")}"
   }
 }
 
