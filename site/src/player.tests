@@ -66,6 +66,18 @@ pub fn has_speck(tab: BrowserTab, pixel: Pixel, color: Str) -> Bool {
   false
 }
 
+// Whether this color runs into the board's left or right edge, anywhere along it.
+pub fn is_cut_off(tab: BrowserTab, color: Str) -> Bool {
+  width = tab.bounding_box(board()).width
+  for y in 0..width.to_int_clamped(0, 2000) by 2 {
+    for x in [0.0, width - 0.25] {
+      if color_at(tab, x, F64(y)) == color { return true }
+    }
+  }
+
+  false
+}
+
 pub fn open_deal(picture: Picture, seed: Int, browser: Str = "tab") -> BrowserTab {
   tab = open_tab("/?picture={picture.name}&seed={seed}", browser: browser)
   tab.set_frame_rate(5)

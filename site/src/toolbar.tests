@@ -2,7 +2,7 @@ import test_tabs { css }
 import ./grid { pixel_at }
 import ./player {
   amber, board, click, color_of, drag, draw_dam, gap, green, has_speck, trial_paint, in_cap, in_sky,
-  notebook, open_toadstool, paper, patch, point_at, pour, sizes,
+  ink, is_cut_off, label_gray, notebook, open_toadstool, paper, patch, point_at, pour, sizes,
 }
 
 with test_tabs
@@ -19,6 +19,17 @@ test "the sizes follow a dam while it's being drawn" {
   // The stalk is 10 wide, and has one row above the dam.
   expect sizes(tab) == "692, 281, 32, 21, 20, 10, 106, 230"
   expect color_of(tab, pixel_at(16, 24)) == amber
+}
+
+test "the size of a thin strip at either side of the board isn't cut off" {
+  set_time_limit(120s)
+  tab = open_toadstool()
+  x = each(1, 38)
+  draw_dam(tab, pixel_at(x, 0), pixel_at(x, 39))
+  expect sizes(tab).contains("33, ") and not is_cut_off(tab, label_gray)
+
+  // The ground does run off the board.
+  expect is_cut_off(tab, ink)
 }
 
 test "dams tell which stretch of a wall has the gap" {
