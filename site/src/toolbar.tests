@@ -2,7 +2,8 @@ import test_tabs { css }
 import ./grid { pixel_at }
 import ./player {
   amber, board, click, color_of, drag, draw_dam, gap, green, has_speck, trial_paint, in_cap, in_sky,
-  ink, is_cut_off, label_gray, notebook, open_toadstool, paper, patch, point_at, pour, sizes,
+  ink, is_cut_off, label_gray, notebook, open_deal, open_toadstool, paper, patch, point_at, pour,
+  sizes,
 }
 
 with test_tabs
@@ -30,6 +31,18 @@ test "the size of a thin strip at either side of the board isn't cut off" {
 
   // The ground does run off the board.
   expect is_cut_off(tab, ink)
+}
+
+test "a size of one, two or three digits is drawn whole at the side of the board" {
+  set_time_limit(120s)
+  (size, dams) = each(
+    (5, [(1, 0, 1, 5), (0, 5, 1, 5)].list()),
+    (40, [(1, 0, 1, 39)].list()),
+    (102, [(1, 1, 1, 38), (1, 1, 38, 1), (1, 38, 18, 38), (38, 1, 38, 6), (38, 6, 39, 6)].list()),
+  )
+  tab = open_deal(:rocket, 0)
+  for (x, y, to_x, to_y) in dams { draw_dam(tab, pixel_at(x, y), pixel_at(to_x, to_y)) }
+  expect sizes(tab).starts_with("{size}, ") and not is_cut_off(tab, label_gray)
 }
 
 test "dams tell which stretch of a wall has the gap" {
