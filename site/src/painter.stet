@@ -122,9 +122,12 @@ fn draw_cursor(pen: Pen, cursor: Pixel) {
 // Browsers draw a tiny font badly even when it's scaled up, so text is set at ten times the size.
 fn draw_label(pen: Pen, label: Label) {
   pen.save()
-  pen.translate(left(label.at) + 0.5, top(label.at) + 0.56)
-  pen.scale(0.1, 0.1)
   pen.font = "700 {if label.size < 10 { 9 } else { 12 }}px system-ui, sans-serif"
+
+  // At the side of the board, a label moves in far enough to be read whole.
+  margin = pen.measure_text("{label.size}").width / 20.0 + 0.1
+  pen.translate((left(label.at) + 0.5).clamp(margin, F64(side) - margin), top(label.at) + 0.56)
+  pen.scale(0.1, 0.1)
   pen.text_align = :center
   pen.text_baseline = :middle
   pen.line_join = :round
