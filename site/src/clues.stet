@@ -58,6 +58,7 @@ fn Clues.gaps_needed(self, sum: Sum, doors: [Door]) -> Int {
 
 fn Clues.learn(edit self, reading: Reading) {
   sums = reading.sums else return
+  if sums.is_empty() { panic("no sum fits a pour, though the true one always does") }
   for at, door in reading.doors {
     // Paint came up to this door and didn't go through, whichever sum is the true one.
     if sums.all(sum => door.opens_onto(sum.basins) and not sum.doors.has(at)) {
