@@ -91,6 +91,12 @@ pub fn Marks.laid_over(self, walls: Mask) -> Mask {
   mask
 }
 
+spec fn are_in_order(patches: [Pixel]) -> Bool {
+  every later in 0..patches.size {
+    every earlier in 0..later { patches[earlier] < patches[later] }
+  }
+}
+
 // The patches are kept in order, so that the same ones always compare as equal.
 pub fn Marks.toggle_patch(edit self, pixel: Pixel) {
   claim identical(@dams, old @dams)
@@ -99,6 +105,9 @@ pub fn Marks.toggle_patch(edit self, pixel: Pixel) {
   }
 
   claim if not (old @patches).has(pixel) { @patches.has(pixel) }
+  claim if are_in_order(old @patches) {
+    are_in_order(@patches) and @patches.has(pixel) != (old @patches).has(pixel)
+  }
 
   if @patches.find(pixel) is some(at) {
     _ = @patches.remove(at)
