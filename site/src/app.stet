@@ -1,4 +1,5 @@
 import icons { Icon }
+import random
 import widgets/dialog
 import widgets/toasts
 import widgets/tooltips
@@ -17,6 +18,7 @@ import ./toolbar { Toolbar }
 // The page knows the seed, so it could work the gaps out, or try moves on a copy of the game. It
 // only ever plants them to load a game, and only plays the moves that the player made.
 claim never uses planting.plant except [session.load, session.first_game]
+claim never uses random.new except [session.load, session.first_game]
 claim never uses Puzzle.of except [session.load, session.first_game]
 claim never uses Game.play except [session.play, session.load, session.first_game]
 
