@@ -24,8 +24,12 @@ with one to four gaps, which are planted at random. Each picture's game is saved
 and Share copies a link to the same gaps. Afterward, you can watch where each pour really went.
 
 A lower score is better. Each pour costs 1, as does each failed coloring and each patch beyond one
-for each gap. Asking the same question twice is free. Halving a wall makes about par. To beat it,
-dam the far side into pockets of different sizes, so that one number says which of them filled.
+for each gap. Asking the same question twice is free, however its dams were drawn. Halving a wall
+makes about par. To beat it, dam the far side into pockets of different sizes, so that one number
+says which of them filled.
+
+Choosing a pour in the notebook puts its dams back in place of yours, which Undo brings back. Your
+patches stay, and if the pour had others, the page says which.
 
 "Do the sums for me" marks the pixels that could still be gaps with a dot, and those that must
 include one in pink. It works from the same numbers as you do, and you can turn it off.
@@ -45,19 +49,25 @@ never ends.
 | No dam, patch or pour alters the hidden drawing. Pouring and coloring in leave the dams and patches as they were. | `Game.play` |
 | A dam runs unbroken from one of its ends to the other. | `Dam.pixels` in marks.stet |
 | Coloring in wins just when the patches keep every room from every other, wherever they are and however many. Patching the gaps always does. A game ends only by that, or by giving up. | `Game.play`, and proofs/puzzle.stet |
-| The score is one for each new pour, each failed coloring with new patches, and each spare patch. A pour isn't new if an earlier one had the same patches, the same dams in the same order, and a spot in the same visible area. | `Game.play` and `Game.score` |
-| With any winning patches, every unpatched pixel of a room is given that room's color and no other. A gap isn't in a room, so one that's patched all round stays blank. | `color_in` in coloring.stet |
+| The score is one for each new pour, each failed coloring with new patches, and each spare patch. A pour isn't new if an earlier one had the same pixels covered, by dams or patches, and a spot in the same visible area. | `Game.play`, `Game.score` and `Marks.toggle_patch` |
+| With any winning patches, every unpatched pixel of a room is given that room's color and no other. No unpatched gap is left blank. | `color_in` in coloring.stet |
 | Until it's over, a game tells nothing of where its gaps are but each pour's number, and that a coloring failed. This covers each method that `Game` has today, and a new one has to be added. | proofs/game.stet |
 | Recording a game leaves its picture with the lower of its best score and the score just won. It changes no other picture's score or game. Only a won game has a score to record. | `Album.keep` in album.stet, and `Game.winning_score` |
+| `session.give_up`, and `session.start` which deals new gaps, are only called after a yes from the player. New gaps need no yes if the game is over, or has no dam, patch, pour or failed coloring. | app.stet, `confirm` in dealer.stet, and `Game.has_work_to_lose` |
 
-The **compiler checks** the claims in app.stet: the page only plants gaps to load a game, and only
-plays a move to load one or in `session.play`, which saves it. So the code that draws can't plant
-the gaps again from the seed, or try a pour on a copy of the game.
+The **compiler checks** the other claims in app.stet: the page only plants gaps or starts a seeded
+generator to load a game, and only plays a move to load one or in `session.play`, which saves it. So
+the code that draws can't plant the gaps again from the seed, or try a pour on a copy of the game.
+Every question goes through `confirm` in dealer.stet.
 
 The proofs stop at those functions. These are **only tested**:
 
 - That the page gives them the right values and shows their answers. That includes the walls that
-  it colors in with, and the picture and score that it records.
+  it colors in with, the picture and score that it records, and the game that it asks about.
+- That nothing else throws a game away, and that a yes does nothing if another tab has begun a new
+  game since the question was asked.
+- That an unpatched gap gets the color of one of its rooms, and that a size is drawn whole at the
+  side of the board.
 - That all the page draws and says keeps the secret. secret.tests plays two sets of gaps that give
   the same numbers, side by side. After each step, it compares the words, and the colors round the
   gaps and in each room. At the end, it compares the middle of every pixel, and each element's
@@ -73,11 +83,24 @@ The proofs stop at those functions. These are **only tested**:
   300 seeds, and album.tests plays back an old save.
 - Reading a picture's file, the stars and par, gestures and keys, and saving.
 
-Two things are **checked at run time**, and panic if they fail: that a picture's file is a drawing,
-and that a deal has found places for all its gaps.
+Three things are **checked at run time**, and panic if they fail: that a picture's file is a
+drawing, that a deal has found places for all its gaps, and that some sum fits each pour.
 
-The gaps come from a seed that's in the link and in the browser's storage, so they're hidden from
-a player but not from a programmer, who could also edit a saved best score.
+The gaps come from a seed that's in the link and in the browser's storage, so a programmer could
+work them out, or edit a saved best score. A player can get round them too, as the first question
+below says.
+
+## Open questions for the owner
+
+The spec doesn't settle these, so they're as they were built.
+
+- **Should gaps that you've already seen count for a best score?** You can copy your link, give up,
+  deal new gaps, open the link and win with 0, which can never be beaten. The page could remember
+  the seeds that it has shown and record no score for those, though a second browser would get
+  round that.
+- **Should looking at an old pour replace the dams that you're working on?** Undo brings them back,
+  but not after a reload or a visit to another picture. The page could instead show the old dams
+  without putting them down.
 
 ## The code
 
