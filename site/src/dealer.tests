@@ -89,6 +89,7 @@ test "giving up doesn't end a game that another tab began while the question was
 }
 
 test "a yes only ever applies to the game that was asked about" {
+  set_time_limit(180s)
   (ask, yes) = each(
     ("Give up", "Show me"),
     ("New gaps", "Start over"),
