@@ -28,11 +28,50 @@ for each gap. Asking the same question twice is free, however its dams were draw
 makes about par. To beat it, dam the far side into pockets of different sizes, so that one number
 says which of them filled.
 
-Choosing a pour in the notebook puts its dams back in place of yours, which Undo brings back. Your
-patches stay, and if the pour had others, the page says which.
+Gaps that you've already seen still count for a best score, as when you give up, deal new gaps and
+then open your old link.
+
+Choosing a pour in the notebook puts its dams back in place of yours. Undo brings yours back, until
+you reload or go to another picture. Your patches stay, and if the pour had others, the page says
+which.
 
 "Do the sums for me" marks the pixels that could still be gaps with a dot, and those that must
 include one in pink. It works from the same numbers as you do, and you can turn it off.
+
+## Draw your own
+
+**Drawing.** "Draw your own" opens the editor on your one draft, which is blank at first. You can
+start from a copy of any picture instead, as it was meant to be. There's a pencil, a straight line,
+an eraser and Undo, for mouse, finger or keys. The draft survives a reload, and is only replaced or
+discarded after a yes. It stays after "Play it" too.
+
+**Rooms.** Each can have a color, and a name of up to 16 characters. The parts of a split room keep
+its color, and the largest its name. Joined rooms take both from the largest. Ties go to the first
+in reading order, and sizes are compared before and after a whole stroke. Uncolored rooms get varied
+colors, and an unnamed one is "room 3", counted in reading order. They're still uncolored and
+unnamed in a copy.
+
+**Titles and names** may be in any language, and show as plain text. A character is what a reader
+sees as one, such as a letter with its accents. Spaces at either end are dropped, and a control
+character becomes a space. So that a link can't fill the browser's storage with accents on one
+letter, there are at most 40 bytes for each character allowed, which is more than any emoji needs.
+
+**What can be played.** A place is an ink pixel with exactly two rooms along its edges, so a wall
+two pixels thick has none. Gaps go on places, no two share an edge, and each joins rooms that the
+other gaps leave apart. "Play it" accepts a picture just when it has a title of 1 to 24 characters,
+has 2 to 30 rooms, and some choice of places fits its 1 to 4 gaps. Otherwise it says what's wrong.
+
+**Playing.** An accepted picture joins the shelf and plays like the eight. Its par is gaps × k, for
+the smallest whole k of at least 1 where gaps × 2^k is at least its number of places. It never
+changes. Two pictures with the same ink, colors, names, title and number of gaps are one, so playing
+an unchanged copy, even of one of the eight, goes back to that picture's game. A changed copy has
+gaps of its own, even with the same seed. The shelf holds 24 besides the eight, and refuses one
+more. You can delete any of the 24, after a yes, with its game and score.
+
+**Sharing.** The link to a drawn picture holds all of it, after the `#`, which a browser sends to no
+server. Opening it puts the picture on the shelf with the same gaps, and asks first if work would be
+lost. If it's cut short or holds something that the editor would refuse, the page says that it can't
+be read, and changes nothing. So it does for any link with an unknown picture or a bad seed.
 
 ## The rules that it keeps
 
@@ -87,20 +126,7 @@ Three things are **checked at run time**, and panic if they fail: that a picture
 drawing, that a deal has found places for all its gaps, and that some sum fits each pour.
 
 The gaps come from a seed that's in the link and in the browser's storage, so a programmer could
-work them out, or edit a saved best score. A player can get round them too, as the first question
-below says.
-
-## Open questions for the owner
-
-The spec doesn't settle these, so they're as they were built.
-
-- **Should gaps that you've already seen count for a best score?** You can copy your link, give up,
-  deal new gaps, open the link and win with 0, which can never be beaten. The page could remember
-  the seeds that it has shown and record no score for those, though a second browser would get
-  round that.
-- **Should looking at an old pour replace the dams that you're working on?** Undo brings them back,
-  but not after a reload or a visit to another picture. The page could instead show the old dams
-  without putting them down.
+work them out, or edit a saved best score.
 
 ## The code
 
