@@ -1,4 +1,5 @@
-import ./grid { Mask, Pixel, empty_mask, neighbors, pixel_at, side }
+import random
+import ./grid { Coordinate, Mask, Pixel, empty_mask, neighbors, pixel_at, side }
 
 // Reads a sketch of the grid's top left corner, and gives the pixels that have one of `marks`.
 pub fn marked(sketch: Str, marks: Str) -> List<Pixel> {
@@ -16,6 +17,16 @@ pub fn mask_of(pixels: [Pixel]) -> Mask {
   var mask = empty_mask()
   for pixel in pixels { mask[pixel] = true }
   mask
+}
+
+// Random ink in the top left corner, which makes tiny rooms and crowded walls.
+pub fn scribble(seed: Int, width: Coordinate) -> Mask {
+  var ink = empty_mask(), rng = random.new(seed)
+  for y in 0..width {
+    for x in 0..width { ink[pixel_at(x, y)] = rng.chance(0.55) }
+  }
+
+  ink
 }
 
 // A slow paint bucket that shares no code with the real one. It sweeps the whole grid until

@@ -1,6 +1,6 @@
 import ./gallery { Picture }
-import ./grid { empty_mask }
-import ./helpers { marked, mask_of }
+import ./grid { empty_mask, pixel_at }
+import ./helpers { marked, mask_of, scribble }
 
 fn planted(picture: Picture, seed: Int) -> Puzzle {
   plant(picture.drawing().rooms, picture.gap_count, seed)
@@ -48,4 +48,52 @@ test "two rooms have no place for a second gap" {
   rooms = Regions(mask_of(marked("..#\n..#\n###", "#")))
   expect plant(rooms, 1, 0) is not none
   expect plant(rooms, 2, 0) is none
+}
+
+test "a site that would crowd the others out is passed over, whatever the seed" (seed: Int) {
+  sketch = """
+    .#o.
+    x#.o
+    ..o.
+    """
+  rooms = Regions(mask_of(marked(sketch, "#ox")))
+  expect gap_sites(rooms).size == 5 and most_gaps(rooms, 4) == 2
+  expect plant(rooms, 3, seed) is none
+  gaps = plant(rooms, 2, seed)?.reveal_gaps() else panic("two gaps fit")
+  expect gaps.has(pixel_at(0, 1)) and gaps.count(gap => marked(sketch, "o").has(gap)) == 1
+}
+
+// The ticket's rule, by paint. Each gap joins two regions just if each leaves one region fewer.
+fn fit_by_paint(rooms: Regions, gaps: [Pixel]) -> Bool {
+  if gaps.any(a => gaps.any(b => share_edge(a, b))) { return false }
+  var walls = copy rooms.walls
+  for gap in gaps { walls[gap] = false }
+  Regions(walls).count() == rooms.count() - gaps.size
+}
+
+// Tries every choice of `sites`, and gives the size of the largest that fits, up to 4.
+fn most_by_trying(rooms: Regions, chosen: [Pixel], sites: [Pixel]) -> Size {
+  var most = chosen.size
+  for at, site in sites {
+    if most == 4 { break }
+    if fit_by_paint(rooms, chosen + [site]) {
+      most = max(most, most_by_trying(rooms, chosen + [site], sites[at + 1..]))
+    }
+  }
+
+  most
+}
+
+test "every seed plants as many gaps as any choice of sites fits, and no more" (seed: Int) {
+  set_time_limit(120s)
+  rooms = Regions(scribble(seed, 4))
+  most = most_by_trying(rooms, [], gap_sites(rooms))
+  expect most_gaps(rooms, 4) == most
+  for count in 1..=4 {
+    for deal in 0..5 {
+      gaps = plant(rooms, count, deal)?.reveal_gaps()
+      expect (gaps is not none) == (count <= most)
+      if gaps is some(found) { expect found.size == count and fit_by_paint(rooms, found) }
+    }
+  }
 }
