@@ -8,6 +8,13 @@ pub data Swatch { name: Text, color: Text }
 pub type Drawing { pub readonly rooms: Regions, pub readonly swatches: List<Swatch> }
   claim @swatches.size == @rooms.count()
 
+pub fn Drawing.of(rooms: Regions, swatches: [Swatch]) -> Drawing? {
+  if swatches.size == rooms.count() { Drawing { rooms, swatches } } else { none }
+}
+
+// What a room is called if nobody has named it.
+pub fn plain_name(room: Size) -> Text { "room {room + 1}" }
+
 // Reads a file from pictures/. That has a square of characters, where # is ink and each room holds
 // one letter. After a blank line comes a legend, with lines such as "a #cdeaf7 sky".
 pub fn Drawing.parse(text: Str) -> Drawing? {
@@ -40,7 +47,20 @@ fn find_swatch(legend: Str, letter: u8) -> Swatch? {
 
 // What to call a basin, which is a room or the part of one that dams have cut off.
 pub fn Drawing.name_of(self, basin: [Pixel]) -> Text {
-  room = @rooms.region_of[basin[0]] else panic("a basin is on the outline")
+  room = @room_of(basin)
   name = @swatches[room].name
-  if basin.size == @rooms.size_of(room) { name } else { "part of the {name}" }
+  if basin.size == @rooms.size_of(room) { return name }
+  if name == plain_name(room) { "part of {name}" } else { "part of the {name}" }
+}
+
+// The same, to begin a sentence with.
+pub fn Drawing.subject_for(self, basin: [Pixel]) -> Text {
+  room = @room_of(basin)
+  name = @name_of(basin)
+  if basin.size < @rooms.size_of(room) { return "That {name}" }
+  if name == plain_name(room) { "Room {room + 1}" } else { "The {name}" }
+}
+
+fn Drawing.room_of(self, basin: [Pixel]) -> Size {
+  @rooms.region_of[basin[0]] else panic("a basin is on the outline")
 }

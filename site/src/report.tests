@@ -1,7 +1,8 @@
 import ./clues { deduce }
 import ./gallery { Picture }
 import ./grid { pixel_at }
-import ./marks { Marks }
+import ./marks { Dam, Marks }
+import ./samples { at, box, drawing_of }
 
 // The owl's head has 182 pixels, each eye 34 and each wing 63.
 fn workings_for(area: Size) -> List<Text> {
@@ -17,4 +18,12 @@ test "twin rooms give a sum each" {
 
 test "past two sums, the rest are counted" {
   expect workings_for(182 + 34 + 63 + 2).last() == "or 2 other sums"
+}
+
+test "a room without a name isn't called the room 2" {
+  whole = Pour { spot: at(15, 15), marks: Marks {}, area: 1565 }
+  expect report_on(drawing_of(box()), whole).verdict() == "Room 2 holds 64, so 1501 leaked out."
+  dams = [Dam { from: at(14, 11), to: at(14, 20) }].list()
+  expect report_on(drawing_of(box()), Pour { ..whole, marks: Marks { dams }, area: 40 }).verdict()
+    == "That part of room 2 holds exactly that, so nothing leaked."
 }

@@ -1,0 +1,68 @@
+// A picture that someone has drawn, and that can be played. Nothing can change one once it's made.
+import ./drawing { Drawing, Swatch }
+import ./planting { gap_sites, most_gaps }
+import ./regions { Regions }
+import ./wording { is_tidy }
+
+pub const max_title = 24
+pub const max_name = 16
+pub const min_rooms = 2
+pub const max_rooms = 30
+pub const max_gaps = 4
+
+pub type GapCount = Int where 1 <= it <= max_gaps
+
+pub type Design {
+  pub readonly title: Text,
+  pub readonly gap_count: GapCount,
+  pub readonly drawing: Drawing,
+}
+
+// Returns none for anything that the editor would refuse, or could never make.
+pub fn Design.of(title: Str, gap_count: GapCount, drawing: Drawing) -> Design? {
+  if not faults_of(title, gap_count, drawing.rooms).is_empty() { return none }
+  if not is_tidy(title, max_title) or not drawing.swatches.all(is_proper) { return none }
+  Design { title, gap_count, drawing }
+}
+
+fn is_proper(swatch: Swatch) -> Bool { is_tidy(swatch.name, max_name) and is_color(swatch.color) }
+
+// A color as a browser's picker gives it, such as "#e8483f".
+pub fn is_color(text: Str) -> Bool {
+  text.size == 7 and text[0] == '#' and text.bytes[1..].all(it => it is '0'..='9' | 'a'..='f')
+}
+
+pub type Fault = no_title | room_count(Size) | too_many_gaps(most: Size)
+
+// All that keeps a picture from being played.
+pub fn faults_of(title: Str, gap_count: GapCount, rooms: Regions) -> List<Fault> {
+  var faults = List<Fault>()
+  if title.is_empty() { faults.push(:no_title) }
+  if min_rooms <= rooms.count() <= max_rooms {
+    most = most_gaps(rooms, gap_count)
+    if most < gap_count { faults.push(:too_many_gaps(most)) }
+  } else {
+    faults.push(:room_count(rooms.count()))
+  }
+
+  faults
+}
+
+pub fn Fault.in_words(self) -> Text {
+  match self {
+    :no_title => "It needs a title."
+    :room_count(count) =>
+      "It has {count.with_noun("room", "rooms")}, and needs {min_rooms} to {max_rooms}."
+    :too_many_gaps(0) => "At most 0 gaps fit, since no ink has just two rooms along its edges."
+    :too_many_gaps(most) => "At most {most.with_noun("gap fits", "gaps fit")}."
+  }
+}
+
+pub fn Design.par(self) -> Int { par_for(@gap_count, gap_sites(@drawing.rooms).size) }
+
+// Each gap is allowed as many pours as it takes to halve its share of the places down to one.
+fn par_for(gap_count: GapCount, places: Size) -> Int {
+  var halvings = 1
+  while gap_count << halvings < places { halvings += 1 }
+  gap_count * halvings
+}

@@ -1,0 +1,33 @@
+// The pictures in the ticket's cases. Columns and rows are counted from 1 here, as on the page.
+import ./design { Design, GapCount }
+import ./drawing { Drawing, Swatch, plain_name }
+import ./grid { Pixel, column, pixel_at, pixel_count, row }
+import ./helpers { mask_of }
+import ./regions { Regions }
+
+pub fn at(x: Int, y: Int) -> Pixel { pixel_at(x - 1, y - 1) }
+
+fn pixels_where(is_ink: fn(Int, Int) -> Bool) -> List<Pixel> {
+  List.filled_by(pixel_count, it => Pixel(it)).filter(it => is_ink(column(it) + 1, row(it) + 1))
+}
+
+pub fn box() -> List<Pixel> {
+  pixels_where((x, y) => 11 <= x <= 20 and 11 <= y <= 20 and (x is 11 | 20 or y is 11 | 20))
+}
+
+pub fn stripes(columns: [Int], rows: [Int]) -> List<Pixel> {
+  pixels_where((x, y) => columns.has(x) or rows.has(y))
+}
+
+// This has 30 rooms.
+pub fn lattice() -> List<Pixel> { stripes([7, 14, 21, 28, 35], [8, 16, 24, 32]) }
+
+pub fn drawing_of(ink: [Pixel]) -> Drawing {
+  rooms = Regions(mask_of(ink))
+  swatches = List.filled_by(rooms.count(), it => Swatch { name: plain_name(it), color: "#ffcc00" })
+  Drawing.of(rooms, swatches) else panic("each room has a swatch")
+}
+
+pub fn design_of(title: Str, gap_count: GapCount, ink: [Pixel]) -> Design {
+  Design.of(title, gap_count, drawing_of(ink)) else panic("{title} is refused")
+}
