@@ -1,5 +1,6 @@
 // A picture that someone has drawn, and that can be played. Nothing can change one once it's made.
 import ./drawing { Drawing, Swatch }
+import ./packing { Packed, pack_ink, unpack_ink }
 import ./planting { gap_sites, most_gaps }
 import ./regions { Regions }
 import ./wording { is_tidy }
@@ -30,6 +31,27 @@ fn is_proper(swatch: Swatch) -> Bool { is_tidy(swatch.name, max_name) and is_col
 // A color as a browser's picker gives it, such as "#e8483f".
 pub fn is_color(text: Str) -> Bool {
   text.size == 7 and text[0] == '#' and text.bytes[1..].all(it => it is '0'..='9' | 'a'..='f')
+}
+
+pub Design is Shown { fn text(self) -> Text { @packed().code() } }
+
+pub Design is FromText { fn read(text: Str) -> Design? { unpack(try Packed.parse(text)) } }
+
+fn Design.packed(self) -> Packed {
+  Packed {
+    title: @title,
+    gaps: @gap_count,
+    ink: pack_ink(@drawing.rooms.walls),
+    colors: @drawing.swatches.map(swatch => swatch.color),
+    names: @drawing.swatches.map(swatch => swatch.name),
+  }
+}
+
+fn unpack(packed: Packed) -> Design? {
+  Packed { title, gaps, ink, colors, names } = packed
+  if names.size != colors.size { return none }
+  swatches = List.filled_by(names.size, room => Swatch { name: names[room], color: colors[room] })
+  Design.of(title, try GapCount.of(gaps), try Drawing.of(Regions(try unpack_ink(ink)), swatches))
 }
 
 pub type Fault = no_title | room_count(Size) | too_many_gaps(most: Size)
