@@ -1,7 +1,7 @@
 // What's kept between visits.
 import json { Json }
 import ./deal { Deal, Seed }
-import ./gallery { Picture }
+import ./gallery { Classic }
 import ./game { Game, Move }
 
 // A game is saved as its moves, so whatever is loaded has been through the same rules.
@@ -14,7 +14,7 @@ pub fn Attempt.add(edit self, move: Move) {
   @moves.push(move)
 }
 
-pub fn Attempt.replay(self, picture: Picture) -> Game {
+pub fn Attempt.replay(self, picture: Classic) -> Game {
   var game = Deal { picture, seed: @seed }.start()
   for move in @moves { game.play(move) }
   game
@@ -22,9 +22,9 @@ pub fn Attempt.replay(self, picture: Picture) -> Game {
 
 // Other files can't write the attempts or the scores, so those only change by `keep`.
 pub type Album {
-  pub readonly current: Picture = :toadstool,
-  pub readonly attempts: Map<Picture, Attempt> = Map(),
-  pub readonly best_scores: Map<Picture, Int> = Map(),
+  pub readonly current: Classic = :toadstool,
+  pub readonly attempts: Map<Classic, Attempt> = Map(),
+  pub readonly best_scores: Map<Classic, Int> = Map(),
   pub does_sums: Bool = true,
 }
 
@@ -37,7 +37,7 @@ pub fn Album.new() -> Album {
 }
 
 // Keeps the latest attempt at a picture. `won_with` is its score, if it has been won.
-pub fn Album.keep(edit self, picture: Picture, attempt: Attempt, won_with: Int?) {
+pub fn Album.keep(edit self, picture: Classic, attempt: Attempt, won_with: Int?) {
   // A best score is never lost, and never gets worse.
   claim every other, best in old @best_scores {
     @best_scores.get(other) is some(now) and now <= best
@@ -53,7 +53,7 @@ pub fn Album.keep(edit self, picture: Picture, attempt: Attempt, won_with: Int?)
 
   // This game is the one to come back to, and no other picture's is touched.
   claim @current == picture and @attempts.get(picture) == attempt
-  claim every other: Picture {
+  claim every other: Classic {
     if other != picture { @attempts.get(other) == (old @attempts).get(other) }
   }
 
@@ -67,7 +67,7 @@ pub fn Album.keep(edit self, picture: Picture, attempt: Attempt, won_with: Int?)
 }
 
 // The next picture that hasn't been won yet, going round to the start if need be.
-pub fn Album.next_to_win(self, after: Picture) -> Picture? {
-  later = Picture.all[Int(after) + 1..] + Picture.all[..Int(after)]
+pub fn Album.next_to_win(self, after: Classic) -> Classic? {
+  later = Classic.all[Int(after) + 1..] + Classic.all[..Int(after)]
   later.first_where(picture => not @best_scores.has(picture))
 }

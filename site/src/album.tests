@@ -1,5 +1,5 @@
 test "a saved attempt plays back to the same game" (
-  picture: Picture,
+  picture: Classic,
   seed: Seed,
   moves: List<Move>,
 ) {
@@ -26,7 +26,7 @@ test "the next picture skips those that are won, and there's none once they all 
   var album = Album {}
   album.keep(:toadstool, Attempt { seed: 1 }, 5)
   expect album.next_to_win(:rocket) == :sailboat
-  for picture in Picture.all { album.keep(picture, Attempt { seed: 1 }, 5) }
+  for picture in Classic.all { album.keep(picture, Attempt { seed: 1 }, 5) }
   expect album.next_to_win(:owl) is none
 }
 

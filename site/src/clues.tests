@@ -1,5 +1,5 @@
 import random
-import ./gallery { Picture }
+import ./gallery { Classic }
 import ./game { Game }
 import ./grid { column, neighbors, pixel_at, pixel_count, pixels_in, row, side }
 import ./flood { fill }
@@ -57,14 +57,14 @@ test "a door isn't pink if some sum does without it" {
   expect leads_from(doors, sums) == [[1, 2]]
 }
 
-fn new_game(picture: Picture, seed: Int) -> Game {
+fn new_game(picture: Classic, seed: Int) -> Game {
   Game(plant(picture.drawing().rooms, picture.gap_count, seed) else panic("no place for the gaps"))
 }
 
 fn clues_of(game: Game) -> Clues { deduce(game.rooms(), game.gap_count(), game.pours) }
 
 test "after any dams and pours, no gap is ruled out and every lead has one" (
-  picture: Picture,
+  picture: Classic,
   seed: u32,
 ) {
   set_time_limit(120s)
@@ -131,7 +131,7 @@ fn pockets_round(edit rng: random.Rng, pixel: Pixel) -> Marks {
 }
 
 test "the clues stay true after each pour in the rooms and pockets round a gap" (
-  picture: Picture,
+  picture: Classic,
   seed: u32,
 ) {
   set_time_limit(120s)
@@ -228,7 +228,7 @@ fn best_new_spot(game: Game, suspects: [Pixel]) -> Pixel {
   spots.first_where(spot => game.same_pour(spot) is none) else panic("every spot has been tried")
 }
 
-test "the clues lead a careful player to a win" (picture: Picture, seed: u32) {
+test "the clues lead a careful player to a win" (picture: Classic, seed: u32) {
   set_time_limit(120s)
   var game = new_game(picture, seed)
   play_by_halves(edit game)
@@ -237,7 +237,7 @@ test "the clues lead a careful player to a win" (picture: Picture, seed: u32) {
 
 test "a careful player makes par more often than not" {
   set_time_limit(120s)
-  for picture in Picture.all {
+  for picture in Classic.all {
     var made = 0
     for seed in 0..15 {
       var game = new_game(picture, seed)

@@ -1,11 +1,11 @@
 import random
 import ./deal { Deal }
-import ./gallery { Picture }
+import ./gallery { Classic }
 import ./grid { neighbors, pixel_at, pixel_count }
 import ./helpers { mask_of }
 import ./planting { plant }
 
-test "a whole outline gives each room its own color" (picture: Picture) {
+test "a whole outline gives each room its own color" (picture: Classic) {
   drawing = picture.drawing()
   washes = color_in(drawing, drawing.rooms.walls)
   for room, pixels in drawing.rooms.members {
@@ -16,7 +16,7 @@ test "a whole outline gives each room its own color" (picture: Picture) {
 }
 
 test "a room that patches have cut in two is colored on both sides" {
-  drawing = Picture.toadstool.drawing()
+  drawing = Classic.toadstool.drawing()
   var walls = copy drawing.rooms.walls
   for x in 15..25 { walls[pixel_at(x, 24)] = true }
   stalk = color_in(drawing, walls).filter(wash => wash.color == "#fbeed2")

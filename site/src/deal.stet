@@ -1,5 +1,5 @@
 // A picture, and the seed that decides where its gaps are.
-import ./gallery { Picture }
+import ./gallery { Classic }
 import ./game { Game }
 import ./planting { plant }
 
@@ -7,13 +7,13 @@ pub const seed_count = 1_000_000
 
 pub type Seed = Int where 0 <= it < seed_count
 
-pub data Deal { picture: Picture, seed: Seed }
+pub data Deal { picture: Classic, seed: Seed }
 
 pub fn Deal.query(self) -> Text { "?picture={@picture.name}&seed={@seed}" }
 
 // Reads the parts of a link such as "?picture=owl&seed=7".
 pub fn Deal.parse(picture: Str, seed: Str) -> Deal? {
-  Deal { picture: try Picture.from_name(picture), seed: try Seed.of(try seed.to_int()) }
+  Deal { picture: try Classic.from_name(picture), seed: try Seed.of(try seed.to_int()) }
 }
 
 pub fn Deal.start(self) -> Game {

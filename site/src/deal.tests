@@ -32,7 +32,7 @@ test gaps_in_link {
 }
 
 // A new picture needs a row here, or the tests don't compile.
-table published_fingerprint(picture: Picture) -> Str {
+table published_fingerprint(picture: Classic) -> Str {
   :toadstool => "18e76751abf5194d"
   :sailboat  => "3601f0d91cdbc9fb"
   :ice_cream => "780f7b19460903eb"
@@ -45,7 +45,7 @@ table published_fingerprint(picture: Picture) -> Str {
 
 // This takes in the whole outline, since even a pixel that moves no gap changes the saved areas.
 // With this many seeds, planting has had to pass over sites for each of its reasons.
-fn fingerprint(picture: Picture) -> Text {
+fn fingerprint(picture: Classic) -> Text {
   rooms = picture.drawing().rooms
   var lists = [pixels_in(rooms.walls), gap_sites(rooms)].list()
   for seed in 0..300 {
@@ -58,7 +58,7 @@ fn fingerprint(picture: Picture) -> Text {
 
 test "each picture has the outline and the gaps that it was published with" {
   set_time_limit(120s)
-  picture = each(Picture.all)
+  picture = each(Classic.all)
   expect fingerprint(picture) == published_fingerprint(picture)
 }
 

@@ -4,11 +4,11 @@ import router
 import widgets/dialog
 import widgets/toasts
 import ./deal { Deal }
-import ./gallery { Picture }
+import ./gallery { Classic }
 import ./hand
 import ./session
 
-pub fn open(picture: Picture) {
+pub fn open(picture: Classic) {
   session.open(picture)
   hand.pick(:pour)
 

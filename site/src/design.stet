@@ -33,9 +33,13 @@ pub fn is_color(text: Str) -> Bool {
   text.size == 7 and text[0] == '#' and text.bytes[1..].all(it => it is '0'..='9' | 'a'..='f')
 }
 
-pub Design is Shown { fn text(self) -> Text { @packed().code() } }
+pub Design is Shown {
+  fn text(self) -> Text { @packed().code() }
+}
 
-pub Design is FromText { fn read(text: Str) -> Design? { unpack(try Packed.parse(text)) } }
+pub Design is FromText {
+  fn read(text: Str) -> Design? { unpack(try Packed.parse(text)) }
+}
 
 fn Design.packed(self) -> Packed {
   Packed {

@@ -1,4 +1,4 @@
-import ./gallery { Picture }
+import ./gallery { Classic }
 import ./grid { Pixel, pixel_count }
 import ./helpers { marked, mask_of }
 import ./samples { box, drawing_of, lattice, stripes }
@@ -48,7 +48,7 @@ test par_for {
 }
 
 test "each of the eight could have been drawn" {
-  picture = each(Picture.all)
+  picture = each(Classic.all)
   expect Design.of(picture.title, picture.gap_count, picture.drawing()) is not none
 }
 

@@ -1,5 +1,5 @@
 import test_tabs { css, role, wait }
-import ./gallery { Picture }
+import ./gallery { Classic }
 import ./grid { Pixel, column, pixel_at, row }
 import ./player {
   all_colors, open_deal, board, click, color_of, dot, draw_dam, gap, in_cap, in_sky, in_stalk, ink,
@@ -63,7 +63,7 @@ test "after a win with patches in odd places and a dam left on, each room has it
   wait(2s)
   expect tab.is_visible("Watertight!")
 
-  drawing = Picture.rocket.drawing()
+  drawing = Classic.rocket.drawing()
   for pixel, color in all_colors(tab) {
     if gaps.any(it => is_under_ring(pixel, it)) { continue }
     room = if patches.has(pixel) { none } else { drawing.rooms.region_of[pixel] }

@@ -1,9 +1,9 @@
-// The pictures to play, from the easiest to the hardest.
+// The eight pictures that come with the page, from the easiest to the hardest.
 import json { Json }
 import ./drawing { Drawing }
 
 // Par is about what it costs to find the gaps by halving each suspect wall.
-pub table Picture | title: Str  | gap_count: Size | par: Int {
+pub table Classic | title: Str  | gap_count: Size | par: Int {
   toadstool       | "Toadstool" | 1               | 7
   sailboat        | "Sailboat"  | 1               | 7
   ice_cream       | "Ice cream" | 2               | 10
@@ -14,7 +14,7 @@ pub table Picture | title: Str  | gap_count: Size | par: Int {
   rocket          | "Rocket"    | 4               | 22
 }
 
-pub Picture is Json
+pub Classic is Json
 
 const toadstool_file: Str = embed "pictures/toadstool.txt"
 const sailboat_file: Str = embed "pictures/sailboat.txt"
@@ -25,7 +25,7 @@ const balloon_file: Str = embed "pictures/balloon.txt"
 const owl_file: Str = embed "pictures/owl.txt"
 const rocket_file: Str = embed "pictures/rocket.txt"
 
-table source(picture: Picture) -> Str {
+table source(picture: Classic) -> Str {
   :toadstool => toadstool_file
   :sailboat  => sailboat_file
   :ice_cream => ice_cream_file
@@ -36,6 +36,6 @@ table source(picture: Picture) -> Str {
   :rocket    => rocket_file
 }
 
-pub fn Picture.drawing(self) -> Drawing {
+pub fn Classic.drawing(self) -> Drawing {
   Drawing.parse(source(self)) else panic("the file for {@name} isn't a drawing")
 }

@@ -1,5 +1,5 @@
 test "the toadstool's rooms have their names, colors and sizes" {
-  drawing = Picture.toadstool.drawing()
+  drawing = Classic.toadstool.drawing()
   names = drawing.swatches.map(it => it.name)
   expect names == ["sky", "cap", "top spot", "left spot", "right spot", "stalk", "grass"]
   expect drawing.swatches[1].color == "#e8483f"
@@ -7,7 +7,7 @@ test "the toadstool's rooms have their names, colors and sizes" {
 }
 
 test "in every picture, each room has a name of its own and space for its label" {
-  for picture in Picture.all {
+  for picture in Classic.all {
     drawing = picture.drawing()
     expect Set.of(drawing.swatches.map(it => it.name)).size == drawing.rooms.count()
     expect drawing.rooms.members.all(room => room.size >= 12)

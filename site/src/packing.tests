@@ -1,11 +1,11 @@
 import ./design { Design }
-import ./gallery { Picture }
+import ./gallery { Classic }
 import ./grid { pixel_at }
 import ./helpers { mask_of, scribble }
 import ./samples { box, design_of, lattice, stripes }
 
 fn hibou() -> Design {
-  Design.of("<b>Hibou</b> & 猫", 3, Picture.owl.drawing()) else panic("the owl is refused")
+  Design.of("<b>Hibou</b> & 猫", 3, Classic.owl.drawing()) else panic("the owl is refused")
 }
 
 test "ink reads back as it was" (seed: Int) {

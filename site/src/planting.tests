@@ -1,13 +1,13 @@
-import ./gallery { Picture }
+import ./gallery { Classic }
 import ./grid { empty_mask, pixel_at }
 import ./helpers { marked, mask_of, scribble }
 
-fn planted(picture: Picture, seed: Int) -> Puzzle {
+fn planted(picture: Classic, seed: Int) -> Puzzle {
   plant(picture.drawing().rooms, picture.gap_count, seed)
     else panic("there was no place for the gaps")
 }
 
-test "each gap joins two regions that the other gaps leave apart" (picture: Picture, seed: Int) {
+test "each gap joins two regions that the other gaps leave apart" (picture: Classic, seed: Int) {
   puzzle = planted(picture, seed)
   real = Regions(puzzle.real_walls(empty_mask()))
   expect real.count() == puzzle.rooms.count() - picture.gap_count
@@ -17,7 +17,7 @@ test "each gap joins two regions that the other gaps leave apart" (picture: Pict
 // each gap always has a site left. If such walls can join up as many pools as there are gaps, then
 // fewer gaps always leave one of them between two pools.
 test "every picture has so many long walls that no seed can run out of places" {
-  picture = each(Picture.all)
+  picture = each(Classic.all)
   rooms = picture.drawing().rooms
   var walls = Map<List<Size>, List<Pixel>>()
   for site in gap_sites(rooms) { walls.get_or_insert(rooms.beside(site), []).push(site) }

@@ -1,6 +1,6 @@
 // What the page's tests do with the board.
 import test_tabs { BrowserTab, css, open_tab, wait }
-import ./gallery { Picture }
+import ./gallery { Classic }
 import ./grid { Pixel, column, pixel_at, pixel_count, row, side }
 
 // Most tests play the toadstool with its gap in the top of the cap, which is rows 4 and 5 here:
@@ -78,7 +78,7 @@ pub fn is_cut_off(tab: BrowserTab, color: Str) -> Bool {
   false
 }
 
-pub fn open_deal(picture: Picture, seed: Int, browser: Str = "tab") -> BrowserTab {
+pub fn open_deal(picture: Classic, seed: Int, browser: Str = "tab") -> BrowserTab {
   tab = open_tab("/?picture={picture.name}&seed={seed}", browser: browser)
   tab.set_frame_rate(5)
   tab

@@ -1,12 +1,12 @@
 import ./clues { deduce }
-import ./gallery { Picture }
+import ./gallery { Classic }
 import ./grid { pixel_at }
 import ./marks { Dam, Marks }
 import ./samples { at, box, drawing_of }
 
 // The owl's head has 182 pixels, each eye 34 and each wing 63.
 fn workings_for(area: Size) -> List<Text> {
-  drawing = Picture.owl.drawing()
+  drawing = Classic.owl.drawing()
   pour = Pour { spot: pixel_at(19, 8), marks: Marks {}, area }
   workings(drawing, deduce(drawing.rooms, 3, [pour]).read(pour), area)
 }

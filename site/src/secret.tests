@@ -1,7 +1,7 @@
 // Two players make the same moves on different gaps, which give them the same numbers. Whatever
 // differs between their pages has given a gap away.
 import test_tabs { BrowserTab, css, wait }
-import ./gallery { Picture }
+import ./gallery { Classic }
 import ./grid { Pixel, column, pixel_at, pixel_count, row }
 import ./player {
   all_colors, board, colors_of, drag, draw_dam, notebook, open_deal, patch, point_at, touch,
@@ -30,7 +30,7 @@ fn telling_pixels() -> List<Pixel> {
     })
   })
 
-  round_gaps + Picture.owl.drawing().rooms.members.map(room => room[room.size / 2])
+  round_gaps + Classic.owl.drawing().rooms.members.map(room => room[room.size / 2])
 }
 
 fn words(tab: BrowserTab) -> List<Text> {

@@ -5,7 +5,7 @@ import ./album { Album, Attempt }
 import ./clues { Clues, deduce }
 import ./deal { Deal, Seed, seed_count }
 import ./flow
-import ./gallery { Picture }
+import ./gallery { Classic }
 import ./game { Game, Move }
 import ./grid { Pixel }
 import ./marks { Dam, Marks }
@@ -42,14 +42,14 @@ pub live can_clear_dams = @is_playing and not @game.marks.dams.is_empty()
 
 pub fn random_seed() -> Seed { Random.below(seed_count) }
 
-fn attempt_at(chosen: Picture) -> Attempt {
+fn attempt_at(chosen: Classic) -> Attempt {
   @album.attempts.get(chosen) else Attempt { seed: random_seed() }
 }
 
 fn first_game() -> Game { @attempt.replay(@picture) }
 
 // Goes back to a picture as it was left, or begins it.
-pub fn open(chosen: Picture) {
+pub fn open(chosen: Classic) {
   load(chosen, attempt_at(chosen))
   save()
 }
@@ -59,7 +59,7 @@ pub fn start(fresh: Deal) {
   save()
 }
 
-fn load(chosen: Picture, loaded: Attempt) {
+fn load(chosen: Classic, loaded: Attempt) {
   @picture = chosen
   @attempt = loaded
   @game = loaded.replay(chosen)

@@ -3,7 +3,7 @@ import browser
 import ./coloring
 import ./dealer
 import ./ending { StarRow }
-import ./gallery { Picture }
+import ./gallery { Classic }
 import ./grid { pixels_in, side }
 import ./painter
 import ./scene { Scene }
@@ -12,13 +12,13 @@ import ./stars { stars_for }
 
 pub view Shelf() {
   <nav aria-label="Pictures">
-    for picture in Picture.all {
+    for picture in Classic.all {
       <Thumbnail picture={picture} best={session.album.best_scores.get(picture)}/>
     }
   </nav>
 }
 
-view Thumbnail(picture: Picture, best: Int?) {
+view Thumbnail(picture: Classic, best: Int?) {
   live gaps = picture.gap_count.with_noun("gap", "gaps")
   live record = if best is some(score) { ", best score {score}" } else { "" }
 
@@ -44,7 +44,7 @@ view Thumbnail(picture: Picture, best: Int?) {
   </button>
 }
 
-fn thumbnail(picture: Picture, is_won: Bool) -> Scene {
+fn thumbnail(picture: Classic, is_won: Bool) -> Scene {
   drawing = picture.drawing()
   washes = if is_won { coloring.color_in(drawing, drawing.rooms.walls) } else { [] }
   Scene { washes, ink: pixels_in(drawing.rooms.walls) }
