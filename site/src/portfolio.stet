@@ -1,0 +1,90 @@
+// The drawn pictures that are on the shelf. They're saved apart from the album, so that a tab which
+// still runs an older page can't write over them, or find its own save unreadable.
+import json { Json }
+import ./album { Attempt }
+import ./deal { Seed }
+import ./design { Design }
+
+pub const max_designs = 24
+
+pub data Progress { attempt: Attempt, best_score: Int? = none }
+pub Progress is Json
+
+// `current` is the picture to come back to, or none if that's one of the eight.
+pub type Portfolio {
+  pub readonly designs: Map<Design, Progress> = Map(),
+  pub readonly current: Design? = none,
+}
+  claim @designs.size <= max_designs
+
+pub Portfolio is Json
+
+pub fn Portfolio.new() -> Portfolio {
+  claim result.designs.is_empty()
+
+  Portfolio {}
+}
+
+// Every picture but this one is on both shelves or neither, with the same game and best score.
+spec fn differ_only_in(design: Design, a: Map<Design, Progress>, b: Map<Design, Progress>) -> Bool {
+  every other: Design {
+    if other != design { a.get(other) == b.get(other) }
+  }
+}
+
+// Returns whether the picture is on the shelf now. `seed` is for one that wasn't.
+pub fn Portfolio.add(edit self, design: Design, seed: Seed) -> Bool {
+  claim result == ((old @designs).has(design) or old @designs.size < max_designs)
+  claim differ_only_in(design, @designs, old @designs)
+  claim if result and not (old @designs).has(design) {
+    @designs.get(design) == Progress { attempt: Attempt { seed } }
+  } else {
+    identical(self, old self)
+  }
+
+  if @designs.has(design) { return true }
+  if @designs.size == max_designs { return false }
+  @designs[design] = Progress { attempt: Attempt { seed } }
+  true
+}
+
+// Keeps the latest attempt at a picture. `won_with` is its score, if it has been won.
+pub fn Portfolio.keep(edit self, design: Design, attempt: Attempt, won_with: Int?) {
+  claim differ_only_in(design, @designs, old @designs)
+
+  // A picture that another tab has deleted doesn't come back.
+  claim if not (old @designs).has(design) { identical(self, old self) }
+
+  // The best score is the one that it had or the one just won, and is no worse than either.
+  claim if (old @designs).get(design) is some(before) {
+    @current == design
+      and @designs.get(design) is some(now)
+      and now.attempt == attempt
+      and (now.best_score == before.best_score or now.best_score == won_with)
+      and is_no_worse(now.best_score, before.best_score)
+      and is_no_worse(now.best_score, won_with)
+  }
+
+  had = (@designs.get(design) else return).best_score
+  best_score = if won_with is some(score) { some(min(score, had else score)) } else { had }
+  @designs[design] = Progress { attempt, best_score }
+  @current = design
+}
+
+spec fn is_no_worse(best: Int?, other: Int?) -> Bool {
+  if other is some(score) { best is some(lowest) and lowest <= score }
+}
+
+pub fn Portfolio.delete(edit self, design: Design) {
+  claim not @designs.has(design) and differ_only_in(design, @designs, old @designs)
+
+  @designs.retain((other, _) => other != design)
+  if @current == design { @current = none }
+}
+
+// The player has gone to one of the eight.
+pub fn Portfolio.leave(edit self) {
+  claim identical(@designs, old @designs)
+
+  @current = none
+}
