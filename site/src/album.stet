@@ -3,6 +3,7 @@ import json { Json }
 import ./deal { Deal, Seed }
 import ./gallery { Classic }
 import ./game { Game, Move }
+import ./picture { Picture }
 
 // A game is saved as its moves, so whatever is loaded has been through the same rules.
 pub data Attempt { seed: Seed, moves: List<Move> = [] }
@@ -14,7 +15,7 @@ pub fn Attempt.add(edit self, move: Move) {
   @moves.push(move)
 }
 
-pub fn Attempt.replay(self, picture: Classic) -> Game {
+pub fn Attempt.replay(self, picture: Picture) -> Game {
   var game = Deal { picture, seed: @seed }.start()
   for move in @moves { game.play(move) }
   game
@@ -64,10 +65,4 @@ pub fn Album.keep(edit self, picture: Classic, attempt: Attempt, won_with: Int?)
   if won_with is some(score) {
     @best_scores[picture] = min(score, @best_scores.get(picture) else score)
   }
-}
-
-// The next picture that hasn't been won yet, going round to the start if need be.
-pub fn Album.next_to_win(self, after: Classic) -> Classic? {
-  later = Classic.all[Int(after) + 1..] + Classic.all[..Int(after)]
-  later.first_where(picture => not @best_scores.has(picture))
 }

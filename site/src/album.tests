@@ -1,9 +1,10 @@
 test "a saved attempt plays back to the same game" (
-  picture: Classic,
+  classic: Classic,
   seed: Seed,
   moves: List<Move>,
 ) {
   set_time_limit(120s)
+  picture = Picture.classic(classic)
   var game = Deal { picture, seed }.start(), attempt = Attempt { seed }
   for move in moves {
     game.play(move)
@@ -22,14 +23,6 @@ test "the best score is the lowest of the wins" {
   expect album.best_scores.get(:owl) == 6 and album.best_scores.size == 1
 }
 
-test "the next picture skips those that are won, and there's none once they all are" {
-  var album = Album {}
-  album.keep(:toadstool, Attempt { seed: 1 }, 5)
-  expect album.next_to_win(:rocket) == :sailboat
-  for picture in Classic.all { album.keep(picture, Attempt { seed: 1 }, 5) }
-  expect album.next_to_win(:owl) is none
-}
-
 // The first release wrote this, with a move of each kind.
 const first_save = concat([
   `{"current":"owl","attempts":[["toadstool",{"seed":5,"moves":[`,
@@ -43,10 +36,10 @@ test "an old save still plays back to the same games" {
   album = json.decode<Album>(first_save)
   expect album.current == :owl and album.best_scores.get(:toadstool) == 2 and not album.does_sums
 
-  toadstool = album.attempts[:toadstool].replay(:toadstool)
+  toadstool = album.attempts[:toadstool].replay(:classic(:toadstool))
   expect toadstool.pours.map(pour => pour.area) == [281 + 1]
   expect toadstool.spills == [[181]] and toadstool.winning_score() == 2
 
-  owl = album.attempts[:owl].replay(:owl)
+  owl = album.attempts[:owl].replay(:classic(:owl))
   expect owl.pours.map(pour => pour.area) == [182 + 34 + 1] and owl.status == :given_up
 }

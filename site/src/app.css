@@ -1,6 +1,6 @@
 main {
   display: grid;
-  grid-template-columns: 4.75rem minmax(0, var(--board-size)) minmax(19rem, 24rem);
+  grid-template-columns: minmax(4.75rem, max-content) minmax(0, var(--board-size)) minmax(19rem, 24rem);
   justify-content: center;
   align-items: start;
   gap: 0.75rem 1.25rem;

@@ -11,9 +11,9 @@ import ./staging
 const canvas_size = side * 32
 
 live description = if session.is_playing {
-  "{session.picture.title}, with areas of {staging.labels.map(it => "{it.size}").join(", ")}"
+  "{session.picture.title()}, with areas of {staging.labels.map(it => "{it.size}").join(", ")}"
 } else {
-  "{session.picture.title}, with gaps at {staging.current.rings.map(it => place(it)).join(" and ")}"
+  "{session.picture.title()}, with gaps at {staging.current.rings.map(it => place(it)).join(" and ")}"
 }
 
 live whereabouts = hand.cursor.map(pixel => describe(pixel)) else ""

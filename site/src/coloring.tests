@@ -1,5 +1,5 @@
 import random
-import ./deal { Deal }
+import ./deal { Seed }
 import ./gallery { Classic }
 import ./grid { neighbors, pixel_at, pixel_count }
 import ./helpers { mask_of }
@@ -24,14 +24,15 @@ test "a room that patches have cut in two is colored on both sides" {
 }
 
 test "after any winning patches, each open pixel is painted once, in the color of its room" (
-  deal: Deal,
+  classic: Classic,
+  seed: Seed,
 ) {
   set_time_limit(120s)
-  drawing = deal.picture.drawing()
-  puzzle = plant(drawing.rooms, deal.picture.gap_count, deal.seed) else panic("no gaps")
+  drawing = classic.drawing()
+  puzzle = plant(drawing.rooms, classic.gap_count, seed) else panic("no gaps")
 
   // Each gap is shut off from one room or both, among enough spare patches to cut the rooms up.
-  var rng = random.new(deal.seed)
+  var rng = random.new(seed)
   var patches: List<Pixel> = List.filled_by(rng.below(700), _ => rng.below(pixel_count))
   for gap in puzzle.reveal_gaps() {
     for shut in rng.sample(drawing.rooms.beside(gap), 1 + rng.below(2)) {

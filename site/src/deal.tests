@@ -2,8 +2,11 @@
 // change. If one of these tests fails, put the edit back, and add it as a new picture instead.
 import codec
 import sha256
-import ./grid { Coordinate, column, pixels_in, row }
+import ./design { Design }
+import ./gallery { Classic }
+import ./grid { Pixel, Coordinate, column, pixels_in, row }
 import ./planting { gap_sites }
+import ./samples { at, box, design_of, lattice }
 
 fn gaps_in_link(picture: Str, seed: Str) -> List<(Coordinate, Coordinate)> {
   var game = Deal.parse(picture, seed)?.start() else panic("the link is refused")
@@ -62,8 +65,43 @@ test "each picture has the outline and the gaps that it was published with" {
   expect fingerprint(picture) == published_fingerprint(picture)
 }
 
-test "a deal's link reads back as that deal" (deal: Deal) {
-  [picture, seed] = deal.query().split('&').list() else panic("a link has two parts")
+test "a deal's link reads back as that deal" (classic: Classic, dealt: Seed) {
+  deal = Deal { picture: :classic(classic), seed: dealt }
+  [picture, seed] = deal.link().split('&').list() else panic("a link has two parts")
   expect Deal.parse(picture.strip_prefix("?picture=") else "", seed.strip_prefix("seed=") else "")
     == deal
+}
+
+fn gaps_of(picture: Picture, seed: Seed) -> List<Pixel> {
+  var game = Deal { picture, seed }.start()
+  game.play(:give_up)
+  game.revealed()?.reveal_gaps() else panic("the game isn't over")
+}
+
+fn owl_called(title: Str) -> Design {
+  Design.of(title, 3, Classic.owl.drawing()) else panic("the owl is refused")
+}
+
+test "drawn pictures have the gaps that they were first shared with" {
+  expect gaps_of(:drawn(design_of("Box", 1, box())), 7) == [at(20, 17)]
+  expect gaps_of(:drawn(design_of("Grid", 4, lattice())), 999_999)
+    == [at(7, 38), at(28, 2), at(34, 8), at(35, 13)]
+  expect gaps_of(:drawn(owl_called("<b>Hibou</b> & 猫")), 0) == [at(27, 38), at(38, 7), at(33, 15)]
+}
+
+test "a copy's gaps say nothing of another picture's, even with its outline and its seed" {
+  var shared = 0
+  for seed in 0..50 {
+    copied = gaps_of(:drawn(owl_called("Hibou")), seed)
+    others = gaps_of(:classic(:owl), seed) + gaps_of(:drawn(owl_called("Eule")), seed)
+    shared += copied.count(gap => others.has(gap))
+  }
+
+  // Of the 150, chance alone puts about 4 on one of the others' six.
+  expect shared < 15
+}
+
+test "an unchanged copy of one of the eight is that picture" {
+  expect Picture.of(owl_called("Owl")) == :classic(:owl)
+  expect Picture.of(owl_called("Owl 2")) == :drawn(owl_called("Owl 2"))
 }

@@ -4,11 +4,12 @@ import router
 import widgets/dialog
 import widgets/toasts
 import ./deal { Deal }
-import ./gallery { Classic }
 import ./hand
+import ./picture { Picture }
+import ./portfolio { max_designs }
 import ./session
 
-pub fn open(picture: Classic) {
+pub fn open(picture: Picture) {
   session.open(picture)
   hand.pick(:pour)
 
@@ -37,7 +38,7 @@ pub action share() {
   // A first visit's gaps aren't saved until a move is made, so a reload would leave the link
   // behind.
   session.save()
-  link = "{window.location.origin}/{session.deal.query()}"
+  link = "{window.location.origin}/{session.deal.link()}"
   if await Clipboard.write(link) {
     toasts.show("Link copied. Whoever opens it gets the same gaps as you.", kind: :success)
   } else {
@@ -47,11 +48,20 @@ pub action share() {
 
 // The link is taken out of the address, or a reload would come back to it from another picture.
 task follow_link {
-  linked = Deal.parse(router.query("picture") else "", router.query("seed") else "") else return
+  (name, seed) = (router.query("picture"), router.query("seed"))
+  if name is none and seed is none { return }
+  parsed = Deal.parse(name else router.fragment(), seed else "")
   router.replace("/")
+  linked = parsed else return refuse("That link can't be read. It may have been cut short.")
+  if not session.shelve(linked) { return refuse("{full_shelf} Then open the link again.") }
   open(linked.picture)
   if session.deal != linked { await replace_game(linked) }
 }
+
+pub const full_shelf =
+  "The shelf is full, with {max_designs} drawn pictures. Delete one to make space."
+
+fn refuse(why: Str) { toasts.show(why, kind: :error, duration: 30s) }
 
 fn replace_game(fresh: Deal) {
   if session.game.has_work_to_lose() {

@@ -1,4 +1,5 @@
 // A picture that someone has drawn, and that can be played. Nothing can change one once it's made.
+import crc
 import ./drawing { Drawing, Swatch }
 import ./packing { Packed, pack_ink, unpack_ink }
 import ./planting { gap_sites, most_gaps }
@@ -39,6 +40,12 @@ pub Design is Shown {
 
 pub Design is FromText {
   fn read(text: Str) -> Design? { unpack(try Packed.parse(text)) }
+}
+
+// Gaps depend on this, so it doesn't go by the code, whose JSON could be spelled in other ways.
+pub fn Design.checksum(self) -> u32 {
+  Packed { title, gaps, ink, colors, names } = @packed()
+  crc.crc32(crc.crc32(0, ink), "{title}\n{gaps}\n{colors.join("")}\n{names.join("\n")}")
 }
 
 fn Design.packed(self) -> Packed {

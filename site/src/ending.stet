@@ -1,12 +1,14 @@
 // What's said when a game is over.
 import icons { Icon }
 import ./dealer
+import ./lineup { next_to_win }
 import ./session
 import ./stars { Stars, against_par, stars_for }
 
 pub view Ending() {
   live score = session.game.score()
-  live par = session.picture.par
+  live par = session.picture.par()
+  live next = next_to_win(session.standings, session.picture)
 
   <section class="card ending">
     if session.game.status == :won {
@@ -15,7 +17,7 @@ pub view Ending() {
       <p>
         "You scored {@score}, which is {against_par(@score, @par)}." <small>{@breakdown}</small>
       </p>
-      if session.album.next_to_win(session.picture) is none {
+      if @next is none {
         <p><strong>"That's every picture colored in."</strong></p>
       }
     } else {
@@ -29,7 +31,7 @@ pub view Ending() {
     </p>
     <div class="row">
       <button on.click={dealer.deal_again()}>"New gaps"</button>
-      if session.album.next_to_win(session.picture) is some(next) {
+      if @next is some(next) {
         <button class="primary" on.click={dealer.open(next)}>"Next picture"</button>
       }
     </div>

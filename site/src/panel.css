@@ -1,4 +1,4 @@
-aside { display: flex; flex-direction: column; gap: 0.75rem; min-height: 0 }
+aside { display: flex; flex-direction: column; gap: 0.75rem; min-height: 0; overflow-wrap: anywhere }
 
 /* Beside the board, the panel is just as tall, and a long notebook scrolls inside it. */
 @media (width >= 56rem) {
@@ -8,8 +8,8 @@ aside { display: flex; flex-direction: column; gap: 0.75rem; min-height: 0 }
 p, h2, dl, dd { margin: 0 }
 
 header { display: flex; align-items: center; justify-content: space-between; gap: 1rem }
-h2 { font-size: 1.35rem; font-weight: 800 }
-dl { display: flex; gap: 1.1rem; text-align: center }
+h2 { min-width: 0; font-size: 1.35rem; font-weight: 800 }
+dl { display: flex; flex: none; gap: 1.1rem; text-align: center }
 dt { font-size: 0.75rem; color: var(--muted-foreground) }
 dd { font-size: 1.25rem; font-weight: 800; line-height: 1.1; font-variant-numeric: tabular-nums }
 

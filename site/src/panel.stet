@@ -49,7 +49,7 @@ view Latest() {
     } else {
       <p>
         "This outline looks closed, but the real one lacks "
-        <strong>{session.picture.gap_count.with_noun("pixel", "pixels")}</strong>
+        <strong>{session.picture.gap_count().with_noun("pixel", "pixels")}</strong>
         ". Paint will find the way through, and all that you'll learn is how much it filled."
       </p>
     }
@@ -88,11 +88,11 @@ view Workings(index: Int) {
 
 view Scoreboard() {
   <header>
-    <h2>{session.picture.title}</h2>
+    <h2>{session.picture.title()}</h2>
     <dl>
-      <div><dt>"Gaps"</dt><dd>{session.picture.gap_count}</dd></div>
+      <div><dt>"Gaps"</dt><dd>{session.picture.gap_count()}</dd></div>
       <div><dt>"Score"</dt><dd>{session.game.score()}</dd></div>
-      <div><dt>"Par"</dt><dd>{session.picture.par}</dd></div>
+      <div><dt>"Par"</dt><dd>{session.picture.par()}</dd></div>
     </dl>
   </header>
 }

@@ -126,3 +126,19 @@ pub fn patch(tab: BrowserTab, pixel: Pixel) {
 
 // The sizes that are written on the board.
 pub fn sizes(tab: BrowserTab) -> Text { tab.name_of(board()).cut_text("areas of ").1 else "" }
+
+pub fn title(tab: BrowserTab) -> Text { tab.texts(css("aside header h2")).join("") }
+
+pub fn shelf_size(tab: BrowserTab) -> Int { tab.count(css("nav canvas")) }
+
+// Everything that the page has saved.
+pub fn saves(tab: BrowserTab) -> List<Text?> {
+  tab.stored_keys(:local).sorted().map(key => tab.stored(:local, key))
+}
+
+// Presses Share, and gives the link without its site.
+pub fn share(tab: BrowserTab) -> Text {
+  tab.click("Share")
+  link = tab.copied() else panic("no link was copied")
+  "/?{link.cut('?').1 else panic("the link has no query")}"
+}

@@ -5,15 +5,23 @@ import ./album { Album, Attempt }
 import ./clues { Clues, deduce }
 import ./deal { Deal, Seed, seed_count }
 import ./flow
-import ./gallery { Classic }
 import ./game { Game, Move }
 import ./grid { Pixel }
+import ./lineup { line_up }
 import ./marks { Dam, Marks }
+import ./picture { Picture }
+import ./portfolio { Portfolio }
 
 live saved = storage.slot("one-missing-pixel", Album(), on.outside_change: follow_other_tab())
-pub live album = @saved.value
+live album = @saved.value
 
-pub var picture = @album.current
+live saved_drawings =
+  storage.slot("one-missing-pixel-drawn", Portfolio(), on.outside_change: follow_other_tab())
+
+live portfolio = @saved_drawings.value
+pub live standings = line_up(@album, @portfolio)
+
+pub var picture = last_picture()
 var attempt = attempt_at(@picture)
 pub var game = first_game()
 
@@ -29,7 +37,7 @@ pub live pours = @game.pours
 pub live does_sums = @album.does_sums
 
 pub live clues: Clues? = if @does_sums {
-  deduce(@drawing.rooms, @picture.gap_count, @pours)
+  deduce(@drawing.rooms, @picture.gap_count(), @pours)
 } else {
   none
 }
@@ -42,14 +50,31 @@ pub live can_clear_dams = @is_playing and not @game.marks.dams.is_empty()
 
 pub fn random_seed() -> Seed { Random.below(seed_count) }
 
-fn attempt_at(chosen: Classic) -> Attempt {
-  @album.attempts.get(chosen) else Attempt { seed: random_seed() }
+fn last_picture() -> Picture {
+  if @portfolio.current is some(design) { :drawn(design) } else { :classic(@album.current) }
+}
+
+fn saved_attempt(chosen: Picture) -> Attempt? {
+  match chosen {
+    :classic(classic) => @album.attempts.get(classic)
+    :drawn(design) => @portfolio.designs.get(design)?.attempt
+  }
+}
+
+fn attempt_at(chosen: Picture) -> Attempt {
+  saved_attempt(chosen) else Attempt { seed: random_seed() }
 }
 
 fn first_game() -> Game { @attempt.replay(@picture) }
 
+// Puts a deal's picture on the shelf, unless it's there already. Returns false if there's no space.
+pub fn shelve(dealt: Deal) -> Bool {
+  :drawn(design) = dealt.picture else return true
+  @saved_drawings.change(it => it.add(design, dealt.seed))
+}
+
 // Goes back to a picture as it was left, or begins it.
-pub fn open(chosen: Classic) {
+pub fn open(chosen: Picture) {
   load(chosen, attempt_at(chosen))
   save()
 }
@@ -59,7 +84,7 @@ pub fn start(fresh: Deal) {
   save()
 }
 
-fn load(chosen: Classic, loaded: Attempt) {
+fn load(chosen: Picture, loaded: Attempt) {
   @picture = chosen
   @attempt = loaded
   @game = loaded.replay(chosen)
@@ -70,14 +95,20 @@ fn load(chosen: Classic, loaded: Attempt) {
 
 // Two tabs on the same picture play the same game, so that neither undoes the other's moves.
 fn follow_other_tab() {
-  if @saved.value.attempts.get(@picture) is some(theirs) and theirs != @attempt {
+  if saved_attempt(@picture) is some(theirs) and theirs != @attempt {
     load(@picture, theirs)
   }
 }
 
 pub fn save() {
-  (chosen, latest, won_with) = (@picture, @attempt, @game.winning_score())
-  @saved.change(it => it.keep(chosen, latest, won_with))
+  (latest, won_with) = (@attempt, @game.winning_score())
+  match copy @picture {
+    :classic(classic) => {
+      @saved.change(it => it.keep(classic, latest, won_with))
+      if @portfolio.current is not none { @saved_drawings.change(it => it.leave()) }
+    }
+    :drawn(design) => @saved_drawings.change(it => it.keep(design, latest, won_with))
+  }
 }
 
 fn play(move: Move) {

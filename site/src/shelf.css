@@ -30,6 +30,16 @@ small { padding-block: 0.05rem; color: var(--muted-foreground); font-size: 0.7re
     justify-content: space-between;
     align-self: stretch;
   }
+
+  /* Drawn pictures add a second column, and the shelf scrolls once that's as tall as the board. */
+  nav.long {
+    display: grid;
+    grid-template-columns: 1fr 1fr;
+    align-content: start;
+    contain: size;
+    width: 10.5rem;
+    overflow-y: auto;
+  }
 }
 
 @media (width < 56rem) {

@@ -6,27 +6,28 @@ import ./ending { StarRow }
 import ./gallery { Classic }
 import ./grid { pixels_in, side }
 import ./painter
+import ./picture { Picture }
 import ./scene { Scene }
 import ./session
 import ./stars { stars_for }
 
 pub view Shelf() {
-  <nav aria-label="Pictures">
-    for picture in Classic.all {
-      <Thumbnail picture={picture} best={session.album.best_scores.get(picture)}/>
+  <nav aria-label="Pictures" class.long={session.standings.size > Classic.all.size}>
+    for standing in session.standings key standing.picture.code() {
+      <Thumbnail picture={standing.picture} best={standing.best_score}/>
     }
   </nav>
 }
 
-view Thumbnail(picture: Classic, best: Int?) {
-  live gaps = picture.gap_count.with_noun("gap", "gaps")
+view Thumbnail(picture: Picture, best: Int?) {
+  live gaps = picture.gap_count().with_noun("gap", "gaps")
   live record = if best is some(score) { ", best score {score}" } else { "" }
 
   <button
     class="plain"
-    aria-label={picture.title}
+    aria-label={picture.title()}
     aria-current={if session.picture == picture { "true" }}
-    data-tip="{picture.title}: {@gaps}{@record}"
+    data-tip="{picture.title()}: {@gaps}{@record}"
     on.click={dealer.open(picture)}
   >
     <canvas
@@ -37,14 +38,14 @@ view Thumbnail(picture: Classic, best: Int?) {
       on.mount={painter.paint(element, thumbnail(picture, best is not none))}
     ></canvas>
     if best is some(score) {
-      <StarRow count={stars_for(score, picture.par)}/>
+      <StarRow count={stars_for(score, picture.par())}/>
     } else {
       <small>{@gaps}</small>
     }
   </button>
 }
 
-fn thumbnail(picture: Classic, is_won: Bool) -> Scene {
+fn thumbnail(picture: Picture, is_won: Bool) -> Scene {
   drawing = picture.drawing()
   washes = if is_won { coloring.color_in(drawing, drawing.rooms.walls) } else { [] }
   Scene { washes, ink: pixels_in(drawing.rooms.walls) }

@@ -1,9 +1,7 @@
 import test_tabs { BrowserTab, css, open_tab, role }
-import ./player { gap, in_cap, in_stalk, notebook, open_toadstool, patch, pour }
+import ./player { gap, in_cap, in_stalk, notebook, open_toadstool, patch, pour, title }
 
 with test_tabs
-
-fn title(tab: BrowserTab) -> Text { tab.texts(css("aside header h2")).join("") }
 
 // Whether the cap is red in the toadstool's thumbnail.
 fn is_thumbnail_colored(tab: BrowserTab) -> Bool {
