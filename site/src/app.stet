@@ -10,6 +10,7 @@ import ./game { Game }
 import ./help { Help }
 import ./panel { Panel }
 import ./planting
+import ./portfolio { Portfolio }
 import ./puzzle { Puzzle }
 import ./session
 import ./shelf { Shelf }
@@ -22,12 +23,14 @@ claim never uses random.new except [session.load, session.first_game]
 claim never uses Puzzle.of except [session.load, session.first_game]
 claim never uses Game.play except [session.play, session.load, session.first_game]
 
-// A game that has been begun is only replaced or given up if the player has agreed to that.
+// A game that has been begun is only replaced, given up or deleted if the player has agreed to that.
 claim before session.start(_) {
   Game.has_work_to_lose returned false or dealer.confirm returned true
 }
 
 claim before session.give_up() { dealer.confirm returned true }
+claim before session.delete(_) { dealer.confirm returned true }
+claim never uses Portfolio.delete except [session.delete]
 claim never uses dialog.confirm except [dealer.confirm]
 
 view Page() {

@@ -32,6 +32,17 @@ pub action give_up() {
   }
 }
 
+pub action delete() {
+  skip if running
+
+  :drawn(design) = copy session.picture else return
+  detail = "“{design.title}” will be gone from the shelf, with its game and its best score."
+  if await confirm("Delete this picture?", detail, accept: "Delete it", decline: "Keep it") {
+    session.delete(design)
+    hand.pick(:pour)
+  }
+}
+
 pub action share() {
   skip if running
 

@@ -35,6 +35,14 @@ pub view Panel() {
         </span>
       </footer>
     }
+    <div class="picture-actions">
+      if session.picture is :drawn(_) {
+        <button class="ghost small" on.click={dealer.delete()}>
+          <Icon name={icons.trash}/>
+          "Delete"
+        </button>
+      }
+    </div>
   </aside>
 }
 

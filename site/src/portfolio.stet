@@ -16,6 +16,7 @@ pub type Portfolio {
   pub readonly current: Design? = none,
 }
   claim @designs.size <= max_designs
+  claim if @current is some(design) { @designs.has(design) }
 
 pub Portfolio is Json
 

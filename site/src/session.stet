@@ -4,6 +4,7 @@ import extra/undo
 import ./album { Album, Attempt }
 import ./clues { Clues, deduce }
 import ./deal { Deal, Seed, seed_count }
+import ./design { Design }
 import ./flow
 import ./game { Game, Move }
 import ./grid { Pixel }
@@ -84,6 +85,18 @@ pub fn start(fresh: Deal) {
   save()
 }
 
+pub fn delete(design: Design) {
+  @saved_drawings.change(it => it.delete(design))
+  leave_if_deleted()
+}
+
+fn leave_if_deleted() {
+  if @picture is :drawn(design) and not @portfolio.designs.has(design) {
+    instead = last_picture()
+    load(instead, attempt_at(instead))
+  }
+}
+
 fn load(chosen: Picture, loaded: Attempt) {
   @picture = chosen
   @attempt = loaded
@@ -95,6 +108,7 @@ fn load(chosen: Picture, loaded: Attempt) {
 
 // Two tabs on the same picture play the same game, so that neither undoes the other's moves.
 fn follow_other_tab() {
+  leave_if_deleted()
   if saved_attempt(@picture) is some(theirs) and theirs != @attempt {
     load(@picture, theirs)
   }

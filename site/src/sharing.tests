@@ -1,5 +1,8 @@
 // Drawn pictures that come by a link.
-import test_tabs { css, open_tab, role, wait }
+import json
+import test_tabs { BrowserTab, css, open_tab, role, wait }
+import ./album { Attempt }
+import ./portfolio { Portfolio }
 import ./player { in_cap, notebook, open_toadstool, patch, pour, saves, share, shelf_size, title }
 import ./samples { at, box, design_of }
 
@@ -77,4 +80,75 @@ test "two tabs on one drawn picture play the same game" {
   wait(1s)
   expect notebook(first) == ["2 room 1 1500 → 1565 +65", leak]
   expect notebook(second) == notebook(first)
+}
+
+test "a drawn picture is deleted after a yes, with its game and score, and the eight can't be" {
+  tab = open_toadstool()
+  pour(tab, in_cap)
+  expect not tab.is_visible("Delete")
+  tab.visit(box_link("Box", 7))
+  patch(tab, at(20, 17))
+  tab.click("Color it in")
+  tab.click("Delete")
+  tab.click("Keep it")
+  expect shelf_size(tab) == 9 and tab.is_visible("Watertight!")
+  tab.click("Delete")
+  tab.click("Delete it")
+  expect shelf_size(tab) == 8 and notebook(tab) == ["1 cap 281 → 974 +693"]
+  tab.visit(box_link("Box", 7))
+  expect tab.attribute("Box", "data-tip") == "Box: 1 gap" and tab.is_visible("Give up")
+}
+
+test "a picture that another tab deletes stays deleted, and a yes about it touches no other" {
+  (ask, yes) = each(("Give up", "Show me"), ("Delete", "Delete it"))
+  first = open_tab(box_link("Other", 7))
+  first.visit(box_link("Box", 7))
+  first.click(ask)
+  second = open_tab("/")
+  second.click("Delete")
+  second.click("Delete it")
+  second.click("Other")
+  before = saves(second)
+  first.click(yes)
+  wait(1s)
+  expect saves(second) == before and shelf_size(first) == 9 and title(first) != "Box"
+}
+
+// Box 1 to Box 24, each with one pour and its number as its best score.
+pub fn open_full_shelf() -> BrowserTab {
+  var portfolio = Portfolio()
+  for number in 1..=24 {
+    design = design_of("Box {number}", 1, box())
+    expect portfolio.add(design, number)
+    portfolio.keep(design, Attempt { seed: number, moves: [:pour(at(15, 15))] }, number)
+  }
+
+  tab = open_toadstool()
+  tab.store(:local, "one-missing-pixel-drawn", json.encode(portfolio))
+  tab.reload()
+  tab
+}
+
+pub const full = "The shelf is full, with 24 drawn pictures. Delete one to make space."
+
+test "a 25th picture is refused until one is deleted, and the others stay as they were" {
+  set_time_limit(120s)
+  tab = open_full_shelf()
+  before = saves(tab)
+  tab.visit(box_link("Box 25", 7))
+  expect tab.is_visible("{full} Then open the link again.") and saves(tab) == before
+  tab.visit(box_link("Box 3", 3))
+  expect title(tab) == "Box 3" and notebook(tab) == [leak]
+  tab.click("Delete")
+  tab.click("Delete it")
+  tab.visit(box_link("Box 25", 7))
+  expect title(tab) == "Box 25" and shelf_size(tab) == 32
+  expect tab.bounding_box("Box 25").overlaps(tab.bounding_box(css("nav")))
+  expect not tab.bounding_box("Box 25").overlaps(tab.bounding_box("Box 23"))
+  for number in 1..=24 {
+    if number == 3 { continue }
+    tab.click("Box {number}")
+    expect notebook(tab) == [leak] and share(tab) == box_link("Box {number}", number)
+    expect tab.attribute("Box {number}", "data-tip") == "Box {number}: 1 gap, best score {number}"
+  }
 }

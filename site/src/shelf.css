@@ -35,7 +35,9 @@ small { padding-block: 0.05rem; color: var(--muted-foreground); font-size: 0.7re
   nav.long {
     display: grid;
     grid-template-columns: 1fr 1fr;
+    grid-auto-rows: max-content;
     align-content: start;
+    position: relative;
     contain: size;
     width: 10.5rem;
     overflow-y: auto;

@@ -12,6 +12,17 @@ import ./session
 import ./stars { stars_for }
 
 pub view Shelf() {
+  // This scrolls just the shelf, since on a phone the page has to stay at the board.
+  task show_current {
+    restart on session.picture
+
+    await next_draw()
+    (shelf, current) = (document.element("nav"), document.element("button[aria-current]"))
+    top = F64(current.offset_top)
+    lowest = top + F64(current.offset_height - shelf.client_height)
+    shelf.scroll_top = max(min(shelf.scroll_top, top), lowest)
+  }
+
   <nav aria-label="Pictures" class.long={session.standings.size > Classic.all.size}>
     for standing in session.standings key standing.picture.code() {
       <Thumbnail picture={standing.picture} best={standing.best_score}/>
