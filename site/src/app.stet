@@ -23,7 +23,8 @@ claim never uses random.new except [session.load, session.first_game]
 claim never uses Puzzle.of except [session.load, session.first_game]
 claim never uses Game.play except [session.play, session.load, session.first_game]
 
-// A game that has been begun is only replaced, given up or deleted if the player has agreed to that.
+// A game that has been begun is only replaced, given up or deleted if the player has agreed to
+// that.
 claim before session.start(_) {
   Game.has_work_to_lose returned false or dealer.confirm returned true
 }

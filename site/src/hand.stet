@@ -1,7 +1,8 @@
 // The tool that the player holds, what they're pointing at, and the gesture that's under way.
-import ./grid { Pixel, column, pixel_at, row, side }
+import ./grid { Pixel }
 import ./marks { Dam }
 import ./session
+import ./surface { stepped }
 
 pub table Tool | label: Str | tip: Str {
   pour         | "Pour"     | "Click a room to pour paint in it."
@@ -30,14 +31,7 @@ pub fn pick(chosen: Tool) {
 
 pub fn point_at(pixel: Pixel?) { @cursor = pixel }
 
-// The first step only brings the cursor on, in the middle of the board.
-pub fn step(across: Int, down: Int) {
-  @cursor = if @cursor is some(from) {
-    pixel_at((column(from) + across).clamp(0, side - 1), (row(from) + down).clamp(0, side - 1))
-  } else {
-    pixel_at(side / 2, side / 2)
-  }
-}
+pub fn step(across: Int, down: Int) { @cursor = stepped(@cursor, across, down) }
 
 // A key does a whole gesture at once, except that a dam takes a press at each end.
 pub fn tap() {
