@@ -23,3 +23,10 @@ h1 { flex: 1; margin: 0; font-size: 1.5rem; font-weight: 800; white-space: nowra
   main { grid-template-columns: minmax(0, 40rem); padding: 0.5rem }
   h1 { font-size: 1.25rem }
 }
+
+@media (width < 28rem) {
+  header { gap: 0.25rem }
+  header img { width: 1.75rem; padding: 0.125rem }
+  header button { padding-inline: 0.5rem }
+  h1 { font-size: min(1.25rem, 4.5vw) }
+}

@@ -6,6 +6,7 @@ import widgets/tooltips
 import ./board { Board }
 import ./commands
 import ./dealer
+import ./editor { Editor }
 import ./game { Game }
 import ./help { Help }
 import ./panel { Panel }
@@ -14,7 +15,8 @@ import ./portfolio { Portfolio }
 import ./puzzle { Puzzle }
 import ./session
 import ./shelf { Shelf }
-import ./toolbar { Toolbar }
+import ./studio
+import ./toolbar { EditorToolbar, Toolbar }
 
 // The page knows the seed, so it could work the gaps out, or try moves on a copy of the game. It
 // only ever plants them to load a game, and only plays the moves that the player made.
@@ -35,27 +37,38 @@ claim never uses Portfolio.delete except [session.delete]
 claim never uses dialog.confirm except [dealer.confirm]
 
 view Page() {
+  live other_side = if studio.is_open { "Back to the game" } else { "Draw your own" }
+
   <main on.keydown={commands.hear(event)}>
     <header>
       <img src="/icon.svg" alt=""/>
       <h1>"One Missing Pixel"</h1>
-      <button
-        class="ghost"
-        aria-label="Share"
-        data-tip="Copy a link to these same gaps"
-        on.click={dealer.share()}
-      >
-        <Icon name={icons.link}/>
-        <span class="wide-only">"Share"</span>
+      // This is one button either way, so that it keeps the focus.
+      <button class="ghost" aria-label={@other_side} on.click={studio.show(not studio.is_open)}>
+        <Icon name={if studio.is_open { icons.arrow_left } else { icons.pencil }}/>
+        <span class="wide-only">{@other_side}</span>
       </button>
+      if not studio.is_open {
+        <button
+          class="ghost"
+          aria-label="Share"
+          data-tip="Copy a link to these same gaps"
+          on.click={dealer.share()}
+        >
+          <Icon name={icons.link}/>
+          <span class="wide-only">"Share"</span>
+        </button>
+      }
       <button class="ghost" aria-label="How to play" on.click={commands.show_help(true)}>
         <Icon name={icons.circle_question_mark}/>
         <span class="wide-only">"How to play"</span>
       </button>
     </header>
     <Shelf/>
-    <div id="easel"><Toolbar/><Board/></div>
-    <Panel/>
+    <div id="easel">
+      if studio.is_open { <EditorToolbar/><Editor/> } else { <Toolbar/><Board/> }
+    </div>
+    if not studio.is_open { <Panel/> }
     if commands.shows_help { <Help on.close={commands.show_help(false)}/> }
     <dialog.ConfirmDialog/>
     <toasts.ToastList/>

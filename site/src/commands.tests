@@ -1,12 +1,8 @@
-import test_tabs { BrowserTab, css, role }
+import test_tabs { css, role }
 import ./grid { pixel_at }
-import ./player { board, notebook, open_toadstool, point_at, sizes }
+import ./player { board, notebook, open_toadstool, point_at, press_all, sizes }
 
 with test_tabs
-
-fn press_all(tab: BrowserTab, keys: Str) {
-  for key in keys.split(' ') { tab.press(key) }
-}
 
 test "a whole game can be played with the keys" {
   tab = open_toadstool()

@@ -8,9 +8,11 @@ import ./hand
 import ./picture { Picture }
 import ./portfolio { max_designs }
 import ./session
+import ./studio
 
 pub fn open(picture: Picture) {
   session.open(picture)
+  studio.show(false)
   hand.pick(:pour)
 
   // On a phone, the pictures are far below the board.

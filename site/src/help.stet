@@ -58,6 +58,6 @@ pub view Help(on.close) {
     <p>
       "On the board, the arrows move, faster with Shift, and Enter or Space uses the tool. A dam takes a press at each end."
     </p>
-    <shortcuts.Sheet commands={commands.all}/>
+    <shortcuts.Sheet commands={commands.in_game}/>
   </dialog.Dialog>
 }

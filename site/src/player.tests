@@ -142,3 +142,20 @@ pub fn share(tab: BrowserTab) -> Text {
   link = tab.copied() else panic("no link was copied")
   "/?{link.cut('?').1 else panic("the link has no query")}"
 }
+
+pub fn press_all(tab: BrowserTab, keys: Str) {
+  for key in keys.split(' ') { tab.press(key) }
+}
+
+pub fn open_editor() -> BrowserTab {
+  tab = open_toadstool()
+  tab.click("Draw your own")
+  tab
+}
+
+// Draws four lines round the square with corners (11, 11) and (20, 20).
+pub fn draw_box(tab: BrowserTab) {
+  tab.click("Line")
+  corners = [pixel_at(10, 10), pixel_at(19, 10), pixel_at(19, 19), pixel_at(10, 19)]
+  for at, corner in corners { drag(tab, corner, corners[(at + 1) % 4]) }
+}

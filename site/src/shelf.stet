@@ -10,10 +10,12 @@ import ./picture { Picture }
 import ./scene { Scene }
 import ./session
 import ./stars { stars_for }
+import ./studio
 
 pub view Shelf() {
   // This scrolls just the shelf, since on a phone the page has to stay at the board.
   task show_current {
+    run while not studio.is_open
     restart on session.picture
 
     await next_draw()
@@ -37,7 +39,7 @@ view Thumbnail(picture: Picture, best: Int?) {
   <button
     class="plain"
     aria-label={picture.title()}
-    aria-current={if session.picture == picture { "true" }}
+    aria-current={if session.picture == picture and not studio.is_open { "true" }}
     data-tip="{picture.title()}: {@gaps}{@record}"
     on.click={dealer.open(picture)}
   >

@@ -4,6 +4,7 @@
 .finish { margin-inline-start: auto; font-weight: 700 }
 
 .tool-pour { --tool: var(--pour) }
+.nibs { --tool: var(--pour) }
 .tool-dam { --tool: var(--dam) }
 .tool-patch { --tool: var(--patch) }
 
@@ -12,6 +13,10 @@
   background: var(--tool);
   box-shadow: 0 2px 0 var(--ink);
   color: var(--ink);
+}
+
+@container (width < 36rem) {
+  .nibs :global(svg) { display: none }
 }
 
 @container (width < 31rem) {

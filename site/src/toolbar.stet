@@ -1,7 +1,9 @@
 // The buttons that go with the board.
 import icons { Icon }
 import ./hand { Tool }
+import ./pen { Nib }
 import ./session
+import ./studio
 
 table icon_of(tool: Tool) -> icons.Drawing {
   :pour  => icons.paint_bucket
@@ -24,15 +26,7 @@ pub view Toolbar() {
         </button>
       }
     </div>
-    <button
-      class="ghost icon"
-      aria-label="Undo"
-      data-tip="Undo"
-      disabled={not session.can_undo}
-      on.click={session.undo_marks()}
-    >
-      <Icon name={icons.undo_2}/>
-    </button>
+    <UndoButton disabled={not session.can_undo} on.click={session.undo_marks()}/>
     <button
       class="ghost icon"
       aria-label="Clear dams"
@@ -51,4 +45,30 @@ pub view Toolbar() {
       "Color it in"
     </button>
   </div>
+}
+
+table icon_of_nib(nib: Nib) -> icons.Drawing {
+  :pencil => icons.pencil
+  :line   => icons.slash
+  :eraser => icons.eraser
+}
+
+pub view EditorToolbar() {
+  <div class="toolbar">
+    <div class="tools nibs" role="group" aria-label="Tool">
+      for nib in Nib.all {
+        <button aria-pressed={pen.nib == nib} on.click={pen.pick(nib)}>
+          <Icon name={icon_of_nib(nib)}/>
+          {nib.label}
+        </button>
+      }
+    </div>
+    <UndoButton disabled={not studio.can_undo} on.click={pen.undo()}/>
+  </div>
+}
+
+view UndoButton(...button) {
+  <button class="ghost icon" aria-label="Undo" data-tip="Undo" ...>
+    <Icon name={icons.undo_2}/>
+  </button>
 }

@@ -1,0 +1,40 @@
+// The board, while it's being drawn on.
+import ./grid { Pixel, pixels_in }
+import ./labels { labels_for }
+import ./pen
+import ./report { place }
+import ./scene { Scene, Wash }
+import ./surface { Caption, Surface }
+
+live drawing = pen.sketch.drawing()
+
+live settled = Scene {
+  washes: List.filled_by(@drawing.rooms.count(), room => {
+    Wash { color: @drawing.swatches[room].color, pixels: @drawing.rooms.members[room] }
+  }),
+  ink: pixels_in(@drawing.rooms.walls),
+  labels: labels_for(@drawing.rooms),
+}
+
+live scene = Scene { ..@settled, cursor: pen.cursor }
+live description = "Your draft, with areas of {@settled.labels.map(it => "{it.size}").join(", ")}"
+live whereabouts = pen.cursor.map(pixel => describe(pixel)) else ""
+
+fn describe(pixel: Pixel) -> Text {
+  room = @drawing.rooms.region_of[pixel] else return "ink {place(pixel)}"
+  "{@drawing.swatches[room].name}, {@drawing.rooms.size_of(room)} {place(pixel)}"
+}
+
+pub view Editor() {
+  <Surface scene={@scene} description={@description} on.gesture={pen.follow(value)}></Surface>
+  <Caption>
+    <span>
+      if pen.is_held_by_key {
+        "Move with the arrows, and press Enter to finish."
+      } else {
+        "{pen.nib.tip}"
+      }
+    </span>
+    <output>{@whereabouts}</output>
+  </Caption>
+}
