@@ -6,6 +6,7 @@ import widgets/tooltips
 import ./board { Board }
 import ./commands
 import ./dealer
+import ./draft_panel { DraftPanel }
 import ./editor { Editor }
 import ./game { Game }
 import ./help { Help }
@@ -68,7 +69,7 @@ view Page() {
     <div id="easel">
       if studio.is_open { <EditorToolbar/><Editor/> } else { <Toolbar/><Board/> }
     </div>
-    if not studio.is_open { <Panel/> }
+    if studio.is_open { <DraftPanel/> } else { <Panel/> }
     if commands.shows_help { <Help on.close={commands.show_help(false)}/> }
     <dialog.ConfirmDialog/>
     <toasts.ToastList/>

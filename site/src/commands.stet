@@ -23,6 +23,7 @@ pub const in_editor: List<Command<EditorAction>> = [
   Command { id: :pick(:pencil), label: "Pencil", keys: "1" },
   Command { id: :pick(:line), label: "Line", keys: "2" },
   Command { id: :pick(:eraser), label: "Eraser", keys: "3" },
+  Command { id: :pick(:room), label: "Room", keys: "4" },
   Command { id: :undo, label: "Undo", keys: "mod+z" },
   Command { id: :cancel, label: "Drop a half-drawn stroke", keys: "escape" },
   Command { id: :help, label: "How to play", keys: "?" },

@@ -2,23 +2,33 @@
 import ./grid { Pixel, pixels_in }
 import ./labels { labels_for }
 import ./pen
+import ./planting { gap_sites }
 import ./report { place }
 import ./scene { Scene, Wash }
+import ./studio
 import ./surface { Caption, Surface }
 
 live drawing = pen.sketch.drawing()
+live labels = labels_for(@drawing.rooms)
 
 live settled = Scene {
   washes: List.filled_by(@drawing.rooms.count(), room => {
     Wash { color: @drawing.swatches[room].color, pixels: @drawing.rooms.members[room] }
   }),
   ink: pixels_in(@drawing.rooms.walls),
-  labels: labels_for(@drawing.rooms),
+  doubts: if studio.shows_places { gap_sites(@drawing.rooms) } else { [] },
+  labels: @labels,
+  rings: ring_on_chosen_room(),
 }
 
 live scene = Scene { ..@settled, cursor: pen.cursor }
-live description = "Your draft, with areas of {@settled.labels.map(it => "{it.size}").join(", ")}"
+live description = "Your draft, with areas of {@labels.map(it => "{it.size}").join(", ")}"
 live whereabouts = pen.cursor.map(pixel => describe(pixel)) else ""
+
+fn ring_on_chosen_room() -> List<Pixel> {
+  room = @drawing.rooms.region_of[studio.chosen_pixel else return []] else return []
+  [@labels[room].at]
+}
 
 fn describe(pixel: Pixel) -> Text {
   room = @drawing.rooms.region_of[pixel] else return "ink {place(pixel)}"

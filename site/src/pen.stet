@@ -9,6 +9,7 @@ pub table Nib | label: Str | tip: Str {
   pencil      | "Pencil"   | "Drag to draw freehand."
   line        | "Line"     | "Drag to draw a straight line."
   eraser      | "Eraser"   | "Drag over ink to rub it out."
+  room | "Room" | "Click a room to name it and color it."
 }
 
 pub var nib = Nib.pencil
@@ -62,7 +63,8 @@ fn move_to(pixel: Pixel) {
 
 fn press() {
   set_aside()
-  if @cursor is some(pixel) { @trail = [pixel] }
+  pixel = @cursor else return
+  if @nib == :room { studio.choose_room_at(pixel) } else { @trail = [pixel] }
 }
 
 fn tap() {

@@ -159,3 +159,10 @@ pub fn draw_box(tab: BrowserTab) {
   corners = [pixel_at(10, 10), pixel_at(19, 10), pixel_at(19, 19), pixel_at(10, 19)]
   for at, corner in corners { drag(tab, corner, corners[(at + 1) % 4]) }
 }
+
+pub fn rooms(tab: BrowserTab) -> List<Text> { tab.texts(css(".rooms li")) }
+
+pub fn choose_room(tab: BrowserTab, pixel: Pixel) {
+  tab.click("Room")
+  drag(tab, pixel, pixel)
+}

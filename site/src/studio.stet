@@ -3,7 +3,8 @@ import storage
 import extra/undo
 import ./draft { Draft }
 import ./grid { Pixel }
-import ./sketch { Sketch }
+import ./regions { Regions }
+import ./sketch { Color, Sketch }
 
 live saved = storage.slot("one-missing-pixel-draft", Draft(), on.outside_change: forget_steps())
 pub live draft = @saved.value
@@ -15,22 +16,52 @@ pub live is_open = @showing.value
 var history = undo.History<Sketch>.new()
 pub live can_undo = @history.can_undo()
 
+// A run of changes to one field is one step to undo.
+type Field = name(room: Size) | color(room: Size)
+var last_field: Field? = none
+
+// A room is chosen by one of its pixels, since its number can change with each stroke.
+pub var chosen_pixel: Pixel? = none
+live rooms = Regions(@draft.sketch.ink)
+pub live chosen_room: Size? = if @chosen_pixel is some(pixel) { @rooms.region_of[pixel] } else { none }
+
+pub var shows_places = false
+
 pub fn show(is_shown: Bool) {
   if is_shown != @is_open { @showing.set(is_shown) }
 }
 
-pub fn stroke(pixels: [Pixel], is_ink: Bool) {
+pub fn show_places(is_shown: Bool) { @shows_places = is_shown }
+
+pub fn choose_room_at(pixel: Pixel) { @chosen_pixel = pixel }
+
+pub fn stroke(pixels: [Pixel], is_ink: Bool) { change_sketch(none, it => it.stroke(pixels, is_ink)) }
+
+pub fn name_room(room: Size, typed: Str) { change_sketch(:name(room), it => it.name_room(room, typed)) }
+
+pub fn color_room(room: Size, color: Color) {
+  change_sketch(:color(room), it => it.color_room(room, color))
+}
+
+fn change_sketch(field: Field?, change: fn(edit Sketch)) {
   var sketch = copy @draft.sketch
-  @history.change(edit sketch, it => it.stroke(pixels, is_ink))
+  change(edit sketch)
+  if sketch == @draft.sketch { return }
+  if field is none or field != @last_field { @history.record(@draft.sketch) }
+  @last_field = field
   save(sketch)
 }
 
 pub fn undo_step() {
   var sketch = copy @draft.sketch
   if @history.undo(edit sketch) { save(sketch) }
+  @last_field = none
 }
 
 fn save(sketch: Sketch) { @saved.change(it => it.sketch = copy sketch) }
 
 // Undo would otherwise take back another tab's work.
-fn forget_steps() { @history.clear() }
+fn forget_steps() {
+  @history.clear()
+  @last_field = none
+}

@@ -1,0 +1,77 @@
+// What's beside the board while it's being drawn on.
+import colors
+import ./drawing { plain_name }
+import ./sketch { Color }
+import ./studio
+
+live drawing = studio.draft.sketch.drawing()
+
+pub view DraftPanel() {
+  <aside>
+    <section class="card room">
+      if studio.chosen_room is some(room) {
+        <RoomFields room={room}/>
+      } else {
+        <p>"Choose a room, below or with the Room tool, to give it a name and a color."</p>
+      }
+    </section>
+    <RoomList/>
+    <footer>
+      <label>
+        <input
+          type="checkbox"
+          role="switch"
+          checked={studio.shows_places}
+          on.change={studio.show_places(checked)}
+        />
+        "Show the places for gaps"
+      </label>
+    </footer>
+  </aside>
+}
+
+view RoomFields(room: Size) {
+  <label>
+    "Color"
+    <input
+      type="color"
+      value={studio.draft.sketch.color_of(room)}
+      on.input={if Color.of(value) is some(color) { studio.color_room(room, color) }}
+    />
+  </label>
+  <label>
+    "Name"
+    <input
+      dir="auto"
+      autocomplete="off"
+      placeholder={plain_name(room)}
+      value={studio.draft.sketch.trims[room].name}
+      on.input={studio.name_room(room, value)}
+    />
+  </label>
+}
+
+view RoomList() {
+  <ol class="rooms" aria-label="Rooms">
+    for room, swatch in @drawing.swatches key room {
+      pixels = @drawing.rooms.members[room]
+      <li>
+        <button
+          class="plain"
+          aria-pressed={studio.chosen_room == room}
+          on.click={studio.choose_room_at(pixels[0])}
+        >
+          <svg viewBox="0 0 1 1" aria-hidden="true">
+            <rect
+              width="1"
+              height="1"
+              fill={colors.parse(swatch.color) else panic("a room has no color")}
+            />
+          </svg>
+          <span>"{swatch.name} "</span>
+          <small>{pixels.size}</small>
+        </button>
+      </li>
+    }
+  </ol>
+}
