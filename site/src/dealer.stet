@@ -19,6 +19,16 @@ pub fn open(picture: Picture) {
   Window.scroll_into_view("easel")
 }
 
+// A picture that's on the shelf already keeps its game.
+pub fn play_draft() {
+  picture = Picture.of(studio.draft.finish() else return studio.refuse())
+  if session.shelve(Deal { picture, seed: session.random_seed() }) {
+    open(picture)
+  } else {
+    refuse("{full_shelf} Your draft is kept.")
+  }
+}
+
 pub action deal_again() {
   skip if running
 
@@ -71,7 +81,7 @@ task follow_link {
   if session.deal != linked { await replace_game(linked) }
 }
 
-pub const full_shelf =
+const full_shelf =
   "The shelf is full, with {max_designs} drawn pictures. Delete one to make space."
 
 fn refuse(why: Str) { toasts.show(why, kind: :error, duration: 30s) }

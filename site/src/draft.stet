@@ -1,8 +1,22 @@
 // The picture that's being drawn.
 import json { Json }
+import ./design { Design, Fault, GapCount, faults_of, max_title }
+import ./regions { Regions }
 import ./sketch { Sketch }
+import ./wording { tidy }
 
-pub data Draft { sketch: Sketch }
+pub data Draft { sketch: Sketch, title: Text = "", gap_count: GapCount = 1 }
 pub Draft is Json
 
 pub fn Draft.new() -> Draft { Draft { sketch: Sketch() } }
+
+pub fn Draft.faults(self) -> List<Fault> {
+  faults_of(tidy(@title, max_title), @gap_count, Regions(@sketch.ink))
+}
+
+// Returns none if it has any fault.
+pub fn Draft.finish(self) -> Design? {
+  if not @faults().is_empty() { return none }
+  Design.of(tidy(@title, max_title), @gap_count, @sketch.drawing())
+    else panic("tidy text was refused")
+}

@@ -7,6 +7,10 @@ aside { display: flex; flex-direction: column; gap: 0.75rem; min-height: 0; over
 
 p { margin: 0 }
 
+header { display: grid; grid-template-columns: 1fr auto; align-items: end; gap: 0.75rem }
+.gaps { display: grid; gap: 0.375rem; font-weight: 500 }
+.faults { padding: 0.7rem 1rem; border-radius: var(--radius); background: light-dark(#ffd9e8, #4d1d33) }
+
 .room { display: grid; grid-template-columns: 4rem 1fr; align-items: center; gap: 0.75rem; min-height: 6rem; padding: 0.75rem 1rem }
 .room p { grid-column: 1 / -1; color: var(--muted-foreground) }
 input:not([type="checkbox"]) { width: 100%; min-width: 0 }

@@ -1,5 +1,6 @@
 // What's beside the board while it's being drawn on.
 import colors
+import ./design { GapCount, max_gaps }
 import ./drawing { plain_name }
 import ./sketch { Color }
 import ./studio
@@ -8,6 +9,13 @@ live drawing = studio.draft.sketch.drawing()
 
 pub view DraftPanel() {
   <aside>
+    <Heading/>
+    if not studio.faults.is_empty() {
+      <p class="faults" role="alert">
+        <strong>"This can't be played yet. "</strong>
+        {studio.faults.map(fault => fault.in_words()).join(" ")}
+      </p>
+    }
     <section class="card room">
       if studio.chosen_room is some(room) {
         <RoomFields room={room}/>
@@ -28,6 +36,34 @@ pub view DraftPanel() {
       </label>
     </footer>
   </aside>
+}
+
+view Heading() {
+  <header>
+    <label>
+      "Title"
+      <input
+        dir="auto"
+        autocomplete="off"
+        value={studio.draft.title}
+        on.input={studio.set_title(value)}
+      />
+    </label>
+    <div class="gaps">
+      <span id="gaps">"Gaps"</span>
+      <div class="segmented" role="group" aria-labelledby="gaps">
+        for count in 1..=max_gaps {
+          <button
+            aria-label={count.with_noun("gap", "gaps")}
+            aria-pressed={studio.draft.gap_count == count}
+            on.click={studio.set_gap_count(GapCount(count))}
+          >
+            {count}
+          </button>
+        }
+      </div>
+    </div>
+  </header>
 }
 
 view RoomFields(room: Size) {

@@ -1,5 +1,8 @@
-import test_tabs { css }
-import ./player { choose_room, color_of, dot, drag, draw_box, ink, open_editor, rooms }
+import test_tabs { BrowserTab, css }
+import ./player {
+  choose_room, color_of, dot, drag, draw_box, ink, notebook, open_editor, pour, rooms, shelf_size,
+  sizes, title,
+}
 import ./samples { at }
 
 with test_tabs
@@ -52,4 +55,41 @@ test "a chosen room can be inked over" {
   tab.click("Pencil")
   drag(tab, at(1, 1), at(1, 1))
   expect not tab.is_visible("Name") and rooms(tab) == ["room 1 1599"]
+}
+
+fn faults(tab: BrowserTab) -> Text {
+  tab.texts(css(".faults")).join("").strip_prefix("This can't be played yet. ") else ""
+}
+
+test "Play it says what's wrong until a box has a title, two rooms and one gap" {
+  tab = open_editor()
+  draw_box(tab)
+  tab.click("Eraser")
+  drag(tab, at(15, 11), at(15, 11))
+  expect faults(tab) == ""
+  tab.click("Play it")
+  expect faults(tab) == "It needs a title. It has 1 room, and needs 2 to 30."
+  tab.type("Title", "Box")
+  tab.click("2 gaps")
+  tab.click("Undo")
+  tab.click("Play it")
+  expect faults(tab) == "At most 1 gap fits." and sizes(tab) == "1500, 64" and shelf_size(tab) == 8
+  tab.click("1 gap")
+  expect faults(tab) == ""
+  tab.click("Play it")
+  expect title(tab) == "Box" and tab.texts(css("dd")) == ["1", "0", "5"] and shelf_size(tab) == 9
+  pour(tab, at(15, 15))
+  expect notebook(tab) == ["1 room 2 64 → 1565 +1501"]
+
+  // The same picture again is the one on the shelf.
+  tab.click("Draw your own")
+  tab.click("Play it")
+  expect notebook(tab).size == 1 and shelf_size(tab) == 9
+}
+
+test "a title stops at 24 characters" {
+  tab = open_editor()
+  tab.type("Title", "猫".repeat(25))
+  tab.reload()
+  expect tab.value("Title") == "猫".repeat(24)
 }

@@ -3,7 +3,9 @@ import json
 import test_tabs { BrowserTab, css, open_tab, role, wait }
 import ./album { Attempt }
 import ./portfolio { Portfolio }
-import ./player { in_cap, notebook, open_toadstool, patch, pour, saves, share, shelf_size, title }
+import ./player {
+  draw_box, sizes, in_cap, notebook, open_toadstool, patch, pour, saves, share, shelf_size, title,
+}
 import ./samples { at, box, design_of }
 
 with test_tabs
@@ -115,7 +117,7 @@ test "a picture that another tab deletes stays deleted, and a yes about it touch
 }
 
 // Box 1 to Box 24, each with one pour and its number as its best score.
-pub fn open_full_shelf() -> BrowserTab {
+fn open_full_shelf() -> BrowserTab {
   var portfolio = Portfolio()
   for number in 1..=24 {
     design = design_of("Box {number}", 1, box())
@@ -129,7 +131,7 @@ pub fn open_full_shelf() -> BrowserTab {
   tab
 }
 
-pub const full = "The shelf is full, with 24 drawn pictures. Delete one to make space."
+const full = "The shelf is full, with 24 drawn pictures. Delete one to make space."
 
 test "a 25th picture is refused until one is deleted, and the others stay as they were" {
   set_time_limit(120s)
@@ -151,4 +153,21 @@ test "a 25th picture is refused until one is deleted, and the others stay as the
     expect notebook(tab) == [leak] and share(tab) == box_link("Box {number}", number)
     expect tab.attribute("Box {number}", "data-tip") == "Box {number}: 1 gap, best score {number}"
   }
+}
+
+test "Play it refuses a 25th picture too, and keeps the draft" {
+  set_time_limit(120s)
+  tab = open_full_shelf()
+  tab.click("Draw your own")
+  draw_box(tab)
+  tab.type("Title", "Box")
+  tab.click("Play it")
+  expect tab.is_visible("{full} Your draft is kept.") and shelf_size(tab) == 32
+  tab.click("Box 1")
+  tab.click("Delete")
+  tab.click("Delete it")
+  tab.click("Draw your own")
+  expect sizes(tab) == "1500, 64"
+  tab.click("Play it")
+  expect title(tab) == "Box" and shelf_size(tab) == 32
 }

@@ -1,10 +1,12 @@
 // The one draft, which is saved after every change.
 import storage
 import extra/undo
+import ./design { Fault, GapCount, max_title }
 import ./draft { Draft }
 import ./grid { Pixel }
 import ./regions { Regions }
 import ./sketch { Color, Sketch }
+import ./wording { clip }
 
 live saved = storage.slot("one-missing-pixel-draft", Draft(), on.outside_change: forget_steps())
 pub live draft = @saved.value
@@ -27,11 +29,27 @@ pub live chosen_room: Size? = if @chosen_pixel is some(pixel) { @rooms.region_of
 
 pub var shows_places = false
 
+// Once "Play it" has refused the draft, what's wrong is listed until it has been put right.
+var is_refused = false
+pub live faults: List<Fault> = if @is_refused { @draft.faults() } else { [] }
+
+task forget_refusal {
+  run while @is_refused and @faults.is_empty()
+
+  @is_refused = false
+}
+
+pub fn refuse() { @is_refused = true }
+
 pub fn show(is_shown: Bool) {
   if is_shown != @is_open { @showing.set(is_shown) }
 }
 
 pub fn show_places(is_shown: Bool) { @shows_places = is_shown }
+
+pub fn set_title(typed: Str) { @saved.change(it => it.title = clip(typed, max_title)) }
+
+pub fn set_gap_count(count: GapCount) { @saved.change(it => it.gap_count = count) }
 
 pub fn choose_room_at(pixel: Pixel) { @chosen_pixel = pixel }
 

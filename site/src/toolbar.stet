@@ -1,5 +1,6 @@
 // The buttons that go with the board.
 import icons { Icon }
+import ./dealer
 import ./hand { Tool }
 import ./pen { Nib }
 import ./session
@@ -65,6 +66,10 @@ pub view EditorToolbar() {
       }
     </div>
     <UndoButton disabled={not studio.can_undo} on.click={pen.undo()}/>
+    <button class="primary finish" on.click={dealer.play_draft()}>
+      <Icon name={icons.play}/>
+      "Play it"
+    </button>
   </div>
 }
 
