@@ -6,6 +6,7 @@ import widgets/tooltips
 import ./board { Board }
 import ./commands
 import ./dealer
+import ./draft { Draft }
 import ./draft_panel { DraftPanel }
 import ./editor { Editor }
 import ./game { Game }
@@ -35,7 +36,10 @@ claim before session.start(_) {
 claim before session.give_up() { dealer.confirm returned true }
 claim before session.delete(_) { dealer.confirm returned true }
 claim never uses Portfolio.delete except [session.delete]
-claim never uses dialog.confirm except [dealer.confirm]
+
+// So is the draft, unless it's blank.
+claim before studio.start(_) { Draft.is_blank returned true or dealer.confirm_draft returned true }
+claim never uses dialog.confirm except [dealer.confirm, dealer.confirm_draft]
 
 view Page() {
   live other_side = if studio.is_open { "Back to the game" } else { "Draw your own" }

@@ -4,6 +4,7 @@ import router
 import widgets/dialog
 import widgets/toasts
 import ./deal { Deal }
+import ./draft { Draft }
 import ./hand
 import ./picture { Picture }
 import ./portfolio { max_designs }
@@ -17,6 +18,27 @@ pub fn open(picture: Picture) {
 
   // On a phone, the pictures are far below the board.
   Window.scroll_into_view("easel")
+}
+
+pub action start_draft(fresh: Draft) {
+  skip if running
+
+  if fresh != studio.draft {
+    if not studio.draft.is_blank() and not await confirm_draft("Replace your draft?", "Replace it") {
+      return
+    }
+
+    studio.start(fresh)
+  }
+
+  studio.show(true)
+  Window.scroll_into_view("easel")
+}
+
+pub action discard_draft() {
+  skip if running
+
+  if await confirm_draft("Discard your draft?", "Discard it") { studio.start(Draft()) }
 }
 
 // A picture that's on the shelf already keeps its game.
@@ -113,5 +135,20 @@ fn confirm(title: Str, detail: Str, accept: Str, decline: Str) -> Bool {
 
   if session.deal == asked_about { return true }
   toasts.show("Another tab has begun a new game here, so it was left alone.")
+  false
+}
+
+// Nor does a yes apply to what another tab has drawn since.
+fn confirm_draft(title: Str, accept: Str) -> Bool {
+  claim if result { dialog.confirm returned true }
+
+  asked_about = copy studio.draft
+  detail = "There's only one draft, and it can't be brought back. The pictures on the shelf stay."
+  if not await dialog.confirm(title, detail: detail, accept: accept, decline: "Keep it") {
+    return false
+  }
+
+  if studio.draft == asked_about { return true }
+  toasts.show("Another tab has changed the draft, so it was left alone.")
   false
 }

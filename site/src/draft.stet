@@ -1,6 +1,7 @@
 // The picture that's being drawn.
 import json { Json }
 import ./design { Design, Fault, GapCount, faults_of, max_title }
+import ./picture { Picture }
 import ./regions { Regions }
 import ./sketch { Sketch }
 import ./wording { tidy }
@@ -9,6 +10,16 @@ pub data Draft { sketch: Sketch, title: Text = "", gap_count: GapCount = 1 }
 pub Draft is Json
 
 pub fn Draft.new() -> Draft { Draft { sketch: Sketch() } }
+
+pub fn Draft.copy_of(picture: Picture) -> Draft {
+  Draft {
+    sketch: Sketch.copy_of(picture.drawing()),
+    title: picture.title(),
+    gap_count: GapCount(picture.gap_count()),
+  }
+}
+
+pub fn Draft.is_blank(self) -> Bool { self == Draft() }
 
 pub fn Draft.faults(self) -> List<Fault> {
   faults_of(tidy(@title, max_title), @gap_count, Regions(@sketch.ink))

@@ -38,3 +38,4 @@ input:not([type="checkbox"]) { width: 100%; min-width: 0 }
 .rooms small { color: var(--muted-foreground); font-variant-numeric: tabular-nums }
 
 footer { display: grid; gap: 0.25rem; margin-top: auto }
+footer > span { display: flex; justify-content: end }

@@ -1,7 +1,12 @@
 // What's beside the board while it's being drawn on.
 import colors
+import icons { Icon }
+import widgets/menus
+import ./dealer
 import ./design { GapCount, max_gaps }
+import ./draft { Draft }
 import ./drawing { plain_name }
+import ./session
 import ./sketch { Color }
 import ./studio
 
@@ -34,8 +39,31 @@ pub view DraftPanel() {
         />
         "Show the places for gaps"
       </label>
+      <span>
+        <StartMenu/>
+        <button
+          class="ghost small"
+          disabled={studio.draft.is_blank()}
+          on.click={dealer.discard_draft()}
+        >
+          <Icon name={icons.trash}/>
+          "Discard"
+        </button>
+      </span>
     </footer>
   </aside>
+}
+
+view StartMenu() {
+  <menus.Menu class="ghost small">
+    view label() { <Icon name={icons.copy_plus}/> "Start from…" }
+    <menus.MenuItem on.click={dealer.start_draft(Draft())}>"A blank board"</menus.MenuItem>
+    for at, standing in session.standings key at {
+      <menus.MenuItem on.click={dealer.start_draft(Draft.copy_of(standing.picture))}>
+        "A copy of {standing.picture.title()}"
+      </menus.MenuItem>
+    }
+  </menus.Menu>
 }
 
 view Heading() {

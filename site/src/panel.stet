@@ -2,6 +2,7 @@
 import icons { Icon }
 import ./coach
 import ./dealer
+import ./draft { Draft }
 import ./ending { Ending }
 import ./flow
 import ./help { Steps }
@@ -36,6 +37,10 @@ pub view Panel() {
       </footer>
     }
     <div class="picture-actions">
+      <button class="ghost small" on.click={dealer.start_draft(Draft.copy_of(session.picture))}>
+        <Icon name={icons.copy_plus}/>
+        "Draw from a copy"
+      </button>
       if session.picture is :drawn(_) {
         <button class="ghost small" on.click={dealer.delete()}>
           <Icon name={icons.trash}/>

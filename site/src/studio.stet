@@ -25,7 +25,12 @@ var last_field: Field? = none
 // A room is chosen by one of its pixels, since its number can change with each stroke.
 pub var chosen_pixel: Pixel? = none
 live rooms = Regions(@draft.sketch.ink)
-pub live chosen_room: Size? = if @chosen_pixel is some(pixel) { @rooms.region_of[pixel] } else { none }
+
+pub live chosen_room: Size? = if @chosen_pixel is some(pixel) {
+  @rooms.region_of[pixel]
+} else {
+  none
+}
 
 pub var shows_places = false
 
@@ -45,6 +50,13 @@ pub fn show(is_shown: Bool) {
   if is_shown != @is_open { @showing.set(is_shown) }
 }
 
+pub fn start(fresh: Draft) {
+  @saved.set(fresh)
+  forget_steps()
+  @chosen_pixel = none
+  @is_refused = false
+}
+
 pub fn show_places(is_shown: Bool) { @shows_places = is_shown }
 
 pub fn set_title(typed: Str) { @saved.change(it => it.title = clip(typed, max_title)) }
@@ -53,9 +65,13 @@ pub fn set_gap_count(count: GapCount) { @saved.change(it => it.gap_count = count
 
 pub fn choose_room_at(pixel: Pixel) { @chosen_pixel = pixel }
 
-pub fn stroke(pixels: [Pixel], is_ink: Bool) { change_sketch(none, it => it.stroke(pixels, is_ink)) }
+pub fn stroke(pixels: [Pixel], is_ink: Bool) {
+  change_sketch(none, it => it.stroke(pixels, is_ink))
+}
 
-pub fn name_room(room: Size, typed: Str) { change_sketch(:name(room), it => it.name_room(room, typed)) }
+pub fn name_room(room: Size, typed: Str) {
+  change_sketch(:name(room), it => it.name_room(room, typed))
+}
 
 pub fn color_room(room: Size, color: Color) {
   change_sketch(:color(room), it => it.color_room(room, color))
