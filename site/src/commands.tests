@@ -47,3 +47,10 @@ test "the help opens and closes" {
   tab.click("Close")
   expect not tab.is_visible(role(:dialog, "How to play"))
 }
+
+test "the help explains drawing, and opens from the editor too" {
+  tab = open_toadstool()
+  tab.click("Draw your own")
+  tab.press("?")
+  expect tab.has_text(role(:dialog, "How to play"), "24 characters, 2 to 30 rooms")
+}

@@ -3,6 +3,8 @@ import icons { Icon }
 import widgets/dialog
 import widgets/shortcuts
 import ./commands
+import ./design { max_gaps, max_name, max_rooms, max_title, min_rooms }
+import ./portfolio { max_designs }
 
 pub view Steps() {
   <ol class="steps">
@@ -42,8 +44,10 @@ pub view Help(on.close) {
     <p>
       "Lower is better. Each pour costs 1, and so does each spill, which is coloring in while it still "
       "leaks. You get one free patch for each gap, and spare ones cost 1. Dams are free. Par earns "
-      "three stars, and twice par earns two."
+      "three stars, and twice par earns two. Gaps that you've already seen still count for a best score."
     </p>
+    <h3>"Old pours"</h3>
+    <p>"Choosing one of your pours puts its dams back in place of yours. Undo brings yours back."</p>
     <h3>"Dots and pink"</h3>
     <p>
       "While the page does the sums, a dot marks each pixel that could still be a gap, and pink marks "
@@ -54,10 +58,36 @@ pub view Help(on.close) {
       "Halving a wall works, but the number is exact, so it can tell you more than yes or no. Dam the "
       "far side of the wall into pockets of different sizes, and one pour says which of them filled."
     </p>
+    <DrawingHelp/>
     <h3>"Keys"</h3>
     <p>
       "On the board, the arrows move, faster with Shift, and Enter or Space uses the tool. A dam takes a press at each end."
     </p>
     <shortcuts.Sheet commands={commands.in_game}/>
+    <h3>"Keys in the editor"</h3>
+    <p>"Enter or Space puts the tool down, the arrows draw, and a second press lifts it."</p>
+    <shortcuts.Sheet commands={commands.in_editor}/>
   </dialog.Dialog>
+}
+
+view DrawingHelp() {
+  <h3>"Draw your own"</h3>
+  <p>
+    "Start from a blank board or a copy of any picture. Your one draft is kept until you agree to "
+    "replace or discard it. Each room can have a color, and a name of up to {max_name} characters. The "
+    "parts of a split room keep its color, and the largest its name. Joined rooms take both from "
+    "the largest."
+  </p>
+  <p>
+    "To be played, it needs a title of up to {max_title} characters, {min_rooms} to {max_rooms} rooms, and places for "
+    "its 1 to {max_gaps} gaps. A place is an ink pixel with exactly two rooms along its edges, so a wall two "
+    "pixels thick has none. No two gaps share an edge, and each joins rooms that the others leave "
+    "apart. The page plants them at random, so they'll puzzle you too."
+  </p>
+  <h3>"Your shelf, and sharing"</h3>
+  <p>
+    "The shelf holds {max_designs} drawn pictures, each with its own game and best score, and a par that grows "
+    "with its gaps and places. To alter one, draw from a copy, and to make space, delete one. Share "
+    "copies a link that holds the whole picture, and gives a friend the same gaps."
+  </p>
 }
