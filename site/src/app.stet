@@ -38,7 +38,10 @@ claim before session.delete(_) { dealer.confirm returned true }
 claim never uses Portfolio.delete except [session.delete]
 
 // So is the draft, unless it's blank.
-claim before studio.start(_) { Draft.is_blank returned true or dealer.confirm_draft returned true }
+claim before studio.start(_) {
+  Draft.is_blank returned true or dealer.confirm_draft returned true
+}
+
 claim never uses dialog.confirm except [dealer.confirm, dealer.confirm_draft]
 
 view Page() {

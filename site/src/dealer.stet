@@ -24,7 +24,8 @@ pub action start_draft(fresh: Draft) {
   skip if running
 
   if fresh != studio.draft {
-    if not studio.draft.is_blank() and not await confirm_draft("Replace your draft?", "Replace it") {
+    if not studio.draft.is_blank()
+        and not await confirm_draft("Replace your draft?", "Replace it") {
       return
     }
 
@@ -103,8 +104,7 @@ task follow_link {
   if session.deal != linked { await replace_game(linked) }
 }
 
-const full_shelf =
-  "The shelf is full, with {max_designs} drawn pictures. Delete one to make space."
+const full_shelf = "The shelf is full, with {max_designs} drawn pictures. Delete one to make space."
 
 fn refuse(why: Str) { toasts.show(why, kind: :error, duration: 30s) }
 

@@ -47,7 +47,9 @@ pub view Help(on.close) {
       "three stars, and twice par earns two. Gaps that you've already seen still count for a best score."
     </p>
     <h3>"Old pours"</h3>
-    <p>"Choosing one of your pours puts its dams back in place of yours. Undo brings yours back."</p>
+    <p>
+      "Choosing one of your pours puts its dams back in place of yours. Undo brings yours back."
+    </p>
     <h3>"Dots and pink"</h3>
     <p>
       "While the page does the sums, a dot marks each pixel that could still be a gap, and pink marks "

@@ -9,7 +9,7 @@ pub table Nib | label: Str | tip: Str {
   pencil      | "Pencil"   | "Drag to draw freehand."
   line        | "Line"     | "Drag to draw a straight line."
   eraser      | "Eraser"   | "Drag over ink to rub it out."
-  room | "Room" | "Click a room to name it and color it."
+  room        | "Room"     | "Click a room to name it and color it."
 }
 
 pub var nib = Nib.pencil

@@ -109,9 +109,7 @@ fn load(chosen: Picture, loaded: Attempt) {
 // Two tabs on the same picture play the same game, so that neither undoes the other's moves.
 fn follow_other_tab() {
   leave_if_deleted()
-  if saved_attempt(@picture) is some(theirs) and theirs != @attempt {
-    load(@picture, theirs)
-  }
+  if saved_attempt(@picture) is some(theirs) and theirs != @attempt { load(@picture, theirs) }
 }
 
 pub fn save() {

@@ -52,7 +52,7 @@ table icon_of_nib(nib: Nib) -> icons.Drawing {
   :pencil => icons.pencil
   :line   => icons.slash
   :eraser => icons.eraser
-  :room => icons.palette
+  :room   => icons.palette
 }
 
 pub view EditorToolbar() {
