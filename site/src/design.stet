@@ -2,7 +2,7 @@
 import crc
 import ./drawing { Drawing, Swatch }
 import ./packing { Packed, pack_ink, unpack_ink }
-import ./planting { gap_sites, most_gaps }
+import ./planting { gap_sites, has_places_for, most_gaps, plant }
 import ./regions { Regions }
 import ./wording { is_tidy }
 
@@ -19,9 +19,26 @@ pub type Design {
   pub readonly gap_count: GapCount,
   pub readonly drawing: Drawing,
 }
+  claim can_be_played(@title, @gap_count, @drawing.rooms)
+  // These are what it takes to come back from a link as it was.
+  claim is_tidy(@title, max_title) and @drawing.swatches.all(is_proper)
+  claim identical(@drawing.rooms, Regions(@drawing.rooms.walls))
+
+pub spec fn can_be_played(title: Str, gap_count: Int, rooms: Regions) -> Bool {
+  title.size > 0 and 2 <= rooms.count() <= 30 and has_places_for(rooms, gap_count)
+}
+
+// Whatever the seed, a picture that was accepted gets all of its gaps.
+pub proof fn every_seed_plants_its_gaps(design: Design, seed: Int) {
+  claim if plant(design.drawing.rooms, design.gap_count, seed) returns planted {
+    planted is some(puzzle) and puzzle.gap_count() == design.gap_count
+  }
+}
 
 // Returns none for anything that the editor would refuse, or could never make.
 pub fn Design.of(title: Str, gap_count: GapCount, drawing: Drawing) -> Design? {
+  proved require identical(drawing.rooms, Regions(drawing.rooms.walls))
+
   if not faults_of(title, gap_count, drawing.rooms).is_empty() { return none }
   if not is_tidy(title, max_title) or not drawing.swatches.all(is_proper) { return none }
   Design { title, gap_count, drawing }
@@ -59,16 +76,39 @@ fn Design.packed(self) -> Packed {
 }
 
 fn unpack(packed: Packed) -> Design? {
-  Packed { title, gaps, ink, colors, names } = packed
+  drawing = try Drawing.of(Regions(try unpack_ink(packed.ink)), try swatches_in(packed))
+  Design.of(packed.title, try GapCount.of(packed.gaps), drawing)
+}
+
+fn swatches_in(packed: Packed) -> List<Swatch>? {
+  Packed { colors, names, .. } = packed
   if names.size != colors.size { return none }
-  swatches = List.filled_by(names.size, room => Swatch { name: names[room], color: colors[room] })
-  Design.of(title, try GapCount.of(gaps), try Drawing.of(Regions(try unpack_ink(ink)), swatches))
+  List.filled_by(names.size, room => Swatch { name: names[room], color: colors[room] })
+}
+
+pub proof fn reads_back(design: Design) {
+  claim if Design.read(design.packed().code()) returns found { found == design }
+
+  packing.reads_back(design.packed())
+  packing.ink_reads_back(design.drawing.rooms.walls)
+  prove swatches_in(design.packed()) == design.drawing.swatches
 }
 
 pub type Fault = no_title | room_count(Size) | too_many_gaps(most: Size)
 
 // All that keeps a picture from being played.
 pub fn faults_of(title: Str, gap_count: GapCount, rooms: Regions) -> List<Fault> {
+  claim result.is_empty() == can_be_played(title, gap_count, rooms)
+  claim every fault in result {
+    match fault {
+      :no_title => title.size == 0
+      :room_count(count) => count == rooms.count() and not 2 <= count <= 30
+      :too_many_gaps(most) => most < gap_count
+        and (most == 0 or has_places_for(rooms, most))
+        and every more in most + 1..=gap_count { not has_places_for(rooms, more) }
+    }
+  }
+
   var faults = List<Fault>()
   if title.is_empty() { faults.push(:no_title) }
   if min_rooms <= rooms.count() <= max_rooms {

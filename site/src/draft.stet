@@ -1,6 +1,6 @@
 // The picture that's being drawn.
 import json { Json }
-import ./design { Design, Fault, GapCount, faults_of, max_title }
+import ./design { Design, Fault, GapCount, can_be_played, faults_of, max_title }
 import ./picture { Picture }
 import ./regions { Regions }
 import ./sketch { Sketch }
@@ -27,6 +27,14 @@ pub fn Draft.faults(self) -> List<Fault> {
 
 // Returns none if it has any fault.
 pub fn Draft.finish(self) -> Design? {
+  spec title = tidy(@title, max_title)
+  claim (result is not none) == can_be_played(title, @gap_count, Regions(@sketch.ink))
+  claim if result is some(design) {
+    design.title == title
+      and design.gap_count == @gap_count
+      and design.drawing.rooms.walls == @sketch.ink
+  }
+
   if not @faults().is_empty() { return none }
   Design.of(tidy(@title, max_title), @gap_count, @sketch.drawing())
     else panic("tidy text was refused")

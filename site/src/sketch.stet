@@ -2,6 +2,7 @@
 import json { Json }
 import ./design { is_color, max_name }
 import ./drawing { Drawing, Swatch, plain_name }
+import ./flood
 import ./grid { Mask, Pixel, empty_mask }
 import ./regions { Regions }
 import ./wording { clip, tidy }
@@ -66,19 +67,44 @@ pub fn Sketch.name_room(edit self, room: Size, typed: Str) {
 
 pub fn Sketch.color_room(edit self, room: Size, color: Color) { @trims[room].color = color }
 
+spec fn Sketch.color_at(self, pixel: Pixel) -> Color? {
+  @trims.get(try Regions(@ink).region_of[pixel])?.color
+}
+
 // Inks these pixels or erases them. Ink only splits rooms, and erasing only joins them.
 pub fn Sketch.stroke(edit self, pixels: [Pixel], is_ink: Bool) {
   claim every pixel: Pixel {
     @ink[pixel] == if pixels.has(pixel) { is_ink } else { (old @ink)[pixel] }
   }
 
+  // Drawing never changes the color that was chosen for what it leaves open.
+  claim if is_ink {
+    every pixel: Pixel {
+      if not @ink[pixel] { @color_at(pixel) == (old self).color_at(pixel) }
+    }
+  }
+
   var ink = copy @ink
   for pixel in pixels { ink[pixel] = is_ink }
+  if is_ink {
+    proof flood.more_walls_join_less(@ink, ink)
+  }
+
   self = Sketch { ink, trims: handed_down(@trims, Regions(@ink), Regions(ink)) }
 }
 
 // Each room takes after the largest that it overlaps, and gets the name if it's the largest heir.
 fn handed_down(trims: [Trim], before: Regions, after: Regions) -> List<Trim> {
+  claim result.size == after.count()
+  claim every room, trim in result {
+    trim.color
+      == if largest_on(before, after.members[room]) is some(parent) {
+        trims[parent].color
+      } else {
+        none
+      }
+  }
+
   heirs = before.members.map(pixels => largest_on(after, pixels))
   List.filled_by(after.count(), room => {
     parent = largest_on(before, after.members[room]) else return Trim {}
@@ -88,5 +114,11 @@ fn handed_down(trims: [Trim], before: Regions, after: Regions) -> List<Trim> {
 
 // Of the rooms that have any of these pixels, the largest, or the first of those that tie.
 fn largest_on(rooms: Regions, pixels: [Pixel]) -> Size? {
+  claim if result is some(room) {
+    any pixel in pixels { rooms.region_of[pixel] == room }
+  } else {
+    every pixel in pixels { rooms.region_of[pixel] is none }
+  }
+
   pixels.filter_map(pixel => rooms.region_of[pixel]).min_by(room => (-rooms.size_of(room), room))
 }
