@@ -21,9 +21,6 @@ spec fn merged(rooms: Regions, pool_of: [Int], gap: Pixel) -> [Int] {
 proof fn sides_are_rooms(rooms: Regions, site: Pixel) {
   require rooms.beside(site).size == 2
   claim rooms.beside(site)[0] < rooms.count() and rooms.beside(site)[1] < rooms.count()
-
-  sides = rooms.beside(site)
-  prove sides.has(sides[0]) and sides.has(sides[1])
 }
 
 // Each gap joins two pools that the gaps before it have left apart.
@@ -63,7 +60,6 @@ proof fn fewer_leaks_do_no_harm(rooms: Regions, few: [Int], many: [Int], gaps: [
   decreases gaps.size
 
   gap = gaps.first() else return
-  sides_are_rooms(rooms, gap)
   fewer_leaks_do_no_harm(rooms, merged(rooms, few, gap), merged(rooms, many, gap), gaps[1..])
 }
 
@@ -115,7 +111,6 @@ proof fn any_site_can_be_swapped_in(rooms: Regions, pool_of: [Int], gaps: [Pixel
       merged(rooms, after_gap, site),
       later,
     )
-    prove rest[1..] == later
   } else {
     fewer_leaks_do_no_harm(rooms, after_site, after_gap, gaps[1..])
   }
