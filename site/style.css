@@ -23,3 +23,6 @@ body { background: none }
 
 /* At the bottom, a toast would cover the panel's buttons. */
 .toasts { --toasts-inset: 3.25rem 1rem auto auto }
+
+/* A drawn picture's link, or its title, can be one long word. */
+.toast, dialog.confirm { overflow-wrap: anywhere }

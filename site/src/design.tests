@@ -1,7 +1,8 @@
 import ./gallery { Classic }
 import ./grid { Pixel, pixel_count }
 import ./helpers { marked, mask_of }
-import ./samples { box, drawing_of, lattice, stripes }
+import ./marks { Dam }
+import ./samples { at, box, drawing_of, lattice, stripes }
 
 fn faults_with(gap_count: GapCount, ink: [Pixel]) -> List<Text> {
   faults_of("Title", gap_count, drawing_of(ink).rooms).map(fault => fault.in_words())
@@ -15,6 +16,11 @@ test "a box has a place for one gap" {
   expect gap_sites(drawing_of(box()).rooms).size == 32
   expect faults_with(2, box()) == ["At most 1 gap fits."] and par_of(2, box()) is none
   expect par_of(1, box()) == 5
+}
+
+test "a box with a wall across it has places for two" {
+  ink = box() + Dam { from: at(14, 11), to: at(14, 20) }.pixels()
+  expect gap_sites(drawing_of(ink).rooms).size == 38 and par_of(2, ink) == 10
 }
 
 test "five crowded places fit two gaps" {

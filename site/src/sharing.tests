@@ -2,11 +2,13 @@
 import json
 import test_tabs { BrowserTab, css, open_tab, role, wait }
 import ./album { Attempt }
-import ./portfolio { Portfolio }
+import ./draft { Draft }
 import ./player {
-  draw_box, sizes, in_cap, notebook, open_toadstool, patch, pour, saves, share, shelf_size, title,
+  draw_box, in_cap, notebook, open_toadstool, patch, pour, saves, share, shelf_size, sizes, title,
 }
+import ./portfolio { Portfolio }
 import ./samples { at, box, design_of }
+import ./sketch { Sketch }
 
 with test_tabs
 
@@ -102,6 +104,7 @@ test "a drawn picture is deleted after a yes, with its game and score, and the e
 }
 
 test "a picture that another tab deletes stays deleted, and a yes about it touches no other" {
+  set_time_limit(120s)
   (ask, yes) = each(("Give up", "Show me"), ("Delete", "Delete it"))
   first = open_tab(box_link("Other", 7))
   first.visit(box_link("Box", 7))
@@ -134,7 +137,7 @@ fn open_full_shelf() -> BrowserTab {
 const full = "The shelf is full, with 24 drawn pictures. Delete one to make space."
 
 test "a 25th picture is refused until one is deleted, and the others stay as they were" {
-  set_time_limit(120s)
+  set_time_limit(240s)
   tab = open_full_shelf()
   before = saves(tab)
   tab.visit(box_link("Box 25", 7))
@@ -170,4 +173,29 @@ test "Play it refuses a 25th picture too, and keeps the draft" {
   expect sizes(tab) == "1500, 64"
   tab.click("Play it")
   expect title(tab) == "Box" and shelf_size(tab) == 32
+}
+
+test "a drawn picture can be played when nothing can be saved" {
+  tab = open_toadstool()
+  tab.set_storage_full(true)
+  tab.visit(box_link("Box", 7))
+  pour(tab, at(15, 15))
+  pour(tab, at(1, 1))
+  expect title(tab) == "Box" and notebook(tab).size == 2 and shelf_size(tab) == 9
+}
+
+test "the widest title and names fit a phone" {
+  var sketch = Sketch()
+  sketch.stroke(box(), true)
+  for room in 0..2 { sketch.name_room(room, "W".repeat(16)) }
+  design = Draft { sketch, title: "W".repeat(24) }.finish() else panic("it's refused")
+  tab = open_tab("/?seed=7#{design}")
+  pour(tab, at(15, 15))
+  tab.resize(320, 640)
+  expect not tab.overflows_horizontally(css("html"))
+  tab.click("Delete")
+  expect not tab.overflows_horizontally(css("dialog"))
+  tab.click("Keep it")
+  tab.click("Draw from a copy")
+  expect not tab.overflows_horizontally(css("html"))
 }

@@ -31,17 +31,21 @@ small { padding-block: 0.05rem; color: var(--muted-foreground); font-size: 0.7re
     align-self: stretch;
   }
 
-  /* Drawn pictures add a second column, and the shelf scrolls once that's as tall as the board. */
+  /* With drawn pictures the shelf scrolls, and has a second column if the board can spare it. */
   nav.long {
     display: grid;
-    grid-template-columns: 1fr 1fr;
+    grid-template-columns: repeat(auto-fit, minmax(4.5rem, 1fr));
     grid-auto-rows: max-content;
     align-content: start;
     position: relative;
     contain: size;
-    width: 10.5rem;
+    width: 5.5rem;
     overflow-y: auto;
   }
+}
+
+@media (width >= 76rem) {
+  nav.long { width: 10.5rem }
 }
 
 @media (width < 56rem) {
