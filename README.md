@@ -42,14 +42,14 @@ include one in pink. It works from the same numbers as you do, and you can turn 
 
 **Drawing.** "Draw your own" opens the editor on your one draft, which is blank at first. You can
 start from a copy of any picture instead, as it was meant to be. There's a pencil, a straight line,
-an eraser and Undo, for mouse, finger or keys. The draft survives a reload, and is only replaced or
-discarded after a yes. It stays after "Play it" too.
+an eraser and Undo, for mouse, finger or keys, and a switch that dots the places for gaps. The draft
+survives a reload, and is only replaced or discarded after a yes. It stays after "Play it" too.
 
-**Rooms.** Each can have a color, and a name of up to 16 characters. The parts of a split room keep
-its color, and the largest its name. Joined rooms take both from the largest. Ties go to the first
-in reading order, and sizes are compared before and after a whole stroke. Uncolored rooms get varied
-colors, and an unnamed one is "room 3", counted in reading order. They're still uncolored and
-unnamed in a copy.
+**Rooms.** Choose one in the list or with the Room tool. Each can have a color, and a name of up to
+16 characters. The parts of a split room keep its color, and the largest its name. Joined rooms take
+both from the largest. Ties go to the first in reading order, and sizes are compared before and
+after a whole stroke. Uncolored rooms get varied colors, and an unnamed one is "room 3", counted in
+reading order. They're still uncolored and unnamed in a copy.
 
 **Titles and names** may be in any language, and show as plain text. A character is what a reader
 sees as one, such as a letter with its accents. Spaces at either end are dropped, and a control
@@ -71,7 +71,9 @@ more. You can delete any of the 24, after a yes, with its game and score.
 **Sharing.** The link to a drawn picture holds all of it, after the `#`, which a browser sends to no
 server. Opening it puts the picture on the shelf with the same gaps, and asks first if work would be
 lost. If it's cut short or holds something that the editor would refuse, the page says that it can't
-be read, and changes nothing. So it does for any link with an unknown picture or a bad seed.
+be read, and changes nothing. So it does for any link with an unknown picture or a bad seed. A link
+to one of the eight ends in its seed, as it always has, so one that loses some digits is another
+deal.
 
 ## The rules that it keeps
 
@@ -92,12 +94,19 @@ never ends.
 | With any winning patches, every unpatched pixel of a room is given that room's color and no other. No unpatched gap is left blank. | `color_in` in coloring.stet |
 | Until it's over, a game tells nothing of where its gaps are but each pour's number, and that a coloring failed. This covers each method that `Game` has today, and a new one has to be added. | proofs/game.stet |
 | Recording a game leaves its picture with the lower of its best score and the score just won. It changes no other picture's score or game. Only a won game has a score to record. | `Album.keep` in album.stet, and `Game.winning_score` |
+| A draft is accepted just when it has a title, 2 to 30 rooms, and some choice of places for its gaps. In such a choice no two share an edge, and each joins rooms that the ones before it leave apart. A refusal's count of rooms, or of the most gaps that fit, is exact. | `Draft.finish` in draft.stet, `faults_of` in design.stet, and proofs/planting.stet |
+| A drawn picture that was accepted, from the editor, a link or a save, gets exactly its number of gaps with every seed. The rules above then hold of it, so it can be won. | `Design` and `every_seed_plants_its_gaps` in design.stet, and `Deal.start` |
+| The code that stands for a drawn picture in a link or a save reads back as that same picture. | `reads_back` in design.stet |
+| A stroke inks or erases just the pixels that it's given. Inking never changes the color that was chosen for a pixel that it leaves open. | `Sketch.stroke` in sketch.stet |
+| There are never more than 24 drawn pictures, and one is refused only if it's new and there are 24. Adding, recording or deleting one changes no other drawn picture's game or best score. Adding one again changes nothing, recording never makes its best score worse, and a deleted one isn't brought back by recording. | `Portfolio` in portfolio.stet |
+| `session.delete` is only called after a yes. So is `studio.start`, which replaces or discards the draft, unless that's blank. | app.stet, and `confirm` and `confirm_draft` in dealer.stet |
 | `session.give_up`, and `session.start` which deals new gaps, are only called after a yes from the player. New gaps need no yes if the game is over, or has no dam, patch, pour or failed coloring. | app.stet, `confirm` in dealer.stet, and `Game.has_work_to_lose` |
 
 The **compiler checks** the other claims in app.stet: the page only plants gaps or starts a seeded
 generator to load a game, and only plays a move to load one or in `session.play`, which saves it. So
 the code that draws can't plant the gaps again from the seed, or try a pour on a copy of the game.
-Every question goes through `confirm` in dealer.stet.
+Every question goes through `confirm` or `confirm_draft` in dealer.stet, and only `session.delete`
+takes a picture off the shelf.
 
 The proofs stop at those functions. These are **only tested**:
 
@@ -116,14 +125,24 @@ The proofs stop at those functions. These are **only tested**:
   puzzle of a small drawing. If a maze of dams allows too many sums, the page says so, and that pour
   adds no clue.
 - That a dam is straight, and holds paint at any angle.
-- That each picture has places for its gaps with any seed, and that each gap joins rooms which the
-  other gaps leave apart.
-- That links and saves keep their meaning. deal.tests pins each picture's outline and its gaps for
-  300 seeds, and album.tests plays back an old save.
+- That each of the eight has places for its gaps, and that each gap joins rooms which all the other
+  gaps leave apart. The proof counts pools of rooms, and planting.tests compares that with paint, by
+  trying every choice of places in small scribbles.
+- That links and saves keep their meaning. deal.tests pins the outline of each of the eight and its
+  gaps for 300 seeds, and some drawn pictures' gaps. album.tests plays back an old save, and
+  packing.tests reads an old code.
+- That a link carries its code and seed whole, and that one which is cut short or holds something
+  that the editor would refuse changes nothing.
+- That a copy's gaps have nothing to do with its original's, that an unchanged copy is the same
+  picture, and that drawing, deleting and receiving leave the games of the eight alone.
+- Which room gets a name when rooms are split or joined, the color of joined rooms, the limits on
+  titles and names, and that a pencil's moves are joined up.
+- That nothing else throws the draft away, and that a yes does nothing if another tab has changed it.
 - Reading a picture's file, the stars and par, gestures and keys, and saving.
 
-Three things are **checked at run time**, and panic if they fail: that a picture's file is a
-drawing, that a deal has found places for all its gaps, and that some sum fits each pour.
+Four things are **checked at run time**, and panic if they fail: that a picture's file is a drawing,
+that a deal of one of the eight has found places for all its gaps, that some sum fits each pour, and
+that a draft's title and names are within their limits once they've been tidied.
 
 The gaps come from a seed that's in the link and in the browser's storage, so a programmer could
 work them out, or edit a saved best score.
@@ -136,6 +155,12 @@ turns those into a scene, which painter.stet draws. Each picture is a text file 
 a row in gallery.stet. Links and saved games keep only a seed, so editing a picture's outline or
 planting.stet would move their gaps, and deal.tests fails if it does. Add a new picture instead.
 
-The page uses Stet's look, icons, dialogs, toasts, tooltips, shortcuts and undo. It leaves out
-extra/zoomable and extra/gestures, since they take a drag to mean a pan, and here it draws a dam.
-It leaves out extra/data_table too, since the notebook is a list of buttons in a fixed order.
+A `Picture` is one of those eight classics, or a `Design` that someone drew. In the editor,
+studio.stet holds the draft and pen.stet the stroke, and the rules are in sketch.stet, draft.stet
+and design.stet. surface.stet is the canvas that the game and the editor share. The album, the drawn
+pictures and the draft are each saved under a key of their own.
+
+The page uses Stet's look, icons, dialogs, menus, toasts, tooltips, shortcuts and undo. It leaves
+out extra/zoomable and extra/gestures, since they take a drag to mean a pan, and here it draws. It
+leaves out extra/data_table too, since the notebook and the rooms are lists of buttons in a fixed
+order.
