@@ -3,7 +3,7 @@ import json { Json }
 import ./design { Design, Fault, GapCount, can_be_played, faults_of, max_title }
 import ./picture { Picture }
 import ./regions { Regions }
-import ./sketch { Sketch }
+import ./sketch { Sketch, Trim }
 import ./wording { tidy }
 
 pub data Draft { sketch: Sketch, title: Text = "", gap_count: GapCount = 1 }
@@ -19,7 +19,16 @@ pub fn Draft.copy_of(picture: Picture) -> Draft {
   }
 }
 
-pub fn Draft.is_blank(self) -> Bool { self == Draft() }
+pub fn Draft.is_blank(self) -> Bool {
+  // This is what may be replaced without asking, so there must be nothing in it to lose.
+  claim if result {
+    @title == ""
+      and (every is_ink in @sketch.ink { not is_ink })
+      and every trim in @sketch.trims { trim == Trim {} }
+  }
+
+  self == Draft()
+}
 
 pub fn Draft.faults(self) -> List<Fault> {
   faults_of(tidy(@title, max_title), @gap_count, Regions(@sketch.ink))

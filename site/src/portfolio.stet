@@ -85,7 +85,7 @@ pub fn Portfolio.delete(edit self, design: Design) {
 
 // The player has gone to one of the eight.
 pub fn Portfolio.leave(edit self) {
-  claim identical(@designs, old @designs)
+  claim @current is none and identical(@designs, old @designs)
 
   @current = none
 }
