@@ -62,11 +62,24 @@ other gaps leave apart. "Play it" accepts a picture just when it has a title of 
 has 2 to 30 rooms, and some choice of places fits its 1 to 4 gaps. Otherwise it says what's wrong.
 
 **Playing.** An accepted picture joins the shelf and plays like the eight. Its par is gaps × k, for
-the smallest whole k of at least 1 where gaps × 2^k is at least its number of places. It never
-changes. Two pictures with the same ink, colors, names, title and number of gaps are one, so playing
-an unchanged copy, even of one of the eight, goes back to that picture's game. A changed copy has
-gaps of its own, even with the same seed. The shelf holds 24 besides the eight, and refuses one
-more. You can delete any of the 24, after a yes, with its game and score.
+the smallest whole k of at least 1 where gaps × 2^k is at least its number of places. Its ink,
+colors, names and number of gaps never change, so to alter those, draw from a copy. Two pictures
+with the same ink, colors, names, title and number of gaps are one, so playing an unchanged copy,
+even of one of the eight, goes back to that picture's game. A changed copy has gaps of its own, even
+with the same seed. The shelf holds 24 besides the eight, and refuses one more. You can delete any
+of the 24, after a yes, with its game and score.
+
+**Renaming.** "Rename", beside "Delete", gives any drawn picture a new title, whether it's yours or a
+friend's, and even if the shelf is full. The eight have none. Enter or the button accepts, and Escape
+or Cancel changes nothing. The title follows the editor's rules, so an empty one is refused, and the
+same one does nothing. Two pictures may share a title, but one that would make this picture the same
+as another on the shelf, or as one of the eight, is refused.
+
+It costs nothing. The picture keeps its place, its game with the same gaps, its best score and its
+stars, and no other picture changes, nor does the draft. Your other tabs show the new title, and a
+question that's open in one still applies to the picture. Share and "Draw from a copy" use the new
+title, and the link still gives a friend your gaps. A link from before keeps the old title and its
+gaps, so opening it adds that as another picture, as does playing a draft that has the old title.
 
 **Sharing.** The link to a drawn picture holds all of it, after the `#`, which a browser sends to no
 server. Opening it puts the picture on the shelf with the same gaps, and asks first if work would be
