@@ -6,8 +6,21 @@ import ./game { Game, Move }
 import ./picture { Picture }
 
 // A game is saved as its moves, so whatever is loaded has been through the same rules.
-pub data Attempt { seed: Seed, moves: List<Move> = [] }
+pub data Attempt { seed: Seed, former_checksum: u32? = none, moves: List<Move> = [] }
 pub Attempt is Json
+
+pub fn Attempt.at(deal: Deal) -> Attempt {
+  Attempt { seed: deal.seed, former_checksum: deal.former_checksum }
+}
+
+pub fn Attempt.deal(self, picture: Picture) -> Deal {
+  Deal { picture, seed: @seed, former_checksum: @former_checksum }
+}
+
+// The same game, once its picture has been renamed.
+pub fn Attempt.renamed(self, from: Picture, to: Picture) -> Attempt {
+  Attempt { ..self, former_checksum: @deal(from).renamed(to).former_checksum }
+}
 
 // Each change of marks replaces them all, so of several in a row only the last is needed.
 pub fn Attempt.add(edit self, move: Move) {
@@ -16,7 +29,7 @@ pub fn Attempt.add(edit self, move: Move) {
 }
 
 pub fn Attempt.replay(self, picture: Picture) -> Game {
-  var game = Deal { picture, seed: @seed }.start()
+  var game = @deal(picture).start()
   for move in @moves { game.play(move) }
   game
 }

@@ -7,19 +7,34 @@ pub const seed_count = 1_000_000
 
 pub type Seed = Int where 0 <= it < seed_count
 
-pub data Deal { picture: Picture, seed: Seed }
+// A drawn picture's gaps depend on its checksum too, and so on its title. If it has been renamed
+// since they were dealt, `former_checksum` is the one that it had then.
+pub data Deal { picture: Picture, seed: Seed, former_checksum: u32? = none }
+
+// The same gaps, in a picture that has been renamed to this one.
+pub fn Deal.renamed(self, picture: Picture) -> Deal {
+  (:drawn(before), :drawn(after)) = (@picture, picture) else return self
+  dealt_with = @former_checksum else before.checksum()
+  former_checksum = if dealt_with == after.checksum() { none } else { some(dealt_with) }
+  Deal { picture, seed: @seed, former_checksum }
+}
 
 // A drawn picture comes last, so that a link which is cut short can't pass for another seed's.
 pub fn Deal.link(self) -> Text {
   match @picture {
     :classic(_) => "?picture={@picture.code()}&seed={@seed}"
-    :drawn(_) => "?seed={@seed}#{@picture.code()}"
+    :drawn(_) => "?seed={@seed}#{@former_checksum.map(it => "{it}.") else ""}{@picture.code()}"
   }
 }
 
-// Reads the parts of a link such as "?picture=owl&seed=7".
+// Reads the parts of a link such as "?picture=owl&seed=7". A renamed picture's code comes after
+// its former checksum and a dot.
 pub fn Deal.parse(picture: Str, seed: Str) -> Deal? {
-  Deal { picture: try Picture.parse(picture), seed: try Seed.of(try seed.to_int()) }
+  (first, code) = picture.cut('.')
+  deal = Deal { picture: try Picture.parse(code else first), seed: try Seed.of(try seed.to_int()) }
+  if code is none { return deal }
+  if deal.picture is :classic(_) { return none }
+  Deal { ..deal, former_checksum: try u32.of(try first.parse_digits(10)) }
 }
 
 pub fn Deal.start(self) -> Game {
@@ -36,6 +51,6 @@ pub fn Deal.start(self) -> Game {
 fn Deal.planting_seed(self) -> Int {
   match @picture {
     :classic(_) => @seed
-    :drawn(design) => (Int(design.checksum()) + 1) * seed_count + @seed
+    :drawn(design) => (Int(@former_checksum else design.checksum()) + 1) * seed_count + @seed
   }
 }

@@ -72,8 +72,10 @@ test "a deal's link reads back as that deal" (classic: Classic, dealt: Seed) {
     == deal
 }
 
-fn gaps_of(picture: Picture, seed: Seed) -> List<Pixel> {
-  var game = Deal { picture, seed }.start()
+fn gaps_of(picture: Picture, seed: Seed) -> List<Pixel> { gaps_in(Deal { picture, seed }) }
+
+fn gaps_in(deal: Deal) -> List<Pixel> {
+  var game = deal.start()
   game.play(:give_up)
   game.revealed()?.reveal_gaps() else panic("the game isn't over")
 }
@@ -104,4 +106,44 @@ test "a copy's gaps say nothing of another picture's, even with its outline and 
 test "an unchanged copy of one of the eight is that picture" {
   expect Picture.of(owl_called("Owl")) == :classic(:owl)
   expect Picture.of(owl_called("Owl 2")) == :drawn(owl_called("Owl 2"))
+}
+
+fn read_link(link: Str) -> Deal? {
+  (seed, code) = (try link.strip_prefix("?seed=")).cut('#')
+  Deal.parse(code else "", seed)
+}
+
+test "a picture keeps its gaps however often it's renamed, and so does its link" {
+  first = Deal { picture: :drawn(owl_called("Hibou")), seed: each(0, 7, 999_999) }
+  second = first.renamed(:drawn(owl_called("Chouette")))
+  third = second.renamed(:drawn(owl_called("Eule")))
+  expect gaps_in(second) == gaps_in(first) and gaps_in(third) == gaps_in(first)
+  expect third.picture.title() == "Eule" and read_link(third.link()) == third
+  expect third.renamed(first.picture) == first
+}
+
+fn renamed_box() -> Deal {
+  Deal { picture: :drawn(design_of("Box", 1, box())), seed: 7 }.renamed(
+    :drawn(design_of("Crate", 1, box()))
+  )
+}
+
+test "a renamed picture's link keeps its meaning" {
+  link = "?seed=7#376482.{design_of("Crate", 1, box())}"
+  expect renamed_box().link() == link
+  expect read_link(link).map(deal => gaps_in(deal)) == some([at(20, 17)].list())
+}
+
+test "a renamed picture's link can't be read if it's cut short, or has a bad checksum" {
+  link = renamed_box().link()
+  for size in 0..link.size { expect read_link(link[..size]) is none }
+
+  code = renamed_box().picture.code()
+  expect Deal.parse("4294967295.{code}", "7") is not none
+  for bad in [".{code}", "-1.{code}", "x.{code}", "4294967296.{code}", "1.2.{code}", "1.owl"] {
+    expect Deal.parse(bad, "7") is none
+  }
+
+  // Nor can a checksum be given to a copy that is one of the eight.
+  expect Deal.parse("1.{owl_called("Owl")}", "7") is none
 }

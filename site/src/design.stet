@@ -44,6 +44,11 @@ pub fn Design.of(title: Str, gap_count: GapCount, drawing: Drawing) -> Design? {
   Design { title, gap_count, drawing }
 }
 
+// The same picture under another title. Returns none for one that the editor couldn't give it.
+pub fn Design.retitled(self, title: Str) -> Design? {
+  if is_tidy(title, max_title) { Design { ..self, title } } else { none }
+}
+
 fn is_proper(swatch: Swatch) -> Bool { is_tidy(swatch.name, max_name) and is_color(swatch.color) }
 
 // A color as a browser's picker gives it, such as "#e8483f".

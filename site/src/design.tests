@@ -73,3 +73,9 @@ test "a title, a name or a color that the editor couldn't make is refused" {
   drawing = Drawing.of(rooms, List.filled(2, Swatch { name, color })) else panic("two rooms")
   expect (Design.of(title, 1, drawing) is not none) == is_accepted
 }
+
+test "a new title changes nothing else, and follows the editor's rules" {
+  design = Design.of("Bxo", 1, drawing_of(box())) else panic("the box is refused")
+  expect design.retitled("Box") == Design.of("Box", 1, drawing_of(box()))
+  for title in ["", " Box", "猫".repeat(25)] { expect design.retitled(title) is none }
+}

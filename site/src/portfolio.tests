@@ -27,3 +27,18 @@ test "the best score is the lowest of the wins, and goes with its picture" {
   portfolio.keep(numbered(1), Attempt { seed: 1 }, 3)
   expect portfolio == Portfolio()
 }
+
+// The first release that had drawn pictures wrote this. packing.tests pins the picture's code.
+fn first_save() -> Text {
+  code = json.quote("{design_of("Box", 1, box())}")
+  `{"designs":{CODE:{"attempt":{"seed":7,"moves":[{"pour":574},`.replace("CODE", code)
+    + `{"mark":{"dams":[],"patches":[659]}},"color_in"]},"best_score":1}},"current":`
+    + "{code}}"
+}
+
+test "an old save still plays back to the same game" {
+  portfolio = json.decode<Portfolio>(first_save())
+  design = design_of("Box", 1, box())
+  expect portfolio.current == design and portfolio.designs[design].best_score == 1
+  expect portfolio.designs[design].attempt.replay(:drawn(design)).winning_score() == 1
+}

@@ -32,7 +32,7 @@ var history = undo.History<Marks>.new()
 // The pour whose paint is on the board.
 pub var shown_pour: Size? = none
 
-pub live deal = Deal { picture: @picture, seed: @attempt.seed }
+pub live deal = @attempt.deal(@picture)
 pub live drawing = @picture.drawing()
 pub live pours = @game.pours
 pub live does_sums = @album.does_sums
@@ -81,7 +81,7 @@ pub fn open(chosen: Picture) {
 }
 
 pub fn start(fresh: Deal) {
-  load(fresh.picture, Attempt { seed: fresh.seed })
+  load(fresh.picture, Attempt.at(fresh))
   save()
 }
 
