@@ -3,7 +3,9 @@
 import json { Json }
 import ./album { Attempt }
 import ./deal { Seed }
-import ./design { Design }
+import ./design { Design, max_title }
+import ./picture { Picture }
+import ./wording { tidy }
 
 pub const max_designs = 24
 
@@ -74,6 +76,32 @@ pub fn Portfolio.keep(edit self, design: Design, attempt: Attempt, won_with: Int
 
 spec fn is_no_worse(best: Int?, other: Int?) -> Bool {
   if other is some(score) { best is some(lowest) and lowest <= score }
+}
+
+pub type Refusal = no_title | already_there | gone
+
+pub table Refusal.in_words(self) -> Str {
+  :no_title      => "It needs a title."
+  :already_there => "That would make it the same as another picture on the shelf. Choose a different title."
+  :gone          => "Another tab has just changed this picture, so it was left alone."
+}
+
+// Returns the picture under its new title.
+pub fn Portfolio.rename(edit self, design: Design, typed: Str) -> Design {
+  kept = copy (@designs.get(design) else fail Refusal.gone)
+  renamed = design.retitled(tidy(typed, max_title)) else fail Refusal.no_title
+  if renamed == design { return renamed }
+  if @designs.has(renamed) or Picture.of(renamed) is :classic(_) { fail Refusal.already_there }
+
+  moved = Progress { ..kept, attempt: kept.attempt.renamed(:drawn(design), :drawn(renamed)) }
+  var designs = Map<Design, Progress>()
+  for other, progress in @designs {
+    if other == design { designs[renamed] = moved } else { designs[other] = progress }
+  }
+
+  @designs = designs
+  if @current == design { @current = renamed }
+  renamed
 }
 
 pub fn Portfolio.delete(edit self, design: Design) {

@@ -1,4 +1,6 @@
-import ./samples { box, design_of }
+import ./gallery { Classic }
+import ./game { Game }
+import ./samples { at, box, design_of, lattice }
 
 fn numbered(number: Int) -> Design { design_of("Box {number}", 1, box()) }
 
@@ -41,4 +43,84 @@ test "an old save still plays back to the same game" {
   design = design_of("Box", 1, box())
   expect portfolio.current == design and portfolio.designs[design].best_score == 1
   expect portfolio.designs[design].attempt.replay(:drawn(design)).winning_score() == 1
+}
+
+fn shelf_of(designs: [Design]) -> Portfolio {
+  var portfolio = Portfolio()
+  for seed, design in designs { expect portfolio.add(design, seed) }
+  portfolio
+}
+
+test "a renamed picture keeps its place, its won game and its best score, through a save" {
+  var portfolio = json.decode<Portfolio>(first_save())
+  design = design_of("Box", 1, box())
+  expect portfolio.add(numbered(2), 2)
+  won = portfolio.designs[design].attempt.replay(:drawn(design))
+  renamed = portfolio.rename(design, "  Crate ")
+  expect renamed == design_of("Crate", 1, box())
+
+  loaded = json.decode<Portfolio>(json.encode(portfolio))
+  expect titles(loaded) == ["Crate", "Box 2"] and loaded.current == renamed
+  expect loaded.designs[renamed].attempt.replay(:drawn(renamed)) == won
+  expect loaded.designs[renamed].best_score == 1
+}
+
+test "a title is refused if it's blank or makes two pictures one, and the same one does nothing" {
+  hibou = Design.of("Hibou", 3, Classic.owl.drawing()) else panic("the owl is refused")
+  var portfolio = shelf_of([numbered(1), numbered(2), hibou])
+  before = json.encode(portfolio)
+  expect portfolio.rename(numbered(1), " \t\u{3000}") fails Refusal.no_title
+  expect portfolio.rename(numbered(1), "Box 2 ") fails Refusal.already_there
+  expect portfolio.rename(hibou, "Owl") fails Refusal.already_there
+  expect portfolio.rename(numbered(3), "Box 4") fails Refusal.gone
+  expect portfolio.rename(numbered(1), " Box 1") == numbered(1)
+  expect json.encode(portfolio) == before
+
+  _ = portfolio.rename(hibou, "Box 2")
+  _ = portfolio.rename(numbered(1), "Owl")
+  expect titles(portfolio) == ["Owl", "Box 2", "Box 2"]
+}
+
+test "any typing that isn't blank makes a title" (typed: Text) {
+  var portfolio = shelf_of([numbered(1)])
+  if tidy(typed, 24).is_empty() { return }
+  expect portfolio.rename(numbered(1), typed).title == tidy(typed, 24)
+}
+
+type Choice = Int where 0 <= it < 4
+
+test "renaming changes a title in a plain list, and no game" (renames: List<(Choice, Choice)>) {
+  set_time_limit(120s)
+
+  // The first three are alike but for their titles.
+  var names: List<Text> = ["A", "B", "C", "A"]
+  var portfolio = shelf_of([
+    design_of("A", 1, box()),
+    design_of("B", 1, box()),
+    design_of("C", 1, box()),
+    design_of("A", 4, lattice()),
+  ])
+  for seed, design in portfolio.designs.keys() {
+    portfolio.keep(design, Attempt { seed, moves: [:pour(at(15, 15))] }, 10 + seed)
+  }
+
+  before = games(portfolio)
+  for (place, letter) in renames {
+    name = ["A", "B", "C", "D"][letter]
+    design = portfolio.designs.keys()[place]
+    if place < 3 and names[place] != name and names[..3].has(name) {
+      expect portfolio.rename(design, name) fails Refusal.already_there
+    } else {
+      _ = portfolio.rename(design, name)
+      names[place] = name
+    }
+
+    expect titles(portfolio) == names
+  }
+
+  expect games(portfolio) == before and portfolio.current == portfolio.designs.keys()[3]
+}
+
+fn games(portfolio: Portfolio) -> List<(Game, Int?)> {
+  portfolio.designs.map((design, kept) => (kept.attempt.replay(:drawn(design)), kept.best_score))
 }
