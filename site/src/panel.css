@@ -48,7 +48,7 @@ dd { font-size: 1.25rem; font-weight: 800; line-height: 1.1; font-variant-numeri
 
 footer { display: flex; align-items: center; justify-content: space-between; margin-top: auto }
 
-.picture-actions { display: flex; justify-content: end; margin-top: auto }
+.picture-actions { display: flex; flex-wrap: wrap; justify-content: end; margin-top: auto }
 footer + .picture-actions { margin-top: -0.5rem }
 
 .notebook { min-height: 2.5rem; margin: 0; padding: 2px; list-style: none; overflow-y: auto }

@@ -6,6 +6,7 @@ import ./draft { Draft }
 import ./ending { Ending }
 import ./flow
 import ./help { Steps }
+import ./renamer { Renamer }
 import ./report { Report, patches_in_words, report_on, workings }
 import ./session
 
@@ -36,19 +37,30 @@ pub view Panel() {
         </span>
       </footer>
     }
-    <div class="picture-actions">
-      <button class="ghost small" on.click={dealer.start_draft(Draft.copy_of(session.picture))}>
-        <Icon name={icons.copy_plus}/>
-        "Draw from a copy"
-      </button>
-      if session.picture is :drawn(_) {
-        <button class="ghost small" on.click={dealer.delete()}>
-          <Icon name={icons.trash}/>
-          "Delete"
-        </button>
-      }
-    </div>
+    <PictureActions/>
   </aside>
+}
+
+view PictureActions() {
+  var is_renaming = false
+
+  <div class="picture-actions">
+    <button class="ghost small" on.click={dealer.start_draft(Draft.copy_of(session.picture))}>
+      <Icon name={icons.copy_plus}/>
+      "Draw from a copy"
+    </button>
+    if session.picture is :drawn(design) {
+      <button class="ghost small" on.click={@is_renaming = true}>
+        <Icon name={icons.text_cursor_input}/>
+        "Rename"
+      </button>
+      <button class="ghost small" on.click={dealer.delete()}>
+        <Icon name={icons.trash}/>
+        "Delete"
+      </button>
+      if @is_renaming { <Renamer design={design} on.close={@is_renaming = false}/> }
+    }
+  </div>
 }
 
 view Latest() {

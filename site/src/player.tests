@@ -1,7 +1,11 @@
 // What the page's tests do with the board.
+import json
 import test_tabs { BrowserTab, css, open_tab, wait }
+import ./album { Attempt }
 import ./gallery { Classic }
 import ./grid { Pixel, column, pixel_at, pixel_count, row, side }
+import ./portfolio { Portfolio }
+import ./samples { at, box, design_of }
 
 // Most tests play the toadstool with its gap in the top of the cap, which is rows 4 and 5 here:
 //
@@ -84,6 +88,21 @@ pub fn open_deal(picture: Classic, seed: Int, browser: Str = "tab") -> BrowserTa
   tab
 }
 
+// Box 1 to Box 24, each with one pour and its number as its best score.
+pub fn open_full_shelf() -> BrowserTab {
+  var portfolio = Portfolio()
+  for number in 1..=24 {
+    design = design_of("Box {number}", 1, box())
+    expect portfolio.add(design, number)
+    portfolio.keep(design, Attempt { seed: number, moves: [:pour(at(15, 15))] }, number)
+  }
+
+  tab = open_toadstool()
+  tab.store(:local, "one-missing-pixel-drawn", json.encode(portfolio))
+  tab.reload()
+  tab
+}
+
 pub fn point_at(tab: BrowserTab, pixel: Pixel) {
   (x, y) = position(tab, pixel)
   tab.point_at(board(), x, y)
@@ -157,7 +176,7 @@ pub fn open_editor() -> BrowserTab {
 pub fn draw_box(tab: BrowserTab) {
   tab.click("Line")
   corners = [pixel_at(10, 10), pixel_at(19, 10), pixel_at(19, 19), pixel_at(10, 19)]
-  for at, corner in corners { drag(tab, corner, corners[(at + 1) % 4]) }
+  for index, corner in corners { drag(tab, corner, corners[(index + 1) % 4]) }
 }
 
 pub fn rooms(tab: BrowserTab) -> List<Text> { tab.texts(css(".rooms li")) }

@@ -90,6 +90,13 @@ pub fn delete(design: Design) {
   leave_if_deleted()
 }
 
+// The game isn't loaded again, so that its paint and its steps to undo stay.
+pub fn rename(design: Design, typed: Str) {
+  renamed = Picture.drawn(@saved_drawings.change(it => it.rename(design, typed)))
+  @attempt = @attempt.renamed(@picture, renamed)
+  @picture = renamed
+}
+
 fn leave_if_deleted() {
   if @picture is :drawn(design) and not @portfolio.designs.has(design) {
     instead = last_picture()

@@ -1,12 +1,10 @@
 // Drawn pictures that come by a link.
-import json
 import test_tabs { BrowserTab, css, open_tab, role, wait }
-import ./album { Attempt }
 import ./draft { Draft }
 import ./player {
-  draw_box, in_cap, notebook, open_toadstool, patch, pour, saves, share, shelf_size, sizes, title,
+  draw_box, in_cap, notebook, open_full_shelf, open_toadstool, patch, pour, saves, share,
+  shelf_size, sizes, title,
 }
-import ./portfolio { Portfolio }
 import ./samples { at, box, design_of }
 import ./sketch { Sketch }
 
@@ -117,21 +115,6 @@ test "a picture that another tab deletes stays deleted, and a yes about it touch
   first.click(yes)
   wait(1s)
   expect saves(second) == before and shelf_size(first) == 9 and title(first) != "Box"
-}
-
-// Box 1 to Box 24, each with one pour and its number as its best score.
-fn open_full_shelf() -> BrowserTab {
-  var portfolio = Portfolio()
-  for number in 1..=24 {
-    design = design_of("Box {number}", 1, box())
-    expect portfolio.add(design, number)
-    portfolio.keep(design, Attempt { seed: number, moves: [:pour(at(15, 15))] }, number)
-  }
-
-  tab = open_toadstool()
-  tab.store(:local, "one-missing-pixel-drawn", json.encode(portfolio))
-  tab.reload()
-  tab
 }
 
 const full = "The shelf is full, with 24 drawn pictures. Delete one to make space."
