@@ -70,9 +70,10 @@ pub action give_up() {
 pub action delete() {
   skip if running
 
-  :drawn(design) = copy session.picture else return
-  detail = "“{design.title}” will be gone from the shelf, with its game and its best score."
+  detail =
+    "“{session.picture.title()}” will be gone from the shelf, with its game and its best score."
   if await confirm("Delete this picture?", detail, accept: "Delete it", decline: "Keep it") {
+    :drawn(design) = copy session.picture else return
     session.delete(design)
     hand.pick(:pour)
   }
@@ -120,20 +121,24 @@ fn replace_game(fresh: Deal) {
     if not is_sure { return }
   }
 
-  session.start(fresh)
+  session.start(fresh.renamed(session.picture))
   hand.pick(:pour)
 }
 
 // Another tab may begin a new game while a question is open, and a yes doesn't apply to that one.
+// If it only renames the picture, that's still the same game.
 fn confirm(title: Str, detail: Str, accept: Str, decline: Str) -> Bool {
   claim if result { dialog.confirm returned true }
 
-  asked_about = copy session.deal
+  (asked_about, id) = (copy session.deal, session.picture_id)
   if not await dialog.confirm(title, detail: detail, accept: accept, decline: decline) {
     return false
   }
 
-  if session.deal == asked_about { return true }
+  if session.picture_id == id and session.deal == asked_about.renamed(session.picture) {
+    return true
+  }
+
   toasts.show("Another tab has begun a new game here, so it was left alone.")
   false
 }

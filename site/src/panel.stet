@@ -37,7 +37,8 @@ pub view Panel() {
         </span>
       </footer>
     }
-    <PictureActions/>
+    // If another tab deletes the picture, a title that's being typed mustn't go to the next one.
+    <PictureActions key={session.picture_id}/>
   </aside>
 }
 
@@ -58,7 +59,9 @@ view PictureActions() {
         <Icon name={icons.trash}/>
         "Delete"
       </button>
-      if @is_renaming { <Renamer design={design} on.close={@is_renaming = false}/> }
+      if @is_renaming {
+        <Renamer design={design} on.close={@is_renaming = false}/>
+      }
     }
   </div>
 }

@@ -9,8 +9,11 @@ import ./wording { tidy }
 
 pub const max_designs = 24
 
-pub data Progress { attempt: Attempt, best_score: Int? = none }
+pub data Progress { attempt: Attempt, best_score: Int? = none, id: Int? = none }
 pub Progress is Json
+
+// Renaming keeps a picture's id, which is how other tabs find it again. Older saves have no ids.
+fn id_in(design: Design, kept: Progress) -> Int { kept.id else Int(design.checksum()) }
 
 // `current` is the picture to come back to, or none if that's one of the eight.
 pub type Portfolio {
@@ -28,6 +31,19 @@ pub fn Portfolio.new() -> Portfolio {
   Portfolio {}
 }
 
+pub fn Portfolio.id_of(self, picture: Picture) -> Int? {
+  :drawn(design) = picture else return none
+  id_in(design, try @designs.get(design))
+}
+
+pub fn Portfolio.with_id(self, id: Int) -> Design? {
+  for design, kept in @designs {
+    if id_in(design, kept) == id { return design }
+  }
+
+  none
+}
+
 // Every picture but this one is on both shelves or neither, with the same game and best score.
 spec fn differ_only_in(design: Design, a: Map<Design, Progress>, b: Map<Design, Progress>) -> Bool {
   every other: Design {
@@ -35,19 +51,25 @@ spec fn differ_only_in(design: Design, a: Map<Design, Progress>, b: Map<Design, 
   }
 }
 
-// Returns whether the picture is on the shelf now. `seed` is for one that wasn't.
-pub fn Portfolio.add(edit self, design: Design, seed: Seed) -> Bool {
+// Returns whether the picture is on the shelf now. The rest is the deal for one that wasn't.
+pub fn Portfolio.add(edit self, design: Design, seed: Seed, former_checksum: u32? = none) -> Bool {
   claim result == ((old @designs).has(design) or old @designs.size < max_designs)
   claim differ_only_in(design, @designs, old @designs)
   claim if result and not (old @designs).has(design) {
-    @designs.get(design) == Progress { attempt: Attempt { seed } }
+    @designs.get(design) is some(now)
+      and now.attempt == Attempt { seed, former_checksum }
+      and now.best_score is none
   } else {
     identical(self, old self)
   }
 
   if @designs.has(design) { return true }
   if @designs.size == max_designs { return false }
-  @designs[design] = Progress { attempt: Attempt { seed } }
+
+  // A picture that once had this title may still have this id.
+  var id = Int(design.checksum())
+  while @with_id(id) is not none { id += 1 }
+  @designs[design] = Progress { attempt: Attempt { seed, former_checksum }, id }
   true
 }
 
@@ -68,9 +90,10 @@ pub fn Portfolio.keep(edit self, design: Design, attempt: Attempt, won_with: Int
       and is_no_worse(now.best_score, won_with)
   }
 
-  had = (@designs.get(design) else return).best_score
+  kept = @designs.get(design) else return
+  had = kept.best_score
   best_score = if won_with is some(score) { some(min(score, had else score)) } else { had }
-  @designs[design] = Progress { attempt, best_score }
+  @designs[design] = Progress { ..kept, attempt, best_score }
   @current = design
 }
 
@@ -93,7 +116,8 @@ pub fn Portfolio.rename(edit self, design: Design, typed: Str) -> Design {
   if renamed == design { return renamed }
   if @designs.has(renamed) or Picture.of(renamed) is :classic(_) { fail Refusal.already_there }
 
-  moved = Progress { ..kept, attempt: kept.attempt.renamed(:drawn(design), :drawn(renamed)) }
+  attempt = kept.attempt.renamed(:drawn(design), :drawn(renamed))
+  moved = Progress { ..kept, attempt, id: id_in(design, kept) }
   var designs = Map<Design, Progress>()
   for other, progress in @designs {
     if other == design { designs[renamed] = moved } else { designs[other] = progress }

@@ -124,3 +124,16 @@ test "renaming changes a title in a plain list, and no game" (renames: List<(Cho
 fn games(portfolio: Portfolio) -> List<(Game, Int?)> {
   portfolio.designs.map((design, kept) => (kept.attempt.replay(:drawn(design)), kept.best_score))
 }
+
+test "a picture is found by its id under any title, even once another has taken its old one" {
+  var portfolio = json.decode<Portfolio>(first_save())
+  for design in [design_of("Box", 1, box()), numbered(1)] {
+    expect portfolio.add(design, 0)
+    id = portfolio.id_of(:drawn(design)) else panic("it's not on the shelf")
+    renamed = portfolio.rename(design, "Old {design.title}")
+    portfolio.keep(renamed, Attempt { seed: 1 }, none)
+    expect portfolio.add(design, 0) and portfolio.with_id(id) == renamed
+    portfolio.delete(renamed)
+    expect portfolio.with_id(id) is none
+  }
+}

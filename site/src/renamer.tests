@@ -51,8 +51,11 @@ fn reveal_gaps(tab: BrowserTab) -> Text {
   tab.name_of(board()).cut_text("gaps at ").1 else panic("no gaps are shown")
 }
 
-test "a mistyped title is put right, for good" {
+test "a mistyped title is put right, for good and in a second tab" {
+  set_time_limit(120s)
   tab = open_squares(["Bxo"])
+  second = open_tab("/")
+  expect title(second) == "Bxo"
   tab.click("Rename")
   expect tab.value("Title") == "Bxo" and tab.is_focused("Title")
   tab.type("Title", "Box")
@@ -65,9 +68,12 @@ test "a mistyped title is put right, for good" {
     expect tab.attribute("Box", "data-tip") == "Box: 1 gap"
     tab.reload()
   }
+
+  expect title(second) == "Box" and drawn(second) == ["Box"]
 }
 
 test "a title follows the editor's rules" {
+  set_time_limit(120s)
   tab = open_tab(box_link())
   rename(tab, "   ")
   expect refusal(tab) == "It needs a title." and title(tab) == "Box"
@@ -131,6 +137,7 @@ test "a renamed picture keeps its place, best score and stars, and the rest are 
 }
 
 test "a game goes on with the same gap, and with its dams to undo" {
+  set_time_limit(120s)
   tab = open_tab(box_link())
   pour(tab, at(15, 15))
   draw_dam(tab, at(1, 1), at(5, 1))
@@ -163,6 +170,7 @@ test "two pictures may share a title, but not become the same" {
 }
 
 test "the owl can't be renamed, and its copy can't become it" {
+  set_time_limit(120s)
   tab = open_toadstool()
   tab.click("Owl")
   expect not tab.is_visible("Rename")
@@ -244,4 +252,113 @@ test "a picture can be renamed when nothing can be saved" {
   rename(tab, "Crate")
   pour(tab, at(15, 15))
   expect title(tab) == "Crate" and drawn(tab) == ["Crate"] and notebook(tab) == [leak]
+}
+
+test "a second tab goes on with the same game under the new title" {
+  set_time_limit(120s)
+  first = open_tab(box_link())
+  second = open_tab("/")
+  patch(second, at(20, 17))
+  rename(first, "Crate")
+  first.click("Owl")
+  expect title(second) == "Crate" and second.is_enabled("Undo")
+  second.click("Color it in")
+  first.click("Crate")
+  expect first.is_visible("Watertight!") and drawn(first) == ["Crate"]
+}
+
+const drawn_key = "one-missing-pixel-drawn"
+
+test "a tab that hears of several changes at once stays with its picture" {
+  set_time_limit(120s)
+  asleep = open_tab(box_link())
+  busy = open_blank_tab(browser: "busy")
+  busy.store(:local, drawn_key, asleep.stored(:local, drawn_key))
+  busy.visit("/")
+  rename(busy, "Crate")
+  busy.click("New gaps")
+  pour(busy, at(15, 15))
+  rename(busy, "Chest")
+  busy.visit(box_link())
+  asleep.store(:local, drawn_key, busy.stored(:local, drawn_key))
+  wait(1s)
+  expect title(asleep) == "Chest" and notebook(asleep) == [leak]
+  expect drawn(asleep) == ["Chest", "Box"]
+}
+
+test "a tab that acts before it has heard of a rename doesn't bring the old title back" {
+  set_time_limit(120s)
+  late = open_tab(box_link())
+  busy = open_tab(box_link(), browser: "busy")
+  rename(busy, "Crate")
+  late.store(:local, drawn_key, busy.stored(:local, drawn_key), is_heard: false)
+  if each(true, false) {
+    pour(late, at(1, 1))
+  } else {
+    rename(late, "Chest")
+    expect refusal(late) == "Another tab has just changed this picture, so it was left alone."
+    late.click("Cancel")
+  }
+
+  wait(1s)
+  expect title(late) == "Crate" and drawn(late) == ["Crate"]
+}
+
+test "a yes still applies to a picture that another tab renamed while the question was open" {
+  set_time_limit(240s)
+  other_link = box_link().replace("seed=7", "seed=8")
+  ask = each("Give up", "Delete", other_link)
+  first = open_tab(box_link())
+  pour(first, at(15, 15))
+  if ask == other_link { first.visit(ask) } else { first.click(ask) }
+
+  second = open_tab("/")
+  rename(second, "Crate")
+  match ask {
+    "Give up" => {
+      first.click("Show me")
+      expect second.name_of(board()) == "Crate, with gaps at (20, 17)"
+    }
+    "Delete" => {
+      first.click("Delete it")
+      expect drawn(second).is_empty()
+    }
+    else => {
+      first.click("Start over")
+      expect drawn(second) == ["Crate"] and notebook(second).is_empty()
+      expect reveal_gaps(second) == reveal_gaps(open_tab(other_link, browser: "friend"))
+    }
+  }
+}
+
+test "two tabs can rename one picture at once, and the later title stays" {
+  first = open_tab(box_link())
+  second = open_tab("/")
+  first.click("Rename")
+  first.type("Title", "Chest")
+  rename(second, "Crate")
+  expect title(first) == "Crate" and first.value("Title") == "Chest"
+  first.press("enter")
+  expect drawn(second) == ["Chest"] and reveal_gaps(second) == "(20, 17)"
+}
+
+test "a title or a yes for a picture that another tab deletes doesn't go to its twin" {
+  set_time_limit(240s)
+
+  // Crate and Box have the same ink and the same gap.
+  first = open_tab(box_link())
+  rename(first, "Crate")
+  first.visit(box_link())
+  ask = each("Rename", "Delete")
+  first.click(ask)
+  busy = open_blank_tab(browser: "busy")
+  busy.store(:local, drawn_key, first.stored(:local, drawn_key))
+  busy.visit("/")
+  busy.click("Delete")
+  busy.click("Delete it")
+  busy.click("Crate")
+  first.store(:local, drawn_key, busy.stored(:local, drawn_key))
+  if ask == "Delete" { first.click("Delete it") }
+  wait(1s)
+  expect title(first) == "Crate" and drawn(first) == ["Crate"] and not is_asking(first)
 }

@@ -23,6 +23,10 @@ live portfolio = @saved_drawings.value
 pub live standings = line_up(@album, @portfolio)
 
 pub var picture = last_picture()
+
+// This stays the same when a drawn picture is renamed. The eight have none.
+pub var picture_id = @portfolio.id_of(@picture)
+
 var attempt = attempt_at(@picture)
 pub var game = first_game()
 
@@ -71,7 +75,7 @@ fn first_game() -> Game { @attempt.replay(@picture) }
 // Puts a deal's picture on the shelf, unless it's there already. Returns false if there's no space.
 pub fn shelve(dealt: Deal) -> Bool {
   :drawn(design) = dealt.picture else return true
-  @saved_drawings.change(it => it.add(design, dealt.seed))
+  @saved_drawings.change(it => it.add(design, dealt.seed, former_checksum: dealt.former_checksum))
 }
 
 // Goes back to a picture as it was left, or begins it.
@@ -90,9 +94,15 @@ pub fn delete(design: Design) {
   leave_if_deleted()
 }
 
-// The game isn't loaded again, so that its paint and its steps to undo stay.
 pub fn rename(design: Design, typed: Str) {
-  renamed = Picture.drawn(@saved_drawings.change(it => it.rename(design, typed)))
+  _ = @saved_drawings.change(it => it.rename(design, typed))
+  follow_renaming()
+}
+
+// The game isn't loaded again, so that its paint and its steps to undo stay.
+fn follow_renaming() {
+  renamed = Picture.drawn(@portfolio.with_id(@picture_id else return) else return)
+  if renamed == @picture { return }
   @attempt = @attempt.renamed(@picture, renamed)
   @picture = renamed
 }
@@ -106,6 +116,7 @@ fn leave_if_deleted() {
 
 fn load(chosen: Picture, loaded: Attempt) {
   @picture = chosen
+  @picture_id = @portfolio.id_of(chosen)
   @attempt = loaded
   @game = loaded.replay(chosen)
   @history.clear()
@@ -115,7 +126,11 @@ fn load(chosen: Picture, loaded: Attempt) {
 
 // Two tabs on the same picture play the same game, so that neither undoes the other's moves.
 fn follow_other_tab() {
+  follow_renaming()
   leave_if_deleted()
+
+  // The picture may have been deleted, and added again.
+  @picture_id = @portfolio.id_of(@picture)
   if saved_attempt(@picture) is some(theirs) and theirs != @attempt { load(@picture, theirs) }
 }
 
