@@ -34,7 +34,9 @@ pub fn Deal.parse(picture: Str, seed: Str) -> Deal? {
   deal = Deal { picture: try Picture.parse(code else first), seed: try Seed.of(try seed.to_int()) }
   if code is none { return deal }
   if deal.picture is :classic(_) { return none }
-  Deal { ..deal, former_checksum: try u32.of(try first.parse_digits(10)) }
+
+  // A checksum that's still the picture's own is dropped, so that the same deal is always equal.
+  Deal { ..deal, former_checksum: try u32.of(try first.parse_digits(10)) }.renamed(deal.picture)
 }
 
 pub fn Deal.start(self) -> Game {

@@ -147,3 +147,9 @@ test "a renamed picture's link can't be read if it's cut short, or has a bad che
   // Nor can a checksum be given to a copy that is one of the eight.
   expect Deal.parse("1.{owl_called("Owl")}", "7") is none
 }
+
+test "a link that gives a picture's own checksum is the plain deal" {
+  design = design_of("Box", 1, box())
+  expect Deal.parse("{design.checksum()}.{design}", "7")
+    == Deal { picture: :drawn(design), seed: 7 }
+}
