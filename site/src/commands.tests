@@ -54,3 +54,11 @@ test "the help explains drawing, and opens from the editor too" {
   tab.press("?")
   expect tab.has_text(role(:dialog, "How to play"), "24 characters, 2 to 30 rooms")
 }
+
+test "the help explains renaming, and what still takes a copy" {
+  tab = open_toadstool()
+  tab.press("?")
+  help = role(:dialog, "How to play")
+  expect tab.has_text(help, "gives any drawn picture a new title of 1 to 24 characters")
+  expect tab.has_text(help, "To alter its ink, colors, names or number of gaps, draw from a copy")
+}

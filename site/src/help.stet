@@ -89,7 +89,19 @@ view DrawingHelp() {
   <h3>"Your shelf, and sharing"</h3>
   <p>
     "The shelf holds {max_designs} drawn pictures, each with its own game and best score, and a par that grows "
-    "with its gaps and places. To alter one, draw from a copy, and to make space, delete one. Share "
-    "copies a link that holds the whole picture, and gives a friend the same gaps."
+    "with its gaps and places. To alter its ink, colors, names or number of gaps, draw from a copy, and "
+    "to make space, delete one. Share copies a link that holds the whole picture, and gives a friend "
+    "the same gaps."
+  </p>
+  <h3>"Renaming"</h3>
+  <p>
+    "Rename, beside Delete, gives any drawn picture a new title of 1 to {max_title} characters, whether it's "
+    "yours or a friend's, and even if the shelf is full. The eight that come with the page keep "
+    "theirs. Enter accepts, and Escape changes nothing. Spaces at either end are dropped. Two pictures "
+    "may share a title, unless that would make them the same picture."
+  </p>
+  <p>
+    "It costs nothing. The picture keeps its place, its game, its best score and its stars, and your "
+    "draft is left alone. Your other tabs, Share and “Draw from a copy” use the new title from then on."
   </p>
 }
