@@ -56,3 +56,19 @@ fn Deal.planting_seed(self) -> Int {
     :drawn(design) => (Int(@former_checksum else design.checksum()) + 1) * seed_count + @seed
   }
 }
+
+// Two deals of drawn pictures that give planting the same outline, number of gaps and seed.
+pub spec fn Deal.plants_like(self, other: Deal) -> Bool {
+  (@picture, other.picture) is (:drawn(ours), :drawn(theirs))
+    and identical(ours.drawing.rooms, theirs.drawing.rooms)
+    and ours.gap_count == theirs.gap_count
+    and @planting_seed() == other.planting_seed()
+}
+
+pub proof fn those_have_the_same_gaps(a: Deal, b: Deal) {
+  claim if a.plants_like(b) {
+    if a.start() returns first {
+      if b.start() returns second { first == second }
+    }
+  }
+}

@@ -4,8 +4,9 @@ import json { Json }
 import ./album { Attempt }
 import ./deal { Seed }
 import ./design { Design, max_title }
+import ./gallery { Classic }
 import ./picture { Picture }
-import ./wording { tidy }
+import ./wording { is_tidy, tidy }
 
 pub const max_designs = 24
 
@@ -111,6 +112,46 @@ pub table Refusal.in_words(self) -> Str {
 
 // Returns the picture under its new title.
 pub fn Portfolio.rename(edit self, design: Design, typed: Str) -> Design {
+  spec title = tidy(typed, max_title)
+  spec was = old @designs
+
+  // It's accepted just when the title is a proper one, and doesn't make two pictures the same.
+  claim succeeds
+    == (was.has(design)
+      and is_tidy(title, max_title)
+      and (title == design.title or not has_twin(was, design, title)))
+  claim if fails or title == design.title { identical(self, old self) }
+  claim if succeeds {
+    result.title == title
+      and result.gap_count == design.gap_count
+      and result.drawing == design.drawing
+  }
+
+  // No picture is added, dropped or moved, and no other one changes.
+  claim @designs.size == was.size
+  claim if succeeds {
+    every at in 0..was.size {
+      if was.key_at(at) == design {
+        @designs.key_at(at) == result
+      } else {
+        @designs.key_at(at) == was.key_at(at) and @designs.value_at(at) == was.value_at(at)
+      }
+    }
+  }
+
+  // It keeps its moves, its best score and its id, and the moves are played on the same gaps.
+  claim if succeeds and was.get(design) is some(before) {
+    @designs.get(result) is some(now)
+      and now.attempt.moves == before.attempt.moves
+      and now.attempt.deal(:drawn(result)).plants_like(before.attempt.deal(:drawn(design)))
+      and now.best_score == before.best_score
+      and id_in(result, now) == id_in(design, before)
+  }
+
+  claim if succeeds {
+    @current == if old @current == design { some(result) } else { old @current }
+  }
+
   kept = copy (@designs.get(design) else fail Refusal.gone)
   renamed = design.retitled(tidy(typed, max_title)) else fail Refusal.no_title
   if renamed == design { return renamed }
@@ -118,14 +159,59 @@ pub fn Portfolio.rename(edit self, design: Design, typed: Str) -> Design {
 
   attempt = kept.attempt.renamed(:drawn(design), :drawn(renamed))
   moved = Progress { ..kept, attempt, id: id_in(design, kept) }
-  var designs = Map<Design, Progress>()
-  for other, progress in @designs {
-    if other == design { designs[renamed] = moved } else { designs[other] = progress }
-  }
-
-  @designs = designs
+  @designs = swap_in(@designs, design, renamed, moved)
   if @current == design { @current = renamed }
   renamed
+}
+
+// Puts a new entry in the place of the one for `from`.
+fn swap_in(
+  designs: Map<Design, Progress>,
+  from: Design,
+  to: Design,
+  moved: Progress,
+) -> Map<Design, Progress> {
+  proved require not designs.has(to)
+  claim result.size == designs.size and is_swapped(designs, result, from, to, moved)
+
+  var swapped = Map<Design, Progress>()
+  for at in 0..designs.size {
+    invariant swapped.size == at and is_swapped(designs, swapped, from, to, moved)
+
+    design = designs.key_at(at)
+    if design == from { swapped[to] = moved } else { swapped[design] = designs.value_at(at) }
+  }
+
+  swapped
+}
+
+spec fn is_swapped(
+  before: Map<Design, Progress>,
+  after: Map<Design, Progress>,
+  from: Design,
+  to: Design,
+  moved: Progress,
+) -> Bool {
+  every at in 0..after.size {
+    if before.key_at(at) == from {
+      after.key_at(at) == to and after.value_at(at) == moved
+    } else {
+      after.key_at(at) == before.key_at(at) and after.value_at(at) == before.value_at(at)
+    }
+  }
+}
+
+// Some picture on the shelf, or one of the eight, is this one in all but its title, and has
+// `title`.
+spec fn has_twin(designs: Map<Design, Progress>, design: Design, title: Str) -> Bool {
+  (any other, _ in designs {
+    other.title == title and other.gap_count == design.gap_count and other.drawing == design.drawing
+  })
+    or any classic in Classic.all {
+      classic.title == title
+        and classic.gap_count == design.gap_count
+        and classic.drawing() == design.drawing
+    }
 }
 
 pub fn Portfolio.delete(edit self, design: Design) {
