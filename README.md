@@ -112,6 +112,7 @@ never ends.
 | The code that stands for a drawn picture in a link or a save reads back as that same picture. | `reads_back` in design.stet |
 | A stroke inks or erases just the pixels that it's given. Inking never changes the color that was chosen for a pixel that it leaves open. | `Sketch.stroke` in sketch.stet |
 | There are never more than 24 drawn pictures, and one is refused only if it's new and there are 24. Adding, recording or deleting one changes no other drawn picture's game or best score. Adding one again changes nothing, recording never makes its best score worse, and a deleted one isn't brought back by recording. | `Portfolio` in portfolio.stet |
+| A picture on the shelf is renamed just when the tidied title is within the editor's limits, and wouldn't make it the same as another there or one of the eight. A refusal, or the same title, changes nothing. Renaming never adds, drops or moves a picture, and changes no other drawn one. The picture keeps its ink, colors, names, gaps, moves and best score. | `Portfolio.rename`, and `those_have_the_same_gaps` in deal.stet |
 | `session.delete` is only called after a yes. So is `studio.start`, which replaces or discards the draft, unless that's blank. | app.stet, and `confirm` and `confirm_draft` in dealer.stet |
 | `session.give_up`, and `session.start` which deals new gaps, are only called after a yes from the player. New gaps need no yes if the game is over, or has no dam, patch, pour or failed coloring. | app.stet, `confirm` in dealer.stet, and `Game.has_work_to_lose` |
 
@@ -144,8 +145,10 @@ The proofs stop at those functions. These are **only tested**:
 - That links and saves keep their meaning. deal.tests pins the outline of each of the eight and its
   gaps for 300 seeds, and some drawn pictures' gaps. album.tests plays back an old save, and
   packing.tests reads an old code.
-- That a link carries its code and seed whole, and that one which is cut short or holds something
-  that the editor would refuse changes nothing.
+- That a link carries its code and seed whole, and a renamed picture's gaps too, and that one which
+  is cut short or holds something that the editor would refuse changes nothing.
+- That renaming leaves the draft alone, and that this tab and the others go on with the same game
+  under the new title.
 - That a copy's gaps have nothing to do with its original's, that an unchanged copy is the same
   picture, and that drawing, deleting and receiving leave the games of the eight alone.
 - Which room gets a name when rooms are split or joined, the color of joined rooms, the limits on
@@ -172,6 +175,11 @@ A `Picture` is one of those eight classics, or a `Design` that someone drew. In 
 studio.stet holds the draft and pen.stet the stroke, and the rules are in sketch.stet, draft.stet
 and design.stet. surface.stet is the canvas that the game and the editor share. The album, the drawn
 pictures and the draft are each saved under a key of their own.
+
+A drawn picture's gaps depend on its checksum, which takes in its title. So a game whose picture has
+been renamed keeps the checksum that it was dealt with, and its link is `/?seed=N#checksum.code`.
+Other tabs find a renamed picture by an id in portfolio.stet. A tab that still runs the page from
+before renaming knows of neither, and would move a renamed picture's gaps if it saved a drawn one.
 
 The page uses Stet's look, icons, dialogs, menus, toasts, tooltips, shortcuts and undo. It leaves
 out extra/zoomable and extra/gestures, since they take a drag to mean a pan, and here it draws. It
