@@ -105,29 +105,33 @@ never ends.
 | Coloring in wins just when the patches keep every room from every other, wherever they are and however many. Patching the gaps always does. A game ends only by that, or by giving up. | `Game.play`, and proofs/puzzle.stet |
 | The score is one for each new pour, each failed coloring with new patches, and each spare patch. A pour isn't new if an earlier one had the same pixels covered, by dams or patches, and a spot in the same visible area. | `Game.play`, `Game.score` and `Marks.toggle_patch` |
 | With any winning patches, every unpatched pixel of a room is given that room's color and no other. No unpatched gap is left blank. | `color_in` in coloring.stet |
-| Until it's over, a game tells nothing of where its gaps are but each pour's number, and that a coloring failed. This covers each method that `Game` has today, and a new one has to be added. | proofs/game.stet |
-| Recording a game leaves its picture with the lower of its best score and the score just won. It changes no other picture's score or game. Only a won game has a score to record. | `Album.keep` in album.stet, and `Game.winning_score` |
-| A draft is accepted just when it has a title, 2 to 30 rooms, and some choice of places for its gaps. In such a choice no two share an edge, and each joins rooms that the ones before it leave apart. A refusal's count of rooms, or of the most gaps that fit, is exact. | `Draft.finish` in draft.stet, `faults_of` in design.stet, and proofs/planting.stet |
+| Until it's over, a game tells nothing of where its gaps are but each pour's number, and that a coloring failed. | proofs/game.stet, which lists the methods of `Game` by hand |
+| Saving a game leaves its picture with the lower of its best score and the score just won. It changes no other picture's score or game. Only a won game has a score to save. | `Album.keep` in album.stet, `Portfolio.keep` in portfolio.stet, and `Game.winning_score` |
+| A draft is accepted just when it has a title, 2 to 30 rooms, and enough places for its gaps, as "What can be played" says. The picture has the draft's ink and number of gaps. A refusal's count of rooms, or of the most gaps that fit, is exact. | `Draft.finish` in draft.stet, `faults_of` in design.stet, and proofs/planting.stet |
 | A drawn picture that was accepted, from the editor, a link or a save, gets exactly its number of gaps with every seed. The rules above then hold of it, so it can be won. | `Design` and `every_seed_plants_its_gaps` in design.stet, and `Deal.start` |
 | The code that stands for a drawn picture in a link or a save reads back as that same picture. | `reads_back` in design.stet |
 | A stroke inks or erases just the pixels that it's given. Inking never changes the color that was chosen for a pixel that it leaves open. | `Sketch.stroke` in sketch.stet |
-| There are never more than 24 drawn pictures, and one is refused only if it's new and there are 24. Adding, recording or deleting one changes no other drawn picture's game or best score. Adding one again changes nothing, recording never makes its best score worse, and a deleted one isn't brought back by recording. | `Portfolio` in portfolio.stet |
-| A picture on the shelf is renamed just when the tidied title is within the editor's limits, and wouldn't make it the same as another there or one of the eight. A refusal, or the same title, changes nothing. Renaming never adds, drops or moves a picture, and changes no other drawn one. The picture keeps its ink, colors, names, gaps, moves and best score. | `Portfolio.rename`, and `those_have_the_same_gaps` in deal.stet |
-| `session.delete` is only called after a yes. So is `studio.start`, which replaces or discards the draft, unless that's blank. | app.stet, and `confirm` and `confirm_draft` in dealer.stet |
-| `session.give_up`, and `session.start` which deals new gaps, are only called after a yes from the player. New gaps need no yes if the game is over, or has no dam, patch, pour or failed coloring. | app.stet, `confirm` in dealer.stet, and `Game.has_work_to_lose` |
+| There are never more than 24 drawn pictures, and one is refused only if it's new and there are 24. Adding one again changes nothing. Adding or deleting one changes no other drawn picture's game or best score. Saving a game doesn't bring a deleted picture back. | `Portfolio` in portfolio.stet |
+| A drawn picture is renamed just when the new title is allowed, and wouldn't make it the same as another on the shelf or one of the eight. A refusal, or the same title, changes nothing. | `Portfolio.rename` |
+| Renaming never adds, drops or moves a picture, and changes no other drawn one. The picture keeps its ink, colors, names and best score, and its saved game keeps its gaps and moves. | The same, and `those_have_the_same_gaps` in deal.stet |
+| Delete only acts after a yes. So does replacing or discarding the draft, unless it's blank. | app.stet, and `confirm` and `confirm_draft` in dealer.stet |
+| Give up only acts after a yes. So do New gaps and a link to other gaps, unless the game is over or has no dam, patch, pour or failed coloring. | app.stet, `confirm` in dealer.stet, and `Game.has_work_to_lose` |
 
-The **compiler checks** the other claims in app.stet: the page only plants gaps or starts a seeded
-generator to load a game, and only plays a move to load one or in `session.play`, which saves it. So
-the code that draws can't plant the gaps again from the seed, or try a pour on a copy of the game.
-Every question goes through `confirm` or `confirm_draft` in dealer.stet, and only `session.delete`
-takes a picture off the shelf.
+The **compiler checks** the other claims in app.stet. The page only plants gaps to load a game, and
+only plays a move to load one or to save that move. So the code that draws can't work the gaps out
+again from the seed, or try a pour on a copy of the game. Every yes-or-no question goes through
+dealer.stet, and only Delete calls the function that deletes a picture.
 
 The proofs stop at those functions. These are **only tested**:
 
 - That the page gives them the right values and shows their answers. That includes the walls that
-  it colors in with, the picture and score that it records, and the game that it asks about.
-- That nothing else throws a game away, and that a yes does nothing if another tab has begun a new
-  game since the question was asked.
+  it colors in with, the picture and score that it saves, and the picture that it renames.
+- That a yes applies only to the picture, game or draft that you were asked about, and does nothing
+  if another tab has since begun a new game or changed the draft. The proofs say only that some
+  question got a yes, and nothing of its words.
+- That nothing else throws away a game, a drawn picture or the draft.
+- Which titles and names are allowed, and how what you type is cut to the limit and trimmed. The
+  proofs take that code on trust, so they don't say that a title is the one that you typed.
 - That an unpatched gap gets the color of one of its rooms, and that a size is drawn whole at the
   side of the board.
 - That all the page draws and says keeps the secret. secret.tests plays two sets of gaps that give
@@ -151,10 +155,9 @@ The proofs stop at those functions. These are **only tested**:
   under the new title.
 - That a copy's gaps have nothing to do with its original's, that an unchanged copy is the same
   picture, and that drawing, deleting and receiving leave the games of the eight alone.
-- Which room gets a name when rooms are split or joined, the color of joined rooms, the limits on
-  titles and names, and that a pencil's moves are joined up.
-- That nothing else throws the draft away, and that a yes does nothing if another tab has changed it.
-- Reading a picture's file, the stars and par, gestures and keys, and saving.
+- Which room gets a name when rooms are split or joined, the color of joined rooms, that "Play it"
+  keeps the draft's names and colors, and that a pencil's moves are joined up.
+- Reading a picture's file, the stars and par, gestures and keys, and the browser's storage.
 
 Four things are **checked at run time**, and panic if they fail: that a picture's file is a drawing,
 that a deal of one of the eight has found places for all its gaps, that some sum fits each pour, and
