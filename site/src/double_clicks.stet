@@ -1,0 +1,1 @@
+// Tells a double click from two clicks.
