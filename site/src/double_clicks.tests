@@ -1,5 +1,8 @@
-import test_tabs { BrowserTab, css, wait }
-import ./player { click, draw_box, in_sky, in_stalk, notebook, open_toadstool, pour, shelf_size }
+import test_tabs { BrowserTab, css, open_blank_tab, wait }
+import ./player {
+  board, click, drag, draw_box, in_sky, in_stalk, notebook, open_toadstool, pour, saves, shelf_size,
+}
+import ./samples { at, box, design_of }
 
 with test_tabs
 
@@ -48,4 +51,104 @@ test "a double click on an answer costs nothing, and a click a second later pour
   tab.click("New gaps")
   double_click(tab, "Start over", pause)
   expect notebook(tab).is_empty() and score(tab) == "0"
+}
+
+type Device = mouse | finger
+
+// A game and a draft that both have something to lose. The tools are Patch and the pencil, which
+// leave a mark wherever they land.
+fn open_work_in_progress(device: Device) -> BrowserTab {
+  tab = open_blank_tab()
+  if device == :finger {
+    tab.add_touch_screen()
+    tab.resize(390, 664)
+  }
+
+  tab.visit("/?seed=7#{design_of("Box", 1, box())}")
+  tab.set_frame_rate(5)
+  tab.click("Draw your own")
+  drag(tab, at(1, 1), at(2, 1))
+  tab.click("Back to the game")
+  tab.click("Patch")
+  drag(tab, at(1, 1), at(1, 1))
+  tab
+}
+
+fn click_at(tab: BrowserTab, device: Device, x: F64, y: F64) {
+  front = css(if tab.count(css("dialog")) > 0 { "dialog" } else { "html" })
+  frame = tab.bounding_box(front)
+  if device == :mouse {
+    tab.point_at(front, x - frame.x, y - frame.y)
+    click_in_place(tab)
+  } else {
+    tab.finger_down(front, x - frame.x, y - frame.y)
+    tab.finger_up()
+  }
+}
+
+// The caption is left out, since it follows the pointer.
+fn state(tab: BrowserTab) -> (List<Text?>, List<Text>, Text) {
+  words = tab.texts(css("header, aside, dialog, [role=menu], [aria-pressed=true]"))
+  (saves(tab), words, tab.name_of(board()))
+}
+
+// Clicks a point of the window three times, with an unsteady hand.
+fn expect_only_the_first_click_to_count(tab: BrowserTab, device: Device, x: F64, y: F64) {
+  before = state(tab)
+  click_at(tab, device, x, y)
+  wait(300ms)
+  after_one = state(tab)
+  expect after_one != before
+  for drift in [3.0, -3.0] {
+    click_at(tab, device, x + drift, y + drift)
+    wait(300ms)
+    expect state(tab) == after_one
+  }
+}
+
+test "a double click on any button of a dialog or a menu does just what one click does" {
+  set_time_limit(10m)
+  device = each(Device.mouse, Device.finger)
+  (way, button) = each(
+    ("Give up", "Keep looking"),
+    ("Give up", "Show me"),
+    ("New gaps", "Keep playing"),
+    ("New gaps", "Start over"),
+    ("Delete", "Keep it"),
+    ("Delete", "Delete it"),
+    ("Rename", "Cancel"),
+    ("Rename", "Rename it"),
+    ("How to play", "Close"),
+    ("Draw from a copy", "Keep it"),
+    ("Draw from a copy", "Replace it"),
+    ("Draw your own, Discard", "Keep it"),
+    ("Draw your own, Discard", "Discard it"),
+    ("Draw your own", "Start from…"),
+    ("Draw your own, Start from…", "A blank board"),
+    ("Draw your own, Start from…", "A copy of Box"),
+    ("Draw your own, Start from…, A copy of Owl", "Replace it"),
+  )
+  tab = open_work_in_progress(device)
+  for step in way.split_text(", ") { tab.click(step) }
+  wait(1s)
+  tab.hover(button)
+  frame = tab.bounding_box(button)
+  (x, y) = (frame.x + frame.width / 2.0, frame.y + frame.height / 2.0)
+  expect_only_the_first_click_to_count(tab, device, x, y)
+}
+
+test "so does one that closes a dialog from outside it" {
+  tab = open_work_in_progress(:mouse)
+  tab.click("How to play")
+  wait(1s)
+  frame = tab.bounding_box(board())
+  expect_only_the_first_click_to_count(tab, :mouse, frame.x + 20.0, frame.y + 100.0)
+}
+
+test "so does one on a picture, which brings a phone's board under the finger" {
+  tab = open_work_in_progress(:finger)
+  tab.hover("Box")
+  frame = tab.bounding_box("Sailboat")
+  expect_only_the_first_click_to_count(tab, :finger, frame.x + 30.0, frame.y + 10.0)
+  expect tab.bounding_box(board()).overlaps(frame)
 }
