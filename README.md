@@ -38,6 +38,11 @@ which.
 "Do the sums for me" marks the pixels that could still be gaps with a dot, and those that must
 include one in pink. It works from the same numbers as you do, and you can turn it off.
 
+**Double clicks.** A click or tap that comes within half a second of the last, and within 30 CSS
+pixels of it, makes a double click. If that began on a dialog, a menu or a message, or scrolled the
+board under the pointer, only its first click counts. In a dialog that stays open, it still selects
+a word.
+
 ## Draw your own
 
 **Drawing.** "Draw your own" opens the editor on your one draft, which is blank at first. You can
@@ -157,6 +162,7 @@ The proofs stop at those functions. These are **only tested**:
   picture, and that drawing, deleting and receiving leave the games of the eight alone.
 - Which room gets a name when rooms are split or joined, the color of joined rooms, that "Play it"
   keeps the draft's names and colors, and that a pencil's moves are joined up.
+- That a double click on any button of a dialog or a menu does just what one click does.
 - Reading a picture's file, the stars and par, gestures and keys, and the browser's storage.
 
 Four things are **checked at run time**, and panic if they fail: that a picture's file is a drawing,

@@ -6,6 +6,7 @@ import widgets/tooltips
 import ./board { Board }
 import ./commands
 import ./dealer
+import ./double_clicks
 import ./draft { Draft }
 import ./draft_panel { DraftPanel }
 import ./editor { Editor }
@@ -47,7 +48,7 @@ claim never uses dialog.confirm except [dealer.confirm, dealer.confirm_draft]
 view Page() {
   live other_side = if studio.is_open { "Back to the game" } else { "Draw your own" }
 
-  <main on.keydown={commands.hear(event)}>
+  <main on.mount={double_clicks.listen()} on.keydown={commands.hear(event)}>
     <header>
       <img src="/icon.svg" alt=""/>
       <h1>"One Missing Pixel"</h1>

@@ -88,7 +88,7 @@ fn click_at(tab: BrowserTab, device: Device, x: F64, y: F64) {
 
 // The caption is left out, since it follows the pointer.
 fn state(tab: BrowserTab) -> (List<Text?>, List<Text>, Text) {
-  words = tab.texts(css("header, aside, dialog, [role=menu], [aria-pressed=true]"))
+  words = tab.texts(css("header, aside, dialog, [role=menu], .toast, [aria-pressed=true]"))
   (saves(tab), words, tab.name_of(board()))
 }
 
@@ -151,4 +151,46 @@ test "so does one on a picture, which brings a phone's board under the finger" {
   frame = tab.bounding_box("Sailboat")
   expect_only_the_first_click_to_count(tab, :finger, frame.x + 30.0, frame.y + 10.0)
   expect tab.bounding_box(board()).overlaps(frame)
+}
+
+test "a second click counts once it's over half a second later, or over 30 pixels away" {
+  set_time_limit(120s)
+  (pause, drift, pours) = each((480ms, 28.0, 0), (520ms, 0.0, 1), (60ms, 32.0, 1))
+  tab = open_toadstool()
+  tab.click("Give up")
+  frame = tab.bounding_box("Keep looking")
+  click_at(tab, :mouse, frame.x + 20.0, frame.y + 10.0)
+  wait(pause)
+  click_at(tab, :mouse, frame.x + 20.0 - drift, frame.y + 10.0)
+  expect notebook(tab).size == pours
+}
+
+test "a double click leaves the focus where one click would, and the keys go on working" {
+  tab = open_toadstool()
+  tab.click("Give up")
+  double_click(tab, "Keep looking", 120ms)
+  expect tab.is_focused("Give up")
+  tab.press("enter")
+  expect tab.is_visible("Give up?")
+}
+
+test "a double click in a dialog's field still selects a word" {
+  tab = open_work_in_progress(:mouse)
+  tab.click("Rename")
+  tab.type("Title", "red box")
+  tab.point_at("Title", 20.0, 15.0)
+  tab.double_click("Title")
+  tab.press("a")
+  expect tab.value("Title") == "a box"
+}
+
+test "a double click on a message's button doesn't reach a phone's board" {
+  tab = open_work_in_progress(:finger)
+  tab.visit("/?picture=zebra&seed=7")
+  tab.focus("Share")
+  tab.press("enter")
+  wait(1s)
+  frame = tab.bounding_boxes(css(".toast button")).max_by(it => it.y) else panic("there's no toast")
+  expect frame.overlaps(tab.bounding_box(board()))
+  expect_only_the_first_click_to_count(tab, :finger, frame.x + 10.0, frame.y + frame.height - 6.0)
 }
