@@ -1,14 +1,13 @@
 import test_tabs { BrowserTab, css, open_blank_tab, wait }
 import ./player {
-  board, click, drag, draw_box, in_sky, in_stalk, notebook, open_toadstool, pour, saves, shelf_size,
+  board, click, drag, draw_box, in_sky, in_stalk, notebook, open_toadstool, pour, saves, score,
+  shelf_size,
 }
 import ./samples { at, box, design_of }
 
 with test_tabs
 
 const held = "1 stalk 126 → 126 held"
-
-fn score(tab: BrowserTab) -> Text { tab.texts(css("dd"))[1] }
 
 // The mouse stays where it is, whatever comes to be under it.
 fn click_in_place(tab: BrowserTab) {

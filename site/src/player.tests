@@ -1,6 +1,6 @@
 // What the page's tests do with the board.
 import json
-import test_tabs { BrowserTab, css, open_tab, wait }
+import test_tabs { BrowserTab, css, open_blank_tab, open_tab, wait }
 import ./album { Attempt }
 import ./gallery { Classic }
 import ./grid { Pixel, column, pixel_at, pixel_count, row, side }
@@ -88,6 +88,19 @@ pub fn open_deal(picture: Classic, seed: Int, browser: Str = "tab") -> BrowserTa
   tab
 }
 
+pub fn open_phone(
+  width: Int,
+  height: Int,
+  address: Str = "/?picture=toadstool&seed=5",
+) -> BrowserTab {
+  tab = open_blank_tab()
+  tab.add_touch_screen()
+  tab.resize(width, height)
+  tab.visit(address)
+  tab.set_frame_rate(5)
+  tab
+}
+
 // Box 1 to Box 24, each with one pour and its number as its best score.
 pub fn open_full_shelf() -> BrowserTab {
   var portfolio = Portfolio()
@@ -111,6 +124,11 @@ pub fn point_at(tab: BrowserTab, pixel: Pixel) {
 pub fn touch(tab: BrowserTab, pixel: Pixel, finger: Int = 1) {
   (x, y) = position(tab, pixel)
   tab.finger_down(board(), x, y, finger: finger)
+}
+
+pub fn slide(tab: BrowserTab, pixel: Pixel, finger: Int = 1) {
+  (x, y) = position(tab, pixel)
+  tab.finger_move(board(), x, y, finger: finger)
 }
 
 pub fn drag(tab: BrowserTab, from: Pixel, to: Pixel) {
@@ -147,6 +165,8 @@ pub fn patch(tab: BrowserTab, pixel: Pixel) {
 pub fn sizes(tab: BrowserTab) -> Text { tab.name_of(board()).cut_text("areas of ").1 else "" }
 
 pub fn title(tab: BrowserTab) -> Text { tab.texts(css("aside header h2")).join("") }
+
+pub fn score(tab: BrowserTab) -> Text { tab.texts(css("dd"))[1] }
 
 pub fn shelf_size(tab: BrowserTab) -> Int { tab.count(css("nav canvas")) }
 
