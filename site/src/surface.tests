@@ -1,5 +1,7 @@
-import test_tabs { BrowserTab }
-import ./player { notebook, open_phone, saves, score, sizes, slide, touch }
+import random
+import test_tabs { BrowserTab, css }
+import ./grid { pixel_count }
+import ./player { board, notebook, open_phone, press_all, saves, score, sizes, slide, touch }
 import ./samples { at }
 
 with test_tabs
@@ -36,4 +38,65 @@ test "a pinch doesn't draw" {
   tab.tap("Draw your own")
   pinch(tab, each(1, 2))
   expect sizes(tab) == "1600"
+}
+
+// Up to three fingers come, slide and go, and the screen is never free of them until the end. There
+// are two before any lifts. One in four lands off the board.
+fn fumble(tab: BrowserTab, seed: Int) {
+  var rng = random.new(seed), down = List<Int>(), landings = 0
+  while landings < 2 or not down.is_empty() {
+    finger = 1 + rng.below(3)
+    pixel = rng.below(pixel_count)
+    if not down.has(finger) {
+      if landings == 5 { continue }
+      if rng.chance(0.25) {
+        tab.finger_down(css("h1"), 30.0 * F64(finger), 10.0, finger: finger)
+      } else {
+        touch(tab, pixel, finger: finger)
+      }
+
+      down.push(finger)
+      landings += 1
+    } else if rng.chance(0.4) {
+      slide(tab, pixel, finger: finger)
+    } else if landings >= 2 {
+      tab.finger_up(finger: finger)
+      down.retain(it => it != finger)
+    }
+  }
+}
+
+test "no touch with more than one finger changes anything, and the next with one finger does" {
+  set_time_limit(10m)
+  (in_editor, tool) = each(
+    (false, "Pour"),
+    (false, "Dam"),
+    (false, "Patch"),
+    (true, "Pencil"),
+    (true, "Line"),
+    (true, "Eraser"),
+  )
+  tab = open_phone(390, 664)
+  if in_editor { tab.tap("Draw from a copy") }
+  tab.tap(tool)
+  before = (saves(tab), sizes(tab))
+  for round in 0..6 {
+    fumble(tab, 100 * Int(tool[2]) + round)
+    expect (saves(tab), sizes(tab)) == before
+  }
+
+  tab.hover(css("h1"))
+  touch(tab, at(3, 3))
+  slide(tab, at(21, 25))
+  tab.finger_up()
+  expect saves(tab) != before.0
+}
+
+test "a pinch adds nothing to a stroke that the keys have begun" {
+  tab = open_phone(390, 664)
+  tab.tap("Draw your own")
+  tab.focus(board())
+  press_all(tab, "up enter right")
+  pinch(tab, 1)
+  expect sizes(tab) == "1598"
 }
