@@ -43,6 +43,9 @@ pixels of it, makes a double click. If that began on a dialog, a menu or a messa
 board under the pointer, only its first click counts. In a dialog that stays open, it still selects
 a word.
 
+**Two fingers.** A second finger, on the board or off it, calls a gesture off. Nothing is poured,
+dammed, patched, drawn or erased until all have lifted and you begin again. The board doesn't zoom.
+
 ## Draw your own
 
 **Drawing.** "Draw your own" opens the editor on your one draft, which is blank at first. You can
@@ -162,7 +165,8 @@ The proofs stop at those functions. These are **only tested**:
   picture, and that drawing, deleting and receiving leave the games of the eight alone.
 - Which room gets a name when rooms are split or joined, the color of joined rooms, that "Play it"
   keeps the draft's names and colors, and that a pencil's moves are joined up.
-- That a double click on any button of a dialog or a menu does just what one click does.
+- That a double click on any button of a dialog or a menu does just what one click does, and that a
+  touch with more than one finger changes nothing.
 - Reading a picture's file, the stars and par, gestures and keys, and the browser's storage.
 
 Four things are **checked at run time**, and panic if they fail: that a picture's file is a drawing,

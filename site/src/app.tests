@@ -66,13 +66,16 @@ test "paint lands where the pointer is let go, and nowhere if that's off the boa
   expect notebook(tab) == ["1 stalk 126 → 126 held"]
 }
 
-test "an interrupted touch pours nothing, and a second finger is ignored" {
+test "an interrupted touch pours nothing, and nor does one with a second finger" {
   tab = open_toadstool()
   touch(tab, in_cap)
   tab.cancel_touch()
   touch(tab, in_stalk)
   touch(tab, in_sky, finger: 2)
   tab.finger_up(finger: 2)
+  tab.finger_up()
+  expect notebook(tab).is_empty()
+  touch(tab, in_stalk)
   tab.finger_up()
   expect notebook(tab) == ["1 stalk 126 → 126 held"]
 }

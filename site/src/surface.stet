@@ -33,22 +33,40 @@ fn aim_of(event: PointerEvent) -> Gesture {
 
 fn coordinate(share: F64) -> Coordinate { (share * F64(side)).floor().to_int_clamped(0, side - 1) }
 
+// A finger is only primary if it landed while no other was down, anywhere on the page.
+fn is_extra_finger(event: Event?) -> Bool {
+  event?.as<browser.PointerEvent>() is some(landing) and not landing.is_primary
+}
+
 pub view Surface(scene: Scene, description: Str, on.gesture: Gesture, children: view()) {
-  // The pointer that's down. Any other finger is ignored until it lifts.
+  // The pointer that's making a gesture.
   var pointer: Int? = none
   var is_finger = false
 
   live touched = if @is_finger and @pointer is not none { scene.cursor } else { none }
 
-  fn is_extra_finger(event: PointerEvent) -> Bool { @pointer is some(id) and id != event.id }
+  // A mouse can point without being down, but a finger only counts during its own gesture.
+  fn is_followed(event: PointerEvent) -> Bool {
+    if @pointer is some(id) { id == event.id } else { not event.touch }
+  }
 
   // A press always starts afresh, since a menu that opens during a drag can swallow its release.
   fn press(event: PointerEvent) {
-    if event.button != 0 or is_extra_finger(event) { return }
+    if event.button != 0 or is_extra_finger(browser.event_of(event.handle)) { return }
+    if @pointer is some(id) and id != event.id { return }
     @pointer = event.id
     @is_finger = event.touch
+
+    // A finger jumps to its pixel, and a stroke that the keys began mustn't follow it there.
+    if event.touch { on.gesture(:blur) }
     on.gesture(aim_of(event))
     on.gesture(:press)
+  }
+
+  fn call_off_for_extra_fingers() {
+    window.on_pointerdown(event => {
+      if is_extra_finger(event) and @pointer.take() is not none { on.gesture(:interrupt) }
+    })
   }
 
   fn lift(event: PointerEvent, how: Gesture) {
@@ -89,10 +107,11 @@ pub view Surface(scene: Scene, description: Str, on.gesture: Gesture, children: 
       role="application"
       tabindex="0"
       aria-label={description}
+      on.mount={call_off_for_extra_fingers()}
       on.keydown={hear_key(event)}
       on.blur={on.gesture(:blur)}
       on.pointerdown={press(event)}
-      on.pointermove={if not is_extra_finger(event) { on.gesture(aim_of(event)) }}
+      on.pointermove={if is_followed(event) { on.gesture(aim_of(event)) }}
       on.pointerup={lift(event, :release)}
       on.pointercancel={lift(event, :interrupt)}
       on.pointerleave={if @pointer is none { on.gesture(:leave) }}

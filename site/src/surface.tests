@@ -1,6 +1,5 @@
 import random
 import test_tabs { BrowserTab, css }
-import ./grid { pixel_count }
 import ./player { board, notebook, open_phone, press_all, saves, score, sizes, slide, touch }
 import ./samples { at }
 
@@ -44,21 +43,24 @@ test "a pinch doesn't draw" {
 // are two before any lifts. One in four lands off the board.
 fn fumble(tab: BrowserTab, seed: Int) {
   var rng = random.new(seed), down = List<Int>(), landings = 0
+
+  // Fingers off the board can zoom the page, and its box would then be measured zoomed.
+  width = tab.bounding_box(board()).width
   while landings < 2 or not down.is_empty() {
     finger = 1 + rng.below(3)
-    pixel = rng.below(pixel_count)
+    (x, y) = (rng.float() * width, rng.float() * width)
     if not down.has(finger) {
       if landings == 5 { continue }
       if rng.chance(0.25) {
         tab.finger_down(css("h1"), 30.0 * F64(finger), 10.0, finger: finger)
       } else {
-        touch(tab, pixel, finger: finger)
+        tab.finger_down(board(), x, y, finger: finger)
       }
 
       down.push(finger)
       landings += 1
     } else if rng.chance(0.4) {
-      slide(tab, pixel, finger: finger)
+      tab.finger_move(board(), x, y, finger: finger)
     } else if landings >= 2 {
       tab.finger_up(finger: finger)
       down.retain(it => it != finger)
