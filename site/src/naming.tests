@@ -1,9 +1,9 @@
 // How rooms' names and titles show among the page's own words.
-import test_tabs { BrowserTab, css, open_tab }
+import test_tabs { BrowserTab, css, open_tab, role, wait }
 import ./design { GapCount }
 import ./draft { Draft }
 import ./grid { Pixel }
-import ./player { click, in_sky, open_toadstool, point_at }
+import ./player { click, draw_dam, in_sky, open_toadstool, point_at, pour }
 import ./samples { at, box }
 import ./sketch { Sketch }
 
@@ -45,4 +45,50 @@ test "a drawn picture's names get no the, and the eight keep theirs" {
   toadstool = open_toadstool()
   click(toadstool, in_sky)
   expect lines(toadstool, ".verdict") == ["The sky holds 692, so 282 leaked out."]
+}
+
+// Visits each place that shows a name or a title, all of which are `name` here.
+fn tour(name: Str, look: fn(BrowserTab)) {
+  tab = open_named(name, 2, split_box(), [name, name, name])
+  draw_dam(tab, at(15, 14), at(19, 14))
+  for spot in [at(12, 15), at(16, 12)] {
+    pour(tab, spot)
+    look(tab)
+  }
+
+  tab.hover(css("nav [aria-current]"))
+  wait(1s)
+  expect tab.has_text(role(:tooltip), name)
+  look(tab)
+  tab.click("Delete")
+  look(tab)
+  tab.click("Keep it")
+  tab.click("Draw from a copy")
+  point_at(tab, at(12, 15))
+  look(tab)
+  tab.click("Start from…")
+  look(tab)
+}
+
+fn times_in(text: Str, part: Str) -> Int { text.split_text(part).list().size - 1 }
+
+test "wherever a name or title shows, it can't turn round the text beside it" {
+  set_time_limit(5m)
+
+  // The last three are Adlam, Arabic digits, and Latin that ends in an invisible right-to-left
+  // mark.
+  name = each("חדר 7!", "(سماء", "𞤀𞤣", "١٢", "zq\u{200f}")
+  tour(name, tab => {
+    page = lines(tab, "body").join("")
+    set_apart = times_in(page, "<{name}>") + lines(tab, "bdi").count(it => it == name)
+    expect set_apart > 0 and times_in(page, name) == set_apart
+  })
+}
+
+test "wherever a drawn picture's name shows, there's no the before it" {
+  set_time_limit(120s)
+  tour("zq", tab => {
+    page = lines(tab, "body").join("").lower_ascii()
+    expect page.contains("zq") and not page.contains("the zq")
+  })
 }
