@@ -63,6 +63,8 @@ reading order. They're still uncolored and unnamed in a copy.
 sees as one, such as a letter with its accents. Spaces at either end are dropped, and a control
 character becomes a space. So that a link can't fill the browser's storage with accents on one
 letter, there are at most 40 bytes for each character allowed, which is more than any emoji needs.
+Each runs in its own direction, and leaves the words and numbers round it in order. A drawn
+picture's names show as they were typed, with no "the" before them, even to begin a sentence.
 
 **What can be played.** A place is an ink pixel with exactly two rooms along its edges, so a wall
 two pixels thick has none. Gaps go on places, no two share an edge, and each joins rooms that the
@@ -165,6 +167,8 @@ The proofs stop at those functions. These are **only tested**:
   picture, and that drawing, deleting and receiving leave the games of the eight alone.
 - Which room gets a name when rooms are split or joined, the color of joined rooms, that "Play it"
   keeps the draft's names and colors, and that a pencil's moves are joined up.
+- That a right-to-left name or title is set apart wherever it shows. The tests look for the marks
+  that do this, and leave the order on the screen to the browser.
 - That a double click on any button of a dialog or a menu does just what one click does, and that a
   touch with more than one finger changes nothing.
 - Reading a picture's file, the stars and par, gestures and keys, and the browser's storage.

@@ -17,7 +17,7 @@ live whereabouts = hand.cursor.map(pixel => describe(pixel)) else ""
 fn describe(pixel: Pixel) -> Text {
   what = if staging.basins.region_of[pixel] is some(basin) {
     pixels = staging.basins.members[basin]
-    "{session.drawing.name_of(pixels)}, {pixels.size}"
+    "{session.naming.name_of(pixels)}, {pixels.size}"
   } else if session.game.marks.patches.has(pixel) {
     "patch"
   } else if staging.current.dams.has(pixel) {

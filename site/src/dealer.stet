@@ -10,6 +10,7 @@ import ./picture { Picture }
 import ./portfolio { max_designs }
 import ./session
 import ./studio
+import ./wording { isolate }
 
 pub fn open(picture: Picture) {
   session.open(picture)
@@ -70,8 +71,8 @@ pub action give_up() {
 pub action delete() {
   skip if running
 
-  detail =
-    "“{session.picture.title()}” will be gone from the shelf, with its game and its best score."
+  title = isolate(session.picture.title())
+  detail = "“{title}” will be gone from the shelf, with its game and its best score."
   if await confirm("Delete this picture?", detail, accept: "Delete it", decline: "Keep it") {
     :drawn(design) = copy session.picture else return
     session.delete(design)

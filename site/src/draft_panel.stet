@@ -60,7 +60,7 @@ view StartMenu() {
     <menus.MenuItem on.click={dealer.start_draft(Draft())}>"A blank board"</menus.MenuItem>
     for at, standing in session.standings key at {
       <menus.MenuItem on.click={dealer.start_draft(Draft.copy_of(standing.picture))}>
-        "A copy of {standing.picture.title()}"
+        <span>"A copy of " <bdi>{standing.picture.title()}</bdi></span>
       </menus.MenuItem>
     }
   </menus.Menu>
@@ -132,7 +132,7 @@ view RoomList() {
               fill={colors.parse(swatch.color) else panic("a room has no color")}
             />
           </svg>
-          <span>"{swatch.name} "</span>
+          <span><bdi>{swatch.name}</bdi> " "</span>
           <small>{pixels.size}</small>
         </button>
       </li>

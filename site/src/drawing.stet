@@ -1,5 +1,5 @@
 // A picture as it was meant to be: its outline, and a name and a color for each room.
-import ./grid { Pixel, empty_mask, pixel_at, side }
+import ./grid { empty_mask, pixel_at, side }
 import ./regions { Regions }
 
 pub data Swatch { name: Text, color: Text }
@@ -43,24 +43,4 @@ fn find_swatch(legend: Str, letter: u8) -> Swatch? {
   (_, some(entry)) = line.cut(' ') else return none
   (color, some(name)) = entry.cut(' ') else return none
   Swatch { name, color }
-}
-
-// What to call a basin, which is a room or the part of one that dams have cut off.
-pub fn Drawing.name_of(self, basin: [Pixel]) -> Text {
-  room = @room_of(basin)
-  name = @swatches[room].name
-  if basin.size == @rooms.size_of(room) { return name }
-  if name == plain_name(room) { "part of {name}" } else { "part of the {name}" }
-}
-
-// The same, to begin a sentence with.
-pub fn Drawing.subject_for(self, basin: [Pixel]) -> Text {
-  room = @room_of(basin)
-  name = @name_of(basin)
-  if basin.size < @rooms.size_of(room) { return "That {name}" }
-  if name == plain_name(room) { "Room {room + 1}" } else { "The {name}" }
-}
-
-fn Drawing.room_of(self, basin: [Pixel]) -> Size {
-  @rooms.region_of[basin[0]] else panic("a basin is on the outline")
 }

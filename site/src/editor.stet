@@ -7,6 +7,7 @@ import ./report { place }
 import ./scene { Scene, Wash }
 import ./studio
 import ./surface { Caption, Surface }
+import ./wording { isolate }
 
 live drawing = pen.sketch.drawing()
 live labels = labels_for(@drawing.rooms)
@@ -32,7 +33,7 @@ fn ring_on_chosen_room() -> List<Pixel> {
 
 fn describe(pixel: Pixel) -> Text {
   room = @drawing.rooms.region_of[pixel] else return "ink {place(pixel)}"
-  "{@drawing.swatches[room].name}, {@drawing.rooms.size_of(room)} {place(pixel)}"
+  "{isolate(@drawing.swatches[room].name)}, {@drawing.rooms.size_of(room)} {place(pixel)}"
 }
 
 pub view Editor() {

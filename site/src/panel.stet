@@ -10,7 +10,7 @@ import ./renamer { Renamer }
 import ./report { Report, patches_in_words, report_on, workings }
 import ./session
 
-live reports = session.pours.map(pour => report_on(session.drawing, pour))
+live reports = session.pours.map(pour => report_on(session.naming, pour))
 
 pub view Panel() {
   <aside>
@@ -109,14 +109,14 @@ view OtherPatches() {
 view Workings(index: Int) {
   if session.clues is some(clues) and session.pours.get(index) is some(pour) {
     <ul class="workings">
-      for line in workings(session.drawing, clues.read(pour), pour.area) { <li>{line}</li> }
+      for line in workings(session.naming, clues.read(pour), pour.area) { <li>{line}</li> }
     </ul>
   }
 }
 
 view Scoreboard() {
   <header>
-    <h2>{session.picture.title()}</h2>
+    <h2><bdi>{session.picture.title()}</bdi></h2>
     <dl>
       <div><dt>"Gaps"</dt><dd>{session.picture.gap_count()}</dd></div>
       <div><dt>"Score"</dt><dd>{session.game.score()}</dd></div>

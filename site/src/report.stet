@@ -1,19 +1,19 @@
 // Puts a pour into words.
 import ./clues { Reading }
-import ./drawing { Drawing }
 import ./flood { fill }
 import ./game { Pour }
 import ./grid { Pixel, column, row }
+import ./naming { Naming }
 import ./sums { Sum }
 
 // `size` is how much the basin would hold if it had no gap.
 pub data Report { basin: Text, subject: Text, size: Size, area: Size }
 
-pub fn report_on(drawing: Drawing, pour: Pour) -> Report {
-  basin = fill(pour.marks.laid_over(drawing.rooms.walls), pour.spot)
+pub fn report_on(naming: Naming, pour: Pour) -> Report {
+  basin = fill(pour.marks.laid_over(naming.drawing.rooms.walls), pour.spot)
   Report {
-    basin: drawing.name_of(basin),
-    subject: drawing.subject_for(basin),
+    basin: naming.name_of(basin),
+    subject: naming.subject_for(basin),
     size: basin.size,
     area: pour.area,
   }
@@ -42,11 +42,11 @@ pub fn patches_in_words(patches: [Pixel]) -> Text {
 const max_sums_shown = 2
 
 // The sums that fit a leak, a line at a time, such as "974 = 281 + 692 (sky) + 1 gap".
-pub fn workings(drawing: Drawing, reading: Reading, area: Size) -> List<Text> {
+pub fn workings(naming: Naming, reading: Reading, area: Size) -> List<Text> {
   sums = reading.sums else return ["There are too many ways to make that number to try them all."]
   var ways = List<Text>()
   for sum in sums.sorted_by(it => it.doors.size) {
-    way = spell_out(drawing, reading, sum)
+    way = spell_out(naming, reading, sum)
     if not ways.has(way) { ways.push(way) }
   }
 
@@ -62,11 +62,11 @@ pub fn workings(drawing: Drawing, reading: Reading, area: Size) -> List<Text> {
   lines
 }
 
-fn spell_out(drawing: Drawing, reading: Reading, sum: Sum) -> Text {
+fn spell_out(naming: Naming, reading: Reading, sum: Sum) -> Text {
   var terms: List<Text> = ["{reading.basins.size_of(sum.basins[0])}"]
   for basin in sum.basins[1..].sorted() {
     pixels = reading.basins.members[basin]
-    terms.push("{pixels.size} ({drawing.name_of(pixels)})")
+    terms.push("{pixels.size} ({naming.name_of(pixels)})")
   }
 
   terms.push(sum.doors.size.with_noun("gap", "gaps"))

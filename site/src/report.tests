@@ -8,7 +8,7 @@ import ./samples { at, box, drawing_of }
 fn workings_for(area: Size) -> List<Text> {
   drawing = Classic.owl.drawing()
   pour = Pour { spot: pixel_at(19, 8), marks: Marks {}, area }
-  workings(drawing, deduce(drawing.rooms, 3, [pour]).read(pour), area)
+  workings(Naming { drawing, uses_the: true }, deduce(drawing.rooms, 3, [pour]).read(pour), area)
 }
 
 test "twin rooms give a sum each" {
@@ -21,9 +21,10 @@ test "past two sums, the rest are counted" {
 }
 
 test "a room without a name isn't called the room 2" {
+  naming = Naming { drawing: drawing_of(box()), uses_the: false }
   whole = Pour { spot: at(15, 15), marks: Marks {}, area: 1565 }
-  expect report_on(drawing_of(box()), whole).verdict() == "Room 2 holds 64, so 1501 leaked out."
+  expect report_on(naming, whole).verdict() == "Room 2 holds 64, so 1501 leaked out."
   dams = [Dam { from: at(14, 11), to: at(14, 20) }].list()
-  expect report_on(drawing_of(box()), Pour { ..whole, marks: Marks { dams }, area: 40 }).verdict()
+  expect report_on(naming, Pour { ..whole, marks: Marks { dams }, area: 40 }).verdict()
     == "That part of room 2 holds exactly that, so nothing leaked."
 }

@@ -10,6 +10,7 @@ import ./game { Game, Move }
 import ./grid { Pixel }
 import ./lineup { line_up }
 import ./marks { Dam, Marks }
+import ./naming { Naming }
 import ./picture { Picture }
 import ./portfolio { Portfolio }
 
@@ -38,6 +39,7 @@ pub var shown_pour: Size? = none
 
 pub live deal = @attempt.deal(@picture)
 pub live drawing = @picture.drawing()
+pub live naming = Naming { drawing: @drawing, uses_the: @picture is :classic(_) }
 pub live pours = @game.pours
 pub live does_sums = @album.does_sums
 

@@ -11,6 +11,7 @@ import ./scene { Scene }
 import ./session
 import ./stars { stars_for }
 import ./studio
+import ./wording { isolate }
 
 pub view Shelf() {
   // This scrolls just the shelf, since on a phone the page has to stay at the board.
@@ -40,7 +41,7 @@ view Thumbnail(picture: Picture, best: Int?) {
     class="plain"
     aria-label={picture.title()}
     aria-current={if session.picture == picture and not studio.is_open { "true" }}
-    data-tip="{picture.title()}: {@gaps}{@record}"
+    data-tip="{isolate(picture.title())}: {@gaps}{@record}"
     on.click={dealer.open(picture)}
   >
     <canvas

@@ -24,6 +24,22 @@ pub fn tidy(typed: Str, limit: Size) -> Text { unicode.trim(clip(typed, limit)) 
 
 pub fn is_tidy(text: Str, limit: Size) -> Bool { not text.is_empty() and tidy(text, limit) == text }
 
+// Unicode keeps these blocks for right-to-left scripts. U+200F is an invisible letter of theirs.
+fn may_run_leftward(c: Char) -> Bool {
+  c is '\u{590}'..='\u{8ff}' | '\u{200f}' | '\u{fb1d}'..='\u{fdff}' | '\u{fe70}'..='\u{feff}'
+    or c is '\u{10800}'..='\u{10fff}' | '\u{1e800}'..='\u{1efff}'
+}
+
+// Lets tidy text run in its own direction within a line, and leave the rest of the line in order.
+// This is what <bdi> does in markup. Text that runs as the page does needs no marks.
+pub fn isolate(text: Str) -> Text {
+  for c in text.chars {
+    if may_run_leftward(c) { return "\u{2068}{text}\u{2069}" }
+  }
+
+  text
+}
+
 test "a character is what a reader sees as one" {
   character = each("a", "猫", "e\u{301}", "कि", "🦉", "👩🏽‍❤️‍💋‍👨🏿")
   expect is_tidy(character.repeat(16), 16)
