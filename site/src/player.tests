@@ -70,6 +70,28 @@ pub fn has_speck(tab: BrowserTab, pixel: Pixel, color: Str) -> Bool {
   false
 }
 
+// Where this color starts and ends along a pixel's row, in the picture's pixels. It's followed each
+// way from the pixel's middle, up to a space too wide to be inside a number.
+pub fn extent_of(tab: BrowserTab, pixel: Pixel, color: Str) -> (F64, F64) {
+  scale = tab.bounding_box(board()).width / F64(side)
+  middle = F64(column(pixel)) + 0.5
+  ends = [-0.1, 0.1].map(step => {
+    var end = middle, x = middle + step
+    while 0.0 < x < F64(side) and (x - end).abs() < 0.7 {
+      is_marked = [0.25, 0.55, 0.85].any(down => {
+        color_at(tab, x * scale, (F64(row(pixel)) + down) * scale) == color
+      })
+
+      if is_marked { end = x }
+      x += step
+    }
+
+    end
+  })
+
+  (ends[0], ends[1])
+}
+
 // Whether this color runs into the board's left or right edge, anywhere along it.
 pub fn is_cut_off(tab: BrowserTab, color: Str) -> Bool {
   width = tab.bounding_box(board()).width

@@ -11,9 +11,15 @@ fn pixels_where(is_ink: fn(Int, Int) -> Bool) -> List<Pixel> {
   List.filled_by(pixel_count, it => Pixel(it)).filter(it => is_ink(column(it) + 1, row(it) + 1))
 }
 
-pub fn box() -> List<Pixel> {
-  pixels_where((x, y) => 11 <= x <= 20 and 11 <= y <= 20 and (x is 11 | 20 or y is 11 | 20))
+// The outline with corners (from, from) and (to, to).
+pub fn square(from: Int, to: Int) -> List<Pixel> {
+  pixels_where((x, y) => min(x, y) >= from and max(x, y) <= to and (min(x, y) == from or max(x, y) == to))
 }
+
+pub fn box() -> List<Pixel> { square(11, 20) }
+
+// These leave three rings, each one pixel thick.
+pub fn squares() -> List<Pixel> { square(2, 39) + square(4, 37) + square(6, 35) }
 
 pub fn stripes(columns: [Int], rows: [Int]) -> List<Pixel> {
   pixels_where((x, y) => columns.has(x) or rows.has(y))
