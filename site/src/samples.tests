@@ -13,7 +13,9 @@ fn pixels_where(is_ink: fn(Int, Int) -> Bool) -> List<Pixel> {
 
 // The outline with corners (from, from) and (to, to).
 pub fn square(from: Int, to: Int) -> List<Pixel> {
-  pixels_where((x, y) => min(x, y) >= from and max(x, y) <= to and (min(x, y) == from or max(x, y) == to))
+  pixels_where(
+    (x, y) => min(x, y) >= from and max(x, y) <= to and (min(x, y) == from or max(x, y) == to)
+  )
 }
 
 pub fn box() -> List<Pixel> { square(11, 20) }
