@@ -38,6 +38,11 @@ which.
 "Do the sums for me" marks the pixels that could still be gaps with a dot, and those that must
 include one in pink. It works from the same numbers as you do, and you can turn it off.
 
+**Sizes.** In the game and the editor, sizes are written from the smallest room up, with ties in
+reading order. Each has its middle in its room, and keeps an empty row or about a digit's width from
+those before it. If its room has no such spot left, it's left out. Pointing at the room still gives
+it, and so does holding a finger there, which can then slide off the board to pour nothing.
+
 **Double clicks.** A click or tap that comes within half a second of the last, and within 30 CSS
 pixels of it, makes a double click. If that began on a dialog, a menu or a message, or scrolled the
 board under the pointer, only its first click counts. In a dialog that stays open, it still selects
@@ -108,6 +113,7 @@ never ends.
 | Paint spreads only through shared edges, and fills every pixel that it can reach that way. | `fill` in flood.stet |
 | Every area in a game's record is the exact count for the hidden drawing, with that pour's dams and patches. A pour on an open pixel always gets its answer. | `Game` in game.stet |
 | The sizes worked out for the rooms, and for the parts that dams cut off, are exact, and each label is inside its own. | `Regions` in regions.stet, and `labels_for` in labels.stet |
+| The spaces given to the sizes are apart from each other and within the board's sides, each with its middle in its own room. No room has two. One is only left out if every pixel of its room is too near a side, or the size of a room that's no larger. | `labels_for` |
 | Every gap is a pixel of the outline with just two rooms beside it. It leaks until it or a pixel beside it is patched. | `Puzzle` in puzzle.stet, and proofs/puzzle.stet |
 | No two gaps share an edge, or are between the same rooms. Planting never chooses any that would. | The same, and `choose_gaps` in planting.stet |
 | No dam, patch or pour alters the hidden drawing. Pouring and coloring in leave the dams and patches as they were. | `Game.play` |
@@ -142,8 +148,8 @@ The proofs stop at those functions. These are **only tested**:
 - That nothing else throws away a game, a drawn picture or the draft.
 - Which titles and names are allowed, and how what you type is cut to the limit and trimmed. The
   proofs take that code on trust, so they don't say that a title is the one that you typed.
-- That an unpatched gap gets the color of one of its rooms, and that a size is drawn whole at the
-  side of the board.
+- That an unpatched gap gets the color of one of its rooms.
+- That a size is drawn within the space that it's given, and which of two equal rooms goes without.
 - That all the page draws and says keeps the secret. secret.tests plays two sets of gaps that give
   the same numbers, side by side. After each step, it compares the words, and the colors round the
   gaps and in each room. At the end, it compares the middle of every pixel, and each element's

@@ -1,13 +1,13 @@
 // The canvas that the game is played on.
 import ./grid { Pixel }
 import ./hand
-import ./report { place }
+import ./report { place, sizes_in_words }
 import ./session
 import ./staging
 import ./surface { Caption, Gesture, Surface }
 
 live description = if session.is_playing {
-  "{session.picture.title()}, with areas of {staging.labels.map(it => "{it.size}").join(", ")}"
+  "{session.picture.title()}, with areas of {sizes_in_words(staging.basins)}"
 } else {
   "{session.picture.title()}, with gaps at {staging.current.rings.map(it => place(it)).join(" and ")}"
 }

@@ -3,7 +3,7 @@ import ./grid { Pixel, pixels_in }
 import ./labels { labels_for }
 import ./pen
 import ./planting { gap_sites }
-import ./report { place }
+import ./report { place, sizes_in_words }
 import ./scene { Scene, Wash }
 import ./studio
 import ./surface { Caption, Surface }
@@ -23,12 +23,13 @@ live settled = Scene {
 }
 
 live scene = Scene { ..@settled, cursor: pen.cursor }
-live description = "Your draft, with areas of {@labels.map(it => "{it.size}").join(", ")}"
+live description = "Your draft, with areas of {sizes_in_words(@drawing.rooms)}"
 live whereabouts = pen.cursor.map(pixel => describe(pixel)) else ""
 
 fn ring_on_chosen_room() -> List<Pixel> {
-  room = @drawing.rooms.region_of[studio.chosen_pixel else return []] else return []
-  [@labels[room].at]
+  chosen = studio.chosen_pixel else return []
+  room = @drawing.rooms.region_of[chosen] else return []
+  [@labels.first_where(label => @drawing.rooms.region_of[label.at] == room)?.at else chosen]
 }
 
 fn describe(pixel: Pixel) -> Text {

@@ -35,34 +35,82 @@ spec fn are_apart(a: Label, b: Label) -> Bool {
     or b.right() + 80 <= a.left()
 }
 
+// No two labels run together, or are in the same basin.
+spec fn are_all_apart(basins: Regions, labels: [Label]) -> Bool {
+  every later in 0..labels.size {
+    every earlier in 0..later {
+      are_apart(labels[earlier], labels[later])
+        and basins.region_of[labels[earlier].at] != basins.region_of[labels[later].at]
+    }
+  }
+}
+
+// A basin only goes without if each of its pixels is too near the side of the board, or the label
+// of one that's no larger.
+spec fn is_labeled_or_crowded(basins: Regions, basin: Size, labels: [Label]) -> Bool {
+  size = basins.size_of(basin)
+  (any label in labels { basins.region_of[label.at] == basin })
+    or every at in basins.members[basin] {
+      not is_whole_and_in_place(Label { at, size }) or any other in labels {
+        other.size <= size and not are_apart(other, Label { at, size })
+      }
+    }
+}
+
+// Small basins have the fewest places to choose from, so they choose first.
 pub fn labels_for(basins: Regions) -> List<Label> {
-  // Each basin has one label, which is inside it and gives its exact size.
-  claim result.size == basins.count()
-  claim every basin, label in result {
-    basins.region_of[label.at] == basin and label.size == true_area(basins.walls, label.at)
+  // A label is inside the basin whose exact size it gives.
+  claim every label in result {
+    not basins.walls[label.at] and label.size == true_area(basins.walls, label.at)
   }
 
   claim every label in result { is_whole_and_in_place(label) }
-  claim every later in 0..result.size {
-    every earlier in 0..later { are_apart(result[earlier], result[later]) }
-  }
+  claim are_all_apart(basins, result)
+  claim every basin in 0..basins.count() { is_labeled_or_crowded(basins, basin, result) }
 
   depths = depths_in(basins.walls)
-  basins.members.map(pixels => Label { at: heart_of(pixels, depths), size: pixels.size })
+  smallest_first = List.filled_by(basins.count(), it => it).sorted_by(it => basins.size_of(it))
+  var labels = List<Label>()
+  for done, basin in smallest_first {
+    invariant are_all_apart(basins, labels)
+    invariant every label in labels {
+      any i in 0..done {
+        basins.region_of[label.at] == smallest_first[i]
+          and label.size == basins.size_of(smallest_first[i])
+      }
+    }
+
+    invariant every i in 0..done { is_labeled_or_crowded(basins, smallest_first[i], labels) }
+
+    pixels = basins.members[basin]
+    places = pixels.filter(at => has_space(Label { at, size: pixels.size }, labels))
+    if heart_of(pixels, places, depths) is some(at) { labels.push(Label { at, size: pixels.size }) }
+  }
+
+  labels
 }
 
-// Of the pixels that are furthest from any wall, the one that's nearest to the middle.
-fn heart_of(pixels: [Pixel], depths: [Int]) -> Pixel {
-  claim pixels.has(result)
+fn has_space(label: Label, others: [Label]) -> Bool {
+  claim result
+    == (is_whole_and_in_place(label) and every other in others { are_apart(other, label) })
+
+  middle = label.middle()
+  middle / 100 == column(label.at) and others.all(other => {
+    (row(label.at) - row(other.at)).abs() >= 2
+      or (middle - other.middle()).abs() >= half_width(label.size) + half_width(other.size) + 80
+  })
+}
+
+// Of the places that are furthest from any wall, the one that's nearest to the middle of `pixels`.
+fn heart_of(pixels: [Pixel], places: [Pixel], depths: [Int]) -> Pixel? {
+  claim if result is some(heart) { places.has(heart) } else { places.is_empty() }
 
   (total_x, total_y) = (pixels.sum(it => Int(column(it))), pixels.sum(it => Int(row(it))))
-  best = pixels.min_by(pixel => {
+  places.min_by(pixel => {
     off_x = column(pixel) * pixels.size - total_x
     off_y = row(pixel) * pixels.size - total_y
     (-depths[pixel], off_x * off_x + off_y * off_y)
   })
-
-  best else panic("a basin has no pixels")
 }
 
 // A label needs no more space than this, so deeper pixels are no better.

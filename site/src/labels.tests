@@ -1,9 +1,9 @@
-import test_tabs { BrowserTab, open_tab }
+import test_tabs { BrowserTab, css, open_tab }
 import ./gallery { Classic }
 import ./grid { pixel_at }
 import ./helpers { marked, mask_of }
 import ./marks { Dam }
-import ./player { draw_dam, extent_of, label_gray }
+import ./player { choose_room, draw_dam, extent_of, has_speck, label_gray, pink, sizes, touch }
 import ./samples { at, design_of, squares }
 
 test "a label goes in the middle of a room" {
@@ -19,15 +19,52 @@ test "a label goes in the middle of a room" {
 
 test "every label is inside its own room, even one with holes in it" (picture: Classic) {
   rooms = picture.drawing().rooms
-  for room, label in labels_for(rooms) { expect rooms.region_of[label.at] == room }
+  labels = labels_for(rooms)
+  expect labels.size == rooms.count()
+  for room, pixels in rooms.members {
+    expect labels.any(label => rooms.region_of[label.at] == room and label.size == pixels.size)
+  }
+}
+
+// Four rooms of 1 and one of 2. The one in the middle meets the others at its corners.
+const crowd = """
+  .#.##
+  #.#..#
+  .####
+  #
+  """
+
+test "where sizes don't all fit, the smaller room's is kept, or else the first in reading order" {
+  labels = labels_for(Regions(mask_of(marked(crowd, "#"))))
+  expect labels.filter(it => it.size < 10) == [
+    Label { at: at(1, 1), size: 1 },
+    Label { at: at(3, 1), size: 1 },
+    Label { at: at(1, 3), size: 1 },
+    Label { at: at(5, 2), size: 2 },
+  ]
+}
+
+test "a room whose size is left out still gives it, even to a finger on a phone" with test_tabs {
+  tab = open_tab("/?seed=7#{design_of("Crowd", 1, marked(crowd, "#"))}")
+  expect sizes(tab) == "1, 1, 1583, 1, 2, 1" and not has_speck(tab, at(2, 2), label_gray)
+  tab.click("Draw from a copy")
+  choose_room(tab, at(2, 2))
+  expect has_speck(tab, at(2, 3), pink)
+  tab.resize(390, 664)
+  for button in ["Back to the game", "Draw your own"] {
+    tab.click(button)
+    touch(tab, at(2, 2))
+    expect tab.texts(css(".caption")) == ["room 4, 1 (2, 2)"]
+    tab.cancel_touch()
+  }
 }
 
 // Reads the canvas. A number that has run into another is too long, and one that's cut is too
 // short.
-fn expect_sizes_apart(tab: BrowserTab, walls: [Pixel], sizes: [Size]) {
+fn expect_sizes_apart(tab: BrowserTab, walls: [Pixel], expected: [Size]) {
   basins = Regions(mask_of(walls))
   labels = labels_for(basins)
-  expect labels.map(it => it.size).sorted() == sizes.sorted()
+  expect labels.map(it => it.size).sorted() == expected.sorted()
   for label in labels {
     (left, right) = extent_of(tab, label.at, label_gray)
     digits = F64("{label.size}".size)

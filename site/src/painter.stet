@@ -2,7 +2,7 @@
 import browser
 import math { tau }
 import ./grid { Pixel, column, row, side }
-import ./labels { Label }
+import ./labels { Label, half_width }
 import ./scene { Scene }
 
 type Pen = CanvasRenderingContext2D
@@ -123,18 +123,18 @@ fn draw_cursor(pen: Pen, cursor: Pixel) {
 fn draw_label(pen: Pen, label: Label) {
   pen.save()
   pen.font = "700 {if label.size < 10 { 9 } else { 12 }}px system-ui, sans-serif"
-
-  // At the side of the board, a label moves in far enough to be read whole.
-  margin = pen.measure_text("{label.size}").width / 20.0 + 0.1
-  pen.translate((left(label.at) + 0.5).clamp(margin, F64(side) - margin), top(label.at) + 0.56)
+  pen.translate(F64(label.middle()) / 100.0, top(label.at) + 0.56)
   pen.scale(0.1, 0.1)
   pen.text_align = :center
   pen.text_baseline = :middle
   pen.line_join = :round
   pen.line_width = 2.5
   pen.stroke_style = paper
-  pen.stroke_text("{label.size}", 0, 0)
+
+  // A font with wide digits is squeezed into the space that the label was given.
+  widest = F64(2 * half_width(label.size)) / 10.0
+  pen.stroke_text("{label.size}", 0, 0, max_width: widest)
   pen.fill_style = "#565073"
-  pen.fill_text("{label.size}", 0, 0)
+  pen.fill_text("{label.size}", 0, 0, max_width: widest)
   pen.restore()
 }

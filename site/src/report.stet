@@ -4,6 +4,7 @@ import ./flood { fill }
 import ./game { Pour }
 import ./grid { Pixel, column, row }
 import ./naming { Naming }
+import ./regions { Regions }
 import ./sums { Sum }
 
 // `size` is how much the basin would hold if it had no gap.
@@ -30,6 +31,8 @@ pub fn Report.verdict(self) -> Text {
 }
 
 pub fn place(pixel: Pixel) -> Text { "({column(pixel) + 1}, {row(pixel) + 1})" }
+
+pub fn sizes_in_words(basins: Regions) -> Text { basins.members.map(it => "{it.size}").join(", ") }
 
 pub fn patches_in_words(patches: [Pixel]) -> Text {
   match patches {

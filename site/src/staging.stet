@@ -33,8 +33,6 @@ live settled = if session.game.revealed() is some(puzzle) {
   during_the_game()
 }
 
-pub live labels = @settled.labels
-
 pub live current = Scene {
   ..@settled,
   washes: hover_washes() + @settled.washes.map(wash => spread(wash)),

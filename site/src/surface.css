@@ -24,5 +24,8 @@ canvas { display: block; width: 100%; aspect-ratio: 1; cursor: crosshair; touch-
 
 @container (width < 31rem) {
   .caption { align-items: center; min-height: 2.75rem; padding-inline-end: 8.5rem; line-height: 1.2 }
-  .caption :global(output) { position: absolute; clip-path: inset(50%) }
+
+  /* There's no space for both, so what's pointed at takes the place of the tip. */
+  .caption :global(output) { min-width: 0; white-space: normal; overflow-wrap: break-word }
+  .caption :global(:has(+ output:not(:empty))) { display: none }
 }
