@@ -1,0 +1,74 @@
+// What's in sight on a small screen.
+import test_tabs { BoundingBox, BrowserTab, css, wait }
+import ./player { board, draw_box, in_sky, open_phone, score, touch }
+
+with test_tabs
+
+data Phone { tab: BrowserTab, width: F64, height: F64 }
+
+fn Phone.new(width: Int, height: Int) -> Phone {
+  Phone { tab: open_phone(width, height), width: F64(width), height: F64(height) }
+}
+
+fn Phone.shows(self, target: Str) -> Bool {
+  BoundingBox { x, y, width, height } = @tab.bounding_box(target)
+  x >= 0.0 and y >= 0.0 and x + width <= @width and y + height <= @height
+}
+
+fn Phone.expect_in_sight(self, targets: [Text]) {
+  expect targets.filter(it => not @shows(it)) == []
+  boxes = targets.map(it => @tab.bounding_box(it))
+  for later, box in boxes { expect not boxes[..later].any(it => it.overlaps(box)) }
+
+  expect not @tab.overflows_horizontally(css("html"))
+}
+
+// Swipes up from the bottom right corner, which must be off the board.
+fn Phone.swipe_to(self, target: Str) {
+  (x, y) = (@width - 40.0, @height - 10.0)
+  for _ in 0..20 {
+    if @shows(target) { return }
+    expect not @tab.bounding_box(board()).overlaps(BoundingBox { x, y, width: 1.0, height: 1.0 })
+    top = @tab.bounding_box(css("html")).y
+    @tab.finger_down(css("html"), x, y - top)
+    @tab.finger_move(css("html"), x, y - top - 120.0)
+    @tab.finger_up()
+  }
+
+  expect @shows(target)
+}
+
+fn game_parts() -> List<Text> { [board(), "Pour", "Dam", "Patch", css(".area strong")] }
+
+fn editor_parts() -> List<Text> {
+  [board(), "Pencil", "Line", "Eraser", "Room", "Undo", "Play it"]
+}
+
+fn Phone.pour(self) {
+  touch(@tab, in_sky)
+  @tab.finger_up()
+  wait(1500ms)
+}
+
+test "a phone shows the board, the tools and the number together, and swipes to the rest" {
+  set_time_limit(5m)
+  (width, height) =
+    each((568, 276), (667, 331), (844, 346), (932, 386), (375, 553), (360, 640), (390, 664))
+  phone = Phone(width, height)
+  phone.pour()
+  expect phone.tab.texts(css(".area strong")) == ["974"]
+  phone.expect_in_sight(game_parts())
+  for target in [css(".notebook li"), "Give up", "Rocket"] { phone.swipe_to(target) }
+  expect score(phone.tab) == "1"
+}
+
+test "a phone shows the editor's board with its tools, and then why Play it refused" {
+  set_time_limit(120s)
+  (width, height) = each((667, 331), (375, 553), (568, 276))
+  phone = Phone(width, height)
+  phone.tab.tap("Draw your own")
+  phone.expect_in_sight(editor_parts())
+  draw_box(phone.tab)
+  phone.tab.tap("Play it")
+  expect phone.tab.has_text(css(".faults"), "It needs a title") and phone.shows(css(".faults"))
+}
