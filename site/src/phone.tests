@@ -1,6 +1,7 @@
 // What's in sight on a small screen.
 import test_tabs { BoundingBox, BrowserTab, css, wait }
-import ./player { board, draw_box, in_sky, open_phone, score, touch }
+import ./player { board, draw_box, in_sky, open_phone, open_toadstool, score, touch }
+import ./samples { box, design_of }
 
 with test_tabs
 
@@ -18,7 +19,7 @@ fn Phone.shows(self, target: Str) -> Bool {
 fn Phone.expect_in_sight(self, targets: [Text]) {
   expect targets.filter(it => not @shows(it)) == []
   boxes = targets.map(it => @tab.bounding_box(it))
-  for later, box in boxes { expect not boxes[..later].any(it => it.overlaps(box)) }
+  for later, frame in boxes { expect not boxes[..later].any(it => it.overlaps(frame)) }
 
   expect not @tab.overflows_horizontally(css("html"))
 }
@@ -71,4 +72,38 @@ test "a phone shows the editor's board with its tools, and then why Play it refu
   draw_box(phone.tab)
   phone.tab.tap("Play it")
   expect phone.tab.has_text(css(".faults"), "It needs a title") and phone.shows(css(".faults"))
+}
+
+test "at every size of phone, either way up, it all fits round a board that's as large as can be" {
+  set_time_limit(5m)
+  is_editing = each(false, true)
+  tab = open_phone(390, 664, "/?seed=7#{design_of("W".repeat(24), 1, box())}")
+  Phone { tab, width: 390.0, height: 664.0 }.pour()
+  if is_editing { tab.tap("Draw your own") }
+  for short in [320, 344, 375, 412, 440] {
+    for long in [568, 640, 740, 852, 896, 956] {
+      // The browser's bars take some of the height.
+      for (width, height) in [(short, long - 114), (long, short - 60), (long, short)] {
+        tab.resize(width, height)
+        phone = Phone { tab, width: F64(width), height: F64(height) }
+        phone.expect_in_sight(
+          if is_editing { editor_parts() } else { game_parts() + ["Color it in"] }
+        )
+
+        // The rest needs about four rows of buttons above and below, or 320 pixels beside.
+        space = max(min(width, height - 180), min(height, width - 320))
+        expect tab.bounding_box(board()).width >= F64(space - 24)
+      }
+    }
+  }
+}
+
+test "a wide window has the shelf, the board and the panel side by side" {
+  set_time_limit(120s)
+  (width, height, board_width) = each((1280, 800, 626.0), (1024, 600, 426.0), (1280, 400, 314.0))
+  tab = open_toadstool()
+  tab.resize(width, height)
+  middle = tab.bounding_box(board())
+  expect middle.width == board_width
+  expect tab.bounding_box(css("nav")).x < middle.x < tab.bounding_box(css("aside")).x
 }
