@@ -43,6 +43,11 @@ reading order. Each has its middle in its room, and keeps an empty row or about 
 those before it. If its room has no such spot left, it's left out. Pointing at the room still gives
 it, and so does holding a finger there, which can then slide off the board to pour nothing.
 
+**Phones.** Upright or sideways, the whole board, its tools and the latest pour's number are in sight
+together, and the board is as large as that allows. Swipe below the board or beside it for the rest.
+Sideways, the board stays where it is, and a pour scrolls its number back. The editor fits in the
+same way, and a refusal from "Play it" scrolls into sight.
+
 **Double clicks.** A click or tap that comes within half a second of the last, and within 30 CSS
 pixels of it, makes a double click. If that began on a dialog, a menu or a message, or scrolled the
 board under the pointer, only its first click counts. In a dialog that stays open, it still selects
@@ -175,6 +180,7 @@ The proofs stop at those functions. These are **only tested**:
   keeps the draft's names and colors, and that a pencil's moves are joined up.
 - That a right-to-left name or title is set apart wherever it shows. The tests look for the marks
   that do this, and leave the order on the screen to the browser.
+- That it all fits a phone, in emulated windows from 320 by 454 to 956 by 440.
 - That a double click on any button of a dialog or a menu does just what one click does, and that a
   touch with more than one finger changes nothing.
 - Reading a picture's file, the stars and par, gestures and keys, and the browser's storage.

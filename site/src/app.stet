@@ -74,7 +74,7 @@ view Page() {
       </button>
     </header>
     <Shelf/>
-    <div id="easel">
+    <div id="easel" class.game={not studio.is_open}>
       if studio.is_open { <EditorToolbar/><Editor/> } else { <Toolbar/><Board/> }
     </div>
     if studio.is_open { <DraftPanel/> } else { <Panel/> }

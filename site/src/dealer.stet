@@ -45,7 +45,12 @@ pub action discard_draft() {
 
 // A picture that's on the shelf already keeps its game.
 pub fn play_draft() {
-  picture = Picture.of(studio.draft.finish() else return studio.refuse())
+  design = studio.draft.finish() else {
+    studio.refuse()
+    return Window.scroll_into_view("faults")
+  }
+
+  picture = Picture.of(design)
   if session.shelve(Deal { picture, seed: session.random_seed() }) {
     open(picture)
   } else {

@@ -1,7 +1,7 @@
 aside { display: flex; flex-direction: column; gap: 0.75rem; min-height: 0; overflow-wrap: anywhere }
 
 /* Beside the board, the panel is just as tall, and a long list of rooms scrolls inside it. */
-@media (width >= 56rem) {
+@media (width >= 62rem), (width >= 56rem) and (height >= 30rem) {
   aside { align-self: stretch; contain: size }
 }
 
@@ -9,7 +9,7 @@ p { margin: 0 }
 
 header { display: grid; grid-template-columns: 1fr auto; align-items: end; gap: 0.75rem }
 .gaps { display: grid; gap: 0.375rem; font-weight: 500 }
-.faults { padding: 0.7rem 1rem; border-radius: var(--radius); background: light-dark(#ffd9e8, #4d1d33) }
+.faults { scroll-margin: 0.5rem; padding: 0.7rem 1rem; border-radius: var(--radius); background: light-dark(#ffd9e8, #4d1d33) }
 
 .room { display: grid; grid-template-columns: 4rem 1fr; align-items: center; gap: 0.75rem; min-height: 6rem; padding: 0.75rem 1rem }
 .room p { grid-column: 1 / -1; color: var(--muted-foreground) }
@@ -18,7 +18,7 @@ input:not([type="checkbox"]) { width: 100%; min-width: 0 }
 .rooms { min-height: 2.5rem; margin: 0; padding: 2px; list-style: none; overflow-y: auto }
 .rooms li { margin: 0 }
 
-@media (width < 56rem) {
+@media (width < 56rem), (width < 62rem) and (height < 30rem) {
   .rooms { max-height: 13.5rem }
 }
 

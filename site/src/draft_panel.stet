@@ -16,7 +16,7 @@ pub view DraftPanel() {
   <aside>
     <Heading/>
     if not studio.faults.is_empty() {
-      <p class="faults" role="alert">
+      <p id="faults" class="faults" role="alert">
         <strong>"This can't be played yet. "</strong>
         {studio.faults.map(fault => fault.in_words()).join(" ")}
       </p>

@@ -49,7 +49,12 @@ pub fn release() {
   from = @anchor.take() else return
   to = @cursor else return
   match @tool {
-    :pour => session.pour(to)
+    :pour => {
+      session.pour(to)
+
+      // On a phone that's held sideways, the panel may have been scrolled while the board stayed.
+      Window.scroll_into_view("number")
+    }
     :dam => session.draw_dam(Dam { from, to })
     :patch => session.toggle_patch(to)
   }

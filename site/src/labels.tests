@@ -51,10 +51,13 @@ test "a room whose size is left out still gives it, even to a finger on a phone"
   choose_room(tab, at(2, 2))
   expect has_speck(tab, at(2, 3), pink)
   tab.resize(390, 664)
-  for button in ["Back to the game", "Draw your own"] {
+  for (button, tip) in [
+    ("Back to the game", ""),
+    ("Draw your own", "Click a room to name it and color it. "),
+  ] {
     tab.click(button)
     touch(tab, at(2, 2))
-    expect tab.texts(css(".caption")) == ["room 4, 1 (2, 2)"]
+    expect tab.texts(css(".caption")) == ["{tip}room 4, 1 (2, 2)"]
     tab.cancel_touch()
   }
 }

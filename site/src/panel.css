@@ -1,7 +1,7 @@
 aside { display: flex; flex-direction: column; gap: 0.75rem; min-height: 0; overflow-wrap: anywhere }
 
 /* Beside the board, the panel is just as tall, and a long notebook scrolls inside it. */
-@media (width >= 56rem) {
+@media (width >= 62rem), (width >= 56rem) and (height >= 30rem) {
   aside { align-self: stretch; contain: size }
 }
 
@@ -23,6 +23,26 @@ dd { font-size: 1.25rem; font-weight: 800; line-height: 1.1; font-variant-numeri
   font-weight: 800;
   line-height: 1;
   font-variant-numeric: tabular-nums;
+}
+
+/* In a small window, the number leaves its card for the space that's kept above the panel. */
+@media (width < 56rem), (width < 62rem) and (height < 30rem) {
+  aside { position: relative; margin-bottom: 0.5rem }
+  .readout { min-height: 0 }
+
+  .area {
+    position: absolute;
+    inset: auto 8.5rem calc(100% + var(--row-gap)) 0;
+    display: flex;
+    align-items: center;
+    height: var(--number-height);
+    line-height: 1.1;
+
+    /* Scrolling back to the number brings the tools too. */
+    scroll-margin-top: 8rem;
+  }
+
+  .area strong { flex: none; font-size: 2.25rem }
 }
 
 .area.leak strong, .outcome.leak { color: var(--lead-text) }

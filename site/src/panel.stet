@@ -127,7 +127,7 @@ view Scoreboard() {
 
 // The number counts up as the paint spreads, but a screen reader only hears where it stops.
 view Readout(report: Report) {
-  <p class="area" class.leak={report.has_leaked()}>
+  <p id="number" class="area" class.leak={report.has_leaked()}>
     <strong aria-hidden="true">{flow.share_of(report.area)}</strong>
     <span class="sr-only">"{report.area} "</span>
     if report.area == 1 { "pixel filled" } else { "pixels filled" }

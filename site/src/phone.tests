@@ -107,3 +107,21 @@ test "a wide window has the shelf, the board and the panel side by side" {
   expect middle.width == board_width
   expect tab.bounding_box(css("nav")).x < middle.x < tab.bounding_box(css("aside")).x
 }
+
+test "sideways, the board stays while the rest scrolls, and a pour brings its number back" {
+  phone = Phone(667, 331)
+  phone.swipe_to("Rocket")
+  expect phone.shows(board()) and not phone.shows("Pour")
+  phone.pour()
+  phone.expect_in_sight(game_parts())
+}
+
+test "choosing a picture at the bottom of the page brings its board and number into sight" {
+  set_time_limit(120s)
+  (width, height) = each((667, 331), (375, 553))
+  phone = Phone(width, height)
+  phone.tab.tap("Rocket")
+  wait(1s)
+  phone.pour()
+  phone.expect_in_sight(game_parts())
+}

@@ -23,7 +23,7 @@ canvas {
 
 small { padding-block: 0.05rem; color: var(--muted-foreground); font-size: 0.7rem; line-height: 1 }
 
-@media (width >= 56rem) {
+@media (width >= 62rem), (width >= 56rem) and (height >= 30rem) {
   nav {
     --thumbnail: min(4rem, (var(--board-size) + 4rem) / 8 - 1.75rem);
     flex-direction: column;
@@ -48,7 +48,7 @@ small { padding-block: 0.05rem; color: var(--muted-foreground); font-size: 0.7re
   nav.long { width: 10.5rem }
 }
 
-@media (width < 56rem) {
+@media (width < 56rem), (width < 62rem) and (height < 30rem) {
   nav { order: 1; display: grid; grid-template-columns: repeat(auto-fit, minmax(4.5rem, 1fr)) }
   canvas { --thumbnail: 4rem }
 }

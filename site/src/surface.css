@@ -23,9 +23,20 @@ canvas { display: block; width: 100%; aspect-ratio: 1; cursor: crosshair; touch-
 .caption :global(output) { white-space: nowrap; font-variant-numeric: tabular-nums }
 
 @container (width < 31rem) {
-  .caption { align-items: center; min-height: 2.75rem; padding-inline-end: 8.5rem; line-height: 1.2 }
+  .caption { display: grid; align-content: center; gap: 0; min-height: 2.75rem; padding-inline-end: 8.5rem; line-height: 1.2 }
+  .caption :global(output) { white-space: normal; overflow-wrap: anywhere }
+}
 
-  /* There's no space for both, so what's pointed at takes the place of the tip. */
-  .caption :global(output) { min-width: 0; white-space: normal; overflow-wrap: break-word }
-  .caption :global(:has(+ output:not(:empty))) { display: none }
+@media (30rem <= width < 56rem) and (aspect-ratio > 5/4), (56rem <= width < 62rem) and (height < 30rem) {
+  .frame { position: fixed; inset: 0.25rem auto auto 0.25rem }
+  .caption { display: grid; align-content: center; gap: 0; min-height: 2.75rem; padding-inline-end: 8.5rem; line-height: 1.2 }
+  .caption :global(output) { white-space: normal; overflow-wrap: anywhere }
+}
+
+@media (width < 56rem), (width < 62rem) and (height < 30rem) {
+  .frame { justify-self: center; width: min(100%, var(--board-size)) }
+
+  /* Above the number there's just one line, so what's pointed at takes the place of the tip. */
+  :global(#easel.game) .caption { min-height: 0; padding-inline-end: 0 }
+  :global(#easel.game) .caption :global(:has(+ output:not(:empty))) { display: none }
 }

@@ -26,3 +26,17 @@
   /* There's no space for this beside the tools, so it goes under the board, beside the caption. */
   .finish { position: absolute; inset: auto 0 0 auto }
 }
+
+@container (width < 22rem) {
+  .tools { gap: 0.25rem }
+  .tools button { padding-inline: 0.25rem }
+  .tools :global(svg) { display: none }
+}
+
+/* Sideways there's no container to measure, and the column is always narrow. */
+@media (30rem <= width < 56rem) and (aspect-ratio > 5/4), (56rem <= width < 62rem) and (height < 30rem) {
+  .tools { flex: 1; gap: 0.25rem }
+  .tools button { flex: 1; padding-inline: 0.25rem; font-size: 0.9rem }
+  .tools :global(svg) { display: none }
+  .finish { position: absolute; inset: auto 0 0 auto }
+}
