@@ -3,7 +3,9 @@ import ./gallery { Classic }
 import ./grid { pixel_at }
 import ./helpers { marked, mask_of }
 import ./marks { Dam }
-import ./player { choose_room, draw_dam, extent_of, has_speck, label_gray, pink, sizes, touch }
+import ./player {
+  choose_room, draw_dam, extent_of, has_speck, label_gray, open_phone, pink, sizes, slide, touch,
+}
 import ./samples { at, design_of, squares }
 
 test "a label goes in the middle of a room" {
@@ -88,4 +90,19 @@ test "the sizes of three thin rings are whole and apart, each in its ring" with 
   dam = Dam { from: at(1, 20), to: at(6, 20) }
   draw_dam(tab, dam.from, dam.to)
   expect_sizes_apart(tab, squares() + dam.pixels(), [155, 139, 123, 784])
+}
+
+test "the loupe never shows or covers just part of a size" with test_tabs {
+  set_time_limit(120s)
+  tab = open_phone(390, 664)
+  (cap, right_spot) = (at(18, 18), at(29, 16))
+  expect has_speck(tab, cap, label_gray) and has_speck(tab, right_spot, label_gray)
+
+  // The loupe reaches halfway across the cap's 281, and lies over the top of the right spot's 20.
+  touch(tab, at(15, 16))
+  expect not has_speck(tab, cap, label_gray) and not has_speck(tab, right_spot, label_gray)
+  slide(tab, at(12, 16))
+  expect has_speck(tab, cap, label_gray) and has_speck(tab, at(33, 8), label_gray)
+  tab.cancel_touch()
+  expect has_speck(tab, right_spot, label_gray)
 }
