@@ -41,7 +41,8 @@ include one in pink. It works from the same numbers as you do, and you can turn 
 **Sizes.** In the game and the editor, sizes are written from the smallest room up, with ties in
 reading order. Each has its middle in its room, and keeps an empty row or about a digit's width from
 those before it. If its room has no such spot left, it's left out. Pointing at the room still gives
-it, and so does holding a finger there, which can then slide off the board to pour nothing.
+it, and so does holding a finger there, which can then slide off the board to pour nothing. A size
+that the loupe would cut in two is hidden meanwhile.
 
 **Phones.** Upright or sideways, the whole board, its tools and the latest pour's number are in sight
 together, and the board is as large as that allows. Swipe below the board or beside it for the rest.

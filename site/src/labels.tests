@@ -101,8 +101,10 @@ test "the loupe never shows or covers just part of a size" with test_tabs {
   // The loupe reaches halfway across the cap's 281, and lies over the top of the right spot's 20.
   touch(tab, at(15, 16))
   expect not has_speck(tab, cap, label_gray) and not has_speck(tab, right_spot, label_gray)
-  slide(tab, at(12, 16))
-  expect has_speck(tab, cap, label_gray) and has_speck(tab, at(33, 8), label_gray)
+
+  // Here the left spot's 21 is wholly in the loupe, and clear of the cursor.
+  slide(tab, at(12, 14))
+  expect has_speck(tab, cap, label_gray) and has_speck(tab, at(33, 12), label_gray)
   tab.cancel_touch()
   expect has_speck(tab, right_spot, label_gray)
 }

@@ -41,22 +41,29 @@ pub fn paint(canvas: HTMLCanvasElement, scene: Scene) {
 // How many pixels the loupe shows on each side of the one that's touched, and how large each is.
 const loupe_reach = 3.0
 const loupe_zoom = 2.0
+const loupe_rim = 0.3
+
+data Square { x: F64, y: F64, size: F64 }
 
 // Magnifies what's under a finger, in whichever top corner is further from it.
-pub fn add_loupe(canvas: HTMLCanvasElement, touched: Pixel) {
+pub fn paint_with_loupe(canvas: HTMLCanvasElement, scene: Scene, touched: Pixel) {
   pen = canvas.get_context("2d") else return
   scale = F64(canvas.width) / F64(side)
   span = 2.0 * loupe_reach + 1.0
   size = span * loupe_zoom
   x = if column(touched) < side / 2 { F64(side) - size - 1.0 } else { 1.0 }
-  (from_x, from_y) = (left(touched) - loupe_reach, top(touched) - loupe_reach)
+  seen = Square { x: left(touched) - loupe_reach, y: top(touched) - loupe_reach, size: span }
+  frame = Square { x: x - loupe_rim, y: 1.0 - loupe_rim, size: size + 2.0 * loupe_rim }
 
+  // Part of a size would read as another number.
+  whole = scene.labels.filter(label => not seen.cuts(label) and not frame.cuts(label))
+  paint(canvas, Scene { ..scene, labels: whole })
   pen.fill_style = ink
-  pen.fill_rect(x - 0.3, 0.7, size + 0.6, size + 0.6)
+  pen.fill_rect(frame.x, frame.y, frame.size, frame.size)
   pen.draw_image(
     canvas,
-    from_x * scale,
-    from_y * scale,
+    seen.x * scale,
+    seen.y * scale,
     span * scale,
     span * scale,
     x,
@@ -64,6 +71,15 @@ pub fn add_loupe(canvas: HTMLCanvasElement, touched: Pixel) {
     size,
     size,
   )
+}
+
+// Whether a label is partly inside the square, and partly outside.
+fn Square.cuts(self, label: Label) -> Bool {
+  (x, y) = (F64(label.middle()) / 100.0, top(label.at) + 0.5)
+  (half_across, half_down, radius) = (F64(half_width(label.size)) / 100.0, 0.5, @size / 2.0)
+  (across, down) = ((x - @x - radius).abs(), (y - @y - radius).abs())
+  overlaps = across < radius + half_across and down < radius + half_down
+  overlaps and (across > radius - half_across or down > radius - half_down)
 }
 
 fn left(pixel: Pixel) -> F64 { F64(column(pixel)) }

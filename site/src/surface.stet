@@ -95,8 +95,11 @@ pub view Surface(scene: Scene, description: Str, on.gesture: Gesture, children: 
 
     await next_draw()
     canvas = document.element("canvas#board")
-    painter.paint(canvas, scene)
-    if @touched is some(pixel) { painter.add_loupe(canvas, pixel) }
+    if @touched is some(pixel) {
+      painter.paint_with_loupe(canvas, scene, pixel)
+    } else {
+      painter.paint(canvas, scene)
+    }
   }
 
   <div class="frame">
