@@ -32,8 +32,8 @@ Gaps that you've already seen still count for a best score, as when you give up,
 then open your old link.
 
 Choosing a pour in the notebook puts its dams back in place of yours. Undo brings yours back, until
-you reload or go to another picture. Your patches stay, and if the pour had others, the page says
-which.
+you reload or click any picture on the shelf, even the one that you're playing, which ends Undo. Your
+patches stay, and if the pour had others, the page says which.
 
 "Do the sums for me" marks the pixels that could still be gaps with a dot, and those that must
 include one in pink. It works from the same numbers as you do, and you can turn it off.
@@ -71,11 +71,13 @@ after a whole stroke. Uncolored rooms get varied colors, and an unnamed one is "
 reading order. They're still uncolored and unnamed in a copy.
 
 **Titles and names** may be in any language, and show as plain text. A character is what a reader
-sees as one, such as a letter with its accents. Spaces at either end are dropped, and a control
-character becomes a space. So that a link can't fill the browser's storage with accents on one
-letter, there are at most 40 bytes for each character allowed, which is more than any emoji needs.
-Each runs in its own direction, and leaves the words and numbers round it in order. A drawn
-picture's names show as they were typed, with no "the" before them, even to begin a sentence.
+sees as one, such as a letter with its accents. Spaces at either end are dropped, though they count
+toward a field's limit while you type, and a control character becomes a space. So that a link can't
+fill the browser's storage with accents on one letter, there are at most 40 bytes for each character
+allowed, which is more than any emoji needs.
+
+A name or title runs in its own direction, and leaves the words and numbers round it in order. A
+drawn picture's names show as they were typed, with no "the" before them, even to begin a sentence.
 
 **What can be played.** A place is an ink pixel with exactly two rooms along its edges, so a wall
 two pixels thick has none. Gaps go on places, no two share an edge, and each joins rooms that the
@@ -97,10 +99,11 @@ same one does nothing. Two pictures may share a title, but one that would make t
 as another on the shelf, or as one of the eight, is refused.
 
 It costs nothing. The picture keeps its place, its game with the same gaps, its best score and its
-stars, and no other picture changes, nor does the draft. Your other tabs show the new title, and a
-question that's open in one still applies to the picture. Share and "Draw from a copy" use the new
-title, and the link still gives a friend your gaps. A link from before keeps the old title and its
-gaps, so opening it adds that as another picture, as does playing a draft that has the old title.
+stars, and no other picture changes, nor does the draft. Your other tabs show the new title. A
+question that's open in one keeps the title that it was asked with, and still applies to the
+picture. Share and "Draw from a copy" use the new title, and the link still gives a friend your
+gaps. A link from before keeps the old title and its gaps, so opening it adds that as another
+picture, as does playing a draft that has the old title.
 
 **Sharing.** The link to a drawn picture holds all of it, after the `#`, which a browser sends to no
 server. Opening it puts the picture on the shelf with the same gaps, and asks first if work would be
@@ -197,9 +200,13 @@ work them out, or edit a saved best score.
 
 In site/src, the rules are plain functions, from grid.stet up to game.stet. sums.stet and
 clues.stet do the deduction. session.stet holds the game, and hand.stet the gesture. staging.stet
-turns those into a scene, which painter.stet draws. Each picture is a text file in pictures/, with
-a row in gallery.stet. Links and saved games keep only a seed, so editing a picture's outline or
-planting.stet would move their gaps, and deal.tests fails if it does. Add a new picture instead.
+turns those into a scene, which painter.stet draws. double_clicks.stet stops a stray second click
+before anything hears it. A name or title that's shown goes in a `<bdi>`, or through `isolate` in
+wording.stet.
+
+Each picture is a text file in pictures/, with a row in gallery.stet. Links and saved games keep only
+a seed, so editing a picture's outline or planting.stet would move their gaps, and deal.tests fails
+if it does. Add a new picture instead.
 
 A `Picture` is one of those eight classics, or a `Design` that someone drew. In the editor,
 studio.stet holds the draft and pen.stet the stroke, and the rules are in sketch.stet, draft.stet
