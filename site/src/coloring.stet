@@ -2,7 +2,7 @@
 import ./drawing { Drawing }
 import ./flood { fill }
 import ./grid { Mask, Pixel, empty_mask }
-import ./labels { labels_for }
+import ./labels { hearts_of }
 import ./planting { gap_sites }
 import ./puzzle { separates }
 import ./regions { Regions }
@@ -44,7 +44,7 @@ pub fn color_in(drawing: Drawing, walls: Mask) -> List<Wash> {
   }
 
   rooms = drawing.rooms
-  labels = labels_for(rooms)
+  hearts = hearts_of(rooms)
   var washes = List<Wash>(), is_wet = empty_mask()
   order = List.filled_by(rooms.count(), it => it).sorted_by(it => -rooms.size_of(it))
   for done, room in order {
@@ -52,7 +52,7 @@ pub fn color_in(drawing: Drawing, walls: Mask) -> List<Wash> {
     invariant are_all_done(rooms, order[..done], walls, is_wet)
 
     // Spare patches may have cut the room into pieces, and each needs a pour of its own.
-    spots = [labels[room].at] + rooms.members[room]
+    spots = [hearts[room]] + rooms.members[room]
     for at, spot in spots {
       invariant is_sound_so_far(drawing, walls, washes, is_wet)
       invariant are_all_done(rooms, order[..done], walls, is_wet)

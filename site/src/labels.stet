@@ -101,6 +101,15 @@ fn has_space(label: Label, others: [Label]) -> Bool {
   })
 }
 
+// A pixel in the middle of each basin, whether or not it has a label.
+pub fn hearts_of(basins: Regions) -> List<Pixel> {
+  claim result.size == basins.count()
+  claim every basin, heart in result { basins.region_of[heart] == basin }
+
+  depths = depths_in(basins.walls)
+  basins.members.map(pixels => heart_of(pixels, pixels, depths) else panic("a basin has no pixels"))
+}
+
 // Of the places that are furthest from any wall, the one that's nearest to the middle of `pixels`.
 fn heart_of(pixels: [Pixel], places: [Pixel], depths: [Int]) -> Pixel? {
   claim if result is some(heart) { places.has(heart) } else { places.is_empty() }
