@@ -2,17 +2,15 @@
 // change. If one of these tests fails, put the edit back, and add it as a new picture instead.
 import codec
 import sha256
-import ./design { Design }
 import ./gallery { Classic }
 import ./grid { Pixel, Coordinate, column, pixels_in, row }
+import ./helpers { gaps_in }
 import ./planting { gap_sites }
-import ./samples { at, box, design_of, lattice }
+import ./samples { at, box_called, design_of, lattice, owl_called }
 
 fn gaps_in_link(picture: Str, seed: Str) -> List<(Coordinate, Coordinate)> {
-  var game = Deal.parse(picture, seed)?.start() else panic("the link is refused")
-  game.play(:give_up)
-  gaps = game.revealed()?.reveal_gaps() else panic("the game isn't over")
-  gaps.map(gap => (column(gap), row(gap)))
+  deal = Deal.parse(picture, seed) else panic("the link is refused")
+  gaps_in(deal).map(gap => (column(gap), row(gap)))
 }
 
 test gaps_in_link {
@@ -74,18 +72,8 @@ test "a deal's link reads back as that deal" (classic: Classic, dealt: Seed) {
 
 fn gaps_of(picture: Picture, seed: Seed) -> List<Pixel> { gaps_in(Deal { picture, seed }) }
 
-fn gaps_in(deal: Deal) -> List<Pixel> {
-  var game = deal.start()
-  game.play(:give_up)
-  game.revealed()?.reveal_gaps() else panic("the game isn't over")
-}
-
-fn owl_called(title: Str) -> Design {
-  Design.of(title, 3, Classic.owl.drawing()) else panic("the owl is refused")
-}
-
 test "drawn pictures have the gaps that they were first shared with" {
-  expect gaps_of(:drawn(design_of("Box", 1, box())), 7) == [at(20, 17)]
+  expect gaps_of(:drawn(box_called("Box")), 7) == [at(20, 17)]
   expect gaps_of(:drawn(design_of("Grid", 4, lattice())), 999_999)
     == [at(7, 38), at(28, 2), at(34, 8), at(35, 13)]
   expect gaps_of(:drawn(owl_called("<b>Hibou</b> & 猫")), 0) == [at(27, 38), at(38, 7), at(33, 15)]
@@ -123,13 +111,11 @@ test "a picture keeps its gaps however often it's renamed, and so does its link"
 }
 
 fn renamed_box() -> Deal {
-  Deal { picture: :drawn(design_of("Box", 1, box())), seed: 7 }.renamed(
-    :drawn(design_of("Crate", 1, box()))
-  )
+  Deal { picture: :drawn(box_called("Box")), seed: 7 }.renamed(:drawn(box_called("Crate")))
 }
 
 test "a renamed picture's link keeps its meaning" {
-  link = "?seed=7#376482.{design_of("Crate", 1, box())}"
+  link = "?seed=7#376482.{box_called("Crate")}"
   expect renamed_box().link() == link
   expect read_link(link).map(deal => gaps_in(deal)) == some([at(20, 17)].list())
 }
@@ -149,7 +135,7 @@ test "a renamed picture's link can't be read if it's cut short, or has a bad che
 }
 
 test "a link that gives a picture's own checksum is the plain deal" {
-  design = design_of("Box", 1, box())
+  design = box_called("Box")
   expect Deal.parse("{design.checksum()}.{design}", "7")
     == Deal { picture: :drawn(design), seed: 7 }
 }

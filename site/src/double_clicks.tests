@@ -3,7 +3,7 @@ import ./player {
   board, click, drag, draw_box, in_sky, in_stalk, notebook, open_toadstool, pour, saves, score,
   shelf_size,
 }
-import ./samples { at, box, design_of }
+import ./samples { at, box, box_link }
 
 with test_tabs
 
@@ -63,7 +63,7 @@ fn open_work_in_progress(device: Device) -> BrowserTab {
     tab.resize(390, 664)
   }
 
-  tab.visit("/?seed=7#{design_of("Box", 1, box())}")
+  tab.visit(box_link())
   tab.set_frame_rate(5)
   tab.click("Draw your own")
   drag(tab, at(1, 1), at(2, 1))

@@ -1,7 +1,7 @@
 import ./clues { deduce }
 import ./deal { Deal, Seed }
 import ./grid { pixel_at, pixels_in }
-import ./helpers { scribble }
+import ./helpers { gaps_in, scribble }
 import ./marks { Marks }
 
 test "a draft without faults can be shared, dealt and won" (
@@ -20,11 +20,10 @@ test "a draft without faults can be shared, dealt and won" (
   expect Design.read("{design}") == design
 
   // Rooms this small and crowded are new to the sums, which mustn't rule a real gap out.
-  var game = Deal { picture: :drawn(design), seed }.start()
+  deal = Deal { picture: :drawn(design), seed }
+  var game = deal.start()
   for room in design.drawing.rooms.members { game.play(:pour(room[0])) }
-  var peeked = copy game
-  peeked.play(:give_up)
-  gaps = peeked.revealed()?.reveal_gaps() else panic("the game isn't over")
+  gaps = gaps_in(deal)
   clues = deduce(design.drawing.rooms, gap_count, game.pours)
   expect gaps.size == gap_count and gaps.all(gap => clues.possible.has(gap))
   expect clues.leads.all(lead => lead.any(pixel => gaps.has(pixel)))

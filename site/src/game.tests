@@ -1,14 +1,7 @@
 import ./grid { pixel_at }
 import ./helpers { marked, mask_of }
 import ./marks { Dam }
-
-// The left room has 9 pixels and the right one 12. The gap is at the o.
-const two_rooms = """
-  ...#....#
-  ...o....#
-  ...#....#
-  #########
-  """
+import ./samples { two_rooms }
 
 const gap = pixel_at(3, 1)
 const dam_on_the_wall = Dam { from: pixel_at(3, 0), to: pixel_at(3, 2) }

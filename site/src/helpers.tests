@@ -1,5 +1,6 @@
 import random
-import ./grid { Coordinate, Mask, Pixel, empty_mask, neighbors, pixel_at, side }
+import ./deal { Deal }
+import ./grid { Coordinate, Mask, Pixel, empty_mask, pixel_at, side }
 
 // Reads a sketch of the grid's top left corner, and gives the pixels that have one of `marks`.
 pub fn marked(sketch: Str, marks: Str) -> List<Pixel> {
@@ -52,4 +53,11 @@ pub fn slow_area(walls: Mask, start: Pixel) -> Int {
   }
 
   is_wet.count(it => it)
+}
+
+// A game only shows its gaps once it's over.
+pub fn gaps_in(deal: Deal) -> List<Pixel> {
+  var game = deal.start()
+  game.play(:give_up)
+  game.revealed()?.reveal_gaps() else panic("the game isn't over")
 }

@@ -6,7 +6,7 @@ import ./marks { Dam }
 import ./player {
   choose_room, draw_dam, extent_of, has_speck, label_gray, open_phone, pink, sizes, slide, touch,
 }
-import ./samples { at, design_of, squares }
+import ./samples { at, design_of, link_to, squares }
 
 test "a label goes in the middle of a room" {
   sketch = """
@@ -47,7 +47,7 @@ test "where sizes don't all fit, the smaller room's is kept, or else the first i
 }
 
 test "a room whose size is left out still gives it, even to a finger on a phone" with test_tabs {
-  tab = open_tab("/?seed=7#{design_of("Crowd", 1, marked(crowd, "#"))}")
+  tab = open_tab(link_to(design_of("Crowd", 1, marked(crowd, "#"))))
   expect sizes(tab) == "1, 1, 1583, 1, 2, 1" and not has_speck(tab, at(2, 2), label_gray)
   tab.click("Draw from a copy")
   choose_room(tab, at(2, 2))
@@ -82,7 +82,7 @@ fn expect_sizes_apart(tab: BrowserTab, walls: [Pixel], expected: [Size]) {
 test "the sizes of three thin rings are whole and apart, each in its ring" with test_tabs {
   set_time_limit(120s)
   (width, height) = each((1280, 800), (390, 664))
-  tab = open_tab("/?seed=7#{design_of("Rings", 1, squares())}")
+  tab = open_tab(link_to(design_of("Rings", 1, squares())))
   tab.resize(width, height)
   tab.click("Draw from a copy")
   expect_sizes_apart(tab, squares(), [156, 140, 124, 784])

@@ -1,5 +1,5 @@
 import ./album { Attempt }
-import ./samples { box, design_of }
+import ./samples { box_called }
 
 test "the next picture skips those that are won, and there's none once they all are" {
   var album = Album()
@@ -10,7 +10,7 @@ test "the next picture skips those that are won, and there's none once they all 
 }
 
 test "drawn pictures come after the eight" {
-  design = design_of("Box", 1, box())
+  design = box_called("Box")
   var portfolio = Portfolio()
   expect portfolio.add(design, 0)
   lineup = line_up(Album(), portfolio)

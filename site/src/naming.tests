@@ -1,20 +1,14 @@
 // How rooms' names and titles show among the page's own words.
 import test_tabs { BrowserTab, css, open_tab, role, wait }
 import ./design { GapCount }
-import ./draft { Draft }
 import ./grid { Pixel }
 import ./player { click, draw_dam, in_sky, open_toadstool, point_at, pour }
-import ./samples { at, box }
-import ./sketch { Sketch }
+import ./samples { at, box, link_to, with_names }
 
 with test_tabs
 
 fn open_named(title: Str, gap_count: GapCount, ink: [Pixel], names: [Str]) -> BrowserTab {
-  var sketch = Sketch()
-  sketch.stroke(ink, true)
-  for room, name in names { sketch.name_room(room, name) }
-  design = Draft { sketch, title, gap_count }.finish() else panic("it's refused")
-  tab = open_tab("/?seed=7#{design}")
+  tab = open_tab(link_to(with_names(title, gap_count, ink, names)))
   tab.set_frame_rate(5)
   tab
 }

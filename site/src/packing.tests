@@ -1,20 +1,16 @@
 import ./design { Design }
-import ./gallery { Classic }
 import ./grid { pixel_at }
 import ./helpers { mask_of, scribble }
-import ./samples { box, design_of, lattice, stripes }
-
-fn hibou() -> Design {
-  Design.of("<b>Hibou</b> & 猫", 3, Classic.owl.drawing()) else panic("the owl is refused")
-}
+import ./samples { box, box_called, lattice, owl_called, stripes }
 
 test "ink reads back as it was" (seed: Int) {
   expect unpack_ink(pack_ink(scribble(seed, 39))) == scribble(seed, 39)
 }
 
 test "a picture reads back from its code, and from no shorter piece of it" {
-  code = "{hibou()}"
-  expect Design.read(code) == hibou()
+  design = owl_called("<b>Hibou</b> & 猫")
+  code = "{design}"
+  expect Design.read(code) == design
   for size in 0..code.size { expect Design.read(code[..size]) is none }
 }
 
@@ -39,7 +35,7 @@ const first_code = concat([
 ])
 
 test "an old code still means the same picture" {
-  expect Design.read(first_code.utf8_lossy()) == design_of("Box", 1, box())
+  expect Design.read(first_code.utf8_lossy()) == box_called("Box")
 }
 
 test "a code that holds what the editor would refuse can't be read" {

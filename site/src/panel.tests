@@ -5,8 +5,7 @@ import ./album { Album, Attempt }
 import ./grid { pixel_at, pixel_count }
 import ./marks { Dam, Marks }
 import ./player {
-  color_of, dot, draw_dam, gap, has_speck, in_cap, in_sky, in_stalk, ink, open_deal, open_toadstool,
-  patch, pink, pour,
+  color_of, dot, draw_dam, gap, has_speck, in_cap, in_stalk, ink, open_toadstool, patch, pink, pour,
 }
 
 with test_tabs

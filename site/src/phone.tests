@@ -1,7 +1,7 @@
 // What's in sight on a small screen.
 import test_tabs { BoundingBox, BrowserTab, css, wait }
 import ./player { board, draw_box, in_sky, open_phone, open_toadstool, score, touch }
-import ./samples { box, design_of }
+import ./samples { box_link }
 
 with test_tabs
 
@@ -77,7 +77,7 @@ test "a phone shows the editor's board with its tools, and then why Play it refu
 test "at every size of phone, either way up, it all fits round a board that's as large as can be" {
   set_time_limit(5m)
   is_editing = each(false, true)
-  tab = open_phone(390, 664, "/?seed=7#{design_of("W".repeat(24), 1, box())}")
+  tab = open_phone(390, 664, box_link(title: "W".repeat(24)))
   Phone { tab, width: 390.0, height: 664.0 }.pour()
   if is_editing { tab.tap("Draw your own") }
   for short in [320, 344, 375, 412, 440] {

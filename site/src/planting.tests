@@ -63,7 +63,8 @@ test "a site that would crowd the others out is passed over, whatever the seed" 
   expect gaps.has(pixel_at(0, 1)) and gaps.count(gap => marked(sketch, "o").has(gap)) == 1
 }
 
-// The ticket's rule, by paint. Each gap joins two regions just if each leaves one region fewer.
+// Gaps fit if no two share an edge, and each joins rooms that the others leave apart. This tells by
+// paint, since each joins two regions just if each leaves one region fewer.
 fn fit_by_paint(rooms: Regions, gaps: [Pixel]) -> Bool {
   if gaps.any(a => gaps.any(b => share_edge(a, b))) { return false }
   var walls = copy rooms.walls

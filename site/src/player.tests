@@ -5,7 +5,7 @@ import ./album { Attempt }
 import ./gallery { Classic }
 import ./grid { Pixel, column, pixel_at, pixel_count, row, side }
 import ./portfolio { Portfolio }
-import ./samples { at, box, design_of }
+import ./samples { at, box_called }
 
 // Most tests play the toadstool with its gap in the top of the cap, which is rows 4 and 5 here:
 //
@@ -127,7 +127,7 @@ pub fn open_phone(
 pub fn open_full_shelf() -> BrowserTab {
   var portfolio = Portfolio()
   for number in 1..=24 {
-    design = design_of("Box {number}", 1, box())
+    design = box_called("Box {number}")
     expect portfolio.add(design, number)
     portfolio.keep(design, Attempt { seed: number, moves: [:pour(at(15, 15))] }, number)
   }

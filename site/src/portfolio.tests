@@ -1,8 +1,7 @@
-import ./gallery { Classic }
 import ./game { Game }
-import ./samples { at, box, design_of, lattice }
+import ./samples { at, box_called, design_of, lattice, owl_called }
 
-fn numbered(number: Int) -> Design { design_of("Box {number}", 1, box()) }
+fn numbered(number: Int) -> Design { box_called("Box {number}") }
 
 fn titles(portfolio: Portfolio) -> List<Text> { portfolio.designs.keys().map(it => it.title) }
 
@@ -32,7 +31,7 @@ test "the best score is the lowest of the wins, and goes with its picture" {
 
 // The first release that had drawn pictures wrote this. packing.tests pins the picture's code.
 fn first_save() -> Text {
-  code = json.quote("{design_of("Box", 1, box())}")
+  code = json.quote("{box_called("Box")}")
   `{"designs":{CODE:{"attempt":{"seed":7,"moves":[{"pour":574},`.replace("CODE", code)
     + `{"mark":{"dams":[],"patches":[659]}},"color_in"]},"best_score":1}},"current":`
     + "{code}}"
@@ -40,7 +39,7 @@ fn first_save() -> Text {
 
 test "an old save still plays back to the same game" {
   portfolio = json.decode<Portfolio>(first_save())
-  design = design_of("Box", 1, box())
+  design = box_called("Box")
   expect portfolio.current == design and portfolio.designs[design].best_score == 1
   expect portfolio.designs[design].attempt.replay(:drawn(design)).winning_score() == 1
 }
@@ -53,11 +52,11 @@ fn shelf_of(designs: [Design]) -> Portfolio {
 
 test "a renamed picture keeps its place, its won game and its best score, through a save" {
   var portfolio = json.decode<Portfolio>(first_save())
-  design = design_of("Box", 1, box())
+  design = box_called("Box")
   expect portfolio.add(numbered(2), 2)
   won = portfolio.designs[design].attempt.replay(:drawn(design))
   renamed = portfolio.rename(design, "  Crate ")
-  expect renamed == design_of("Crate", 1, box())
+  expect renamed == box_called("Crate")
 
   loaded = json.decode<Portfolio>(json.encode(portfolio))
   expect titles(loaded) == ["Crate", "Box 2"] and loaded.current == renamed
@@ -66,7 +65,7 @@ test "a renamed picture keeps its place, its won game and its best score, throug
 }
 
 test "a title is refused if it's blank or makes two pictures one, and the same one does nothing" {
-  hibou = Design.of("Hibou", 3, Classic.owl.drawing()) else panic("the owl is refused")
+  hibou = owl_called("Hibou")
   var portfolio = shelf_of([numbered(1), numbered(2), hibou])
   before = json.encode(portfolio)
   expect portfolio.rename(numbered(1), " \t\u{3000}") fails Refusal.no_title
@@ -95,9 +94,9 @@ test "renaming changes a title in a plain list, and no game" (renames: List<(Cho
   // The first three are alike but for their titles.
   var names: List<Text> = ["A", "B", "C", "A"]
   var portfolio = shelf_of([
-    design_of("A", 1, box()),
-    design_of("B", 1, box()),
-    design_of("C", 1, box()),
+    box_called("A"),
+    box_called("B"),
+    box_called("C"),
     design_of("A", 4, lattice()),
   ])
   for seed, design in portfolio.designs.keys() {
@@ -127,7 +126,7 @@ fn games(portfolio: Portfolio) -> List<(Game, Int?)> {
 
 test "a picture is found by its id under any title, even once another has taken its old one" {
   var portfolio = json.decode<Portfolio>(first_save())
-  for design in [design_of("Box", 1, box()), numbered(1)] {
+  for design in [box_called("Box"), numbered(1)] {
     expect portfolio.add(design, 0)
     id = portfolio.id_of(:drawn(design)) else panic("it's not on the shelf")
     renamed = portfolio.rename(design, "Old {design.title}")

@@ -1,13 +1,6 @@
 import ./grid { pixel_at }
 import ./helpers { marked, mask_of }
-
-// The left room has 9 pixels and the right one 12. The gap is at the o.
-const two_rooms = """
-  ...#....#
-  ...o....#
-  ...#....#
-  #########
-  """
+import ./samples { two_rooms }
 
 fn rooms() -> Regions { Regions(mask_of(marked(two_rooms, "#o"))) }
 

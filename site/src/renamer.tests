@@ -4,7 +4,7 @@ import ./player {
   pour, press_all, saves, share, shelf_size, sizes, title,
 }
 import ./report
-import ./samples { at, box, design_of }
+import ./samples { at, box, box_link }
 
 with test_tabs
 
@@ -40,9 +40,6 @@ fn open_squares(titles: [Str]) -> BrowserTab {
 
   tab
 }
-
-// Its gap is at (20, 17).
-fn box_link() -> Text { "/?seed=7#{design_of("Box", 1, box())}" }
 
 // Gives up, and says where the gaps were.
 fn reveal_gaps(tab: BrowserTab) -> Text {
@@ -306,7 +303,7 @@ test "a tab that acts before it has heard of a rename doesn't bring the old titl
 
 test "a yes still applies to a picture that another tab renamed while the question was open" {
   set_time_limit(240s)
-  other_link = box_link().replace("seed=7", "seed=8")
+  other_link = box_link(seed: 8)
   ask = each("Give up", "Delete", other_link)
   first = open_tab(box_link())
   pour(first, at(15, 15))

@@ -1,9 +1,13 @@
-// The pictures in the ticket's cases. Columns and rows are counted from 1 here, as on the page.
+// The pictures that tests share, and links to them. Columns and rows are counted from 1, as on the
+// page.
 import ./design { Design, GapCount }
+import ./draft { Draft }
 import ./drawing { Drawing, Swatch, plain_name }
+import ./gallery { Classic }
 import ./grid { Pixel, column, pixel_at, pixel_count, row }
 import ./helpers { mask_of }
 import ./regions { Regions }
+import ./sketch { Sketch }
 
 pub fn at(x: Int, y: Int) -> Pixel { pixel_at(x - 1, y - 1) }
 
@@ -30,6 +34,14 @@ pub fn stripes(columns: [Int], rows: [Int]) -> List<Pixel> {
 // This has 30 rooms.
 pub fn lattice() -> List<Pixel> { stripes([7, 14, 21, 28, 35], [8, 16, 24, 32]) }
 
+// The left room has 9 pixels and the right one 12. The gap is at the o.
+pub const two_rooms = """
+  ...#....#
+  ...o....#
+  ...#....#
+  #########
+  """
+
 pub fn drawing_of(ink: [Pixel]) -> Drawing {
   rooms = Regions(mask_of(ink))
   swatches = List.filled_by(rooms.count(), it => Swatch { name: plain_name(it), color: "#ffcc00" })
@@ -38,4 +50,26 @@ pub fn drawing_of(ink: [Pixel]) -> Drawing {
 
 pub fn design_of(title: Str, gap_count: GapCount, ink: [Pixel]) -> Design {
   Design.of(title, gap_count, drawing_of(ink)) else panic("{title} is refused")
+}
+
+pub fn box_called(title: Str) -> Design { design_of(title, 1, box()) }
+
+pub fn owl_called(title: Str) -> Design {
+  Design.of(title, 3, Classic.owl.drawing()) else panic("the owl is refused")
+}
+
+// A picture as the editor would make it, with these names for its rooms.
+pub fn with_names(title: Str, gap_count: GapCount, ink: [Pixel], names: [Str]) -> Design {
+  var sketch = Sketch()
+  sketch.stroke(ink, true)
+  for room, name in names { sketch.name_room(room, name) }
+  Draft { sketch, title, gap_count }.finish() else panic("{title} is refused")
+}
+
+// This doesn't ask the page's code to write the link, so that it notices if the form changes.
+pub fn link_to(design: Design, seed: Int = 7) -> Text { "/?seed={seed}#{design}" }
+
+// With this title and seed, the gap is at (20, 17).
+pub fn box_link(title: Str = "Box", seed: Int = 7) -> Text {
+  link_to(box_called(title), seed: seed)
 }

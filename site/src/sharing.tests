@@ -1,27 +1,23 @@
 // Drawn pictures that come by a link.
-import test_tabs { BrowserTab, css, open_tab, role, wait }
-import ./draft { Draft }
+import test_tabs { css, open_tab, role, wait }
 import ./player {
   draw_box, in_cap, notebook, open_full_shelf, open_toadstool, patch, pour, saves, share,
   shelf_size, sizes, title,
 }
-import ./samples { at, box, design_of }
-import ./sketch { Sketch }
+import ./samples { at, box, box_link, link_to, with_names }
 
 with test_tabs
 
 const unreadable = "That link can't be read. It may have been cut short."
 const leak = "1 room 2 64 → 1565 +1501"
 
-fn box_link(name: Str, seed: Int) -> Text { "/?seed={seed}#{design_of(name, 1, box())}" }
-
 test "a link puts its picture on the shelf, where it plays like the eight" {
-  tab = open_tab(box_link("Box", 7))
+  tab = open_tab(box_link())
   expect title(tab) == "Box" and shelf_size(tab) == 9 and tab.address() == "/"
   expect tab.texts(css("dd")) == ["1", "0", "5"]
   pour(tab, at(15, 15))
   expect tab.texts(css(".workings li")) == ["1565 = 64 + 1500 (room 1) + 1 gap"]
-  expect share(tab) == box_link("Box", 7)
+  expect share(tab) == box_link()
   tab.reload()
   expect title(tab) == "Box" and notebook(tab) == [leak]
 
@@ -29,7 +25,7 @@ test "a link puts its picture on the shelf, where it plays like the eight" {
   tab.click("Color it in")
   expect tab.is_visible("Watertight!")
   tab.click("New gaps")
-  expect notebook(tab).is_empty() and share(tab) != box_link("Box", 7)
+  expect notebook(tab).is_empty() and share(tab) != box_link()
   tab.click("Owl")
   tab.reload()
   expect title(tab) == "Owl" and tab.is_visible(role(:img, "3 stars"))
@@ -37,27 +33,27 @@ test "a link puts its picture on the shelf, where it plays like the eight" {
 }
 
 test "a link to a picture that's there keeps its game, or asks before it replaces that" {
-  tab = open_tab(box_link("Box", 7))
+  tab = open_tab(box_link())
   pour(tab, at(15, 15))
-  tab.visit(box_link("Box", 7))
+  tab.visit(box_link())
   expect notebook(tab) == [leak] and tab.count(css("dialog")) == 0
-  tab.visit(box_link("Box", 8))
+  tab.visit(box_link(seed: 8))
   tab.click("Keep playing")
-  expect notebook(tab) == [leak] and share(tab) == box_link("Box", 7)
-  tab.visit(box_link("Box", 8))
+  expect notebook(tab) == [leak] and share(tab) == box_link()
+  tab.visit(box_link(seed: 8))
   tab.click("Start over")
-  expect notebook(tab).is_empty() and share(tab) == box_link("Box", 8) and shelf_size(tab) == 9
+  expect notebook(tab).is_empty() and share(tab) == box_link(seed: 8) and shelf_size(tab) == 9
 }
 
 test "a link that can't be read says so, and changes nothing" {
   set_time_limit(120s)
   tab = open_toadstool()
   pour(tab, in_cap)
-  tab.visit(box_link("Box", 7))
+  tab.visit(box_link())
   pour(tab, at(15, 15))
   expect not tab.is_visible(unreadable)
   before = saves(tab)
-  link = box_link("Other", 123456)
+  link = box_link(title: "Other", seed: 123456)
   for broken in [
     link[..link.size - 1],
     link[..link.size - 10],
@@ -75,7 +71,7 @@ test "a link that can't be read says so, and changes nothing" {
 }
 
 test "two tabs on one drawn picture play the same game" {
-  first = open_tab(box_link("Box", 7))
+  first = open_tab(box_link())
   second = open_tab("/")
   pour(first, at(15, 15))
   pour(second, at(1, 1))
@@ -88,7 +84,7 @@ test "a drawn picture is deleted after a yes, with its game and score, and the e
   tab = open_toadstool()
   pour(tab, in_cap)
   expect not tab.is_visible("Delete")
-  tab.visit(box_link("Box", 7))
+  tab.visit(box_link())
   patch(tab, at(20, 17))
   tab.click("Color it in")
   tab.click("Delete")
@@ -97,15 +93,15 @@ test "a drawn picture is deleted after a yes, with its game and score, and the e
   tab.click("Delete")
   tab.click("Delete it")
   expect shelf_size(tab) == 8 and notebook(tab) == ["1 cap 281 → 974 +693"]
-  tab.visit(box_link("Box", 7))
+  tab.visit(box_link())
   expect tab.attribute("Box", "data-tip") == "Box: 1 gap" and tab.is_visible("Give up")
 }
 
 test "a picture that another tab deletes stays deleted, and a yes about it touches no other" {
   set_time_limit(120s)
   (ask, yes) = each(("Give up", "Show me"), ("Delete", "Delete it"))
-  first = open_tab(box_link("Other", 7))
-  first.visit(box_link("Box", 7))
+  first = open_tab(box_link(title: "Other"))
+  first.visit(box_link())
   first.click(ask)
   second = open_tab("/")
   second.click("Delete")
@@ -123,20 +119,20 @@ test "a 25th picture is refused until one is deleted, and the others stay as the
   set_time_limit(240s)
   tab = open_full_shelf()
   before = saves(tab)
-  tab.visit(box_link("Box 25", 7))
+  tab.visit(box_link(title: "Box 25"))
   expect tab.is_visible("{full} Then open the link again.") and saves(tab) == before
-  tab.visit(box_link("Box 3", 3))
+  tab.visit(box_link(title: "Box 3", seed: 3))
   expect title(tab) == "Box 3" and notebook(tab) == [leak]
   tab.click("Delete")
   tab.click("Delete it")
-  tab.visit(box_link("Box 25", 7))
+  tab.visit(box_link(title: "Box 25"))
   expect title(tab) == "Box 25" and shelf_size(tab) == 32
   expect tab.bounding_box("Box 25").overlaps(tab.bounding_box(css("nav")))
   expect not tab.bounding_box("Box 25").overlaps(tab.bounding_box("Box 23"))
   for number in 1..=24 {
     if number == 3 { continue }
     tab.click("Box {number}")
-    expect notebook(tab) == [leak] and share(tab) == box_link("Box {number}", number)
+    expect notebook(tab) == [leak] and share(tab) == box_link(title: "Box {number}", seed: number)
     expect tab.attribute("Box {number}", "data-tip") == "Box {number}: 1 gap, best score {number}"
   }
 }
@@ -161,18 +157,15 @@ test "Play it refuses a 25th picture too, and keeps the draft" {
 test "a drawn picture can be played when nothing can be saved" {
   tab = open_toadstool()
   tab.set_storage_full(true)
-  tab.visit(box_link("Box", 7))
+  tab.visit(box_link())
   pour(tab, at(15, 15))
   pour(tab, at(1, 1))
   expect title(tab) == "Box" and notebook(tab).size == 2 and shelf_size(tab) == 9
 }
 
 test "the widest title and names fit a phone" {
-  var sketch = Sketch()
-  sketch.stroke(box(), true)
-  for room in 0..2 { sketch.name_room(room, "W".repeat(16)) }
-  design = Draft { sketch, title: "W".repeat(24) }.finish() else panic("it's refused")
-  tab = open_tab("/?seed=7#{design}")
+  name = "W".repeat(16)
+  tab = open_tab(link_to(with_names("W".repeat(24), 1, box(), [name, name])))
   pour(tab, at(15, 15))
   tab.resize(320, 640)
   expect not tab.overflows_horizontally(css("html"))

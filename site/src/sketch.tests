@@ -70,7 +70,7 @@ fn slow_largest(rooms: [List<Pixel>], fits: fn([Pixel]) -> Bool) -> Size? {
   best
 }
 
-test "any stroke hands names and colors down as the ticket says" (seed: Int, is_ink: Bool) {
+test "any stroke hands names and colors down as a slow model does" (seed: Int, is_ink: Bool) {
   set_time_limit(120s)
   var sketch = inked(pixels_in(scribble(seed, 7))), rng = random.new(seed)
   for room in 0..sketch.trims.size { sketch.give(room, "name {room}", "#{room.hex(6)}") }

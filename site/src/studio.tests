@@ -4,7 +4,7 @@ import ./player {
   choose_room, color_of, colors_of, drag, draw_box, ink, notebook, open_deal, open_editor, pour,
   rooms, share, shelf_size, sizes, title,
 }
-import ./samples { at, box, design_of, lattice }
+import ./samples { at, box_link, design_of, lattice, link_to }
 
 with test_tabs
 
@@ -51,7 +51,7 @@ test "a yes doesn't discard what another tab has drawn since" {
 
 test "a changed copy is a new picture, and leaves the first one's game as it was" {
   set_time_limit(120s)
-  tab = open_tab("/?seed=7#{design_of("Box", 1, box())}")
+  tab = open_tab(box_link())
   pour(tab, at(15, 15))
   first_link = share(tab)
   tab.click("Draw from a copy")
@@ -73,7 +73,7 @@ test "a changed copy is a new picture, and leaves the first one's game as it was
 }
 
 test "a copy with a 31st room is refused" {
-  tab = open_tab("/?seed=7#{design_of("Grid", 4, lattice())}")
+  tab = open_tab(link_to(design_of("Grid", 4, lattice())))
   expect tab.texts(css("dd")) == ["4", "0", "28"]
   tab.click("Draw from a copy")
   drag(tab, at(2, 1), at(1, 2))
@@ -125,7 +125,7 @@ test "a link leaves the draft alone, whether or not it can be read" {
   draw_box(tab)
   tab.visit("/?picture=zebra&seed=7")
   expect sizes(tab) == "1500, 64"
-  tab.visit("/?seed=7#{design_of("Grid", 4, lattice())}")
+  tab.visit(link_to(design_of("Grid", 4, lattice())))
   expect title(tab) == "Grid"
   tab.click("Draw your own")
   expect sizes(tab) == "1500, 64"

@@ -1,9 +1,8 @@
 import test_tabs { css }
 import ./grid { pixel_at }
 import ./player {
-  amber, board, click, color_of, drag, draw_dam, gap, green, has_speck, trial_paint, in_cap, in_sky,
-  ink, is_cut_off, label_gray, notebook, open_deal, open_toadstool, paper, patch, point_at, pour,
-  sizes,
+  amber, board, click, color_of, draw_dam, gap, green, has_speck, in_cap, in_sky, ink, is_cut_off,
+  label_gray, notebook, open_deal, open_toadstool, paper, patch, point_at, pour, sizes, trial_paint,
 }
 
 with test_tabs
