@@ -1,8 +1,8 @@
 import test_tabs { css, wait }
 import ./grid { pixel_at }
 import ./player {
-  board, click, color_of, dot, drag, gap, has_speck, label_gray, in_cap, in_sky, in_stalk, ink,
-  notebook, open_toadstool, paper, point_at, touch, trial_paint,
+  board, click, color_of, dot, drag, gap, has_speck, in_cap, in_sky, in_stalk, ink, label_gray,
+  notebook, open_toadstool, paper, point_at, scoreboard, touch, trial_paint,
 }
 
 with test_tabs
@@ -14,7 +14,7 @@ test "the board shows the outline and the size of each room" {
   expect color_of(tab, pixel_at(15, 4)) == paper
   expect tab.name_of(board()) == "Toadstool, with areas of 692, 281, 32, 21, 20, 126, 230"
   expect has_speck(tab, pixel_at(11, 15), label_gray) and not has_speck(tab, in_sky, label_gray)
-  expect tab.texts(css("dd")) == ["1", "0", "7"]
+  expect scoreboard(tab) == ["1", "0", "7"]
 }
 
 test "a pour in a sound room fills just that room" {
@@ -43,7 +43,7 @@ test "the notebook lists the pours, newest first, and shows one again for free" 
   wait(1s)
   expect tab.texts(css(".area strong")) == ["126"]
   expect color_of(tab, pixel_at(16, 24)) == trial_paint
-  expect tab.texts(css("dd")) == ["1", "2", "7"]
+  expect scoreboard(tab) == ["1", "2", "7"]
 }
 
 test "a double click, a right click and a click on the outline cost nothing more" {

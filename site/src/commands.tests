@@ -1,6 +1,6 @@
 import test_tabs { css, role }
 import ./grid { pixel_at }
-import ./player { board, notebook, open_toadstool, point_at, press_all, sizes }
+import ./player { board, cap_leak, notebook, open_toadstool, point_at, press_all, sizes }
 
 with test_tabs
 
@@ -8,7 +8,7 @@ test "a whole game can be played with the keys" {
   tab = open_toadstool()
   tab.focus(board())
   press_all(tab, "up enter")
-  expect notebook(tab) == ["1 cap 281 → 974 +693"]
+  expect notebook(tab) == [cap_leak]
   press_all(tab, "shift+up shift+up shift+up up right right 3 space")
   expect tab.texts(css("output")) == ["patch (23, 5)"]
   tab.press_in("Color it in", "enter")

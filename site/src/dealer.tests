@@ -1,12 +1,11 @@
 import test_tabs { css, open_blank_tab, open_tab, wait }
 import ./grid { pixel_at }
 import ./player {
-  amber, color_of, draw_dam, gap, in_cap, in_stalk, notebook, open_toadstool, patch, pour,
+  album_key, amber, cap_leak, color_of, draw_dam, gap, in_cap, in_stalk, notebook, open_toadstool,
+  patch, pour, reveal_gaps, scoreboard, title,
 }
 
 with test_tabs
-
-const leak = "1 cap 281 → 974 +693"
 
 test "a reload keeps the pours, the dams, the patches and the gaps" {
   tab = open_toadstool()
@@ -15,7 +14,7 @@ test "a reload keeps the pours, the dams, the patches and the gaps" {
   patch(tab, gap)
   tab.click("Do the sums for me")
   tab.reload()
-  expect tab.address() == "/" and notebook(tab) == [leak]
+  expect tab.address() == "/" and notebook(tab) == [cap_leak]
   expect color_of(tab, pixel_at(3, 1)) == amber and not tab.is_checked("Do the sums for me")
   tab.click("Color it in")
   tab.reload()
@@ -27,20 +26,18 @@ test "new gaps ask first if there are pours to lose" {
   pour(tab, in_cap)
   tab.click("New gaps")
   tab.click("Keep playing")
-  expect notebook(tab) == [leak]
+  expect notebook(tab) == [cap_leak]
   tab.click("New gaps")
   tab.click("Start over")
   expect notebook(tab).is_empty()
-  tab.click("Give up")
-  tab.click("Show me")
-  expect tab.name_of(css("#board")) != "Toadstool, with gaps at (23, 5)"
+  expect reveal_gaps(tab) != "(23, 5)"
 }
 
 test "a link resumes its own game, and asks before it replaces another" {
   tab = open_toadstool()
   pour(tab, in_cap)
   tab.visit("/?picture=toadstool&seed=5")
-  expect notebook(tab) == [leak] and tab.count(css("dialog")) == 0
+  expect notebook(tab) == [cap_leak] and tab.count(css("dialog")) == 0
   tab.visit("/?picture=toadstool&seed=6")
   tab.click("Start over")
   expect notebook(tab).is_empty()
@@ -53,18 +50,14 @@ test "a friend's link doesn't wipe out dams, patches and a spill without asking"
   tab.click("Color it in")
   tab.visit("/?picture=toadstool&seed=6")
   tab.click("Keep playing")
-  expect color_of(tab, pixel_at(3, 1)) == amber and tab.texts(css("dd")) == ["1", "1", "7"]
+  expect color_of(tab, pixel_at(3, 1)) == amber and scoreboard(tab) == ["1", "1", "7"]
 }
 
 test "a broken link or a damaged save gives a new game" {
   tab = open_blank_tab()
-  tab.store(
-    :local,
-    "one-missing-pixel",
-    `{"attempts":[["toadstool",{"seed":5,"moves":[{"pour":9999}]}]]}`,
-  )
+  tab.store(:local, album_key, `{"attempts":[["toadstool",{"seed":5,"moves":[{"pour":9999}]}]]}`)
   tab.visit("/?picture=owl&seed=-1")
-  expect tab.texts(css("aside h2")) == ["Toadstool"] and notebook(tab).is_empty()
+  expect title(tab) == "Toadstool" and notebook(tab).is_empty()
 }
 
 test "two tabs on one picture play the same game" {
@@ -73,7 +66,7 @@ test "two tabs on one picture play the same game" {
   pour(first, in_cap)
   pour(second, in_stalk)
   wait(1s)
-  expect notebook(first) == ["2 stalk 126 → 126 held", leak]
+  expect notebook(first) == ["2 stalk 126 → 126 held", cap_leak]
   expect notebook(second) == notebook(first)
 }
 
@@ -107,10 +100,10 @@ test "a yes only ever applies to the game that was asked about" {
   }
 
   pour(second, in_stalk)
-  theirs = second.stored(:local, "one-missing-pixel")
+  theirs = second.stored(:local, album_key)
   first.click(yes)
   wait(1s)
-  expect (second.stored(:local, "one-missing-pixel") == theirs) == is_replaced
+  expect (second.stored(:local, album_key) == theirs) == is_replaced
 }
 
 test "the game goes on when nothing can be saved" {

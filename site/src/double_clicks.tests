@@ -1,7 +1,7 @@
-import test_tabs { BrowserTab, css, open_blank_tab, wait }
+import test_tabs { BrowserTab, css, wait }
 import ./player {
-  board, click, drag, draw_box, in_sky, in_stalk, notebook, open_toadstool, pour, saves, score,
-  shelf_size,
+  board, click, drag, draw_box, in_sky, in_stalk, notebook, open_link, open_phone, open_toadstool,
+  pour, saves, score, shelf_size,
 }
 import ./samples { at, box, box_link }
 
@@ -57,14 +57,7 @@ type Device = mouse | finger
 // A game and a draft that both have something to lose. The tools are Patch and the pencil, which
 // leave a mark wherever they land.
 fn open_work_in_progress(device: Device) -> BrowserTab {
-  tab = open_blank_tab()
-  if device == :finger {
-    tab.add_touch_screen()
-    tab.resize(390, 664)
-  }
-
-  tab.visit(box_link())
-  tab.set_frame_rate(5)
+  tab = if device == :finger { open_phone(390, 664, box_link()) } else { open_link(box_link()) }
   tab.click("Draw your own")
   drag(tab, at(1, 1), at(2, 1))
   tab.click("Back to the game")

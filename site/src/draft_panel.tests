@@ -1,7 +1,7 @@
 import test_tabs { BrowserTab, css }
 import ./player {
-  choose_room, color_of, dot, drag, draw_box, ink, notebook, open_editor, pour, rooms, shelf_size,
-  sizes, title,
+  box_leak, choose_room, color_of, dot, drag, draw_box, ink, notebook, open_editor, pour, rooms,
+  scoreboard, shelf_size, sizes, title,
 }
 import ./samples { at }
 
@@ -77,9 +77,9 @@ test "Play it says what's wrong until a box has a title, two rooms and one gap" 
   tab.click("1 gap")
   expect faults(tab) == ""
   tab.click("Play it")
-  expect title(tab) == "Box" and tab.texts(css("dd")) == ["1", "0", "5"] and shelf_size(tab) == 9
+  expect title(tab) == "Box" and scoreboard(tab) == ["1", "0", "5"] and shelf_size(tab) == 9
   pour(tab, at(15, 15))
-  expect notebook(tab) == ["1 room 2 64 → 1565 +1501"]
+  expect notebook(tab) == [box_leak]
 
   // The same picture again is the one on the shelf.
   tab.click("Draw your own")

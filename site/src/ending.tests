@@ -2,8 +2,8 @@ import test_tabs { css, role, wait }
 import ./gallery { Classic }
 import ./grid { Pixel, column, pixel_at, row }
 import ./player {
-  all_colors, open_deal, board, click, color_of, dot, draw_dam, gap, in_cap, in_sky, in_stalk, ink,
-  notebook, open_toadstool, paper, patch, pour, trial_paint,
+  all_colors, board, click, color_of, dot, draw_dam, gap, give_up, in_cap, in_sky, in_stalk, ink,
+  notebook, open_deal, open_toadstool, paper, patch, pour, scoreboard, trial_paint,
 }
 
 with test_tabs
@@ -32,7 +32,7 @@ test "a patch beside the gap wins too, and spills and spare patches are counted"
   tab.click("Color it in")
   wait(2s)
   expect tab.is_visible("1 spill + 1 spare patch")
-  expect tab.texts(css("dd")) == ["1", "2", "7"]
+  expect scoreboard(tab) == ["1", "2", "7"]
   expect color_of(tab, gap) == cap_red
 }
 
@@ -80,7 +80,7 @@ test "a spill says that it still leaks, shows nothing more, and is only charged 
   tab.click("Color it in")
   wait(2s)
   expect not tab.is_visible("Still leaking!") and tab.is_visible("These patches still leak.")
-  expect tab.texts(css("dd")) == ["1", "1", "7"] and color_of(tab, in_cap) == paper
+  expect scoreboard(tab) == ["1", "1", "7"] and color_of(tab, in_cap) == paper
   patch(tab, pixel_at(21, 4))
   expect not tab.is_visible("These patches still leak.")
 }
@@ -90,8 +90,7 @@ test "giving up asks first, and then shows the gap and the flood" {
   tab.click("Give up")
   tab.click("Keep looking")
   expect color_of(tab, gap) == dot
-  tab.click("Give up")
-  tab.click("Show me")
+  give_up(tab)
   wait(2s)
   expect tab.name_of(board()) == "Toadstool, with gaps at (23, 5)"
   expect color_of(tab, gap) == sky_blue and color_of(tab, in_cap) == sky_blue
@@ -117,8 +116,7 @@ test "a pour plays back with the dams that it had" {
   draw_dam(tab, pixel_at(21, 3), pixel_at(23, 3))
   pour(tab, in_cap)
   tab.click("Clear dams")
-  tab.click("Give up")
-  tab.click("Show me")
+  give_up(tab)
   tab.click(css(".notebook button"))
   wait(3s)
   expect notebook(tab) == ["1 cap 281 → 282 +1"]

@@ -1,16 +1,14 @@
 // How rooms' names and titles show among the page's own words.
-import test_tabs { BrowserTab, css, open_tab, role, wait }
+import test_tabs { BrowserTab, css, role, wait }
 import ./design { GapCount }
 import ./grid { Pixel }
-import ./player { click, draw_dam, in_sky, open_toadstool, point_at, pour }
+import ./player { click, draw_dam, in_sky, open_link, open_toadstool, point_at, pour }
 import ./samples { at, box, link_to, with_names }
 
 with test_tabs
 
 fn open_named(title: Str, gap_count: GapCount, ink: [Pixel], names: [Str]) -> BrowserTab {
-  tab = open_tab(link_to(with_names(title, gap_count, ink, names)))
-  tab.set_frame_rate(5)
-  tab
+  open_link(link_to(with_names(title, gap_count, ink, names)))
 }
 
 fn split_box() -> List<Pixel> { box() + List.filled_by(8, it => at(14, 12 + it)) }

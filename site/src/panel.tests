@@ -5,7 +5,8 @@ import ./album { Album, Attempt }
 import ./grid { pixel_at, pixel_count }
 import ./marks { Dam, Marks }
 import ./player {
-  color_of, dot, draw_dam, gap, has_speck, in_cap, in_stalk, ink, open_toadstool, patch, pink, pour,
+  album_key, color_of, dot, draw_dam, gap, has_speck, in_cap, in_stalk, ink, open_toadstool, patch,
+  pink, pour,
 }
 
 with test_tabs
@@ -76,7 +77,7 @@ test "paint is only shown among other patches than it had if the page says what 
   var album = Album()
   album.keep(:toadstool, Attempt { seed: 5, moves: [:mark(had), :pour(in_cap), :mark(now)] }, none)
   tab = open_blank_tab()
-  tab.store(:local, "one-missing-pixel", json.encode(album))
+  tab.store(:local, album_key, json.encode(album))
   tab.visit("/")
   tab.click(css(".notebook button"))
   expect tab.texts(css(".other-patches"))
@@ -100,7 +101,7 @@ fn long_game() -> Album {
 test "a long notebook scrolls, and leaves the panel's buttons on the screen" {
   set_time_limit(120s)
   tab = open_blank_tab()
-  tab.store(:local, "one-missing-pixel", json.encode(long_game()))
+  tab.store(:local, album_key, json.encode(long_game()))
   tab.visit("/")
   pours = tab.count(css(".notebook li"))
   expect pours > 20

@@ -18,6 +18,14 @@ pub const in_sky = pixel_at(2, 2)
 pub const in_cap = pixel_at(20, 19)
 pub const in_stalk = pixel_at(20, 24)
 
+// The notebook's line for a first pour in the toadstool's cap, or inside the box.
+pub const cap_leak = "1 cap 281 → 974 +693"
+pub const box_leak = "1 room 2 64 → 1565 +1501"
+
+pub const album_key = "one-missing-pixel"
+pub const portfolio_key = "one-missing-pixel-drawn"
+pub const draft_key = "one-missing-pixel-draft"
+
 pub const paper = "#fffdf7"
 pub const ink = "#26223d"
 pub const dot = "#b9b4d6"
@@ -104,10 +112,15 @@ pub fn is_cut_off(tab: BrowserTab, color: Str) -> Bool {
   false
 }
 
-pub fn open_deal(picture: Classic, seed: Int, browser: Str = "tab") -> BrowserTab {
-  tab = open_tab("/?picture={picture.name}&seed={seed}", browser: browser)
+// Paint spreads in fewer frames here, so that waiting for it is quick.
+pub fn open_link(address: Str, browser: Str = "tab") -> BrowserTab {
+  tab = open_tab(address, browser: browser)
   tab.set_frame_rate(5)
   tab
+}
+
+pub fn open_deal(picture: Classic, seed: Int, browser: Str = "tab") -> BrowserTab {
+  open_link("/?picture={picture.name}&seed={seed}", browser: browser)
 }
 
 pub fn open_phone(
@@ -133,7 +146,7 @@ pub fn open_full_shelf() -> BrowserTab {
   }
 
   tab = open_toadstool()
-  tab.store(:local, "one-missing-pixel-drawn", json.encode(portfolio))
+  tab.store(:local, portfolio_key, json.encode(portfolio))
   tab.reload()
   tab
 }
@@ -183,12 +196,26 @@ pub fn patch(tab: BrowserTab, pixel: Pixel) {
   drag(tab, pixel, pixel)
 }
 
+pub fn give_up(tab: BrowserTab) {
+  tab.click("Give up")
+  tab.click("Show me")
+}
+
+// Gives up, and says where the gaps were.
+pub fn reveal_gaps(tab: BrowserTab) -> Text {
+  give_up(tab)
+  tab.name_of(board()).cut_text("gaps at ").1 else panic("no gaps are shown")
+}
+
 // The sizes that are written on the board.
 pub fn sizes(tab: BrowserTab) -> Text { tab.name_of(board()).cut_text("areas of ").1 else "" }
 
 pub fn title(tab: BrowserTab) -> Text { tab.texts(css("aside header h2")).join("") }
 
-pub fn score(tab: BrowserTab) -> Text { tab.texts(css("dd"))[1] }
+// The number of gaps, the score and par.
+pub fn scoreboard(tab: BrowserTab) -> List<Text> { tab.texts(css("dd")) }
+
+pub fn score(tab: BrowserTab) -> Text { scoreboard(tab)[1] }
 
 pub fn shelf_size(tab: BrowserTab) -> Int { tab.count(css("nav canvas")) }
 

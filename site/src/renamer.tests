@@ -1,14 +1,13 @@
 import test_tabs { BrowserTab, css, open_blank_tab, open_tab, role, wait }
 import ./player {
-  board, drag, draw_box, draw_dam, notebook, open_editor, open_full_shelf, open_toadstool, patch,
-  pour, press_all, saves, share, shelf_size, sizes, title,
+  board, box_leak, draft_key, drag, draw_box, draw_dam, notebook, open_editor, open_full_shelf,
+  open_phone, open_toadstool, patch, portfolio_key, pour, press_all, reveal_gaps, saves, scoreboard,
+  share, shelf_size, sizes, title,
 }
 import ./report
 import ./samples { at, box, box_link }
 
 with test_tabs
-
-const leak = "1 room 2 64 → 1565 +1501"
 
 const same =
   "That would make it the same as another picture on the shelf. Choose a different title."
@@ -41,13 +40,6 @@ fn open_squares(titles: [Str]) -> BrowserTab {
   tab
 }
 
-// Gives up, and says where the gaps were.
-fn reveal_gaps(tab: BrowserTab) -> Text {
-  tab.click("Give up")
-  tab.click("Show me")
-  tab.name_of(board()).cut_text("gaps at ").1 else panic("no gaps are shown")
-}
-
 test "a mistyped title is put right, for good and in a second tab" {
   set_time_limit(120s)
   tab = open_squares(["Bxo"])
@@ -61,7 +53,7 @@ test "a mistyped title is put right, for good and in a second tab" {
   for _ in 0..2 {
     expect title(tab) == "Box" and drawn(tab) == ["Box"]
     expect tab.name_of(board()) == "Box, with areas of 1500, 64"
-    expect tab.texts(css("dd")) == ["1", "0", "5"]
+    expect scoreboard(tab) == ["1", "0", "5"]
     expect tab.attribute("Box", "data-tip") == "Box: 1 gap"
     tab.reload()
   }
@@ -122,13 +114,13 @@ test "a renamed picture keeps its place, best score and stars, and the rest are 
   tab.click("Color it in")
   tab.click("New gaps")
 
-  draft = tab.stored(:local, "one-missing-pixel-draft")
+  draft = tab.stored(:local, draft_key)
   rename(tab, "Z")
   expect drawn(tab) == ["A", "Z", "C"]
     and tab.attribute("Z", "data-tip") == "Z: 1 gap, best score 1"
   expect tab.name_of(css("[aria-label=Z] .stars")) == "3 stars"
   tab.click("A")
-  expect notebook(tab) == [leak] and tab.stored(:local, "one-missing-pixel-draft") == draft
+  expect notebook(tab) == [box_leak] and tab.stored(:local, draft_key) == draft
   tab.click("Draw your own")
   expect tab.value("Title") == "C"
 }
@@ -140,13 +132,13 @@ test "a game goes on with the same gap, and with its dams to undo" {
   draw_dam(tab, at(1, 1), at(5, 1))
   patch(tab, at(20, 17))
   rename(tab, "Crate")
-  expect notebook(tab) == [leak] and tab.texts(css("dd")) == ["1", "1", "5"]
+  expect notebook(tab) == [box_leak] and scoreboard(tab) == ["1", "1", "5"]
   expect tab.is_enabled("Undo")
   tab.click("Color it in")
   expect tab.is_visible("Watertight!")
   rename(tab, "Chest")
   tab.reload()
-  expect title(tab) == "Chest" and tab.is_visible("Watertight!") and notebook(tab) == [leak]
+  expect title(tab) == "Chest" and tab.is_visible("Watertight!") and notebook(tab) == [box_leak]
 }
 
 test "two pictures may share a title, but not become the same" {
@@ -190,7 +182,7 @@ test "the first picture on a full shelf is still the first" {
   rename(tab, "Zebra")
   tab.reload()
   expect drawn(tab) == ["Zebra"] + List.filled_by(23, it => "Box {it + 2}")
-  expect title(tab) == "Zebra" and notebook(tab) == [leak]
+  expect title(tab) == "Zebra" and notebook(tab) == [box_leak]
 }
 
 test "a friend gets the new title and the same gap, and can rename their own" {
@@ -199,7 +191,7 @@ test "a friend gets the new title and the same gap, and can rename their own" {
   old_friend = open_tab(share(tab), browser: "old friend")
   rename(tab, "Box")
   friend = open_tab(share(tab), browser: "friend")
-  expect title(friend) == "Box" and friend.texts(css("dd")) == ["1", "0", "5"]
+  expect title(friend) == "Box" and scoreboard(friend) == ["1", "0", "5"]
   rename(friend, "Gift")
   tab.reload()
   expect drawn(friend) == ["Gift"] and drawn(tab) == ["Box"]
@@ -213,23 +205,20 @@ test "a link from after a rename resumes its game, and one from before adds the 
   pour(tab, at(15, 15))
   rename(tab, "Crate")
   tab.visit(share(tab))
-  expect notebook(tab) == [leak] and tab.count(css("dialog")) == 0
+  expect notebook(tab) == [box_leak] and tab.count(css("dialog")) == 0
   rename(tab, "Box")
   tab.visit(box_link())
-  expect notebook(tab) == [leak] and tab.count(css("dialog")) == 0
+  expect notebook(tab) == [box_leak] and tab.count(css("dialog")) == 0
 
   rename(tab, "Crate")
   tab.visit(box_link())
   expect drawn(tab) == ["Crate", "Box"] and notebook(tab).is_empty()
   tab.click("Crate")
-  expect notebook(tab) == [leak]
+  expect notebook(tab) == [box_leak]
 }
 
 test "a finger can rename on a narrow phone" {
-  tab = open_blank_tab()
-  tab.add_touch_screen()
-  tab.resize(320, 568)
-  tab.visit(box_link())
+  tab = open_phone(320, 568, box_link())
   expect tab.bounding_box("Draw from a copy").x >= tab.bounding_box(css("aside")).x
   tab.tap("Rename")
   tab.type("Title", "")
@@ -248,7 +237,7 @@ test "a picture can be renamed when nothing can be saved" {
   tab.set_storage_full(true)
   rename(tab, "Crate")
   pour(tab, at(15, 15))
-  expect title(tab) == "Crate" and drawn(tab) == ["Crate"] and notebook(tab) == [leak]
+  expect title(tab) == "Crate" and drawn(tab) == ["Crate"] and notebook(tab) == [box_leak]
 }
 
 test "a second tab goes on with the same game under the new title" {
@@ -264,22 +253,20 @@ test "a second tab goes on with the same game under the new title" {
   expect first.is_visible("Watertight!") and drawn(first) == ["Crate"]
 }
 
-const drawn_key = "one-missing-pixel-drawn"
-
 test "a tab that hears of several changes at once stays with its picture" {
   set_time_limit(120s)
   asleep = open_tab(box_link())
   busy = open_blank_tab(browser: "busy")
-  busy.store(:local, drawn_key, asleep.stored(:local, drawn_key))
+  busy.store(:local, portfolio_key, asleep.stored(:local, portfolio_key))
   busy.visit("/")
   rename(busy, "Crate")
   busy.click("New gaps")
   pour(busy, at(15, 15))
   rename(busy, "Chest")
   busy.visit(box_link())
-  asleep.store(:local, drawn_key, busy.stored(:local, drawn_key))
+  asleep.store(:local, portfolio_key, busy.stored(:local, portfolio_key))
   wait(1s)
-  expect title(asleep) == "Chest" and notebook(asleep) == [leak]
+  expect title(asleep) == "Chest" and notebook(asleep) == [box_leak]
   expect drawn(asleep) == ["Chest", "Box"]
 }
 
@@ -288,7 +275,7 @@ test "a tab that acts before it has heard of a rename doesn't bring the old titl
   late = open_tab(box_link())
   busy = open_tab(box_link(), browser: "busy")
   rename(busy, "Crate")
-  late.store(:local, drawn_key, busy.stored(:local, drawn_key), is_heard: false)
+  late.store(:local, portfolio_key, busy.stored(:local, portfolio_key), is_heard: false)
   if each(true, false) {
     pour(late, at(1, 1))
   } else {
@@ -349,12 +336,12 @@ test "a title or a yes for a picture that another tab deletes doesn't go to its 
   ask = each("Rename", "Delete")
   first.click(ask)
   busy = open_blank_tab(browser: "busy")
-  busy.store(:local, drawn_key, first.stored(:local, drawn_key))
+  busy.store(:local, portfolio_key, first.stored(:local, portfolio_key))
   busy.visit("/")
   busy.click("Delete")
   busy.click("Delete it")
   busy.click("Crate")
-  first.store(:local, drawn_key, busy.stored(:local, drawn_key))
+  first.store(:local, portfolio_key, busy.stored(:local, portfolio_key))
   if ask == "Delete" { first.click("Delete it") }
   wait(1s)
   expect title(first) == "Crate" and drawn(first) == ["Crate"] and not is_asking(first)

@@ -1,25 +1,24 @@
 // Drawn pictures that come by a link.
 import test_tabs { css, open_tab, role, wait }
 import ./player {
-  draw_box, in_cap, notebook, open_full_shelf, open_toadstool, patch, pour, saves, share,
-  shelf_size, sizes, title,
+  box_leak, cap_leak, draw_box, in_cap, notebook, open_full_shelf, open_toadstool, patch, pour,
+  saves, scoreboard, share, shelf_size, sizes, title,
 }
 import ./samples { at, box, box_link, link_to, with_names }
 
 with test_tabs
 
 const unreadable = "That link can't be read. It may have been cut short."
-const leak = "1 room 2 64 → 1565 +1501"
 
 test "a link puts its picture on the shelf, where it plays like the eight" {
   tab = open_tab(box_link())
   expect title(tab) == "Box" and shelf_size(tab) == 9 and tab.address() == "/"
-  expect tab.texts(css("dd")) == ["1", "0", "5"]
+  expect scoreboard(tab) == ["1", "0", "5"]
   pour(tab, at(15, 15))
   expect tab.texts(css(".workings li")) == ["1565 = 64 + 1500 (room 1) + 1 gap"]
   expect share(tab) == box_link()
   tab.reload()
-  expect title(tab) == "Box" and notebook(tab) == [leak]
+  expect title(tab) == "Box" and notebook(tab) == [box_leak]
 
   patch(tab, at(20, 17))
   tab.click("Color it in")
@@ -36,10 +35,10 @@ test "a link to a picture that's there keeps its game, or asks before it replace
   tab = open_tab(box_link())
   pour(tab, at(15, 15))
   tab.visit(box_link())
-  expect notebook(tab) == [leak] and tab.count(css("dialog")) == 0
+  expect notebook(tab) == [box_leak] and tab.count(css("dialog")) == 0
   tab.visit(box_link(seed: 8))
   tab.click("Keep playing")
-  expect notebook(tab) == [leak] and share(tab) == box_link()
+  expect notebook(tab) == [box_leak] and share(tab) == box_link()
   tab.visit(box_link(seed: 8))
   tab.click("Start over")
   expect notebook(tab).is_empty() and share(tab) == box_link(seed: 8) and shelf_size(tab) == 9
@@ -76,7 +75,7 @@ test "two tabs on one drawn picture play the same game" {
   pour(first, at(15, 15))
   pour(second, at(1, 1))
   wait(1s)
-  expect notebook(first) == ["2 room 1 1500 → 1565 +65", leak]
+  expect notebook(first) == ["2 room 1 1500 → 1565 +65", box_leak]
   expect notebook(second) == notebook(first)
 }
 
@@ -92,7 +91,7 @@ test "a drawn picture is deleted after a yes, with its game and score, and the e
   expect shelf_size(tab) == 9 and tab.is_visible("Watertight!")
   tab.click("Delete")
   tab.click("Delete it")
-  expect shelf_size(tab) == 8 and notebook(tab) == ["1 cap 281 → 974 +693"]
+  expect shelf_size(tab) == 8 and notebook(tab) == [cap_leak]
   tab.visit(box_link())
   expect tab.attribute("Box", "data-tip") == "Box: 1 gap" and tab.is_visible("Give up")
 }
@@ -122,7 +121,7 @@ test "a 25th picture is refused until one is deleted, and the others stay as the
   tab.visit(box_link(title: "Box 25"))
   expect tab.is_visible("{full} Then open the link again.") and saves(tab) == before
   tab.visit(box_link(title: "Box 3", seed: 3))
-  expect title(tab) == "Box 3" and notebook(tab) == [leak]
+  expect title(tab) == "Box 3" and notebook(tab) == [box_leak]
   tab.click("Delete")
   tab.click("Delete it")
   tab.visit(box_link(title: "Box 25"))
@@ -132,7 +131,8 @@ test "a 25th picture is refused until one is deleted, and the others stay as the
   for number in 1..=24 {
     if number == 3 { continue }
     tab.click("Box {number}")
-    expect notebook(tab) == [leak] and share(tab) == box_link(title: "Box {number}", seed: number)
+    expect notebook(tab) == [box_leak]
+      and share(tab) == box_link(title: "Box {number}", seed: number)
     expect tab.attribute("Box {number}", "data-tip") == "Box {number}: 1 gap, best score {number}"
   }
 }

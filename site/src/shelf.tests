@@ -1,5 +1,8 @@
 import test_tabs { BrowserTab, css, open_tab, role }
-import ./player { gap, in_cap, in_stalk, notebook, open_toadstool, patch, pour, title }
+import ./player {
+  board, cap_leak, gap, give_up, in_cap, in_stalk, notebook, open_toadstool, patch, pour,
+  scoreboard, share, title,
+}
 
 with test_tabs
 
@@ -15,12 +18,12 @@ test "each picture keeps its own game" {
   pour(tab, in_cap)
   patch(tab, gap)
   tab.click("Rocket")
-  expect title(tab) == "Rocket" and tab.texts(css("dd")) == ["4", "0", "22"]
+  expect title(tab) == "Rocket" and scoreboard(tab) == ["4", "0", "22"]
   expect tab.is_disabled("Undo") and notebook(tab).is_empty()
   tab.reload()
   expect title(tab) == "Rocket"
   tab.click("Toadstool")
-  expect notebook(tab) == ["1 cap 281 → 974 +693"] and tab.is_enabled("Color it in")
+  expect notebook(tab) == [cap_leak] and tab.is_enabled("Color it in")
 }
 
 test "a win colors the thumbnail in for good, and leads on to the next picture" {
@@ -42,8 +45,7 @@ fn tip_of(tab: BrowserTab, picture: Str) -> Text { tab.attribute(picture, "data-
 test "only a win sets a best score, and only for its own picture" {
   tab = open_toadstool()
   patch(tab, gap)
-  tab.click("Give up")
-  tab.click("Show me")
+  give_up(tab)
   expect tip_of(tab, "Toadstool") == "Toadstool: 1 gap"
 
   // The link starts the same gaps again once they've been replaced.
@@ -62,23 +64,15 @@ test "only a win sets a best score, and only for its own picture" {
 test "a shared link gives a friend the same gaps" {
   tab = open_tab("/")
   tab.click("Owl")
-  tab.click("Share")
-  (_, some(query)) = (tab.copied() else "").cut('?') else panic("no link was copied")
-  friend = open_tab("/?{query}", browser: "friend")
-  for player in [tab, friend] {
-    player.click("Give up")
-    player.click("Show me")
-  }
-
-  expect friend.name_of(css("#board")).starts_with("Owl, with gaps at")
-  expect friend.name_of(css("#board")) == tab.name_of(css("#board"))
+  friend = open_tab(share(tab), browser: "friend")
+  for player in [tab, friend] { give_up(player) }
+  expect friend.name_of(board()).starts_with("Owl, with gaps at")
+  expect friend.name_of(board()) == tab.name_of(board())
 }
 
 test "a link that's shared before the first move is still your own game after a reload" {
   tab = open_tab("/")
-  tab.click("Share")
-  link = tab.copied()
+  link = share(tab)
   tab.reload()
-  tab.click("Share")
-  expect link is not none and tab.copied() == link
+  expect share(tab) == link
 }

@@ -1,8 +1,8 @@
 // Starting a draft afresh, or from a copy.
 import test_tabs { BrowserTab, css, open_tab, wait }
 import ./player {
-  choose_room, color_of, colors_of, drag, draw_box, ink, notebook, open_deal, open_editor, pour,
-  rooms, share, shelf_size, sizes, title,
+  board, box_leak, choose_room, color_of, colors_of, drag, draw_box, give_up, ink, notebook,
+  open_deal, open_editor, pour, rooms, scoreboard, share, shelf_size, sizes, title,
 }
 import ./samples { at, box_link, design_of, lattice, link_to }
 
@@ -64,17 +64,17 @@ test "a changed copy is a new picture, and leaves the first one's game as it was
   expect rooms(tab) == ["room 1 1500", "room 2 16", "hall 40"]
   tab.click("2 gaps")
   tab.click("Play it")
-  expect tab.texts(css("dd")) == ["2", "0", "10"] and shelf_size(tab) == 10
+  expect scoreboard(tab) == ["2", "0", "10"] and shelf_size(tab) == 10
   for spot in [at(1, 1), at(12, 12), at(15, 15)] { pour(tab, spot) }
   expect notebook(tab)
     == ["3 hall 40 → 1558 +1518", "2 room 2 16 → 1558 +1542", "1 room 1 1500 → 1558 +58"]
   tab.click(css("[data-tip='Box: 1 gap']"))
-  expect notebook(tab) == ["1 room 2 64 → 1565 +1501"] and share(tab) == first_link
+  expect notebook(tab) == [box_leak] and share(tab) == first_link
 }
 
 test "a copy with a 31st room is refused" {
   tab = open_tab(link_to(design_of("Grid", 4, lattice())))
-  expect tab.texts(css("dd")) == ["4", "0", "28"]
+  expect scoreboard(tab) == ["4", "0", "28"]
   tab.click("Draw from a copy")
   drag(tab, at(2, 1), at(1, 2))
   tab.click("Play it")
@@ -104,18 +104,14 @@ test "a copy of the owl is whole, and a friend gets it with its title and its ga
   expect (tab.copied() else "").size < 1000
 
   friend = open_tab(link, browser: "friend")
-  expect title(friend) == "<b>Hibou</b> & 猫" and friend.texts(css("dd")) == ["3", "0", "21"]
+  expect title(friend) == "<b>Hibou</b> & 猫" and scoreboard(friend) == ["3", "0", "21"]
   for player in [tab, friend] { pour(player, at(3, 3)) }
   friend.visit(link)
   expect notebook(friend).size == 1
     and notebook(friend) == notebook(tab)
     and shelf_size(friend) == 9
-  for player in [tab, friend] {
-    player.click("Give up")
-    player.click("Show me")
-  }
-
-  expect friend.name_of(css("#board")) == tab.name_of(css("#board"))
+  for player in [tab, friend] { give_up(player) }
+  expect friend.name_of(board()) == tab.name_of(board())
   tab.click("Owl")
   expect notebook(tab) == owl_pours and tab.is_visible("Give up")
 }
