@@ -2,7 +2,7 @@ import test_tabs { css, wait }
 import ./grid { pixel_at }
 import ./player {
   board, click, color_of, dot, drag, gap, has_speck, in_cap, in_sky, in_stalk, ink, label_gray,
-  notebook, open_toadstool, paper, point_at, scoreboard, touch, trial_paint,
+  notebook, open_toadstool, paper, point_at, scoreboard, trial_paint,
 }
 
 with test_tabs
@@ -64,33 +64,6 @@ test "paint lands where the pointer is let go, and nowhere if that's off the boa
   tab.point_at(board(), -30.0, 100.0)
   tab.pointer_up()
   expect notebook(tab) == ["1 stalk 126 → 126 held"]
-}
-
-test "an interrupted touch pours nothing, and nor does one with a second finger" {
-  tab = open_toadstool()
-  touch(tab, in_cap)
-  tab.cancel_touch()
-  touch(tab, in_stalk)
-  touch(tab, in_sky, finger: 2)
-  tab.finger_up(finger: 2)
-  tab.finger_up()
-  expect notebook(tab).is_empty()
-  touch(tab, in_stalk)
-  tab.finger_up()
-  expect notebook(tab) == ["1 stalk 126 → 126 held"]
-}
-
-test "on a phone, the page fits, and a loupe shows what's under a finger until it lifts" {
-  tab = open_toadstool()
-  tab.resize(360, 740)
-  expect not tab.overflows_horizontally(css("html"))
-  tab.click("Do the sums for me")
-  tab.click("Patch")
-  expect color_of(tab, pixel_at(7, 7)) == paper
-  touch(tab, gap)
-  expect color_of(tab, pixel_at(7, 7)) == ink
-  tab.finger_up()
-  expect color_of(tab, pixel_at(7, 7)) == paper
 }
 
 test "random clicks, keys and reloads never break the page" {

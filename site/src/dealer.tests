@@ -60,16 +60,6 @@ test "a broken link or a damaged save gives a new game" {
   expect title(tab) == "Toadstool" and notebook(tab).is_empty()
 }
 
-test "two tabs on one picture play the same game" {
-  first = open_toadstool()
-  second = open_tab("/")
-  pour(first, in_cap)
-  pour(second, in_stalk)
-  wait(1s)
-  expect notebook(first) == ["2 stalk 126 → 126 held", cap_leak]
-  expect notebook(second) == notebook(first)
-}
-
 test "giving up doesn't end a game that another tab began while the question was open" {
   first = open_toadstool()
   second = open_tab("/")

@@ -1,7 +1,7 @@
 import test_tabs { css, open_tab, wait }
 import ./player {
   amber, board, color_of, drag, draw_box, draw_dam, in_cap, ink, notebook, open_editor,
-  open_toadstool, point_at, pour, press_all, sizes, touch,
+  open_toadstool, point_at, pour, press_all, sizes,
 }
 import ./samples { at }
 
@@ -63,17 +63,6 @@ test "the keys can draw, erase and undo" {
   press_all(tab, "1 right enter tab")
   tab.reload()
   expect sizes(tab) == "1564, 4, 7"
-}
-
-test "on a phone, the editor fits, and a finger draws" {
-  tab = open_editor()
-  tab.resize(320, 640)
-  expect not tab.overflows_horizontally(css("html"))
-  width = tab.bounding_box(board()).width
-  touch(tab, at(1, 3))
-  tab.finger_move(board(), width - 1.0, width * 2.5 / 40.0)
-  tab.finger_up()
-  expect sizes(tab) == "80, 1480"
 }
 
 test "the draft survives a reload and a visit to the game, which the editor's keys leave alone" {

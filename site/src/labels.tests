@@ -4,7 +4,8 @@ import ./grid { pixel_at }
 import ./helpers { marked, mask_of }
 import ./marks { Dam }
 import ./player {
-  choose_room, draw_dam, extent_of, has_speck, label_gray, open_phone, pink, sizes, slide, touch,
+  choose_room, draw_dam, extent_of, has_speck, ink, is_cut_off, label_gray, open_deal, open_phone,
+  open_toadstool, pink, sizes, slide, touch,
 }
 import ./samples { at, design_of, link_to, squares }
 
@@ -107,4 +108,27 @@ test "the loupe never shows or covers just part of a size" with test_tabs {
   expect has_speck(tab, cap, label_gray) and has_speck(tab, at(33, 12), label_gray)
   tab.cancel_touch()
   expect has_speck(tab, right_spot, label_gray)
+}
+
+test "the size of a thin strip at either side of the board isn't cut off" with test_tabs {
+  set_time_limit(120s)
+  tab = open_toadstool()
+  x = each(1, 38)
+  draw_dam(tab, pixel_at(x, 0), pixel_at(x, 39))
+  expect sizes(tab).contains("33, ") and not is_cut_off(tab, label_gray)
+
+  // The ground does run off the board.
+  expect is_cut_off(tab, ink)
+}
+
+test "a size of one, two or three digits is drawn whole at the side of the board" with test_tabs {
+  set_time_limit(120s)
+  (size, dams) = each(
+    (5, [(1, 0, 1, 5), (0, 5, 1, 5)].list()),
+    (40, [(1, 0, 1, 39)].list()),
+    (102, [(1, 1, 1, 38), (1, 1, 38, 1), (1, 38, 18, 38), (38, 1, 38, 6), (38, 6, 39, 6)].list()),
+  )
+  tab = open_deal(:rocket, 0)
+  for (x, y, to_x, to_y) in dams { draw_dam(tab, pixel_at(x, y), pixel_at(to_x, to_y)) }
+  expect sizes(tab).starts_with("{size}, ") and not is_cut_off(tab, label_gray)
 }

@@ -1,7 +1,11 @@
 // What's in sight on a small screen.
 import test_tabs { BoundingBox, BrowserTab, css, wait }
-import ./player { board, draw_box, in_sky, open_phone, open_toadstool, score, touch }
-import ./samples { box_link }
+import ./grid { pixel_at }
+import ./player {
+  board, color_of, draw_box, gap, in_sky, ink, open_phone, open_toadstool, paper, pour, refusal,
+  score, sizes, title, touch,
+}
+import ./samples { at, box, box_link, link_to, with_names }
 
 with test_tabs
 
@@ -124,4 +128,55 @@ test "choosing a picture at the bottom of the page brings its board and number i
   wait(1s)
   phone.pour()
   phone.expect_in_sight(game_parts())
+}
+
+test "on a phone, the page fits, and a loupe shows what's under a finger until it lifts" {
+  tab = open_phone(360, 740, has_touch_screen: each(true, false))
+  expect not tab.overflows_horizontally(css("html"))
+  tab.click("Do the sums for me")
+  tab.click("Patch")
+  expect color_of(tab, pixel_at(7, 7)) == paper
+  touch(tab, gap)
+  expect color_of(tab, pixel_at(7, 7)) == ink
+  tab.finger_up()
+  expect color_of(tab, pixel_at(7, 7)) == paper
+}
+
+test "on a phone, the editor fits, and a finger draws" {
+  tab = open_phone(320, 640, has_touch_screen: each(true, false))
+  tab.click("Draw your own")
+  expect not tab.overflows_horizontally(css("html"))
+  width = tab.bounding_box(board()).width
+  touch(tab, at(1, 3))
+  tab.finger_move(board(), width - 1.0, width * 2.5 / 40.0)
+  tab.finger_up()
+  expect sizes(tab) == "80, 1480"
+}
+
+test "a finger can rename on a narrow phone" {
+  tab = open_phone(320, 568, box_link())
+  expect tab.bounding_box("Draw from a copy").x >= tab.bounding_box(css("aside")).x
+  tab.tap("Rename")
+  tab.type("Title", "")
+  tab.tap("Rename it")
+  expect refusal(tab) == "It needs a title." and tab.is_focused("Title")
+  tab.type("Title", "W".repeat(24))
+  frame = tab.bounding_box(css("dialog"))
+  expect frame.x >= 0.0 and frame.x + frame.width <= 320.0
+  expect not tab.overflows_horizontally(css("dialog"))
+  tab.tap("Rename it")
+  expect title(tab) == "W".repeat(24) and not tab.overflows_horizontally(css("html"))
+}
+
+test "the widest title and names fit a phone" {
+  name = "W".repeat(16)
+  link = link_to(with_names("W".repeat(24), 1, box(), [name, name]))
+  tab = open_phone(320, 640, link, has_touch_screen: each(true, false))
+  pour(tab, at(15, 15))
+  expect not tab.overflows_horizontally(css("html"))
+  tab.click("Delete")
+  expect not tab.overflows_horizontally(css("dialog"))
+  tab.click("Keep it")
+  tab.click("Draw from a copy")
+  expect not tab.overflows_horizontally(css("html"))
 }

@@ -123,13 +123,15 @@ pub fn open_deal(picture: Classic, seed: Int, browser: Str = "tab") -> BrowserTa
   open_link("/?picture={picture.name}&seed={seed}", browser: browser)
 }
 
+// Without a touch screen, the buttons and the text are smaller.
 pub fn open_phone(
   width: Int,
   height: Int,
   address: Str = "/?picture=toadstool&seed=5",
+  has_touch_screen: Bool = true,
 ) -> BrowserTab {
   tab = open_blank_tab()
-  tab.add_touch_screen()
+  if has_touch_screen { tab.add_touch_screen() }
   tab.resize(width, height)
   tab.visit(address)
   tab.set_frame_rate(5)
@@ -253,4 +255,17 @@ pub fn rooms(tab: BrowserTab) -> List<Text> { tab.texts(css(".rooms li")) }
 pub fn choose_room(tab: BrowserTab, pixel: Pixel) {
   tab.click("Room")
   drag(tab, pixel, pixel)
+}
+
+pub fn rename(tab: BrowserTab, typed: Str) {
+  tab.click("Rename")
+  tab.type("Title", typed)
+  tab.press("enter")
+}
+
+pub fn refusal(tab: BrowserTab) -> Text { tab.texts(css("dialog [role=alert]")).join("") }
+
+// The titles on the shelf, after the eight.
+pub fn drawn(tab: BrowserTab) -> List<Text> {
+  List.filled_by(shelf_size(tab) - 8, it => tab.name_of(css("nav button:nth-child({it + 9})")))
 }

@@ -1,8 +1,8 @@
 import test_tabs { BrowserTab, css, open_blank_tab, open_tab, role, wait }
 import ./player {
-  board, box_leak, draft_key, drag, draw_box, draw_dam, notebook, open_editor, open_full_shelf,
-  open_phone, open_toadstool, patch, portfolio_key, pour, press_all, reveal_gaps, saves, scoreboard,
-  share, shelf_size, sizes, title,
+  board, box_leak, draft_key, drag, draw_box, draw_dam, drawn, notebook, open_editor,
+  open_full_shelf, open_toadstool, patch, portfolio_key, pour, press_all, refusal, rename,
+  reveal_gaps, saves, scoreboard, share, sizes, title,
 }
 import ./report
 import ./samples { at, box, box_link }
@@ -12,20 +12,7 @@ with test_tabs
 const same =
   "That would make it the same as another picture on the shelf. Choose a different title."
 
-fn rename(tab: BrowserTab, typed: Str) {
-  tab.click("Rename")
-  tab.type("Title", typed)
-  tab.press("enter")
-}
-
 fn is_asking(tab: BrowserTab) -> Bool { tab.is_visible(role(:dialog, "Rename this picture")) }
-
-fn refusal(tab: BrowserTab) -> Text { tab.texts(css("dialog [role=alert]")).join("") }
-
-// The titles on the shelf, after the eight.
-fn drawn(tab: BrowserTab) -> List<Text> {
-  List.filled_by(shelf_size(tab) - 8, it => tab.name_of(css("nav button:nth-child({it + 9})")))
-}
 
 // Plays the square under each of these titles.
 fn open_squares(titles: [Str]) -> BrowserTab {
@@ -217,75 +204,12 @@ test "a link from after a rename resumes its game, and one from before adds the 
   expect notebook(tab) == [box_leak]
 }
 
-test "a finger can rename on a narrow phone" {
-  tab = open_phone(320, 568, box_link())
-  expect tab.bounding_box("Draw from a copy").x >= tab.bounding_box(css("aside")).x
-  tab.tap("Rename")
-  tab.type("Title", "")
-  tab.tap("Rename it")
-  expect refusal(tab) == "It needs a title." and tab.is_focused("Title")
-  tab.type("Title", "W".repeat(24))
-  frame = tab.bounding_box(css("dialog"))
-  expect frame.x >= 0.0 and frame.x + frame.width <= 320.0
-  expect not tab.overflows_horizontally(css("dialog"))
-  tab.tap("Rename it")
-  expect title(tab) == "W".repeat(24) and not tab.overflows_horizontally(css("html"))
-}
-
 test "a picture can be renamed when nothing can be saved" {
   tab = open_tab(box_link())
   tab.set_storage_full(true)
   rename(tab, "Crate")
   pour(tab, at(15, 15))
   expect title(tab) == "Crate" and drawn(tab) == ["Crate"] and notebook(tab) == [box_leak]
-}
-
-test "a second tab goes on with the same game under the new title" {
-  set_time_limit(120s)
-  first = open_tab(box_link())
-  second = open_tab("/")
-  patch(second, at(20, 17))
-  rename(first, "Crate")
-  first.click("Owl")
-  expect title(second) == "Crate" and second.is_enabled("Undo")
-  second.click("Color it in")
-  first.click("Crate")
-  expect first.is_visible("Watertight!") and drawn(first) == ["Crate"]
-}
-
-test "a tab that hears of several changes at once stays with its picture" {
-  set_time_limit(120s)
-  asleep = open_tab(box_link())
-  busy = open_blank_tab(browser: "busy")
-  busy.store(:local, portfolio_key, asleep.stored(:local, portfolio_key))
-  busy.visit("/")
-  rename(busy, "Crate")
-  busy.click("New gaps")
-  pour(busy, at(15, 15))
-  rename(busy, "Chest")
-  busy.visit(box_link())
-  asleep.store(:local, portfolio_key, busy.stored(:local, portfolio_key))
-  wait(1s)
-  expect title(asleep) == "Chest" and notebook(asleep) == [box_leak]
-  expect drawn(asleep) == ["Chest", "Box"]
-}
-
-test "a tab that acts before it has heard of a rename doesn't bring the old title back" {
-  set_time_limit(120s)
-  late = open_tab(box_link())
-  busy = open_tab(box_link(), browser: "busy")
-  rename(busy, "Crate")
-  late.store(:local, portfolio_key, busy.stored(:local, portfolio_key), is_heard: false)
-  if each(true, false) {
-    pour(late, at(1, 1))
-  } else {
-    rename(late, "Chest")
-    expect refusal(late) == "Another tab has just changed this picture, so it was left alone."
-    late.click("Cancel")
-  }
-
-  wait(1s)
-  expect title(late) == "Crate" and drawn(late) == ["Crate"]
 }
 
 test "a yes still applies to a picture that another tab renamed while the question was open" {

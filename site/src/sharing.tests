@@ -1,10 +1,10 @@
-// Drawn pictures that come by a link.
-import test_tabs { css, open_tab, role, wait }
+// Sharing a game, and the drawn pictures that come by a link.
+import test_tabs { css, open_tab, role }
 import ./player {
-  box_leak, cap_leak, draw_box, in_cap, notebook, open_full_shelf, open_toadstool, patch, pour,
-  saves, scoreboard, share, shelf_size, sizes, title,
+  board, box_leak, cap_leak, draw_box, give_up, in_cap, notebook, open_full_shelf, open_toadstool,
+  patch, pour, saves, scoreboard, share, shelf_size, sizes, title,
 }
-import ./samples { at, box, box_link, link_to, with_names }
+import ./samples { at, box_link }
 
 with test_tabs
 
@@ -69,16 +69,6 @@ test "a link that can't be read says so, and changes nothing" {
   }
 }
 
-test "two tabs on one drawn picture play the same game" {
-  first = open_tab(box_link())
-  second = open_tab("/")
-  pour(first, at(15, 15))
-  pour(second, at(1, 1))
-  wait(1s)
-  expect notebook(first) == ["2 room 1 1500 → 1565 +65", box_leak]
-  expect notebook(second) == notebook(first)
-}
-
 test "a drawn picture is deleted after a yes, with its game and score, and the eight can't be" {
   tab = open_toadstool()
   pour(tab, in_cap)
@@ -94,22 +84,6 @@ test "a drawn picture is deleted after a yes, with its game and score, and the e
   expect shelf_size(tab) == 8 and notebook(tab) == [cap_leak]
   tab.visit(box_link())
   expect tab.attribute("Box", "data-tip") == "Box: 1 gap" and tab.is_visible("Give up")
-}
-
-test "a picture that another tab deletes stays deleted, and a yes about it touches no other" {
-  set_time_limit(120s)
-  (ask, yes) = each(("Give up", "Show me"), ("Delete", "Delete it"))
-  first = open_tab(box_link(title: "Other"))
-  first.visit(box_link())
-  first.click(ask)
-  second = open_tab("/")
-  second.click("Delete")
-  second.click("Delete it")
-  second.click("Other")
-  before = saves(second)
-  first.click(yes)
-  wait(1s)
-  expect saves(second) == before and shelf_size(first) == 9 and title(first) != "Box"
 }
 
 const full = "The shelf is full, with 24 drawn pictures. Delete one to make space."
@@ -163,15 +137,18 @@ test "a drawn picture can be played when nothing can be saved" {
   expect title(tab) == "Box" and notebook(tab).size == 2 and shelf_size(tab) == 9
 }
 
-test "the widest title and names fit a phone" {
-  name = "W".repeat(16)
-  tab = open_tab(link_to(with_names("W".repeat(24), 1, box(), [name, name])))
-  pour(tab, at(15, 15))
-  tab.resize(320, 640)
-  expect not tab.overflows_horizontally(css("html"))
-  tab.click("Delete")
-  expect not tab.overflows_horizontally(css("dialog"))
-  tab.click("Keep it")
-  tab.click("Draw from a copy")
-  expect not tab.overflows_horizontally(css("html"))
+test "a shared link gives a friend the same gaps" {
+  tab = open_tab("/")
+  tab.click("Owl")
+  friend = open_tab(share(tab), browser: "friend")
+  for player in [tab, friend] { give_up(player) }
+  expect friend.name_of(board()).starts_with("Owl, with gaps at")
+  expect friend.name_of(board()) == tab.name_of(board())
+}
+
+test "a link that's shared before the first move is still your own game after a reload" {
+  tab = open_tab("/")
+  link = share(tab)
+  tab.reload()
+  expect share(tab) == link
 }

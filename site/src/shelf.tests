@@ -1,7 +1,7 @@
-import test_tabs { BrowserTab, css, open_tab, role }
+import test_tabs { BrowserTab, css, role }
 import ./player {
-  board, cap_leak, gap, give_up, in_cap, in_stalk, notebook, open_toadstool, patch, pour,
-  scoreboard, share, title,
+  cap_leak, gap, give_up, in_cap, in_stalk, notebook, open_toadstool, patch, pour, scoreboard,
+  title,
 }
 
 with test_tabs
@@ -59,20 +59,4 @@ test "only a win sets a best score, and only for its own picture" {
   tab.click("Sailboat")
   expect tip_of(tab, "Toadstool") == "Toadstool: 1 gap, best score 2"
   expect tip_of(tab, "Sailboat") == "Sailboat: 1 gap"
-}
-
-test "a shared link gives a friend the same gaps" {
-  tab = open_tab("/")
-  tab.click("Owl")
-  friend = open_tab(share(tab), browser: "friend")
-  for player in [tab, friend] { give_up(player) }
-  expect friend.name_of(board()).starts_with("Owl, with gaps at")
-  expect friend.name_of(board()) == tab.name_of(board())
-}
-
-test "a link that's shared before the first move is still your own game after a reload" {
-  tab = open_tab("/")
-  link = share(tab)
-  tab.reload()
-  expect share(tab) == link
 }

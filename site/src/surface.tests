@@ -1,6 +1,9 @@
 import random
 import test_tabs { BrowserTab, css }
-import ./player { board, notebook, open_phone, press_all, saves, score, sizes, slide, touch }
+import ./player {
+  board, in_cap, in_sky, in_stalk, notebook, open_phone, open_toadstool, press_all, saves, score,
+  sizes, slide, touch,
+}
 import ./samples { at }
 
 with test_tabs
@@ -101,4 +104,18 @@ test "a pinch adds nothing to a stroke that the keys have begun" {
   press_all(tab, "up enter right")
   pinch(tab, 1)
   expect sizes(tab) == "1598"
+}
+
+test "an interrupted touch pours nothing, and nor does one with a second finger" {
+  tab = open_toadstool()
+  touch(tab, in_cap)
+  tab.cancel_touch()
+  touch(tab, in_stalk)
+  touch(tab, in_sky, finger: 2)
+  tab.finger_up(finger: 2)
+  tab.finger_up()
+  expect notebook(tab).is_empty()
+  touch(tab, in_stalk)
+  tab.finger_up()
+  expect notebook(tab) == ["1 stalk 126 → 126 held"]
 }

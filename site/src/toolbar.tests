@@ -1,8 +1,8 @@
 import test_tabs { css }
 import ./grid { pixel_at }
 import ./player {
-  amber, board, click, color_of, draw_dam, gap, green, has_speck, in_cap, in_sky, ink, is_cut_off,
-  label_gray, notebook, open_deal, open_toadstool, paper, patch, point_at, pour, sizes, trial_paint,
+  amber, board, click, color_of, draw_dam, gap, green, has_speck, in_cap, in_sky, notebook,
+  open_toadstool, paper, patch, point_at, pour, sizes, trial_paint,
 }
 
 with test_tabs
@@ -19,29 +19,6 @@ test "the sizes follow a dam while it's being drawn" {
   // The stalk is 10 wide, and has one row above the dam.
   expect sizes(tab) == "692, 281, 32, 21, 20, 10, 106, 230"
   expect color_of(tab, pixel_at(16, 24)) == amber
-}
-
-test "the size of a thin strip at either side of the board isn't cut off" {
-  set_time_limit(120s)
-  tab = open_toadstool()
-  x = each(1, 38)
-  draw_dam(tab, pixel_at(x, 0), pixel_at(x, 39))
-  expect sizes(tab).contains("33, ") and not is_cut_off(tab, label_gray)
-
-  // The ground does run off the board.
-  expect is_cut_off(tab, ink)
-}
-
-test "a size of one, two or three digits is drawn whole at the side of the board" {
-  set_time_limit(120s)
-  (size, dams) = each(
-    (5, [(1, 0, 1, 5), (0, 5, 1, 5)].list()),
-    (40, [(1, 0, 1, 39)].list()),
-    (102, [(1, 1, 1, 38), (1, 1, 38, 1), (1, 38, 18, 38), (38, 1, 38, 6), (38, 6, 39, 6)].list()),
-  )
-  tab = open_deal(:rocket, 0)
-  for (x, y, to_x, to_y) in dams { draw_dam(tab, pixel_at(x, y), pixel_at(to_x, to_y)) }
-  expect sizes(tab).starts_with("{size}, ") and not is_cut_off(tab, label_gray)
 }
 
 test "dams tell which stretch of a wall has the gap" {
