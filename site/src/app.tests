@@ -1,5 +1,5 @@
 import test_tabs { css, wait }
-import ./grid { pixel_at }
+import ./helpers { at }
 import ./player {
   board, click, color_of, dot, drag, gap, has_speck, in_cap, in_sky, in_stalk, ink, label_gray,
   notebook, open_toadstool, paper, point_at, scoreboard, trial_paint,
@@ -9,11 +9,11 @@ with test_tabs
 
 test "the board shows the outline and the size of each room" {
   tab = open_toadstool()
-  expect color_of(tab, pixel_at(16, 4)) == dot and color_of(tab, gap) == dot
-  expect color_of(tab, pixel_at(17, 26)) == ink
-  expect color_of(tab, pixel_at(15, 4)) == paper
+  expect color_of(tab, at(17, 5)) == dot and color_of(tab, gap) == dot
+  expect color_of(tab, at(18, 27)) == ink
+  expect color_of(tab, at(16, 5)) == paper
   expect tab.name_of(board()) == "Toadstool, with areas of 692, 281, 32, 21, 20, 126, 230"
-  expect has_speck(tab, pixel_at(11, 15), label_gray) and not has_speck(tab, in_sky, label_gray)
+  expect has_speck(tab, at(12, 16), label_gray) and not has_speck(tab, in_sky, label_gray)
   expect scoreboard(tab) == ["1", "0", "7"]
 }
 
@@ -30,8 +30,8 @@ test "a leak shows in the number, and not on the board" {
   click(tab, in_cap)
   expect tab.texts(css(".area strong")) == ["{281 + 1 + 692}"]
   expect tab.is_visible("The cap holds 281, so 693 leaked out.")
-  expect color_of(tab, pixel_at(22, 5)) == trial_paint
-  expect color_of(tab, gap) == ink and color_of(tab, pixel_at(22, 3)) == paper
+  expect color_of(tab, at(23, 6)) == trial_paint
+  expect color_of(tab, gap) == ink and color_of(tab, at(23, 4)) == paper
 }
 
 test "the notebook lists the pours, newest first, and shows one again for free" {
@@ -42,7 +42,7 @@ test "the notebook lists the pours, newest first, and shows one again for free" 
   tab.click(css(".notebook button", showing: "stalk"))
   wait(1s)
   expect tab.texts(css(".area strong")) == ["126"]
-  expect color_of(tab, pixel_at(16, 24)) == trial_paint
+  expect color_of(tab, at(17, 25)) == trial_paint
   expect scoreboard(tab) == ["1", "2", "7"]
 }
 

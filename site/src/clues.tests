@@ -1,9 +1,9 @@
 import random
 import ./gallery { Classic }
 import ./game { Game }
-import ./grid { column, neighbors, pixel_at, pixel_count, pixels_in, row, side }
+import ./grid { neighbors, pixel_count, pixels_in, side }
 import ./flood { fill }
-import ./helpers { marked, mask_of }
+import ./helpers { at, column_and_row, marked, mask_of }
 import ./marks { Dam, Marks }
 import ./planting { plant }
 import ./puzzle { Puzzle }
@@ -17,9 +17,9 @@ const three_rooms = """
   ############
   """
 
-const left_wall = [pixel_at(2, 0), pixel_at(2, 1), pixel_at(2, 2)]
-const right_wall = [pixel_at(7, 0), pixel_at(7, 1), pixel_at(7, 2)]
-const leak_from_the_middle = Pour { spot: pixel_at(4, 1), marks: Marks {}, area: 12 + 1 + 6 }
+const left_wall = [at(3, 1), at(3, 2), at(3, 3)]
+const right_wall = [at(8, 1), at(8, 2), at(8, 3)]
+const leak_from_the_middle = Pour { spot: at(5, 2), marks: Marks {}, area: 12 + 1 + 6 }
 
 fn clues_from(pours: [Pour], gap_count: Size = 1) -> Clues {
   deduce(Regions(mask_of(marked(three_rooms, "#ab"))), gap_count, pours)
@@ -46,9 +46,9 @@ test "a leak through both walls makes two leads" {
 
 test "pockets of different sizes find a gap in one pour" {
   // This cuts the left room into a pocket of 1 at the top and 2 at the bottom.
-  dams = [Dam { from: 0, to: pixel_at(0, 1) }, Dam { from: pixel_at(1, 1), to: pixel_at(1, 1) }]
-  pour = Pour { spot: pixel_at(4, 1), marks: Marks { dams: dams.list() }, area: 12 + 1 + 2 }
-  expect clues_from([pour]).found() == [pixel_at(2, 2)]
+  dams = [Dam { from: 0, to: at(1, 2) }, Dam { from: at(2, 2), to: at(2, 2) }]
+  pour = Pour { spot: at(5, 2), marks: Marks { dams: dams.list() }, area: 12 + 1 + 2 }
+  expect clues_from([pour]).found() == [at(3, 3)]
 }
 
 test "a door isn't pink if some sum does without it" {
@@ -114,9 +114,9 @@ fn expect_true_clues(puzzle: Puzzle, pours: [Pour]) {
 }
 
 fn pixel_near(edit rng: random.Rng, pixel: Pixel, reach: Int) -> Pixel {
-  x = column(pixel) + rng.between(-reach, reach)
-  y = row(pixel) + rng.between(-reach, reach)
-  pixel_at(x.clamp(0, side - 1), y.clamp(0, side - 1))
+  (x, y) = column_and_row(pixel)
+  (across, down) = (rng.between(-reach, reach), rng.between(-reach, reach))
+  at((x + across).clamp(1, side), (y + down).clamp(1, side))
 }
 
 // Short dams and a few patches, which cut the rooms round a pixel into small pockets.

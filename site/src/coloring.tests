@@ -1,8 +1,8 @@
 import random
 import ./deal { Seed }
 import ./gallery { Classic }
-import ./grid { neighbors, pixel_at, pixel_count }
-import ./helpers { mask_of }
+import ./grid { neighbors, pixel_count }
+import ./helpers { at, mask_of }
 import ./planting { plant }
 
 test "a whole outline gives each room its own color" (picture: Classic) {
@@ -18,7 +18,7 @@ test "a whole outline gives each room its own color" (picture: Classic) {
 test "a room that patches have cut in two is colored on both sides" {
   drawing = Classic.toadstool.drawing()
   var walls = copy drawing.rooms.walls
-  for x in 15..25 { walls[pixel_at(x, 24)] = true }
+  for x in 16..=25 { walls[at(x, 25)] = true }
   stalk = color_in(drawing, walls).filter(wash => wash.color == "#fbeed2")
   expect stalk.map(wash => wash.pixels.size).sorted() == [10, 106]
 }

@@ -1,5 +1,5 @@
 import test_tabs { css, role }
-import ./grid { pixel_at }
+import ./helpers { at }
 import ./player { board, cap_leak, notebook, open_toadstool, point_at, press_all, sizes }
 
 with test_tabs
@@ -30,9 +30,9 @@ test "Escape, or a change of tool, drops a dam that's being dragged" {
   tab = open_toadstool()
   for key in ["escape", "1"] {
     tab.press("2")
-    point_at(tab, pixel_at(1, 1))
+    point_at(tab, at(2, 2))
     tab.pointer_down()
-    point_at(tab, pixel_at(5, 1))
+    point_at(tab, at(6, 2))
     expect sizes(tab).starts_with("687,")
     tab.press(key)
     tab.pointer_up()

@@ -3,33 +3,33 @@
 import codec
 import sha256
 import ./gallery { Classic }
-import ./grid { Pixel, Coordinate, column, pixels_in, row }
-import ./helpers { gaps_in }
+import ./grid { Pixel, pixels_in }
+import ./helpers { at, column_and_row, gaps_in }
 import ./planting { gap_sites }
-import ./samples { at, box_called, design_of, lattice, owl_called }
+import ./samples { box_called, design_of, lattice, owl_called }
 
-fn gaps_in_link(picture: Str, seed: Str) -> List<(Coordinate, Coordinate)> {
+fn gaps_in_link(picture: Str, seed: Str) -> List<(Int, Int)> {
   deal = Deal.parse(picture, seed) else panic("the link is refused")
-  gaps_in(deal).map(gap => (column(gap), row(gap)))
+  gaps_in(deal).map(gap => column_and_row(gap))
 }
 
 test gaps_in_link {
-  "toadstool", "0"      => [(39, 33)]
-  "toadstool", "999999" => [(31, 17)]
-  "sailboat", "0"       => [(29, 25)]
-  "sailboat", "999999"  => [(7, 31)]
-  "ice_cream", "0"      => [(4, 32), (18, 15)]
-  "ice_cream", "999999" => [(26, 26), (31, 16)]
-  "clownfish", "0"      => [(19, 34), (5, 15)]
-  "clownfish", "999999" => [(19, 32), (4, 8)]
-  "cottage", "0"        => [(27, 30), (7, 5)]
-  "cottage", "999999"   => [(35, 35), (17, 16)]
-  "balloon", "0"        => [(8, 28), (7, 15), (22, 5)]
-  "balloon", "999999"   => [(1, 28), (23, 29), (28, 14)]
-  "owl", "0"            => [(8, 37), (9, 30), (21, 34)]
-  "owl", "999999"       => [(14, 23), (28, 31), (32, 14)]
-  "rocket", "0"         => [(22, 13), (14, 25), (13, 19), (34, 7)]
-  "rocket", "999999"    => [(26, 19), (3, 10), (29, 38), (32, 7)]
+  "toadstool", "0"      => [(40, 34)]
+  "toadstool", "999999" => [(32, 18)]
+  "sailboat", "0"       => [(30, 26)]
+  "sailboat", "999999"  => [(8, 32)]
+  "ice_cream", "0"      => [(5, 33), (19, 16)]
+  "ice_cream", "999999" => [(27, 27), (32, 17)]
+  "clownfish", "0"      => [(20, 35), (6, 16)]
+  "clownfish", "999999" => [(20, 33), (5, 9)]
+  "cottage", "0"        => [(28, 31), (8, 6)]
+  "cottage", "999999"   => [(36, 36), (18, 17)]
+  "balloon", "0"        => [(9, 29), (8, 16), (23, 6)]
+  "balloon", "999999"   => [(2, 29), (24, 30), (29, 15)]
+  "owl", "0"            => [(9, 38), (10, 31), (22, 35)]
+  "owl", "999999"       => [(15, 24), (29, 32), (33, 15)]
+  "rocket", "0"         => [(23, 14), (15, 26), (14, 20), (35, 8)]
+  "rocket", "999999"    => [(27, 20), (4, 11), (30, 39), (33, 8)]
 }
 
 // A new picture needs a row here, or the tests don't compile.

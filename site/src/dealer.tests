@@ -1,5 +1,5 @@
 import test_tabs { css, open_blank_tab, open_tab, wait }
-import ./grid { pixel_at }
+import ./helpers { at }
 import ./player {
   album_key, amber, cap_leak, color_of, draw_dam, gap, in_cap, in_stalk, notebook, open_toadstool,
   patch, pour, reveal_gaps, scoreboard, title,
@@ -10,12 +10,12 @@ with test_tabs
 test "a reload keeps the pours, the dams, the patches and the gaps" {
   tab = open_toadstool()
   pour(tab, in_cap)
-  draw_dam(tab, pixel_at(1, 1), pixel_at(5, 1))
+  draw_dam(tab, at(2, 2), at(6, 2))
   patch(tab, gap)
   tab.click("Do the sums for me")
   tab.reload()
   expect tab.address() == "/" and notebook(tab) == [cap_leak]
-  expect color_of(tab, pixel_at(3, 1)) == amber and not tab.is_checked("Do the sums for me")
+  expect color_of(tab, at(4, 2)) == amber and not tab.is_checked("Do the sums for me")
   tab.click("Color it in")
   tab.reload()
   expect tab.is_visible("Watertight!")
@@ -45,12 +45,12 @@ test "a link resumes its own game, and asks before it replaces another" {
 
 test "a friend's link doesn't wipe out dams, patches and a spill without asking" {
   tab = open_toadstool()
-  draw_dam(tab, pixel_at(1, 1), pixel_at(5, 1))
+  draw_dam(tab, at(2, 2), at(6, 2))
   patch(tab, in_stalk)
   tab.click("Color it in")
   tab.visit("/?picture=toadstool&seed=6")
   tab.click("Keep playing")
-  expect color_of(tab, pixel_at(3, 1)) == amber and scoreboard(tab) == ["1", "1", "7"]
+  expect color_of(tab, at(4, 2)) == amber and scoreboard(tab) == ["1", "1", "7"]
 }
 
 test "a broken link or a damaged save gives a new game" {

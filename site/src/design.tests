@@ -1,8 +1,8 @@
 import ./gallery { Classic }
 import ./grid { Pixel, pixel_count }
-import ./helpers { marked, mask_of }
+import ./helpers { at, marked, mask_of }
 import ./marks { Dam }
-import ./samples { at, box, drawing_of, lattice, stripes }
+import ./samples { box, drawing_of, lattice, stripes }
 
 fn faults_with(gap_count: GapCount, ink: [Pixel]) -> List<Text> {
   faults_of("Title", gap_count, drawing_of(ink).rooms).map(fault => fault.in_words())
@@ -37,7 +37,7 @@ test "a wall that's two pixels thick has no places" {
 
 test "a picture has 2 to 30 rooms" {
   expect par_of(4, lattice()) == 28
-  expect faults_with(4, lattice() + [1, 40]) == ["It has 31 rooms, and needs 2 to 30."]
+  expect faults_with(4, lattice() + [at(2, 1), at(1, 2)]) == ["It has 31 rooms, and needs 2 to 30."]
   expect faults_with(1, []) == ["It has 1 room, and needs 2 to 30."]
   expect faults_with(1, List.filled_by(pixel_count, it => it))
     == ["It has 0 rooms, and needs 2 to 30."]

@@ -1,9 +1,10 @@
 import test_tabs { BrowserTab, css, wait }
+import ./helpers { at }
 import ./player {
   board, click, drag, draw_box, in_sky, in_stalk, notebook, open_link, open_phone, open_toadstool,
   pour, saves, score, shelf_size,
 }
-import ./samples { at, box, box_link }
+import ./samples { box, box_link }
 
 with test_tabs
 

@@ -1,7 +1,7 @@
 import ./clues { deduce }
 import ./deal { Deal, Seed }
-import ./grid { pixel_at, pixels_in }
-import ./helpers { gaps_in, scribble }
+import ./grid { pixels_in }
+import ./helpers { at, gaps_in, scribble }
 import ./marks { Marks }
 
 test "a draft without faults can be shared, dealt and won" (
@@ -35,7 +35,7 @@ test "a draft without faults can be shared, dealt and won" (
 
 test "spaces alone aren't a title, and don't make a picture different" {
   var sketch = Sketch()
-  sketch.stroke([pixel_at(1, 0), pixel_at(0, 1)], true)
+  sketch.stroke([at(2, 1), at(1, 2)], true)
   expect Draft { sketch, title: "  " }.faults() == [:no_title]
   plain = Draft { sketch, title: "Nook" }.finish()
   sketch.name_room(1, "room 2 ")

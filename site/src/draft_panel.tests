@@ -1,9 +1,9 @@
 import test_tabs { BrowserTab, css }
+import ./helpers { at }
 import ./player {
   box_leak, choose_room, color_of, dot, drag, draw_box, ink, notebook, open_editor, pour, rooms,
   scoreboard, shelf_size, sizes, title,
 }
-import ./samples { at }
 
 with test_tabs
 

@@ -1,9 +1,9 @@
 import test_tabs { css, open_tab, wait }
+import ./helpers { at }
 import ./player {
   amber, board, color_of, drag, draw_box, draw_dam, in_cap, ink, notebook, open_editor,
   open_toadstool, point_at, pour, press_all, sizes,
 }
-import ./samples { at }
 
 with test_tabs
 

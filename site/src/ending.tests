@@ -1,6 +1,7 @@
 import test_tabs { css, role, wait }
 import ./gallery { Classic }
-import ./grid { Pixel, column, pixel_at, row }
+import ./grid { Pixel, column, row }
+import ./helpers { at }
 import ./player {
   all_colors, board, click, color_of, dot, draw_dam, gap, give_up, in_cap, in_sky, in_stalk, ink,
   notebook, open_deal, open_toadstool, paper, patch, pour, scoreboard, trial_paint,
@@ -25,10 +26,10 @@ test "patching the gap wins, and the picture colors itself" {
 
 test "a patch beside the gap wins too, and spills and spare patches are counted" {
   tab = open_toadstool()
-  patch(tab, pixel_at(21, 4))
+  patch(tab, at(22, 5))
   tab.click("Color it in")
   wait(2s)
-  patch(tab, pixel_at(22, 3))
+  patch(tab, at(23, 4))
   tab.click("Color it in")
   wait(2s)
   expect tab.is_visible("1 spill + 1 spare patch")
@@ -38,7 +39,7 @@ test "a patch beside the gap wins too, and spills and spare patches are counted"
 
 test "a gap that's patched on both sides isn't left as a hole in the picture" {
   tab = open_toadstool()
-  for y in [3, 5] { patch(tab, pixel_at(22, y)) }
+  for y in [4, 6] { patch(tab, at(23, y)) }
   tab.click("Color it in")
   wait(2s)
   expect tab.is_visible("Watertight!") and color_of(tab, gap) == sky_blue
@@ -51,14 +52,12 @@ fn is_under_ring(pixel: Pixel, gap_at: Pixel) -> Bool {
 test "after a win with patches in odd places and a dam left on, each room has its own color" {
   set_time_limit(120s)
   tab = open_deal(:rocket, 0)
-  gaps = [pixel_at(22, 13), pixel_at(14, 25), pixel_at(13, 19), pixel_at(34, 7)]
+  gaps = [at(23, 14), at(15, 26), at(14, 20), at(35, 8)]
 
   // These are on one gap, beside two, and on both sides of another. The rest cut off a corner.
-  patches = [(22, 13), (14, 24), (34, 8), (12, 19), (14, 19), (1, 0), (0, 1)].map(
-    ((x, y)) => pixel_at(x, y)
-  )
+  patches = [at(23, 14), at(15, 25), at(35, 9), at(13, 20), at(15, 20), at(2, 1), at(1, 2)]
   for pixel in patches { patch(tab, pixel) }
-  draw_dam(tab, pixel_at(0, 20), pixel_at(39, 20))
+  draw_dam(tab, at(1, 21), at(40, 21))
   tab.click("Color it in")
   wait(2s)
   expect tab.is_visible("Watertight!")
@@ -74,14 +73,14 @@ test "after a win with patches in odd places and a dam left on, each room has it
 test "a spill says that it still leaks, shows nothing more, and is only charged once" {
   tab = open_toadstool()
   draw_dam(tab, gap, gap)
-  patch(tab, pixel_at(21, 4))
+  patch(tab, at(22, 5))
   tab.click("Color it in")
   expect tab.is_visible("Still leaking!")
   tab.click("Color it in")
   wait(2s)
   expect not tab.is_visible("Still leaking!") and tab.is_visible("These patches still leak.")
   expect scoreboard(tab) == ["1", "1", "7"] and color_of(tab, in_cap) == paper
-  patch(tab, pixel_at(21, 4))
+  patch(tab, at(22, 5))
   expect not tab.is_visible("These patches still leak.")
 }
 
@@ -113,7 +112,7 @@ test "afterward, a pour plays back through the real drawing" {
 
 test "a pour plays back with the dams that it had" {
   tab = open_toadstool()
-  draw_dam(tab, pixel_at(21, 3), pixel_at(23, 3))
+  draw_dam(tab, at(22, 4), at(24, 4))
   pour(tab, in_cap)
   tab.click("Clear dams")
   give_up(tab)
@@ -126,7 +125,7 @@ test "a pour plays back with the dams that it had" {
 test "a win that's over par earns two stars" {
   set_time_limit(120s)
   tab = open_toadstool()
-  for x in 0..8 { patch(tab, pixel_at(x, 0)) }
+  for x in 1..=8 { patch(tab, at(x, 1)) }
   patch(tab, gap)
   tab.click("Color it in")
   expect tab.has_text(css(".ending"), "You scored 8, which is 1 over par.")

@@ -1,10 +1,9 @@
-import ./grid { pixel_at }
-import ./helpers { marked, mask_of }
+import ./helpers { at, marked, mask_of }
 import ./marks { Dam }
 import ./samples { two_rooms }
 
-const gap = pixel_at(3, 1)
-const dam_on_the_wall = Dam { from: pixel_at(3, 0), to: pixel_at(3, 2) }
+const gap = at(4, 2)
+const dam_on_the_wall = Dam { from: at(4, 1), to: at(4, 3) }
 
 fn after(moves: [Move]) -> Game {
   rooms = Regions(mask_of(marked(two_rooms, "#o")))
@@ -26,7 +25,7 @@ test "a patch holds trial paint too" {
 }
 
 test "the outline refuses paint at a gap, just as it does elsewhere" {
-  expect after([:pour(gap), :pour(pixel_at(3, 0))]).pours.is_empty()
+  expect after([:pour(gap), :pour(at(4, 1))]).pours.is_empty()
 }
 
 test "asking the same question again is free" {

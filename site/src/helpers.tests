@@ -1,13 +1,18 @@
 import random
 import ./deal { Deal }
-import ./grid { Coordinate, Mask, Pixel, empty_mask, pixel_at, side }
+import ./grid { Coordinate, Mask, Pixel, column, empty_mask, pixel_at, row, side }
+
+// Tests count columns and rows from 1, as the page does, so they use these two and not `pixel_at`.
+pub fn at(x: Int, y: Int) -> Pixel { pixel_at(x - 1, y - 1) }
+
+pub fn column_and_row(pixel: Pixel) -> (Int, Int) { (column(pixel) + 1, row(pixel) + 1) }
 
 // Reads a sketch of the grid's top left corner, and gives the pixels that have one of `marks`.
 pub fn marked(sketch: Str, marks: Str) -> List<Pixel> {
   var found = List<Pixel>()
   for y, line in sketch.lines() {
     for x in 0..line.size {
-      if marks.bytes.has(line[x]) { found.push(pixel_at(x, y)) }
+      if marks.bytes.has(line[x]) { found.push(at(x + 1, y + 1)) }
     }
   }
 
@@ -23,8 +28,8 @@ pub fn mask_of(pixels: [Pixel]) -> Mask {
 // Random ink in the top left corner, which makes tiny rooms and crowded walls.
 pub fn scribble(seed: Int, width: Coordinate) -> Mask {
   var ink = empty_mask(), rng = random.new(seed)
-  for y in 0..width {
-    for x in 0..width { ink[pixel_at(x, y)] = rng.chance(0.55) }
+  for y in 1..=width {
+    for x in 1..=width { ink[at(x, y)] = rng.chance(0.55) }
   }
 
   ink
@@ -39,13 +44,13 @@ pub fn slow_area(walls: Mask, start: Pixel) -> Int {
     has_changed = false
     for y in 0..side {
       for x in 0..side {
-        at = y * side + x
-        is_beside_paint = (x > 0 and is_wet[at - 1])
-          or (x < side - 1 and is_wet[at + 1])
-          or (y > 0 and is_wet[at - side])
-          or (y < side - 1 and is_wet[at + side])
-        if is_beside_paint and not walls[at] and not is_wet[at] {
-          is_wet[at] = true
+        pixel = y * side + x
+        is_beside_paint = (x > 0 and is_wet[pixel - 1])
+          or (x < side - 1 and is_wet[pixel + 1])
+          or (y > 0 and is_wet[pixel - side])
+          or (y < side - 1 and is_wet[pixel + side])
+        if is_beside_paint and not walls[pixel] and not is_wet[pixel] {
+          is_wet[pixel] = true
           has_changed = true
         }
       }

@@ -1,13 +1,12 @@
 import test_tabs { BrowserTab, css, open_tab }
 import ./gallery { Classic }
-import ./grid { pixel_at }
-import ./helpers { marked, mask_of }
+import ./helpers { at, column_and_row, marked, mask_of }
 import ./marks { Dam }
 import ./player {
   choose_room, draw_dam, extent_of, has_speck, ink, is_cut_off, label_gray, open_deal, open_phone,
   open_toadstool, pink, sizes, slide, touch,
 }
-import ./samples { at, design_of, link_to, squares }
+import ./samples { design_of, link_to, squares }
 
 test "a label goes in the middle of a room" {
   sketch = """
@@ -17,7 +16,7 @@ test "a label goes in the middle of a room" {
     ######
     """
   labels = labels_for(Regions(mask_of(marked(sketch, "#"))))
-  expect labels[0] == Label { at: pixel_at(2, 1), size: 15 }
+  expect labels[0] == Label { at: at(3, 2), size: 15 }
 }
 
 test "every label is inside its own room, even one with holes in it" (picture: Classic) {
@@ -75,7 +74,8 @@ fn expect_sizes_apart(tab: BrowserTab, walls: [Pixel], expected: [Size]) {
     (left, right) = extent_of(tab, label.at, label_gray)
     digits = F64("{label.size}".size)
     expect 0.5 * digits < right - left < 0.85 * digits
-    middle = pixel_at(((left + right) / 2.0).floor().to_int_clamped(0, 39), row(label.at))
+    (_, y) = column_and_row(label.at)
+    middle = at(((left + right) / 2.0 + 1.0).floor().to_int_clamped(1, 40), y)
     expect basins.region_of[middle] == basins.region_of[label.at]
   }
 }
@@ -113,8 +113,8 @@ test "the loupe never shows or covers just part of a size" with test_tabs {
 test "the size of a thin strip at either side of the board isn't cut off" with test_tabs {
   set_time_limit(120s)
   tab = open_toadstool()
-  x = each(1, 38)
-  draw_dam(tab, pixel_at(x, 0), pixel_at(x, 39))
+  x = each(2, 39)
+  draw_dam(tab, at(x, 1), at(x, 40))
   expect sizes(tab).contains("33, ") and not is_cut_off(tab, label_gray)
 
   // The ground does run off the board.
@@ -124,11 +124,11 @@ test "the size of a thin strip at either side of the board isn't cut off" with t
 test "a size of one, two or three digits is drawn whole at the side of the board" with test_tabs {
   set_time_limit(120s)
   (size, dams) = each(
-    (5, [(1, 0, 1, 5), (0, 5, 1, 5)].list()),
-    (40, [(1, 0, 1, 39)].list()),
-    (102, [(1, 1, 1, 38), (1, 1, 38, 1), (1, 38, 18, 38), (38, 1, 38, 6), (38, 6, 39, 6)].list()),
+    (5, [(2, 1, 2, 6), (1, 6, 2, 6)].list()),
+    (40, [(2, 1, 2, 40)].list()),
+    (102, [(2, 2, 2, 39), (2, 2, 39, 2), (2, 39, 19, 39), (39, 2, 39, 7), (39, 7, 40, 7)].list()),
   )
   tab = open_deal(:rocket, 0)
-  for (x, y, to_x, to_y) in dams { draw_dam(tab, pixel_at(x, y), pixel_at(to_x, to_y)) }
+  for (x, y, to_x, to_y) in dams { draw_dam(tab, at(x, y), at(to_x, to_y)) }
   expect sizes(tab).starts_with("{size}, ") and not is_cut_off(tab, label_gray)
 }

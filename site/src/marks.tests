@@ -1,5 +1,5 @@
 import ./grid { Coordinate, side }
-import ./helpers { marked }
+import ./helpers { at, marked }
 import ./regions { Regions }
 
 test "a dam follows the straight line between its ends" {
@@ -8,15 +8,16 @@ test "a dam follows the straight line between its ends" {
     ..ooo..
     .....oo
     """
-  expect Dam { from: 0, to: pixel_at(6, 2) }.pixels() == marked(sketch, "o")
+  expect Dam { from: 0, to: at(7, 3) }.pixels() == marked(sketch, "o")
 }
 
 // A saved pour keeps only the ends of its dams, so this choice can't change either.
 test "halfway between two pixels, a dam takes the lower one or the one on the right" {
-  for (from, to) in [((0, 0), (2, 1)), ((0, 1), (2, 0)), ((0, 0), (1, 2)), ((1, 0), (0, 2))] {
-    (start, end) = (pixel_at(from.0, from.1), pixel_at(to.0, to.1))
-    expect Dam { from: start, to: end }.pixels() == [start, pixel_at(1, 1), end]
-    expect Dam { from: end, to: start }.pixels() == [end, pixel_at(1, 1), start]
+  for (start, end) in [
+    (at(1, 1), at(3, 2)), (at(1, 2), at(3, 1)), (at(1, 1), at(2, 3)), (at(2, 1), at(1, 3)),
+  ] {
+    expect Dam { from: start, to: end }.pixels() == [start, at(2, 2), end]
+    expect Dam { from: end, to: start }.pixels() == [end, at(2, 2), start]
   }
 }
 
@@ -25,17 +26,17 @@ test "a dam covers both of its ends" (dam: Dam) {
 }
 
 test "a dam from side to side holds paint at any angle" (left: Coordinate, right: Coordinate) {
-  dam = Dam { from: pixel_at(0, left), to: pixel_at(side - 1, right) }
+  dam = Dam { from: at(1, left + 1), to: at(side, right + 1) }
   regions = Regions(Marks { dams: [dam] }.mask())
-  above = regions.region_of[pixel_at(side / 2, 0)]
-  expect above is none or above != regions.region_of[pixel_at(side / 2, side - 1)]
+  above = regions.region_of[at(21, 1)]
+  expect above is none or above != regions.region_of[at(21, side)]
 }
 
 test "a click takes away the newest dam under it, and elsewhere adds a dam of one pixel" {
-  across = Dam { from: pixel_at(0, 2), to: pixel_at(4, 2) }
-  down = Dam { from: pixel_at(2, 0), to: pixel_at(2, 4) }
+  across = Dam { from: at(1, 3), to: at(5, 3) }
+  down = Dam { from: at(3, 1), to: at(3, 5) }
   var marks = Marks { dams: [across, down] }
-  marks.draw_dam(Dam { from: pixel_at(2, 2), to: pixel_at(2, 2) })
+  marks.draw_dam(Dam { from: at(3, 3), to: at(3, 3) })
   marks.draw_dam(Dam { from: 0, to: 0 })
   expect marks.dams == [across, Dam { from: 0, to: 0 }]
 }

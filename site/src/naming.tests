@@ -2,8 +2,9 @@
 import test_tabs { BrowserTab, css, role, wait }
 import ./design { GapCount }
 import ./grid { Pixel }
+import ./helpers { at }
 import ./player { click, draw_dam, in_sky, open_link, open_toadstool, point_at, pour }
-import ./samples { at, box, link_to, with_names }
+import ./samples { box, link_to, with_names }
 
 with test_tabs
 

@@ -1,10 +1,11 @@
 // How a tab keeps up with what the others do to its picture and its game.
 import test_tabs { open_blank_tab, open_tab, wait }
+import ./helpers { at }
 import ./player {
   box_leak, cap_leak, drawn, in_cap, in_stalk, notebook, open_toadstool, patch, portfolio_key, pour,
   refusal, rename, saves, shelf_size, title,
 }
-import ./samples { at, box_link }
+import ./samples { box_link }
 
 with test_tabs
 

@@ -1,6 +1,5 @@
 import ./design { Design }
-import ./grid { pixel_at }
-import ./helpers { mask_of, scribble }
+import ./helpers { at, mask_of, scribble }
 import ./samples { box, box_called, lattice, owl_called, stripes }
 
 test "ink reads back as it was" (seed: Int) {
@@ -56,7 +55,7 @@ test "a code that holds what the editor would refuse can't be read" {
     Packed { ..good, names: ["sky", "x".repeat(17)] },
     Packed {
       ..good,
-      ink: pack_ink(mask_of(lattice() + [pixel_at(1, 0), pixel_at(0, 1)])),
+      ink: pack_ink(mask_of(lattice() + [at(2, 1), at(1, 2)])),
       colors: List.filled(31, "#ffcc00"),
       names: List.filled(31, "cell"),
     },

@@ -2,7 +2,8 @@ import json
 import random
 import test_tabs { BrowserTab, css, open_blank_tab }
 import ./album { Album, Attempt }
-import ./grid { pixel_at, pixel_count }
+import ./grid { pixel_count }
+import ./helpers { at }
 import ./marks { Dam, Marks }
 import ./player {
   album_key, color_of, dot, draw_dam, gap, has_speck, in_cap, in_stalk, ink, open_toadstool, patch,
@@ -11,8 +12,8 @@ import ./player {
 
 with test_tabs
 
-const on_stalk = pixel_at(14, 25)
-const on_left_of_cap = pixel_at(4, 16)
+const on_stalk = at(15, 26)
+const on_left_of_cap = at(5, 17)
 
 fn tip(tab: BrowserTab) -> Text { tab.texts(css(".coach")).join("") }
 
@@ -32,15 +33,15 @@ test "following the tips goes from a leak to a win" {
   expect [gap, on_left_of_cap, on_stalk].map(pixel => color_of(tab, pixel)) == [pink, pink, ink]
 
   // These leave three pixels of the cap's top open to the pocket between them.
-  for x in [19, 23] { draw_dam(tab, pixel_at(x, 0), pixel_at(x, 4)) }
-  pour(tab, pixel_at(21, 1))
+  for x in [20, 24] { draw_dam(tab, at(x, 1), at(x, 5)) }
+  pour(tab, at(22, 2))
   expect tip(tab).starts_with("There's a gap among the 3 pink pixels.")
   expect color_of(tab, on_left_of_cap) == ink
 
-  draw_dam(tab, pixel_at(20, 4), pixel_at(21, 4))
-  pour(tab, pixel_at(21, 1))
+  draw_dam(tab, at(21, 5), at(22, 5))
+  pour(tab, at(22, 2))
   expect tip(tab).starts_with("You've pinned a gap down to one pixel")
-  expect has_speck(tab, pixel_at(22, 3), pink)
+  expect has_speck(tab, at(23, 4), pink)
   patch(tab, gap)
   expect tip(tab) == "Every gap is patched. Color it in!"
   tab.click("Color it in")
@@ -70,10 +71,10 @@ test "paint is only shown among other patches than it had if the page says what 
   set_time_limit(120s)
   (had, words) = each(
     (Marks {}, "no patches"),
-    (Marks { dams: [Dam { from: 0, to: 5 }], patches: [gap] }, "a patch at (23, 5)"),
-    (Marks { patches: [40, gap] }, "patches at (1, 2), (23, 5)"),
+    (Marks { dams: [Dam { from: at(1, 1), to: at(6, 1) }], patches: [gap] }, "a patch at (23, 5)"),
+    (Marks { patches: [at(1, 2), gap] }, "patches at (1, 2), (23, 5)"),
   )
-  now = each(Marks {}, Marks { patches: [gap] }, Marks { patches: [40, 41] })
+  now = each(Marks {}, Marks { patches: [gap] }, Marks { patches: [at(1, 2), at(2, 2)] })
   var album = Album()
   album.keep(:toadstool, Attempt { seed: 5, moves: [:mark(had), :pour(in_cap), :mark(now)] }, none)
   tab = open_blank_tab()
@@ -105,8 +106,8 @@ test "a long notebook scrolls, and leaves the panel's buttons on the screen" {
   tab.visit("/")
   pours = tab.count(css(".notebook li"))
   expect pours > 20
-  pour(tab, 0)
+  pour(tab, at(1, 1))
   expect tab.count(css(".notebook li")) == pours + 1
-  draw_dam(tab, 0, pixel_at(30, 30))
+  draw_dam(tab, at(1, 1), at(31, 31))
   expect tab.bounding_box("Give up").y < 780.0
 }

@@ -1,11 +1,11 @@
 // What's in sight on a small screen.
 import test_tabs { BoundingBox, BrowserTab, css, wait }
-import ./grid { pixel_at }
+import ./helpers { at }
 import ./player {
   board, color_of, draw_box, gap, in_sky, ink, open_phone, open_toadstool, paper, pour, refusal,
   score, sizes, title, touch,
 }
-import ./samples { at, box, box_link, link_to, with_names }
+import ./samples { box, box_link, link_to, with_names }
 
 with test_tabs
 
@@ -135,11 +135,11 @@ test "on a phone, the page fits, and a loupe shows what's under a finger until i
   expect not tab.overflows_horizontally(css("html"))
   tab.click("Do the sums for me")
   tab.click("Patch")
-  expect color_of(tab, pixel_at(7, 7)) == paper
+  expect color_of(tab, at(8, 8)) == paper
   touch(tab, gap)
-  expect color_of(tab, pixel_at(7, 7)) == ink
+  expect color_of(tab, at(8, 8)) == ink
   tab.finger_up()
-  expect color_of(tab, pixel_at(7, 7)) == paper
+  expect color_of(tab, at(8, 8)) == paper
 }
 
 test "on a phone, the editor fits, and a finger draws" {

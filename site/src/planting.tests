@@ -1,6 +1,6 @@
 import ./gallery { Classic }
-import ./grid { empty_mask, pixel_at }
-import ./helpers { marked, mask_of, scribble }
+import ./grid { empty_mask }
+import ./helpers { at, marked, mask_of, scribble }
 
 fn planted(picture: Classic, seed: Int) -> Puzzle {
   plant(picture.drawing().rooms, picture.gap_count, seed)
@@ -60,7 +60,7 @@ test "a site that would crowd the others out is passed over, whatever the seed" 
   expect gap_sites(rooms).size == 5 and most_gaps(rooms, 4) == 2
   expect plant(rooms, 3, seed) is none
   gaps = plant(rooms, 2, seed)?.reveal_gaps() else panic("two gaps fit")
-  expect gaps.has(pixel_at(0, 1)) and gaps.count(gap => marked(sketch, "o").has(gap)) == 1
+  expect gaps.has(at(1, 2)) and gaps.count(gap => marked(sketch, "o").has(gap)) == 1
 }
 
 // Gaps fit if no two share an edge, and each joins rooms that the others leave apart. This tells by
@@ -75,10 +75,10 @@ fn fit_by_paint(rooms: Regions, gaps: [Pixel]) -> Bool {
 // Tries every choice of `sites`, and gives the size of the largest that fits, up to 4.
 fn most_by_trying(rooms: Regions, chosen: [Pixel], sites: [Pixel]) -> Size {
   var most = chosen.size
-  for at, site in sites {
+  for index, site in sites {
     if most == 4 { break }
     if fit_by_paint(rooms, chosen + [site]) {
-      most = max(most, most_by_trying(rooms, chosen + [site], sites[at + 1..]))
+      most = max(most, most_by_trying(rooms, chosen + [site], sites[index + 1..]))
     }
   }
 

@@ -3,20 +3,21 @@ import json
 import test_tabs { BrowserTab, css, open_blank_tab, open_tab, wait }
 import ./album { Attempt }
 import ./gallery { Classic }
-import ./grid { Pixel, column, pixel_at, pixel_count, row, side }
+import ./grid { Pixel, column, pixel_count, row, side }
+import ./helpers { at }
 import ./portfolio { Portfolio }
-import ./samples { at, box_called }
+import ./samples { box_called }
 
-// Most tests play the toadstool with its gap in the top of the cap, which is rows 4 and 5 here:
+// Most tests play the toadstool with its gap in the top of the cap, which is rows 5 and 6 here:
 //
 //     ................######o#................
 //     .............###........###.............
 //
 // The sky has 692 pixels, the cap 281 and the stalk 126.
-pub const gap = pixel_at(22, 4)
-pub const in_sky = pixel_at(2, 2)
-pub const in_cap = pixel_at(20, 19)
-pub const in_stalk = pixel_at(20, 24)
+pub const gap = at(23, 5)
+pub const in_sky = at(3, 3)
+pub const in_cap = at(21, 20)
+pub const in_stalk = at(21, 25)
 
 // The notebook's line for a first pour in the toadstool's cap, or inside the box.
 pub const cap_leak = "1 cap 281 → 974 +693"
@@ -246,7 +247,7 @@ pub fn open_editor() -> BrowserTab {
 // Draws four lines round the square with corners (11, 11) and (20, 20).
 pub fn draw_box(tab: BrowserTab) {
   tab.click("Line")
-  corners = [pixel_at(10, 10), pixel_at(19, 10), pixel_at(19, 19), pixel_at(10, 19)]
+  corners = [at(11, 11), at(20, 11), at(20, 20), at(11, 20)]
   for index, corner in corners { drag(tab, corner, corners[(index + 1) % 4]) }
 }
 

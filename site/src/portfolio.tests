@@ -1,5 +1,6 @@
 import ./game { Game }
-import ./samples { at, box_called, design_of, lattice, owl_called }
+import ./helpers { at }
+import ./samples { box_called, design_of, lattice, owl_called }
 
 fn numbered(number: Int) -> Design { box_called("Box {number}") }
 

@@ -1,5 +1,4 @@
-import ./grid { pixel_at }
-import ./helpers { marked, mask_of }
+import ./helpers { at, marked, mask_of }
 import ./samples { two_rooms }
 
 fn rooms() -> Regions { Regions(mask_of(marked(two_rooms, "#o"))) }
@@ -13,20 +12,20 @@ test "a pour fills both rooms and the gap between them" {
 }
 
 test "a dam behind the gap still lets the gap itself fill" {
-  expect leaky().measure(mask_of([pixel_at(4, 1)]), 0) == 9 + 1
+  expect leaky().measure(mask_of([at(5, 2)]), 0) == 9 + 1
 }
 
 test "a gap has to be a wall between two rooms, and apart from the others" {
   expect Puzzle.of(rooms(), []) is none
-  expect Puzzle.of(rooms(), [pixel_at(1, 1)]) is none
-  expect Puzzle.of(rooms(), [pixel_at(3, 3)]) is none
-  expect Puzzle.of(rooms(), [pixel_at(3, 1), pixel_at(3, 1)]) is none
-  expect Puzzle.of(rooms(), [pixel_at(3, 1), pixel_at(3, 2)]) is none
-  expect Puzzle.of(rooms(), [pixel_at(3, 0), pixel_at(6, 3)]) is not none
+  expect Puzzle.of(rooms(), [at(2, 2)]) is none
+  expect Puzzle.of(rooms(), [at(4, 4)]) is none
+  expect Puzzle.of(rooms(), [at(4, 2), at(4, 2)]) is none
+  expect Puzzle.of(rooms(), [at(4, 2), at(4, 3)]) is none
+  expect Puzzle.of(rooms(), [at(4, 1), at(7, 4)]) is not none
 }
 
 test "two gaps can't be between the same rooms" {
-  expect Puzzle.of(rooms(), [pixel_at(3, 0), pixel_at(3, 2)]) is none
+  expect Puzzle.of(rooms(), [at(4, 1), at(4, 3)]) is none
 }
 
 test "a gap can't open onto three rooms" {
@@ -36,24 +35,24 @@ test "a gap can't open onto three rooms" {
     #.#.
     """
   three_rooms = Regions(mask_of(marked(sketch, "#o")))
-  expect three_rooms.is_divided_by(pixel_at(1, 1))
+  expect three_rooms.is_divided_by(at(2, 2))
   expect Puzzle.of(three_rooms, marked(sketch, "o")) is none
 }
 
 test "a patch seals the rooms from on the gap, or from either side of it" {
-  for x in 2..=4 { expect leaky().is_sealed_by(mask_of([pixel_at(x, 1)])) }
+  for x in 3..=5 { expect leaky().is_sealed_by(mask_of([at(x, 2)])) }
 }
 
 test "patches that miss the gap don't seal the rooms" {
   expect not leaky().is_sealed_by(empty_mask())
-  expect not leaky().is_sealed_by(mask_of([pixel_at(3, 0), pixel_at(3, 2)]))
+  expect not leaky().is_sealed_by(mask_of([at(4, 1), at(4, 3)]))
 }
 
 test "a fence that leaves part of a room on the wrong side doesn't seal it" {
-  expect not leaky().is_sealed_by(mask_of([pixel_at(1, 0), pixel_at(1, 1), pixel_at(1, 2)]))
+  expect not leaky().is_sealed_by(mask_of([at(2, 1), at(2, 2), at(2, 3)]))
 }
 
 test "spare patches that cut a room in two do no harm" {
-  fence = [pixel_at(1, 0), pixel_at(1, 1), pixel_at(1, 2)]
-  expect leaky().is_sealed_by(mask_of(fence + [pixel_at(3, 1)]))
+  fence = [at(2, 1), at(2, 2), at(2, 3)]
+  expect leaky().is_sealed_by(mask_of(fence + [at(4, 2)]))
 }

@@ -1,11 +1,12 @@
 import test_tabs { BrowserTab, css, open_blank_tab, open_tab, role, wait }
+import ./helpers { at }
 import ./player {
   board, box_leak, draft_key, drag, draw_box, draw_dam, drawn, notebook, open_editor,
   open_full_shelf, open_toadstool, patch, portfolio_key, pour, press_all, refusal, rename,
   reveal_gaps, saves, scoreboard, share, sizes, title,
 }
 import ./report
-import ./samples { at, box, box_link }
+import ./samples { box, box_link }
 
 with test_tabs
 

@@ -1,13 +1,13 @@
 import ./clues { deduce }
 import ./gallery { Classic }
-import ./grid { pixel_at }
+import ./helpers { at }
 import ./marks { Dam, Marks }
-import ./samples { at, box, drawing_of }
+import ./samples { box, drawing_of }
 
 // The owl's head has 182 pixels, each eye 34 and each wing 63.
 fn workings_for(area: Size) -> List<Text> {
   drawing = Classic.owl.drawing()
-  pour = Pour { spot: pixel_at(19, 8), marks: Marks {}, area }
+  pour = Pour { spot: at(20, 9), marks: Marks {}, area }
   workings(Naming { drawing, uses_the: true }, deduce(drawing.rooms, 3, [pour]).read(pour), area)
 }
 

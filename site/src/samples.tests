@@ -1,18 +1,18 @@
-// The pictures that tests share, and links to them. Columns and rows are counted from 1, as on the
-// page.
+// The pictures that tests share, and links to them.
 import ./design { Design, GapCount }
 import ./draft { Draft }
 import ./drawing { Drawing, Swatch, plain_name }
 import ./gallery { Classic }
-import ./grid { Pixel, column, pixel_at, pixel_count, row }
-import ./helpers { mask_of }
+import ./grid { Pixel, pixel_count }
+import ./helpers { column_and_row, mask_of }
 import ./regions { Regions }
 import ./sketch { Sketch }
 
-pub fn at(x: Int, y: Int) -> Pixel { pixel_at(x - 1, y - 1) }
-
 fn pixels_where(is_ink: fn(Int, Int) -> Bool) -> List<Pixel> {
-  List.filled_by(pixel_count, it => Pixel(it)).filter(it => is_ink(column(it) + 1, row(it) + 1))
+  List.filled_by(pixel_count, it => Pixel(it)).filter(pixel => {
+    (x, y) = column_and_row(pixel)
+    is_ink(x, y)
+  })
 }
 
 // The outline with corners (from, from) and (to, to).

@@ -2,7 +2,8 @@
 // differs between their pages has given a gap away.
 import test_tabs { BrowserTab, css, wait }
 import ./gallery { Classic }
-import ./grid { Pixel, column, pixel_at, pixel_count, row }
+import ./grid { Pixel, column, pixel_count, row }
+import ./helpers { at, column_and_row }
 import ./player {
   all_colors, board, colors_of, drag, draw_dam, notebook, open_deal, patch, point_at, touch,
 }
@@ -11,10 +12,10 @@ with test_tabs
 
 // Each has a gap in the owl's right eye, one in the moon, and one in a wing. Ann's is in the right
 // wing and Bo's in the left, which is the same size.
-const ann_gaps = [pixel_at(29, 13), pixel_at(33, 2), pixel_at(30, 30)]
-const bo_gaps = [pixel_at(21, 13), pixel_at(35, 4), pixel_at(8, 28)]
-const in_head = pixel_at(19, 8)
-const in_sky = pixel_at(2, 2)
+const ann_gaps = [at(30, 14), at(34, 3), at(31, 31)]
+const bo_gaps = [at(22, 14), at(36, 5), at(9, 29)]
+const in_head = at(20, 9)
+const in_sky = at(3, 3)
 
 type Twins { ann: BrowserTab, bo: BrowserTab }
 
@@ -88,8 +89,8 @@ fn Twins.expect_their_own_gaps(self) {
   @both(tab => tab.click("Give up"))
   for (tab, gaps) in [(@ann, ann_gaps), (@bo, bo_gaps)] {
     tab.click("Show me")
-    places = gaps.map(gap => "({column(gap) + 1}, {row(gap) + 1})")
-    expect tab.name_of(board()) == "Owl, with gaps at {places.join(" and ")}"
+    written = gaps.map(gap => column_and_row(gap)).map(((x, y)) => "({x}, {y})")
+    expect tab.name_of(board()) == "Owl, with gaps at {written.join(" and ")}"
   }
 }
 
@@ -98,8 +99,8 @@ test "pours, dams and the sums look the same for any gaps that give the same num
   twins = Twins()
   twins.pour(in_head)
   twins.pour(in_sky)
-  twins.both(tab => draw_dam(tab, pixel_at(0, 10), pixel_at(8, 10)))
-  twins.both(tab => draw_dam(tab, pixel_at(19, 0), pixel_at(19, 6)))
+  twins.both(tab => draw_dam(tab, at(1, 11), at(9, 11)))
+  twins.both(tab => draw_dam(tab, at(20, 1), at(20, 7)))
   twins.pour(in_sky)
   twins.both(tab => tab.click(css(".notebook button", showing: "658")))
   twins.watch()

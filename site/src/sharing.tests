@@ -1,10 +1,11 @@
 // Sharing a game, and the drawn pictures that come by a link.
 import test_tabs { css, open_tab, role }
+import ./helpers { at }
 import ./player {
   board, box_leak, cap_leak, draw_box, give_up, in_cap, notebook, open_full_shelf, open_toadstool,
   patch, pour, saves, scoreboard, share, shelf_size, sizes, title,
 }
-import ./samples { at, box_link }
+import ./samples { box_link }
 
 with test_tabs
 

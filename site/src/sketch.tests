@@ -1,10 +1,10 @@
 import random
 import ./flood { fill }
 import ./gallery { Classic }
-import ./grid { pixel_at, pixel_count, pixels_in }
-import ./helpers { scribble }
+import ./grid { pixel_count, pixels_in }
+import ./helpers { at, scribble }
 import ./marks { Dam }
-import ./samples { at, box, lattice, stripes }
+import ./samples { box, lattice, stripes }
 
 const red = "#ff0000"
 const blue = "#0000ff"
@@ -75,7 +75,7 @@ test "any stroke hands names and colors down as a slow model does" (seed: Int, i
   var sketch = inked(pixels_in(scribble(seed, 7))), rng = random.new(seed)
   for room in 0..sketch.trims.size { sketch.give(room, "name {room}", "#{room.hex(6)}") }
   (had, before) = (copy sketch.trims, slow_rooms(sketch.ink))
-  sketch.stroke(List.filled_by(6, _ => pixel_at(rng.below(8), rng.below(8))), is_ink)
+  sketch.stroke(List.filled_by(6, _ => at(1 + rng.below(8), 1 + rng.below(8))), is_ink)
   after = slow_rooms(sketch.ink)
   expect sketch.trims.size == after.size
   for index, room in after {

@@ -1,10 +1,11 @@
 // Starting a draft afresh, or from a copy.
 import test_tabs { BrowserTab, css, open_tab, wait }
+import ./helpers { at }
 import ./player {
   board, box_leak, choose_room, color_of, colors_of, drag, draw_box, give_up, ink, notebook,
   open_deal, open_editor, pour, rooms, scoreboard, share, shelf_size, sizes, title,
 }
-import ./samples { at, box_link, design_of, lattice, link_to }
+import ./samples { box_link, design_of, lattice, link_to }
 
 with test_tabs
 

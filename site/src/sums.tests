@@ -1,6 +1,5 @@
 import random
-import ./grid { pixel_at }
-import ./helpers { marked, mask_of }
+import ./helpers { at, marked, mask_of }
 import ./marks { Dam, Marks }
 import ./planting { gap_sites }
 
@@ -19,7 +18,7 @@ const four_rooms = """
 fn sums_for(area: Size, gap_count: Size, marks: Marks = Marks {}) -> List<(List<Size>, Size)> {
   outline = mask_of(marked(four_rooms, "#"))
   basins = Regions(marks.laid_over(outline))
-  pour = Pour { spot: pixel_at(4, 0), marks, area }
+  pour = Pour { spot: at(5, 1), marks, area }
   doors = find_doors(basins, pour, gap_sites(Regions(outline)))
   sums = find_sums(basins, doors, pour, gap_count) else panic("it gave up")
   sums.map(sum => (sum.basins.map(basin => basins.size_of(basin)), sum.doors.size))
@@ -43,28 +42,25 @@ test "a sum can't use more gaps than the picture has" {
 }
 
 test "a gap with a dam behind it adds only itself" {
-  behind = Marks { dams: [Dam { from: pixel_at(3, 3), to: pixel_at(5, 3) }] }
+  behind = Marks { dams: [Dam { from: at(4, 4), to: at(6, 4) }] }
   expect sums_for(6 + 1, 1, marks: behind) == [([6], 1)]
 }
 
 test "a gap that's under a dam adds nothing" {
-  over = Marks { dams: [Dam { from: pixel_at(3, 2), to: pixel_at(5, 2) }] }
+  over = Marks { dams: [Dam { from: at(4, 3), to: at(6, 3) }] }
   expect sums_for(6 + 1 + 9, 1, marks: over) == []
 }
 
 test "the search gives up, and claims nothing, when there are too many sums to try" {
   basins = Regions(mask_of(marked(four_rooms, "#")))
   dead_ends = List.filled_by(60, pixel => Door { basins: [1], pixels: [pixel] })
-  pour = Pour { spot: pixel_at(4, 0), marks: Marks {}, area: 6 + 4 }
+  pour = Pour { spot: at(5, 1), marks: Marks {}, area: 6 + 4 }
   expect find_sums(basins, dead_ends, pour, 4) is none
 }
 
 test "two gaps can be behind the same door" {
   behind = Marks {
-    dams: [
-      Dam { from: pixel_at(1, 0), to: pixel_at(1, 1) },
-      Dam { from: pixel_at(3, 3), to: pixel_at(5, 3) },
-    ],
+    dams: [Dam { from: at(2, 1), to: at(2, 2) }, Dam { from: at(4, 4), to: at(6, 4) }],
   }
 
   expect sums_for(6 + 1 + 1, 2, marks: behind) == [([6], 2)]
@@ -115,7 +111,7 @@ test "the search finds each sum that trying every choice of doors does, and find
   gap_count = 1 + rng.below(4)
   choices = all_choices(doors, gap_count)
   for area in 6..=28 {
-    pour = Pour { spot: pixel_at(4, 0), marks: Marks {}, area }
+    pour = Pour { spot: at(5, 1), marks: Marks {}, area }
     sums = find_sums(basins, doors, pour, gap_count) else panic("it gave up")
     expect sums.map(sum => sum.doors.sorted()).sorted()
       == choices.filter(chosen => slow_total(basins, doors, 1, chosen) == area).sorted()

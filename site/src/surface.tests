@@ -1,10 +1,10 @@
 import random
 import test_tabs { BrowserTab, css }
+import ./helpers { at }
 import ./player {
   board, in_cap, in_sky, in_stalk, notebook, open_phone, open_toadstool, press_all, saves, score,
   sizes, slide, touch,
 }
-import ./samples { at }
 
 with test_tabs
 

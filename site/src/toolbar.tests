@@ -1,5 +1,5 @@
 import test_tabs { css }
-import ./grid { pixel_at }
+import ./helpers { at }
 import ./player {
   amber, board, click, color_of, draw_dam, gap, green, has_speck, in_cap, in_sky, notebook,
   open_toadstool, paper, patch, point_at, pour, sizes, trial_paint,
@@ -12,29 +12,29 @@ const whole_rooms = "692, 281, 32, 21, 20, 126, 230"
 test "the sizes follow a dam while it's being drawn" {
   tab = open_toadstool()
   tab.click("Dam")
-  point_at(tab, pixel_at(14, 24))
+  point_at(tab, at(15, 25))
   tab.pointer_down()
-  point_at(tab, pixel_at(25, 24))
+  point_at(tab, at(26, 25))
 
   // The stalk is 10 wide, and has one row above the dam.
   expect sizes(tab) == "692, 281, 32, 21, 20, 10, 106, 230"
-  expect color_of(tab, pixel_at(16, 24)) == amber
+  expect color_of(tab, at(17, 25)) == amber
 }
 
 test "dams tell which stretch of a wall has the gap" {
   tab = open_toadstool()
-  for x in [16, 20, 23] { draw_dam(tab, pixel_at(x, 0), pixel_at(x, 3)) }
-  pour(tab, pixel_at(18, 1))
-  pour(tab, pixel_at(21, 1))
+  for x in [17, 21, 24] { draw_dam(tab, at(x, 1), at(x, 4)) }
+  pour(tab, at(19, 2))
+  pour(tab, at(22, 2))
   expect notebook(tab) == ["2 part of the sky 8 → 290 +282", "1 part of the sky 12 → 12 held"]
   expect tab.is_visible("That part of the sky holds 8, so 282 leaked out.")
-  expect color_of(tab, pixel_at(22, 3)) == trial_paint and color_of(tab, in_sky) == paper
+  expect color_of(tab, at(23, 4)) == trial_paint and color_of(tab, in_sky) == paper
 }
 
 test "a dam that's dragged off the board ends at its edge" {
   tab = open_toadstool()
   tab.click("Dam")
-  point_at(tab, pixel_at(20, 0))
+  point_at(tab, at(21, 1))
   tab.pointer_down()
   tab.point_at(board(), -30.0, 2.0)
   tab.pointer_up()
@@ -44,13 +44,13 @@ test "a dam that's dragged off the board ends at its edge" {
 test "a dam can be clicked away, cleared, or brought back by Undo" {
   tab = open_toadstool()
   expect tab.is_disabled("Undo") and tab.is_disabled("Clear dams")
-  draw_dam(tab, pixel_at(1, 1), pixel_at(5, 1))
-  click(tab, pixel_at(3, 1))
+  draw_dam(tab, at(2, 2), at(6, 2))
+  click(tab, at(4, 2))
   expect sizes(tab) == whole_rooms
   tab.click("Undo")
-  expect color_of(tab, pixel_at(5, 1)) == amber
+  expect color_of(tab, at(6, 2)) == amber
   tab.click("Clear dams")
-  expect color_of(tab, pixel_at(5, 1)) == paper
+  expect color_of(tab, at(6, 2)) == paper
 }
 
 test "a patch on the gap holds paint, and Undo takes back the patch but not the pour" {
@@ -65,19 +65,19 @@ test "a patch on the gap holds paint, and Undo takes back the patch but not the 
 
 test "choosing a pour in the notebook puts its dams back" {
   tab = open_toadstool()
-  draw_dam(tab, pixel_at(1, 1), pixel_at(5, 1))
+  draw_dam(tab, at(2, 2), at(6, 2))
   pour(tab, in_sky)
   tab.click("Clear dams")
   tab.click(css(".notebook button"))
-  expect color_of(tab, pixel_at(5, 1)) == amber
+  expect color_of(tab, at(6, 2)) == amber
 }
 
 test "a dam that's drawn again from its other end is the same question, and is free" {
   tab = open_toadstool()
-  draw_dam(tab, pixel_at(1, 1), pixel_at(5, 1))
+  draw_dam(tab, at(2, 2), at(6, 2))
   pour(tab, in_cap)
   tab.click("Clear dams")
-  draw_dam(tab, pixel_at(5, 1), pixel_at(1, 1))
+  draw_dam(tab, at(6, 2), at(2, 2))
   pour(tab, in_cap)
   expect notebook(tab) == ["1 cap 281 → 969 +688"]
 }
@@ -90,5 +90,5 @@ test "a patch in place of a dam is the same question, and asking it doesn't brin
   patch(tab, gap)
   pour(tab, in_cap)
   expect notebook(tab) == ["1 cap 281 → 281 held"] and tab.is_disabled("Clear dams")
-  expect color_of(tab, pixel_at(22, 5)) == trial_paint
+  expect color_of(tab, at(23, 6)) == trial_paint
 }
