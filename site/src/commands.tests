@@ -62,3 +62,13 @@ test "the help explains renaming, and what still takes a copy" {
   expect tab.has_text(help, "gives any drawn picture a new title of 1 to 24 characters")
   expect tab.has_text(help, "To alter its ink, colors, names or number of gaps, draw from a copy")
 }
+
+test "leaving the board drops a dam that the keys have begun" {
+  tab = open_toadstool()
+  tab.click("Dam")
+  tab.focus(board())
+  press_all(tab, "up enter right right")
+  expect sizes(tab).starts_with("692, 278,")
+  tab.press("tab")
+  expect sizes(tab).starts_with("692, 281,")
+}

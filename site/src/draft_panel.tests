@@ -93,3 +93,14 @@ test "a title stops at 24 characters" {
   tab.reload()
   expect tab.value("Title") == "猫".repeat(24)
 }
+
+test "spaces before a title count toward its limit, and are then dropped" {
+  tab = open_editor()
+  draw_box(tab)
+  tab.type("Title", "    abcdefghijklmnopqrstuvwxyz")
+  expect tab.value("Title") == "    abcdefghijklmnopqrst"
+  tab.click("Play it")
+  expect title(tab) == "abcdefghijklmnopqrst"
+  tab.click("Rename")
+  expect tab.value("Title") == "abcdefghijklmnopqrst"
+}

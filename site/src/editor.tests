@@ -97,3 +97,14 @@ test "drawing goes on when nothing can be saved" {
   draw_box(tab)
   expect sizes(tab) == "1500, 64"
 }
+
+test "leaving the board drops a line that the keys have begun, and keeps a pencil's stroke" {
+  (nib, left) = each(("Line", "1600"), ("Pencil", "1597"))
+  tab = open_editor()
+  tab.click(nib)
+  tab.focus(board())
+  press_all(tab, "up enter right right")
+  expect sizes(tab) == "1597" and tab.is_visible("Move with the arrows, and press Enter to finish.")
+  tab.press("tab")
+  expect sizes(tab) == left
+}

@@ -1,10 +1,10 @@
-import test_tabs { css, role, wait }
+import test_tabs { BrowserTab, css, role, wait }
 import ./gallery { Classic }
 import ./grid { Pixel, column, row }
 import ./helpers { at }
 import ./player {
-  all_colors, board, click, color_of, dot, draw_dam, gap, give_up, in_cap, in_sky, in_stalk, ink,
-  notebook, open_deal, open_toadstool, paper, patch, pour, scoreboard, trial_paint,
+  all_colors, board, caption, click, color_of, dot, drag, draw_dam, gap, give_up, in_cap, in_sky,
+  in_stalk, ink, notebook, open_deal, open_toadstool, paper, patch, pour, scoreboard, trial_paint,
 }
 
 with test_tabs
@@ -122,12 +122,32 @@ test "a pour plays back with the dams that it had" {
   expect color_of(tab, gap) == trial_paint and color_of(tab, in_sky) == paper
 }
 
+fn win_with_spare_patches(tab: BrowserTab, count: Int) {
+  patch(tab, gap)
+  for x in 1..=count { drag(tab, at(x, 1), at(x, 1)) }
+  tab.click("Color it in")
+}
+
+test "par earns three stars, and a later win with one star leaves them on the shelf" {
+  set_time_limit(120s)
+  tab = open_toadstool()
+  win_with_spare_patches(tab, 7)
+  expect tab.has_text(css(".ending"), "You scored 7, which is right on par.")
+  expect tab.name_of(css(".ending .stars")) == "3 stars"
+  expect caption(tab) == "Each color stays in its own room."
+  tab.click("New gaps")
+  tab.visit("/?picture=toadstool&seed=5")
+  win_with_spare_patches(tab, 15)
+  expect tab.has_text(css(".ending"), "You scored 15, which is 8 over par.")
+  expect tab.name_of(css(".ending .stars")) == "1 star"
+  expect tab.name_of(css("nav .stars")) == "3 stars"
+  expect tab.attribute("Toadstool", "data-tip") == "Toadstool: 1 gap, best score 7"
+}
+
 test "a win that's over par earns two stars" {
   set_time_limit(120s)
   tab = open_toadstool()
-  for x in 1..=8 { patch(tab, at(x, 1)) }
-  patch(tab, gap)
-  tab.click("Color it in")
+  win_with_spare_patches(tab, 8)
   expect tab.has_text(css(".ending"), "You scored 8, which is 1 over par.")
   expect tab.count(role(:img, "2 stars")) == 2 and tab.count(css(".ending .earned")) == 2
 }

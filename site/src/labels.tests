@@ -1,10 +1,10 @@
-import test_tabs { BrowserTab, css, open_tab }
+import test_tabs { BrowserTab, open_tab }
 import ./gallery { Classic }
 import ./helpers { at, column_and_row, marked, mask_of }
 import ./marks { Dam }
 import ./player {
-  choose_room, draw_dam, extent_of, has_speck, ink, is_cut_off, label_gray, open_deal, open_phone,
-  open_toadstool, pink, sizes, slide, touch,
+  caption, choose_room, draw_dam, extent_of, has_speck, ink, is_cut_off, label_gray, open_deal,
+  open_phone, open_toadstool, pink, sizes, slide, touch,
 }
 import ./samples { design_of, link_to, squares }
 
@@ -59,7 +59,7 @@ test "a room whose size is left out still gives it, even to a finger on a phone"
   ] {
     tab.click(button)
     touch(tab, at(2, 2))
-    expect tab.texts(css(".caption")) == ["{tip}room 4, 1 (2, 2)"]
+    expect caption(tab) == "{tip}room 4, 1 (2, 2)"
     tab.cancel_touch()
   }
 }

@@ -1,11 +1,11 @@
 // How a tab keeps up with what the others do to its picture and its game.
-import test_tabs { open_blank_tab, open_tab, wait }
+import test_tabs { css, open_blank_tab, open_tab, wait }
 import ./helpers { at }
 import ./player {
   box_leak, cap_leak, drawn, in_cap, in_stalk, notebook, open_toadstool, patch, portfolio_key, pour,
   refusal, rename, saves, shelf_size, title,
 }
-import ./samples { box_link }
+import ./samples { box_link, gray_box_link }
 
 with test_tabs
 
@@ -91,4 +91,32 @@ test "a tab that acts before it has heard of a rename doesn't bring the old titl
 
   wait(1s)
   expect title(late) == "Crate" and drawn(late) == ["Crate"]
+}
+
+test "a question keeps the title that it was asked with, and its yes deletes the renamed picture" {
+  set_time_limit(120s)
+  first = open_tab(gray_box_link())
+  first.click("Delete")
+  second = open_tab("/")
+  rename(second, "Crate")
+  expect title(first) == "Crate" and first.has_text(css("dialog"), "“Box” will be gone")
+  first.click("Delete it")
+  expect shelf_size(first) == 8 and shelf_size(second) == 8
+}
+
+test "a tab follows a rename of a picture that was deleted and added again behind its back" {
+  set_time_limit(120s)
+
+  // Crate has Box's first id, so Box gets another, and has the first again when it comes back.
+  asleep = open_tab(box_link())
+  rename(asleep, "Crate")
+  asleep.visit(box_link())
+  busy = open_tab(box_link(), browser: "busy")
+  asleep.store(:local, portfolio_key, busy.stored(:local, portfolio_key))
+  wait(1s)
+  rename(busy, "Chest")
+  busy.click("Owl")
+  asleep.store(:local, portfolio_key, busy.stored(:local, portfolio_key))
+  wait(1s)
+  expect title(asleep) == "Chest"
 }

@@ -102,16 +102,6 @@ test "at every size of phone, either way up, it all fits round a board that's as
   }
 }
 
-test "a wide window has the shelf, the board and the panel side by side" {
-  set_time_limit(120s)
-  (width, height, board_width) = each((1280, 800, 626.0), (1024, 600, 426.0), (1280, 400, 314.0))
-  tab = open_toadstool()
-  tab.resize(width, height)
-  middle = tab.bounding_box(board())
-  expect middle.width == board_width
-  expect tab.bounding_box(css("nav")).x < middle.x < tab.bounding_box(css("aside")).x
-}
-
 test "sideways, the board stays while the rest scrolls, and a pour brings its number back" {
   phone = Phone(667, 331)
   phone.swipe_to("Rocket")
@@ -179,4 +169,44 @@ test "the widest title and names fit a phone" {
   tab.click("Keep it")
   tab.click("Draw from a copy")
   expect not tab.overflows_horizontally(css("html"))
+}
+
+test "a wide window has the shelf, the board and the panel side by side" {
+  set_time_limit(120s)
+  (width, height, board_width) = each((1280, 800, 626.0), (1024, 600, 426.0), (1280, 400, 314.0))
+  tab = open_toadstool()
+  tab.resize(width, height)
+  middle = tab.bounding_box(board())
+  expect middle.width == board_width
+  expect tab.bounding_box(css("nav")).x < middle.x < tab.bounding_box(css("aside")).x
+}
+
+type Layout = upright | sideways | wide
+
+fn layout_of(tab: BrowserTab) -> Layout? {
+  middle = tab.bounding_box(board())
+  (shelf, panel) = (tab.bounding_box(css("nav")), tab.bounding_box(css("aside")))
+  if min(shelf.y, panel.y) >= middle.y + middle.height and panel.x < middle.x { return :upright }
+  if panel.x < middle.x + middle.width { return none }
+  if shelf.x + shelf.width <= middle.x { return :wide }
+  if middle.x < 10.0 and shelf.x >= middle.x + middle.width { :sideways } else { none }
+}
+
+test "the layout changes at just these sizes" {
+  tab = open_toadstool()
+  for (width, height, layout) in [
+    (768, 1024, Layout.upright),
+    (700, 560, Layout.upright),
+    (700, 559, Layout.sideways),
+    (895, 700, Layout.sideways),
+    (991, 479, Layout.sideways),
+    (896, 700, Layout.wide),
+    (992, 479, Layout.wide),
+    (991, 480, Layout.wide),
+    (479, 300, Layout.upright),
+    (480, 300, Layout.sideways),
+  ] {
+    tab.resize(width, height)
+    expect (width, height, layout_of(tab)) == (width, height, some(layout))
+  }
 }

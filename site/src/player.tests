@@ -213,6 +213,8 @@ pub fn reveal_gaps(tab: BrowserTab) -> Text {
 // The sizes that are written on the board.
 pub fn sizes(tab: BrowserTab) -> Text { tab.name_of(board()).cut_text("areas of ").1 else "" }
 
+pub fn caption(tab: BrowserTab) -> Text { tab.texts(css(".caption")).join("") }
+
 pub fn title(tab: BrowserTab) -> Text { tab.texts(css("aside header h2")).join("") }
 
 // The number of gaps, the score and par.

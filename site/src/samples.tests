@@ -42,9 +42,9 @@ pub const two_rooms = """
   #########
   """
 
-pub fn drawing_of(ink: [Pixel]) -> Drawing {
+pub fn drawing_of(ink: [Pixel], color: Str = "#ffcc00") -> Drawing {
   rooms = Regions(mask_of(ink))
-  swatches = List.filled_by(rooms.count(), it => Swatch { name: plain_name(it), color: "#ffcc00" })
+  swatches = List.filled_by(rooms.count(), it => Swatch { name: plain_name(it), color })
   Drawing.of(rooms, swatches) else panic("each room has a swatch")
 }
 
@@ -72,4 +72,10 @@ pub fn link_to(design: Design, seed: Int = 7) -> Text { "/?seed={seed}#{design}"
 // With this title and seed, the gap is at (20, 17).
 pub fn box_link(title: Str = "Box", seed: Int = 7) -> Text {
   link_to(box_called(title), seed: seed)
+}
+
+// Its color is part of its checksum, so this box has its gap at (12, 20).
+pub fn gray_box_link() -> Text {
+  design = Design.of("Box", 1, drawing_of(box(), color: "#aabbcc")) else panic("Box is refused")
+  link_to(design, seed: 5)
 }

@@ -5,7 +5,7 @@ import ./player {
   board, box_leak, cap_leak, draw_box, give_up, in_cap, notebook, open_full_shelf, open_toadstool,
   patch, pour, saves, scoreboard, share, shelf_size, sizes, title,
 }
-import ./samples { box_link }
+import ./samples { box_called, box_link }
 
 with test_tabs
 
@@ -63,6 +63,9 @@ test "a link that can't be read says so, and changes nothing" {
     "/?picture=zebra&seed=7",
     "/?picture=owl&seed=x",
     "/?picture=owl",
+    "/?seed",
+    "/?picture=&seed=7#owl",
+    "/?seed=7#owl%zz",
   ] {
     tab.visit(broken)
     expect tab.is_visible(unreadable) and tab.address() == "/"
@@ -152,4 +155,23 @@ test "a link that's shared before the first move is still your own game after a 
   link = share(tab)
   tab.reload()
   expect share(tab) == link
+}
+
+test "a link is still read if it's been escaped, reordered or added to" {
+  set_time_limit(120s)
+  (code, owl) = ("{box_called("Box")}", "/?picture=owl&seed=7")
+  (link, meaning) = each(
+    ("/?utm_source=%ff%zz&seed=7&picture=owl#top", owl),
+    ("/?%70icture=%6Fwl&seed=%37&seed=8", owl),
+    ("/?seed=7#owl", owl),
+    ("/?seed=7#%65{code[1..]}", box_link()),
+    ("/?picture={code}&seed=7", box_link()),
+  )
+  expect share(open_tab(link)) == meaning
+}
+
+test "an address with no picture or seed in its query isn't taken for a link" {
+  address = each("/?utm_source=mail", "/#?seed=7")
+  tab = open_tab(address)
+  expect tab.address() == address and not tab.is_visible(unreadable)
 }
