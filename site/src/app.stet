@@ -12,10 +12,12 @@ import ./draft_panel { DraftPanel }
 import ./editor { Editor }
 import ./game { Game }
 import ./help { Help }
+import ./moves
 import ./panel { Panel }
 import ./planting
 import ./portfolio { Portfolio }
 import ./puzzle { Puzzle }
+import ./saves
 import ./session
 import ./shelf { Shelf }
 import ./studio
@@ -23,10 +25,14 @@ import ./toolbar { EditorToolbar, Toolbar }
 
 // The page knows the seed, so it could work the gaps out, or try moves on a copy of the game. It
 // only ever plants them to load a game, and only plays the moves that the player made.
-claim never uses planting.plant except [session.load, session.first_game]
-claim never uses random.new except [session.load, session.first_game]
-claim never uses Puzzle.of except [session.load, session.first_game]
-claim never uses Game.play except [session.play, session.load, session.first_game]
+claim never uses planting.plant except [session.replay_attempt]
+claim never uses random.new except [session.replay_attempt]
+claim never uses Puzzle.of except [session.replay_attempt]
+claim never uses Game.play except [session.play, session.replay_attempt]
+claim never uses session.play except [moves.pour, moves.color_in, moves.give_up, moves.set_marks]
+
+// Moves and scores are only saved from the game that's being played.
+claim never uses saves.keep except [session.save]
 
 // A game that has been begun is only replaced, given up or deleted if the player has agreed to
 // that.
@@ -34,7 +40,7 @@ claim before session.start(_) {
   Game.has_work_to_lose returned false or dealer.confirm returned true
 }
 
-claim before session.give_up() { dealer.confirm returned true }
+claim before moves.give_up() { dealer.confirm returned true }
 claim before session.delete(_) { dealer.confirm returned true }
 claim never uses Portfolio.delete except [session.delete]
 

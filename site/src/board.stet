@@ -1,6 +1,7 @@
 // The canvas that the game is played on.
 import ./grid { Pixel }
 import ./hand
+import ./playback
 import ./report { place, sizes_in_words }
 import ./session
 import ./staging
@@ -45,13 +46,13 @@ fn follow(gesture: Gesture) {
 
 pub view Board() {
   <Surface scene={staging.current} description={@description} on.gesture={follow(value)}>
-    if session.spill.running { <div class="spill"><strong>"Still leaking!"</strong></div> }
+    if playback.spill.running { <div class="spill"><strong>"Still leaking!"</strong></div> }
   </Surface>
   <Caption>
     if session.is_playing {
       <span>{hand.tool.tip}</span>
       <output>{@whereabouts}</output>
-    } else if session.shown_pour is some(index) {
+    } else if playback.shown_pour is some(index) {
       "This is where pour {index + 1} really went. Click the picture to see its colors again."
     } else if session.game.status == :won {
       "Each color stays in its own room."

@@ -1,8 +1,8 @@
 // The keyboard's shortcuts, which work anywhere on the page.
 import widgets/shortcuts { Command }
 import ./hand { Tool }
+import ./moves
 import ./pen { Nib }
-import ./session
 import ./studio
 
 pub type Action = pick(Tool) | clear_dams | undo | cancel | help
@@ -51,8 +51,8 @@ fn hear_in_editor(event: KeyEvent) {
 fn hear_in_game(event: KeyEvent) {
   match @listener.press(event, in_game) else return {
     :pick(tool) => hand.pick(tool)
-    :clear_dams => session.clear_dams()
-    :undo => session.undo_marks()
+    :clear_dams => moves.clear_dams()
+    :undo => moves.undo_marks()
     :cancel => hand.cancel()
     :help => show_help(true)
   }

@@ -6,8 +6,10 @@ import widgets/toasts
 import ./deal { Deal }
 import ./draft { Draft }
 import ./hand
+import ./moves
 import ./picture { Picture }
 import ./portfolio { max_designs }
+import ./saves
 import ./session
 import ./studio
 import ./wording { isolate }
@@ -51,7 +53,7 @@ pub fn play_draft() {
   }
 
   picture = Picture.of(design)
-  if session.shelve(Deal { picture, seed: session.random_seed() }) {
+  if saves.shelve(Deal { picture, seed: session.random_seed() }) {
     open(picture)
   } else {
     refuse("{full_shelf} Your draft is kept.")
@@ -69,7 +71,7 @@ pub action give_up() {
 
   detail = "You'll see where the gaps were, and this game will be over."
   if await confirm("Give up?", detail, accept: "Show me", decline: "Keep looking") {
-    session.give_up()
+    moves.give_up()
   }
 }
 
@@ -106,7 +108,7 @@ task follow_link {
   parsed = Deal.parse(name else router.fragment(), seed else "")
   router.replace("/")
   linked = parsed else return refuse("That link can't be read. It may have been cut short.")
-  if not session.shelve(linked) { return refuse("{full_shelf} Then open the link again.") }
+  if not saves.shelve(linked) { return refuse("{full_shelf} Then open the link again.") }
   open(linked.picture)
   if session.deal != linked { await replace_game(linked) }
 }

@@ -6,7 +6,7 @@ import ./dealer
 import ./design { GapCount, max_gaps }
 import ./draft { Draft }
 import ./drawing { plain_name }
-import ./session
+import ./saves
 import ./sketch { Color }
 import ./studio
 
@@ -58,7 +58,7 @@ view StartMenu() {
   <menus.Menu class="ghost small">
     view label() { <Icon name={icons.copy_plus}/> "Start from…" }
     <menus.MenuItem on.click={dealer.start_draft(Draft())}>"A blank board"</menus.MenuItem>
-    for at, standing in session.standings key at {
+    for at, standing in saves.standings key at {
       <menus.MenuItem on.click={dealer.start_draft(Draft.copy_of(standing.picture))}>
         <span>"A copy of " <bdi>{standing.picture.title()}</bdi></span>
       </menus.MenuItem>

@@ -2,13 +2,14 @@
 import icons { Icon }
 import ./dealer
 import ./lineup { next_to_win }
+import ./saves
 import ./session
 import ./stars { Stars, against_par, stars_for }
 
 pub view Ending() {
   live score = session.game.score()
   live par = session.picture.par()
-  live next = next_to_win(session.standings, session.picture)
+  live next = next_to_win(saves.standings, session.picture)
 
   <section class="card ending">
     if session.game.status == :won {

@@ -1,6 +1,8 @@
 // The tool that the player holds, what they're pointing at, and the gesture that's under way.
 import ./grid { Pixel }
 import ./marks { Dam }
+import ./moves
+import ./playback
 import ./session
 import ./surface { stepped }
 
@@ -41,7 +43,7 @@ pub fn tap() {
 }
 
 pub fn press() {
-  if session.is_playing { @anchor = @cursor } else { session.show_colors() }
+  if session.is_playing { @anchor = @cursor } else { playback.show_colors() }
 }
 
 // A gesture takes effect where it ends, so a finger can slide to the right pixel first.
@@ -50,13 +52,13 @@ pub fn release() {
   to = @cursor else return
   match @tool {
     :pour => {
-      session.pour(to)
+      moves.pour(to)
 
       // On a phone that's held sideways, the panel may have been scrolled while the board stayed.
       Window.scroll_into_view("number")
     }
-    :dam => session.draw_dam(Dam { from, to })
-    :patch => session.toggle_patch(to)
+    :dam => moves.draw_dam(Dam { from, to })
+    :patch => moves.toggle_patch(to)
   }
 }
 

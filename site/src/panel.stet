@@ -6,8 +6,11 @@ import ./draft { Draft }
 import ./ending { Ending }
 import ./flow
 import ./help { Steps }
+import ./moves
+import ./playback
 import ./renamer { Renamer }
 import ./report { Report, patches_in_words, report_on, workings }
+import ./saves
 import ./session
 
 live reports = session.pours.map(pour => report_on(session.naming, pour))
@@ -26,8 +29,8 @@ pub view Panel() {
           <input
             type="checkbox"
             role="switch"
-            checked={session.does_sums}
-            on.change={session.set_does_sums(checked)}
+            checked={saves.does_sums}
+            on.change={saves.set_does_sums(checked)}
           />
           "Do the sums for me"
         </label>
@@ -67,7 +70,7 @@ view PictureActions() {
 }
 
 view Latest() {
-  live index = session.shown_pour else @reports.size - 1
+  live index = playback.shown_pour else @reports.size - 1
 
   <section class="card readout">
     if @reports.get(@index) is some(report) {
@@ -99,7 +102,7 @@ view Latest() {
 // A pour from the notebook gets its dams back but not its patches, so its number may not be true of
 // the board as it stands.
 view OtherPatches() {
-  marks = session.pours[session.shown_pour else return].marks
+  marks = session.pours[playback.shown_pour else return].marks
 
   if marks.mask() != session.game.marks.mask() {
     <p class="other-patches">"This pour was made with {patches_in_words(marks.patches)}."</p>
@@ -142,8 +145,8 @@ view Notebook() {
         <li>
           <button
             class="plain"
-            aria-pressed={session.shown_pour == index}
-            on.click={session.show_pour(index)}
+            aria-pressed={playback.shown_pour == index}
+            on.click={moves.go_back_to_pour(index)}
           >
             <small>"{index + 1} "</small>
             <span class="basin">"{report.basin} "</span>

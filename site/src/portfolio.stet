@@ -32,12 +32,26 @@ pub fn Portfolio.new() -> Portfolio {
   Portfolio {}
 }
 
-pub fn Portfolio.id_of(self, picture: Picture) -> Int? {
+// A picture and the id that it has on the shelf. The eight have none.
+pub type Bookmark { pub readonly picture: Picture, pub readonly id: Int? }
+
+pub fn Portfolio.bookmark(self, picture: Picture) -> Bookmark {
+  Bookmark { picture, id: @id_of(picture) }
+}
+
+// A picture that has been renamed is found by its id. One that has been deleted and added again is
+// still the same picture, though it may have a new id.
+pub fn Portfolio.find_again(self, marked: Bookmark) -> Bookmark {
+  if marked.id is some(id) and @with_id(id) is some(design) { return @bookmark(:drawn(design)) }
+  @bookmark(marked.picture)
+}
+
+fn Portfolio.id_of(self, picture: Picture) -> Int? {
   :drawn(design) = picture else return none
   id_in(design, try @designs.get(design))
 }
 
-pub fn Portfolio.with_id(self, id: Int) -> Design? {
+fn Portfolio.with_id(self, id: Int) -> Design? {
   for design, kept in @designs {
     if id_in(design, kept) == id { return design }
   }

@@ -137,3 +137,17 @@ test "a picture is found by its id under any title, even once another has taken 
     expect portfolio.with_id(id) is none
   }
 }
+
+test "a bookmark follows a rename, and takes the new id of a picture that was added again" {
+  var portfolio = shelf_of([numbered(1)])
+  first = portfolio.bookmark(:drawn(numbered(1)))
+  renamed = portfolio.rename(numbered(1), "Crate")
+  expect portfolio.add(numbered(1), 0)
+  expect portfolio.find_again(first) == Bookmark { picture: :drawn(renamed), id: first.id }
+
+  second = portfolio.bookmark(:drawn(numbered(1)))
+  for design in [renamed, numbered(1)] { portfolio.delete(design) }
+  expect portfolio.find_again(second) == Bookmark { picture: second.picture, id: none }
+  expect portfolio.add(numbered(1), 0)
+  expect second.id != first.id and portfolio.find_again(second) == first
+}

@@ -7,6 +7,7 @@ import ./gallery { Classic }
 import ./grid { pixels_in, side }
 import ./painter
 import ./picture { Picture }
+import ./saves
 import ./scene { Scene }
 import ./session
 import ./stars { stars_for }
@@ -26,8 +27,8 @@ pub view Shelf() {
     shelf.scroll_top = max(min(shelf.scroll_top, top), lowest)
   }
 
-  <nav aria-label="Pictures" class.long={session.standings.size > Classic.all.size}>
-    for standing in session.standings key standing.picture.code() {
+  <nav aria-label="Pictures" class.long={saves.standings.size > Classic.all.size}>
+    for standing in saves.standings key standing.picture.code() {
       <Thumbnail picture={standing.picture} best={standing.best_score}/>
     }
   </nav>

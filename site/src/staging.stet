@@ -6,6 +6,7 @@ import ./grid { empty_mask, pixels_in }
 import ./hand
 import ./labels { labels_for }
 import ./marks { Marks }
+import ./playback
 import ./puzzle { Puzzle }
 import ./regions { Regions }
 import ./scene { Scene, Wash }
@@ -15,7 +16,7 @@ const trial_paint = "#7cc4ff"
 const preview = "rgb(124 196 255 / 0.18)"
 
 live outline = session.drawing.rooms.walls
-live shown_pour = session.shown_pour.map(index => session.pours[index])
+live shown_pour = playback.shown_pour.map(index => session.pours[index])
 
 // A dam counts while it's still being drawn, so that the sizes show what it would cut off.
 live marks = if hand.draft is some(dam) {

@@ -2,6 +2,7 @@
 import icons { Icon }
 import ./dealer
 import ./hand { Tool }
+import ./moves
 import ./pen { Nib }
 import ./session
 import ./studio
@@ -27,21 +28,17 @@ pub view Toolbar() {
         </button>
       }
     </div>
-    <UndoButton disabled={not session.can_undo} on.click={session.undo_marks()}/>
+    <UndoButton disabled={not moves.can_undo} on.click={moves.undo_marks()}/>
     <button
       class="ghost icon"
       aria-label="Clear dams"
       data-tip="Clear dams"
-      disabled={not session.can_clear_dams}
-      on.click={session.clear_dams()}
+      disabled={not moves.can_clear_dams}
+      on.click={moves.clear_dams()}
     >
       <Icon name={icons.eraser}/>
     </button>
-    <button
-      class="primary finish"
-      disabled={not session.can_color_in}
-      on.click={session.color_in()}
-    >
+    <button class="primary finish" disabled={not moves.can_color_in} on.click={moves.color_in()}>
       <Icon name={icons.palette}/>
       "Color it in"
     </button>
