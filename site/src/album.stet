@@ -76,6 +76,9 @@ pub fn Album.keep(edit self, picture: Classic, attempt: Attempt, won_with: Int?)
   @current = picture
   @attempts[picture] = attempt
   if won_with is some(score) {
-    @best_scores[picture] = min(score, @best_scores.get(picture) else score)
+    @best_scores[picture] = best_after(@best_scores.get(picture), score)
   }
 }
+
+// A picture's best score after a win. It `had` none if this is the first.
+pub fn best_after(had: Int?, score: Int) -> Int { min(score, had else score) }

@@ -1,7 +1,7 @@
 // The drawn pictures that are on the shelf. They're saved apart from the album, so that a tab which
 // still runs an older page can't write over them, or find its own save unreadable.
 import json { Json }
-import ./album { Attempt }
+import ./album { Attempt, best_after }
 import ./deal { Seed }
 import ./design { Design, max_title }
 import ./gallery { Classic }
@@ -106,9 +106,9 @@ pub fn Portfolio.keep(edit self, design: Design, attempt: Attempt, won_with: Int
   }
 
   kept = @designs.get(design) else return
-  had = kept.best_score
-  best_score = if won_with is some(score) { some(min(score, had else score)) } else { had }
-  @designs[design] = Progress { ..kept, attempt, best_score }
+  var now = Progress { ..kept, attempt }
+  if won_with is some(score) { now.best_score = best_after(kept.best_score, score) }
+  @designs[design] = now
   @current = design
 }
 
