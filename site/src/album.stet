@@ -1,25 +1,18 @@
 // What's kept between visits.
+import format { Flat }
 import json { Json }
-import ./deal { Deal, Seed }
+import ./deal { Deal, Shuffle }
 import ./gallery { Classic }
 import ./game { Game, Move }
 import ./picture { Picture }
 
 // A game is saved as its moves, so whatever is loaded has been through the same rules.
-pub data Attempt { seed: Seed, former_checksum: u32? = none, moves: List<Move> = [] }
+pub data Attempt { shuffle: Flat<Shuffle>, moves: List<Move> = [] }
 pub Attempt is Json
 
-pub fn Attempt.at(deal: Deal) -> Attempt {
-  Attempt { seed: deal.seed, former_checksum: deal.former_checksum }
-}
-
-pub fn Attempt.deal(self, picture: Picture) -> Deal {
-  Deal { picture, seed: @seed, former_checksum: @former_checksum }
-}
-
-// The same game, once its picture has been renamed.
-pub fn Attempt.renamed(self, from: Picture, to: Picture) -> Attempt {
-  Attempt { ..self, former_checksum: @deal(from).renamed(to).former_checksum }
+// `Flat` saves the shuffle's fields beside the moves, which is where they've always been.
+pub fn Attempt.new(shuffle: Shuffle, moves: [Move] = []) -> Attempt {
+  Attempt { shuffle: Flat(shuffle), moves }
 }
 
 // Each change of marks replaces them all, so of several in a row only the last is needed.
@@ -29,7 +22,7 @@ pub fn Attempt.add(edit self, move: Move) {
 }
 
 pub fn Attempt.replay(self, picture: Picture) -> Game {
-  var game = @deal(picture).start()
+  var game = Deal { picture, shuffle: @shuffle.value }.start()
   for move in @moves { game.play(move) }
   game
 }

@@ -1,3 +1,6 @@
+import ./deal { Seed }
+import ./helpers { attempt_of, dealt }
+
 test "a saved attempt plays back to the same game" (
   classic: Classic,
   seed: Seed,
@@ -5,7 +8,7 @@ test "a saved attempt plays back to the same game" (
 ) {
   set_time_limit(120s)
   picture = Picture.classic(classic)
-  var game = Deal { picture, seed }.start(), attempt = Attempt { seed }
+  var game = dealt(picture, seed).start(), attempt = attempt_of(seed)
   for move in moves {
     game.play(move)
     attempt.add(move)
@@ -16,9 +19,7 @@ test "a saved attempt plays back to the same game" (
 
 test "the best score is the lowest of the wins" {
   var album = Album {}
-  for won_with in [some(9), some(6), none, some(8)] {
-    album.keep(:owl, Attempt { seed: 1 }, won_with)
-  }
+  for won_with in [some(9), some(6), none, some(8)] { album.keep(:owl, attempt_of(1), won_with) }
 
   expect album.best_scores.get(:owl) == 6 and album.best_scores.size == 1
 }

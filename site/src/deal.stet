@@ -1,4 +1,6 @@
-// A picture, and the seed that decides where its gaps are.
+// A picture, and the shuffle that decides where its gaps are.
+import json { Json }
+import ./design { Design }
 import ./game { Game }
 import ./picture { Picture }
 import ./planting { plant }
@@ -7,23 +9,38 @@ pub const seed_count = 1_000_000
 
 pub type Seed = Int where 0 <= it < seed_count
 
-// A drawn picture's gaps depend on its checksum too, and so on its title. If it has been renamed
-// since they were dealt, `former_checksum` is the one that it had then.
-pub data Deal { picture: Picture, seed: Seed, former_checksum: u32? = none }
+// All that decides where a picture's gaps go. A drawn picture's depend on its checksum as well as
+// the seed, and so on its title. If it has been renamed since they were dealt, `former_checksum` is
+// the one that it had then.
+pub data Shuffle { seed: Seed, former_checksum: u32? = none }
+pub Shuffle is Json
+
+// A checksum that's still the picture's own is left out, so that the same gaps are always equal.
+pub fn Shuffle.of(design: Design, seed: Seed, dealt_with: u32) -> Shuffle {
+  Shuffle { seed, former_checksum: if dealt_with == design.checksum() { none } else { dealt_with } }
+}
+
+// The shuffle that gives a picture the same gaps once it has been renamed.
+pub fn Shuffle.renamed(self, from: Design, to: Design) -> Shuffle {
+  Shuffle.of(to, @seed, @checksum_for(from))
+}
+
+fn Shuffle.checksum_for(self, design: Design) -> u32 { @former_checksum else design.checksum() }
+
+pub data Deal { picture: Picture, shuffle: Shuffle }
 
 // The same gaps, in a picture that has been renamed to this one.
 pub fn Deal.renamed(self, picture: Picture) -> Deal {
-  (:drawn(before), :drawn(after)) = (@picture, picture) else return self
-  dealt_with = @former_checksum else before.checksum()
-  former_checksum = if dealt_with == after.checksum() { none } else { some(dealt_with) }
-  Deal { picture, seed: @seed, former_checksum }
+  (:drawn(from), :drawn(to)) = (@picture, picture) else return self
+  Deal { picture, shuffle: @shuffle.renamed(from, to) }
 }
 
 // A drawn picture comes last, so that a link which is cut short can't pass for another seed's.
 pub fn Deal.link(self) -> Text {
   match @picture {
-    :classic(_) => "?picture={@picture.code()}&seed={@seed}"
-    :drawn(_) => "?seed={@seed}#{@former_checksum.map(it => "{it}.") else ""}{@picture.code()}"
+    :classic(_) => "?picture={@picture.code()}&seed={@shuffle.seed}"
+    :drawn(_) =>
+      "?seed={@shuffle.seed}#{@shuffle.former_checksum.map(it => "{it}.") else ""}{@picture.code()}"
   }
 }
 
@@ -31,12 +48,16 @@ pub fn Deal.link(self) -> Text {
 // its former checksum and a dot.
 pub fn Deal.parse(picture: Str, seed: Str) -> Deal? {
   (first, code) = picture.cut('.')
-  deal = Deal { picture: try Picture.parse(code else first), seed: try Seed.of(try seed.to_int()) }
-  if code is none { return deal }
-  if deal.picture is :classic(_) { return none }
+  (found, number) = (try Picture.parse(code else first), try Seed.of(try seed.to_int()))
+  if code is none {
+    return Deal { picture: found, shuffle: Shuffle { seed: number } }
+  }
 
-  // A checksum that's still the picture's own is dropped, so that the same deal is always equal.
-  Deal { ..deal, former_checksum: try u32.of(try first.parse_digits(10)) }.renamed(deal.picture)
+  :drawn(design) = found else return none
+  Deal {
+    picture: found,
+    shuffle: Shuffle.of(design, number, try u32.of(try first.parse_digits(10))),
+  }
 }
 
 pub fn Deal.start(self) -> Game {
@@ -52,8 +73,8 @@ pub fn Deal.start(self) -> Game {
 // of its own even so, or giving it up would show the original's.
 fn Deal.planting_seed(self) -> Int {
   match @picture {
-    :classic(_) => @seed
-    :drawn(design) => (Int(@former_checksum else design.checksum()) + 1) * seed_count + @seed
+    :classic(_) => @shuffle.seed
+    :drawn(design) => (Int(@shuffle.checksum_for(design)) + 1) * seed_count + @shuffle.seed
   }
 }
 

@@ -4,7 +4,7 @@ import codec
 import sha256
 import ./gallery { Classic }
 import ./grid { Pixel, pixels_in }
-import ./helpers { at, column_and_row, gaps_in }
+import ./helpers { at, column_and_row, dealt, gaps_in }
 import ./planting { gap_sites }
 import ./samples { box_called, design_of, lattice, owl_called }
 
@@ -63,14 +63,14 @@ test "each picture has the outline and the gaps that it was published with" {
   expect fingerprint(picture) == published_fingerprint(picture)
 }
 
-test "a deal's link reads back as that deal" (classic: Classic, dealt: Seed) {
-  deal = Deal { picture: :classic(classic), seed: dealt }
+test "a deal's link reads back as that deal" (classic: Classic, number: Seed) {
+  deal = dealt(:classic(classic), number)
   [picture, seed] = deal.link().split('&').list() else panic("a link has two parts")
   expect Deal.parse(picture.strip_prefix("?picture=") else "", seed.strip_prefix("seed=") else "")
     == deal
 }
 
-fn gaps_of(picture: Picture, seed: Seed) -> List<Pixel> { gaps_in(Deal { picture, seed }) }
+fn gaps_of(picture: Picture, seed: Seed) -> List<Pixel> { gaps_in(dealt(picture, seed)) }
 
 test "drawn pictures have the gaps that they were first shared with" {
   expect gaps_of(:drawn(box_called("Box")), 7) == [at(20, 17)]
@@ -102,7 +102,7 @@ fn read_link(link: Str) -> Deal? {
 }
 
 test "a picture keeps its gaps however often it's renamed, and so does its link" {
-  first = Deal { picture: :drawn(owl_called("Hibou")), seed: each(0, 7, 999_999) }
+  first = dealt(:drawn(owl_called("Hibou")), each(0, 7, 999_999))
   second = first.renamed(:drawn(owl_called("Chouette")))
   third = second.renamed(:drawn(owl_called("Eule")))
   expect gaps_in(second) == gaps_in(first) and gaps_in(third) == gaps_in(first)
@@ -111,7 +111,7 @@ test "a picture keeps its gaps however often it's renamed, and so does its link"
 }
 
 fn renamed_box() -> Deal {
-  Deal { picture: :drawn(box_called("Box")), seed: 7 }.renamed(:drawn(box_called("Crate")))
+  dealt(:drawn(box_called("Box")), 7).renamed(:drawn(box_called("Crate")))
 }
 
 test "a renamed picture's link keeps its meaning" {
@@ -136,6 +136,5 @@ test "a renamed picture's link can't be read if it's cut short, or has a bad che
 
 test "a link that gives a picture's own checksum is the plain deal" {
   design = box_called("Box")
-  expect Deal.parse("{design.checksum()}.{design}", "7")
-    == Deal { picture: :drawn(design), seed: 7 }
+  expect Deal.parse("{design.checksum()}.{design}", "7") == dealt(:drawn(design), 7)
 }

@@ -53,7 +53,7 @@ pub fn play_draft() {
   }
 
   picture = Picture.of(design)
-  if saves.shelve(Deal { picture, seed: session.random_seed() }) {
+  if saves.shelve(Deal { picture, shuffle: session.random_shuffle() }) {
     open(picture)
   } else {
     refuse("{full_shelf} Your draft is kept.")
@@ -63,7 +63,7 @@ pub fn play_draft() {
 pub action deal_again() {
   skip if running
 
-  await replace_game(Deal { picture: session.picture, seed: session.random_seed() })
+  await replace_game(Deal { picture: session.picture, shuffle: session.random_shuffle() })
 }
 
 pub action give_up() {

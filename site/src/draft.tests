@@ -1,7 +1,7 @@
 import ./clues { deduce }
-import ./deal { Deal, Seed }
+import ./deal { Seed }
 import ./grid { pixels_in }
-import ./helpers { at, gaps_in, scribble }
+import ./helpers { at, dealt, gaps_in, scribble }
 import ./marks { Marks }
 
 test "a draft without faults can be shared, dealt and won" (
@@ -20,7 +20,7 @@ test "a draft without faults can be shared, dealt and won" (
   expect Design.read("{design}") == design
 
   // Rooms this small and crowded are new to the sums, which mustn't rule a real gap out.
-  deal = Deal { picture: :drawn(design), seed }
+  deal = dealt(:drawn(design), seed)
   var game = deal.start()
   for room in design.drawing.rooms.members { game.play(:pour(room[0])) }
   gaps = gaps_in(deal)

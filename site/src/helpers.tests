@@ -1,6 +1,9 @@
 import random
-import ./deal { Deal }
+import ./album { Attempt }
+import ./deal { Deal, Seed, Shuffle }
+import ./game { Move }
 import ./grid { Coordinate, Mask, Pixel, column, empty_mask, pixel_at, row, side }
+import ./picture { Picture }
 
 // Tests count columns and rows from 1, as the page does, so they use these two and not `pixel_at`.
 pub fn at(x: Int, y: Int) -> Pixel { pixel_at(x - 1, y - 1) }
@@ -65,4 +68,10 @@ pub fn gaps_in(deal: Deal) -> List<Pixel> {
   var game = deal.start()
   game.play(:give_up)
   game.revealed()?.reveal_gaps() else panic("the game isn't over")
+}
+
+pub fn dealt(picture: Picture, seed: Seed) -> Deal { Deal { picture, shuffle: Shuffle { seed } } }
+
+pub fn attempt_of(seed: Seed, moves: [Move] = []) -> Attempt {
+  Attempt(Shuffle { seed }, moves: moves)
 }

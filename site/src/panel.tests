@@ -1,9 +1,9 @@
 import json
 import random
 import test_tabs { BrowserTab, css, open_blank_tab }
-import ./album { Album, Attempt }
+import ./album { Album }
 import ./grid { pixel_count }
-import ./helpers { at }
+import ./helpers { at, attempt_of }
 import ./marks { Dam, Marks }
 import ./player {
   album_key, color_of, dot, draw_dam, gap, has_speck, in_cap, in_stalk, ink, open_toadstool, patch,
@@ -76,7 +76,7 @@ test "paint is only shown among other patches than it had if the page says what 
   )
   now = each(Marks {}, Marks { patches: [gap] }, Marks { patches: [at(1, 2), at(2, 2)] })
   var album = Album()
-  album.keep(:toadstool, Attempt { seed: 5, moves: [:mark(had), :pour(in_cap), :mark(now)] }, none)
+  album.keep(:toadstool, attempt_of(5, moves: [:mark(had), :pour(in_cap), :mark(now)]), none)
   tab = open_blank_tab()
   tab.store(:local, album_key, json.encode(album))
   tab.visit("/")
@@ -87,7 +87,7 @@ test "paint is only shown among other patches than it had if the page says what 
 
 // A saved game of the hardest picture, with forty tries at pouring among a dozen dams.
 fn long_game() -> Album {
-  var attempt = Attempt { seed: 3 }, rng = random.new(1), album = Album()
+  var attempt = attempt_of(3), rng = random.new(1), album = Album()
   for _ in 0..40 {
     dams = List.filled_by(12, _ => Dam { from: rng.below(pixel_count), to: rng.below(pixel_count) })
     attempt.add(:mark(Marks { dams }))

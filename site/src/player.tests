@@ -1,10 +1,10 @@
 // What the page's tests do with the board.
 import json
 import test_tabs { BrowserTab, css, open_blank_tab, open_tab, wait }
-import ./album { Attempt }
+import ./deal { Shuffle }
 import ./gallery { Classic }
 import ./grid { Pixel, column, pixel_count, row, side }
-import ./helpers { at }
+import ./helpers { at, attempt_of }
 import ./portfolio { Portfolio }
 import ./samples { box_called }
 
@@ -144,8 +144,8 @@ pub fn open_full_shelf() -> BrowserTab {
   var portfolio = Portfolio()
   for number in 1..=24 {
     design = box_called("Box {number}")
-    expect portfolio.add(design, number)
-    portfolio.keep(design, Attempt { seed: number, moves: [:pour(at(15, 15))] }, number)
+    expect portfolio.add(design, Shuffle { seed: number })
+    portfolio.keep(design, attempt_of(number, moves: [:pour(at(15, 15))]), number)
   }
 
   tab = open_toadstool()

@@ -2,7 +2,7 @@
 // still runs an older page can't write over them, or find its own save unreadable.
 import json { Json }
 import ./album { Attempt, best_after }
-import ./deal { Seed }
+import ./deal { Deal, Shuffle }
 import ./design { Design, max_title }
 import ./gallery { Classic }
 import ./picture { Picture }
@@ -66,13 +66,14 @@ spec fn differ_only_in(design: Design, a: Map<Design, Progress>, b: Map<Design, 
   }
 }
 
-// Returns whether the picture is on the shelf now. The rest is the deal for one that wasn't.
-pub fn Portfolio.add(edit self, design: Design, seed: Seed, former_checksum: u32? = none) -> Bool {
+// Returns whether the picture is on the shelf now. One that wasn't begins with this shuffle.
+pub fn Portfolio.add(edit self, design: Design, shuffle: Shuffle) -> Bool {
   claim result == ((old @designs).has(design) or old @designs.size < max_designs)
   claim differ_only_in(design, @designs, old @designs)
   claim if result and not (old @designs).has(design) {
     @designs.get(design) is some(now)
-      and now.attempt == Attempt { seed, former_checksum }
+      and now.attempt.shuffle.value == shuffle
+      and now.attempt.moves.is_empty()
       and now.best_score is none
   } else {
     identical(self, old self)
@@ -84,7 +85,7 @@ pub fn Portfolio.add(edit self, design: Design, seed: Seed, former_checksum: u32
   // A picture that once had this title may still have this id.
   var id = Int(design.checksum())
   while @with_id(id) is not none { id += 1 }
-  @designs[design] = Progress { attempt: Attempt { seed, former_checksum }, id }
+  @designs[design] = Progress { attempt: Attempt(shuffle), id }
   true
 }
 
@@ -157,7 +158,7 @@ pub fn Portfolio.rename(edit self, design: Design, typed: Str) -> Design {
   claim if succeeds and was.get(design) is some(before) {
     @designs.get(result) is some(now)
       and now.attempt.moves == before.attempt.moves
-      and now.attempt.deal(:drawn(result)).plants_like(before.attempt.deal(:drawn(design)))
+      and deal_of(result, now).plants_like(deal_of(design, before))
       and now.best_score == before.best_score
       and id_in(result, now) == id_in(design, before)
   }
@@ -171,11 +172,15 @@ pub fn Portfolio.rename(edit self, design: Design, typed: Str) -> Design {
   if renamed == design { return renamed }
   if @designs.has(renamed) or Picture.of(renamed) is :classic(_) { fail Refusal.already_there }
 
-  attempt = kept.attempt.renamed(:drawn(design), :drawn(renamed))
+  attempt = Attempt(kept.attempt.shuffle.value.renamed(design, renamed), moves: kept.attempt.moves)
   moved = Progress { ..kept, attempt, id: id_in(design, kept) }
   @designs = swap_in(@designs, design, renamed, moved)
   if @current == design { @current = renamed }
   renamed
+}
+
+spec fn deal_of(design: Design, kept: Progress) -> Deal {
+  Deal { picture: :drawn(design), shuffle: kept.attempt.shuffle.value }
 }
 
 // Puts a new entry in the place of the one for `from`.

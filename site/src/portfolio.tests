@@ -1,5 +1,5 @@
 import ./game { Game }
-import ./helpers { at }
+import ./helpers { at, attempt_of }
 import ./samples { box_called, design_of, lattice, owl_called }
 
 fn numbered(number: Int) -> Design { box_called("Box {number}") }
@@ -8,25 +8,29 @@ fn titles(portfolio: Portfolio) -> List<Text> { portfolio.designs.keys().map(it 
 
 test "the shelf takes 24, and the next only once one is deleted" {
   var portfolio = Portfolio()
-  for number in 1..=24 { expect portfolio.add(numbered(number), number) }
-  expect not portfolio.add(numbered(25), 0) and portfolio.add(numbered(3), 0)
-  expect portfolio.designs[numbered(3)].attempt.seed == 3
+  for number in 1..=24 {
+    expect portfolio.add(numbered(number), Shuffle { seed: number })
+  }
+
+  expect not portfolio.add(numbered(25), Shuffle { seed: 0 })
+    and portfolio.add(numbered(3), Shuffle { seed: 0 })
+  expect portfolio.designs[numbered(3)].attempt == attempt_of(3)
   portfolio.delete(numbered(2))
-  expect portfolio.add(numbered(25), 0)
+  expect portfolio.add(numbered(25), Shuffle { seed: 0 })
   expect titles(portfolio)[..3] == ["Box 1", "Box 3", "Box 4"]
   expect titles(json.decode<Portfolio>(json.encode(portfolio))) == titles(portfolio)
 }
 
 test "the best score is the lowest of the wins, and goes with its picture" {
   var portfolio = Portfolio()
-  expect portfolio.add(numbered(1), 0)
+  expect portfolio.add(numbered(1), Shuffle { seed: 0 })
   for won_with in [some(9), some(6), none, some(8)] {
-    portfolio.keep(numbered(1), Attempt { seed: 1 }, won_with)
+    portfolio.keep(numbered(1), attempt_of(1), won_with)
   }
 
   expect portfolio.designs[numbered(1)].best_score == 6
   portfolio.delete(numbered(1))
-  portfolio.keep(numbered(1), Attempt { seed: 1 }, 3)
+  portfolio.keep(numbered(1), attempt_of(1), 3)
   expect portfolio == Portfolio()
 }
 
@@ -47,14 +51,14 @@ test "an old save still plays back to the same game" {
 
 fn shelf_of(designs: [Design]) -> Portfolio {
   var portfolio = Portfolio()
-  for seed, design in designs { expect portfolio.add(design, seed) }
+  for seed, design in designs { expect portfolio.add(design, Shuffle { seed }) }
   portfolio
 }
 
 test "a renamed picture keeps its place, its won game and its best score, through a save" {
   var portfolio = json.decode<Portfolio>(first_save())
   design = box_called("Box")
-  expect portfolio.add(numbered(2), 2)
+  expect portfolio.add(numbered(2), Shuffle { seed: 2 })
   won = portfolio.designs[design].attempt.replay(:drawn(design))
   renamed = portfolio.rename(design, "  Crate ")
   expect renamed == box_called("Crate")
@@ -101,7 +105,7 @@ test "renaming changes a title in a plain list, and no game" (renames: List<(Cho
     design_of("A", 4, lattice()),
   ])
   for seed, design in portfolio.designs.keys() {
-    portfolio.keep(design, Attempt { seed, moves: [:pour(at(15, 15))] }, 10 + seed)
+    portfolio.keep(design, attempt_of(seed, moves: [:pour(at(15, 15))]), 10 + seed)
   }
 
   before = games(portfolio)
@@ -128,11 +132,11 @@ fn games(portfolio: Portfolio) -> List<(Game, Int?)> {
 test "a picture is found by its id under any title, even once another has taken its old one" {
   var portfolio = json.decode<Portfolio>(first_save())
   for design in [box_called("Box"), numbered(1)] {
-    expect portfolio.add(design, 0)
+    expect portfolio.add(design, Shuffle { seed: 0 })
     id = portfolio.id_of(:drawn(design)) else panic("it's not on the shelf")
     renamed = portfolio.rename(design, "Old {design.title}")
-    portfolio.keep(renamed, Attempt { seed: 1 }, none)
-    expect portfolio.add(design, 0) and portfolio.with_id(id) == renamed
+    portfolio.keep(renamed, attempt_of(1), none)
+    expect portfolio.add(design, Shuffle { seed: 0 }) and portfolio.with_id(id) == renamed
     portfolio.delete(renamed)
     expect portfolio.with_id(id) is none
   }
@@ -142,12 +146,12 @@ test "a bookmark follows a rename, and takes the new id of a picture that was ad
   var portfolio = shelf_of([numbered(1)])
   first = portfolio.bookmark(:drawn(numbered(1)))
   renamed = portfolio.rename(numbered(1), "Crate")
-  expect portfolio.add(numbered(1), 0)
+  expect portfolio.add(numbered(1), Shuffle { seed: 0 })
   expect portfolio.find_again(first) == Bookmark { picture: :drawn(renamed), id: first.id }
 
   second = portfolio.bookmark(:drawn(numbered(1)))
   for design in [renamed, numbered(1)] { portfolio.delete(design) }
   expect portfolio.find_again(second) == Bookmark { picture: second.picture, id: none }
-  expect portfolio.add(numbered(1), 0)
+  expect portfolio.add(numbered(1), Shuffle { seed: 0 })
   expect second.id != first.id and portfolio.find_again(second) == first
 }

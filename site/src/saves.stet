@@ -57,7 +57,7 @@ pub fn keep(picture: Picture, attempt: Attempt, won_with: Int?) {
 // Puts a deal's picture on the shelf, unless it's there already. Returns false if there's no space.
 pub fn shelve(deal: Deal) -> Bool {
   :drawn(design) = deal.picture else return true
-  @portfolio_slot.change(it => it.add(design, deal.seed, former_checksum: deal.former_checksum))
+  @portfolio_slot.change(it => it.add(design, deal.shuffle))
 }
 
 pub fn rename(design: Design, typed: Str) {

@@ -1,7 +1,7 @@
 // The picture that's being played, and its game, which is saved after every move.
 import ./album { Attempt }
 import ./clues { Clues, deduce }
-import ./deal { Deal, Seed, seed_count }
+import ./deal { Deal, Shuffle, seed_count }
 import ./design { Design }
 import ./game { Game, Move }
 import ./moves
@@ -17,7 +17,7 @@ pub live picture_id = @bookmark.id
 pub var attempt = saved_or_new_attempt(@picture)
 pub var game = replay_attempt()
 
-pub live deal = @attempt.deal(@picture)
+pub live deal = Deal { picture: @picture, shuffle: @attempt.shuffle.value }
 pub live drawing = @picture.drawing()
 pub live naming = Naming { drawing: @drawing, uses_the: @picture is :classic(_) }
 pub live pours = @game.pours
@@ -30,10 +30,10 @@ pub live clues: Clues? = if saves.does_sums {
   none
 }
 
-pub fn random_seed() -> Seed { Random.below(seed_count) }
+pub fn random_shuffle() -> Shuffle { Shuffle { seed: Random.below(seed_count) } }
 
 fn saved_or_new_attempt(chosen: Picture) -> Attempt {
-  saves.attempt_at(chosen) else Attempt { seed: random_seed() }
+  saves.attempt_at(chosen) else Attempt(random_shuffle())
 }
 
 // The claims in app.stet name this as the only function that may plant the gaps.
@@ -57,7 +57,7 @@ pub fn open(chosen: Picture) {
 }
 
 pub fn start(fresh: Deal) {
-  load(fresh.picture, Attempt.at(fresh))
+  load(fresh.picture, Attempt(fresh.shuffle))
   save()
 }
 
@@ -79,7 +79,10 @@ pub fn rename(design: Design, typed: Str) {
 // The game isn't loaded again, so that its paint and its steps to undo stay.
 pub fn follow_renaming() {
   found = saves.find_again(@bookmark)
-  if found.picture != @picture { @attempt = @attempt.renamed(@picture, found.picture) }
+  if found.picture != @picture {
+    @attempt.shuffle.value = @deal.renamed(found.picture).shuffle
+  }
+
   if found != @bookmark { @bookmark = found }
 }
 
