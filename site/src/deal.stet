@@ -35,31 +35,6 @@ pub fn Deal.renamed(self, picture: Picture) -> Deal {
   Deal { picture, shuffle: @shuffle.renamed(from, to) }
 }
 
-// A drawn picture comes last, so that a link which is cut short can't pass for another seed's.
-pub fn Deal.link(self) -> Text {
-  match @picture {
-    :classic(_) => "?picture={@picture.code()}&seed={@shuffle.seed}"
-    :drawn(_) =>
-      "?seed={@shuffle.seed}#{@shuffle.former_checksum.map(it => "{it}.") else ""}{@picture.code()}"
-  }
-}
-
-// Reads the parts of a link such as "?picture=owl&seed=7". A renamed picture's code comes after
-// its former checksum and a dot.
-pub fn Deal.parse(picture: Str, seed: Str) -> Deal? {
-  (first, code) = picture.cut('.')
-  (found, number) = (try Picture.parse(code else first), try Seed.of(try seed.to_int()))
-  if code is none {
-    return Deal { picture: found, shuffle: Shuffle { seed: number } }
-  }
-
-  :drawn(design) = found else return none
-  Deal {
-    picture: found,
-    shuffle: Shuffle.of(design, number, try u32.of(try first.parse_digits(10))),
-  }
-}
-
 pub fn Deal.start(self) -> Game {
   // The page takes the rooms and the number of gaps from the picture, so the game has to agree.
   claim identical(result.rooms(), @picture.drawing().rooms)

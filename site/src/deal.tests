@@ -5,11 +5,12 @@ import sha256
 import ./gallery { Classic }
 import ./grid { Pixel, pixels_in }
 import ./helpers { at, column_and_row, dealt, gaps_in }
+import ./links
 import ./planting { gap_sites }
 import ./samples { box_called, design_of, lattice, owl_called }
 
 fn gaps_in_link(picture: Str, seed: Str) -> List<(Int, Int)> {
-  deal = Deal.parse(picture, seed) else panic("the link is refused")
+  deal = links.read("/?picture={picture}&seed={seed}") else panic("the link is refused")
   gaps_in(deal).map(gap => column_and_row(gap))
 }
 
@@ -63,13 +64,6 @@ test "each picture has the outline and the gaps that it was published with" {
   expect fingerprint(picture) == published_fingerprint(picture)
 }
 
-test "a deal's link reads back as that deal" (classic: Classic, number: Seed) {
-  deal = dealt(:classic(classic), number)
-  [picture, seed] = deal.link().split('&').list() else panic("a link has two parts")
-  expect Deal.parse(picture.strip_prefix("?picture=") else "", seed.strip_prefix("seed=") else "")
-    == deal
-}
-
 fn gaps_of(picture: Picture, seed: Seed) -> List<Pixel> { gaps_in(dealt(picture, seed)) }
 
 test "drawn pictures have the gaps that they were first shared with" {
@@ -96,45 +90,11 @@ test "an unchanged copy of one of the eight is that picture" {
   expect Picture.of(owl_called("Owl 2")) == :drawn(owl_called("Owl 2"))
 }
 
-fn read_link(link: Str) -> Deal? {
-  (seed, code) = (try link.strip_prefix("?seed=")).cut('#')
-  Deal.parse(code else "", seed)
-}
-
 test "a picture keeps its gaps however often it's renamed, and so does its link" {
   first = dealt(:drawn(owl_called("Hibou")), each(0, 7, 999_999))
   second = first.renamed(:drawn(owl_called("Chouette")))
   third = second.renamed(:drawn(owl_called("Eule")))
   expect gaps_in(second) == gaps_in(first) and gaps_in(third) == gaps_in(first)
-  expect third.picture.title() == "Eule" and read_link(third.link()) == third
+  expect third.picture.title() == "Eule" and links.read(links.write(third)) == third
   expect third.renamed(first.picture) == first
-}
-
-fn renamed_box() -> Deal {
-  dealt(:drawn(box_called("Box")), 7).renamed(:drawn(box_called("Crate")))
-}
-
-test "a renamed picture's link keeps its meaning" {
-  link = "?seed=7#376482.{box_called("Crate")}"
-  expect renamed_box().link() == link
-  expect read_link(link).map(deal => gaps_in(deal)) == some([at(20, 17)].list())
-}
-
-test "a renamed picture's link can't be read if it's cut short, or has a bad checksum" {
-  link = renamed_box().link()
-  for size in 0..link.size { expect read_link(link[..size]) is none }
-
-  code = renamed_box().picture.code()
-  expect Deal.parse("4294967295.{code}", "7") is not none
-  for bad in [".{code}", "-1.{code}", "x.{code}", "4294967296.{code}", "1.2.{code}", "1.owl"] {
-    expect Deal.parse(bad, "7") is none
-  }
-
-  // Nor can a checksum be given to a copy that is one of the eight.
-  expect Deal.parse("1.{owl_called("Owl")}", "7") is none
-}
-
-test "a link that gives a picture's own checksum is the plain deal" {
-  design = box_called("Box")
-  expect Deal.parse("{design.checksum()}.{design}", "7") == dealt(:drawn(design), 7)
 }

@@ -6,6 +6,7 @@ import widgets/toasts
 import ./deal { Deal }
 import ./draft { Draft }
 import ./hand
+import ./links
 import ./moves
 import ./picture { Picture }
 import ./portfolio { max_designs }
@@ -93,7 +94,7 @@ pub action share() {
   // A first visit's gaps aren't saved until a move is made, so a reload would leave the link
   // behind.
   session.save()
-  link = "{window.location.origin}/{session.deal.link()}"
+  link = "{window.location.origin}{links.write(session.deal)}"
   if await Clipboard.write(link) {
     toasts.show("Link copied. Whoever opens it gets the same gaps as you.", kind: :success)
   } else {
@@ -103,9 +104,8 @@ pub action share() {
 
 // The link is taken out of the address, or a reload would come back to it from another picture.
 task follow_link {
-  (name, seed) = (router.query("picture"), router.query("seed"))
-  if name is none and seed is none { return }
-  parsed = Deal.parse(name else router.fragment(), seed else "")
+  if not links.is_link(router.url) { return }
+  parsed = links.read(router.url)
   router.replace("/")
   linked = parsed else return refuse("That link can't be read. It may have been cut short.")
   if not saves.shelve(linked) { return refuse("{full_shelf} Then open the link again.") }
