@@ -1,8 +1,8 @@
 // The canvas that the game is played on.
-import ./grid { Pixel }
+import ./grid { Pixel, coordinates }
 import ./hand
 import ./playback
-import ./report { place, sizes_in_words }
+import ./report { sizes_in_words }
 import ./session
 import ./staging
 import ./surface { Caption, Gesture, Surface }
@@ -10,7 +10,7 @@ import ./surface { Caption, Gesture, Surface }
 live description = if session.is_playing {
   "{session.picture.title()}, with areas of {sizes_in_words(staging.basins)}"
 } else {
-  "{session.picture.title()}, with gaps at {staging.current.rings.map(it => place(it)).join(" and ")}"
+  "{session.picture.title()}, with gaps at {staging.current.rings.map(it => coordinates(it)).join(" and ")}"
 }
 
 live whereabouts = hand.cursor.map(pixel => describe(pixel)) else ""
@@ -27,14 +27,14 @@ fn describe(pixel: Pixel) -> Text {
     "outline"
   }
 
-  "{what} {place(pixel)}"
+  "{what} {coordinates(pixel)}"
 }
 
 fn follow(gesture: Gesture) {
   match gesture {
     :point(pixel) => hand.point_at(pixel)
     // Off the board there's no pixel, except that a dam which is dragged there ends at the edge.
-    :stray(nearest) => hand.point_at(if hand.draft is none { none } else { nearest })
+    :stray(nearest) => hand.point_at(if hand.dragged_dam is none { none } else { nearest })
     :leave => hand.point_at(none)
     :step(across, down) => hand.step(across, down)
     :press => hand.press()

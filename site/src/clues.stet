@@ -2,7 +2,7 @@
 // save them the arithmetic but can't give the secret away.
 import ./game { Pour }
 import ./grid { Pixel }
-import ./planting { gap_sites }
+import ./planting { gap_places }
 import ./regions { Regions }
 import ./sums { Door, Sum, find_doors, find_sums }
 
@@ -23,7 +23,7 @@ pub type Clues {
 pub data Reading { basins: Regions, doors: List<Door>, sums: List<Sum>? }
 
 pub fn deduce(rooms: Regions, gap_count: Size, pours: [Pour]) -> Clues {
-  var clues = Clues { rooms, gap_count, possible: gap_sites(rooms) }
+  var clues = Clues { rooms, gap_count, possible: gap_places(rooms) }
   basins = pours.map(pour => clues.basins_of(pour))
 
   // A later pour can rule out one of an earlier pour's sums, so go round until nothing changes.

@@ -139,7 +139,7 @@ test "the clues stay true after each pour in the rooms and pockets round a gap" 
   var game = Game(puzzle), rng = random.new(seed)
   for _ in 0..10 {
     // Pockets round a sound pixel matter too, since those must not turn pink.
-    targets = if rng.chance(0.75) { puzzle.reveal_gaps() } else { gap_sites(puzzle.rooms) }
+    targets = if rng.chance(0.75) { puzzle.reveal_gaps() } else { gap_places(puzzle.rooms) }
     target = targets[rng.below(targets.size)]
     game.play(:mark(pockets_round(edit rng, target)))
     beside = neighbors(target).filter(pixel => not game.visible_walls()[pixel])
@@ -182,7 +182,7 @@ test "in a small world, the clues are true of every puzzle, with a dam on any on
   expect puzzles.size == puzzle_count
 
   for puzzle in puzzles {
-    for dammed in marked(ring_of_rooms, ".") + gap_sites(rooms) {
+    for dammed in marked(ring_of_rooms, ".") + gap_places(rooms) {
       var game = Game(puzzle)
       game.play(:mark(Marks { dams: [Dam { from: dammed, to: dammed }] }))
       for basin in Regions(game.visible_walls()).members { game.play(:pour(basin[0])) }

@@ -3,7 +3,7 @@ import ./drawing { Drawing }
 import ./flood { fill }
 import ./grid { Mask, Pixel, empty_mask }
 import ./labels { hearts_of }
-import ./planting { gap_sites }
+import ./planting { gap_places }
 import ./puzzle { separates }
 import ./regions { Regions }
 import ./scene { Wash }
@@ -71,15 +71,15 @@ pub fn color_in(drawing: Drawing, walls: Mask) -> List<Wash> {
   proof every_room_is_done(rooms, order, walls, is_wet)
 
   // No pour gets to a gap that's patched all round, so it's given the color of one of its rooms.
-  sites = gap_sites(rooms)
-  for at, site in sites {
+  places = gap_places(rooms)
+  for at, place in places {
     invariant is_sound_so_far(drawing, walls, washes, is_wet)
     invariant every pixel: Pixel { rooms.walls[pixel] or walls[pixel] or is_wet[pixel] }
-    invariant every i in 0..at { walls[sites[i]] or is_wet[sites[i]] }
+    invariant every i in 0..at { walls[places[i]] or is_wet[places[i]] }
 
-    if walls[site] or is_wet[site] { continue }
-    is_wet[site] = true
-    washes.push(Wash { color: drawing.swatches[rooms.beside(site)[0]].color, pixels: [site] })
+    if walls[place] or is_wet[place] { continue }
+    is_wet[place] = true
+    washes.push(Wash { color: drawing.swatches[rooms.beside(place)[0]].color, pixels: [place] })
   }
 
   washes

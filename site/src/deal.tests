@@ -6,7 +6,7 @@ import ./gallery { Classic }
 import ./grid { Pixel, pixels_in }
 import ./helpers { at, column_and_row, dealt, gaps_in }
 import ./links
-import ./planting { gap_sites }
+import ./planting { gap_places }
 import ./samples { box_called, design_of, lattice, owl_called }
 
 fn gaps_in_link(picture: Str, seed: Str) -> List<(Int, Int)> {
@@ -46,10 +46,10 @@ table published_fingerprint(picture: Classic) -> Str {
 }
 
 // This takes in the whole outline, since even a pixel that moves no gap changes the saved areas.
-// With this many seeds, planting has had to pass over sites for each of its reasons.
+// With this many seeds, planting has had to pass over places for each of its reasons.
 fn fingerprint(picture: Classic) -> Text {
   rooms = picture.drawing().rooms
-  var lists = [pixels_in(rooms.walls), gap_sites(rooms)].list()
+  var lists = [pixels_in(rooms.walls), gap_places(rooms)].list()
   for seed in 0..300 {
     lists.push(plant(rooms, picture.gap_count, seed)?.reveal_gaps() else panic("no gaps"))
   }

@@ -2,7 +2,7 @@
 import crc
 import ./drawing { Drawing, Swatch }
 import ./packing { Packed, pack_ink, unpack_ink }
-import ./planting { gap_sites, has_places_for, most_gaps, plant }
+import ./planting { gap_places, has_places_for, most_gaps, plant }
 import ./regions { Regions }
 import ./wording { is_tidy }
 
@@ -136,7 +136,7 @@ pub fn Fault.in_words(self) -> Text {
   }
 }
 
-pub fn Design.par(self) -> Int { par_for(@gap_count, gap_sites(@drawing.rooms).size) }
+pub fn Design.par(self) -> Int { par_for(@gap_count, gap_places(@drawing.rooms).size) }
 
 // Each gap is allowed as many pours as it takes to halve its share of the places down to one.
 fn par_for(gap_count: GapCount, places: Size) -> Int {

@@ -13,14 +13,14 @@ fn par_of(gap_count: GapCount, ink: [Pixel]) -> Int? {
 }
 
 test "a box has a place for one gap" {
-  expect gap_sites(drawing_of(box()).rooms).size == 32
+  expect gap_places(drawing_of(box()).rooms).size == 32
   expect faults_with(2, box()) == ["At most 1 gap fits."] and par_of(2, box()) is none
   expect par_of(1, box()) == 5
 }
 
 test "a box with a wall across it has places for two" {
   ink = box() + Dam { from: at(14, 11), to: at(14, 20) }.pixels()
-  expect gap_sites(drawing_of(ink).rooms).size == 38 and par_of(2, ink) == 10
+  expect gap_places(drawing_of(ink).rooms).size == 38 and par_of(2, ink) == 10
 }
 
 test "five crowded places fit two gaps" {

@@ -1,9 +1,9 @@
 // The board, while it's being drawn on.
-import ./grid { Pixel, pixels_in }
+import ./grid { Pixel, coordinates, pixels_in }
 import ./labels { labels_for }
 import ./pen
-import ./planting { gap_sites }
-import ./report { place, sizes_in_words }
+import ./planting { gap_places }
+import ./report { sizes_in_words }
 import ./scene { Scene, Wash }
 import ./studio
 import ./surface { Caption, Surface }
@@ -17,7 +17,7 @@ live settled = Scene {
     Wash { color: @drawing.swatches[room].color, pixels: @drawing.rooms.members[room] }
   }),
   ink: pixels_in(@drawing.rooms.walls),
-  doubts: if studio.shows_places { gap_sites(@drawing.rooms) } else { [] },
+  places: if studio.shows_places { gap_places(@drawing.rooms) } else { [] },
   labels: @labels,
   rings: ring_on_chosen_room(),
 }
@@ -33,8 +33,8 @@ fn ring_on_chosen_room() -> List<Pixel> {
 }
 
 fn describe(pixel: Pixel) -> Text {
-  room = @drawing.rooms.region_of[pixel] else return "ink {place(pixel)}"
-  "{isolate(@drawing.swatches[room].name)}, {@drawing.rooms.size_of(room)} {place(pixel)}"
+  room = @drawing.rooms.region_of[pixel] else return "ink {coordinates(pixel)}"
+  "{isolate(@drawing.swatches[room].name)}, {@drawing.rooms.size_of(room)} {coordinates(pixel)}"
 }
 
 pub view Editor() {

@@ -50,8 +50,8 @@ live breakdown = [
 
 pub view StarRow(count: Stars) {
   <span class="stars" role="img" aria-label={count.with_noun("star", "stars")}>
-    for place in 1..=3 {
-      <span class.earned={place <= count}><Icon name={icons.star}/></span>
+    for star in 1..=3 {
+      <span class.earned={star <= count}><Icon name={icons.star}/></span>
     }
   </span>
 }

@@ -23,6 +23,9 @@ pub fn column(pixel: Pixel) -> Coordinate { pixel % side }
 
 pub fn row(pixel: Pixel) -> Coordinate { pixel / side }
 
+// The page counts columns and rows from 1, as in "(23, 5)".
+pub fn coordinates(pixel: Pixel) -> Text { "({column(pixel) + 1}, {row(pixel) + 1})" }
+
 // Pixels that only meet at a corner don't share an edge, and nor do the two ends of a row.
 pub fn share_edge(a: Pixel, b: Pixel) -> Bool {
   (column(a) - column(b)).abs() + (row(a) - row(b)).abs() == 1

@@ -19,9 +19,9 @@ pub var cursor: Pixel? = none
 pub var anchor: Pixel? = none
 
 // The dam that would be drawn if the gesture ended now.
-pub live draft: Dam? = draft_dam()
+pub live dragged_dam: Dam? = dam_so_far()
 
-fn draft_dam() -> Dam? {
+fn dam_so_far() -> Dam? {
   if @tool != :dam { return none }
   Dam { from: try @anchor, to: try @cursor }
 }

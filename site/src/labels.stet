@@ -1,4 +1,4 @@
-// Finds a place to write each basin's size.
+// Finds where to write each basin's size.
 import ./flood { true_area }
 import ./grid { Mask, Pixel, column, neighbors, pixel_count, row, side }
 import ./regions { Regions }
@@ -23,7 +23,7 @@ spec fn Label.left(self) -> Int { @middle() - half_width(@size) }
 
 spec fn Label.right(self) -> Int { @middle() + half_width(@size) }
 
-spec fn is_whole_and_in_place(label: Label) -> Bool {
+spec fn is_whole_and_centered(label: Label) -> Bool {
   0 < label.left() and label.right() < 100 * side and label.middle() / 100 == column(label.at)
 }
 
@@ -51,20 +51,20 @@ spec fn is_labeled_or_crowded(basins: Regions, basin: Size, labels: [Label]) -> 
   size = basins.size_of(basin)
   (any label in labels { basins.region_of[label.at] == basin })
     or every at in basins.members[basin] {
-      not is_whole_and_in_place(Label { at, size }) or any other in labels {
+      not is_whole_and_centered(Label { at, size }) or any other in labels {
         other.size <= size and not are_apart(other, Label { at, size })
       }
     }
 }
 
-// Small basins have the fewest places to choose from, so they choose first.
+// Small basins have the fewest pixels to choose from, so they choose first.
 pub fn labels_for(basins: Regions) -> List<Label> {
   // A label is inside the basin whose exact size it gives.
   claim every label in result {
     not basins.walls[label.at] and label.size == true_area(basins.walls, label.at)
   }
 
-  claim every label in result { is_whole_and_in_place(label) }
+  claim every label in result { is_whole_and_centered(label) }
   claim are_all_apart(basins, result)
   claim every basin in 0..basins.count() { is_labeled_or_crowded(basins, basin, result) }
 
@@ -83,8 +83,10 @@ pub fn labels_for(basins: Regions) -> List<Label> {
     invariant every i in 0..done { is_labeled_or_crowded(basins, smallest_first[i], labels) }
 
     pixels = basins.members[basin]
-    places = pixels.filter(at => has_space(Label { at, size: pixels.size }, labels))
-    if heart_of(pixels, places, depths) is some(at) { labels.push(Label { at, size: pixels.size }) }
+    candidates = pixels.filter(at => has_space(Label { at, size: pixels.size }, labels))
+    if heart_of(pixels, candidates, depths) is some(at) {
+      labels.push(Label { at, size: pixels.size })
+    }
   }
 
   labels
@@ -92,7 +94,7 @@ pub fn labels_for(basins: Regions) -> List<Label> {
 
 fn has_space(label: Label, others: [Label]) -> Bool {
   claim result
-    == (is_whole_and_in_place(label) and every other in others { are_apart(other, label) })
+    == (is_whole_and_centered(label) and every other in others { are_apart(other, label) })
 
   middle = label.middle()
   middle / 100 == column(label.at) and others.all(other => {
@@ -110,12 +112,13 @@ pub fn hearts_of(basins: Regions) -> List<Pixel> {
   basins.members.map(pixels => heart_of(pixels, pixels, depths) else panic("a basin has no pixels"))
 }
 
-// Of the places that are furthest from any wall, the one that's nearest to the middle of `pixels`.
-fn heart_of(pixels: [Pixel], places: [Pixel], depths: [Int]) -> Pixel? {
-  claim if result is some(heart) { places.has(heart) } else { places.is_empty() }
+// Of the candidates that are furthest from any wall, the one that's nearest to the middle of
+// `pixels`.
+fn heart_of(pixels: [Pixel], candidates: [Pixel], depths: [Int]) -> Pixel? {
+  claim if result is some(heart) { candidates.has(heart) } else { candidates.is_empty() }
 
   (total_x, total_y) = (pixels.sum(it => Int(column(it))), pixels.sum(it => Int(row(it))))
-  places.min_by(pixel => {
+  candidates.min_by(pixel => {
     off_x = column(pixel) * pixels.size - total_x
     off_y = row(pixel) * pixels.size - total_y
     (-depths[pixel], off_x * off_x + off_y * off_y)

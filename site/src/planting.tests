@@ -13,18 +13,18 @@ test "each gap joins two regions that the other gaps leave apart" (picture: Clas
   expect real.count() == puzzle.rooms.count() - picture.gap_count
 }
 
-// A gap has rooms on two sides, so it's beside at most two sites, and a wall with more than two for
-// each gap always has a site left. If such walls can join up as many pools as there are gaps, then
-// fewer gaps always leave one of them between two pools.
+// A gap has rooms on two sides, so it's beside at most two places, and a wall with more than two
+// for each gap always has a place left. If such walls can join up as many pools as there are gaps,
+// then fewer gaps always leave one of them between two pools.
 test "every picture has so many long walls that no seed can run out of places" {
   picture = each(Classic.all)
   rooms = picture.drawing().rooms
   var walls = Map<List<Size>, List<Pixel>>()
-  for site in gap_sites(rooms) { walls.get_or_insert(rooms.beside(site), []).push(site) }
+  for place in gap_places(rooms) { walls.get_or_insert(rooms.beside(place), []).push(place) }
 
   var opened = copy rooms.walls
-  for _, sites in walls {
-    if sites.size > 2 * picture.gap_count { opened[sites[sites.size / 2]] = false }
+  for _, places in walls {
+    if places.size > 2 * picture.gap_count { opened[places[places.size / 2]] = false }
   }
 
   expect Regions(opened).count() <= rooms.count() - picture.gap_count
@@ -41,7 +41,7 @@ test "corners and loose ends can't be gaps" {
     ..o...
     oo##..
     """
-  expect gap_sites(Regions(mask_of(marked(sketch, "#o")))) == marked(sketch, "o")
+  expect gap_places(Regions(mask_of(marked(sketch, "#o")))) == marked(sketch, "o")
 }
 
 test "two rooms have no place for a second gap" {
@@ -50,14 +50,14 @@ test "two rooms have no place for a second gap" {
   expect plant(rooms, 2, 0) is none
 }
 
-test "a site that would crowd the others out is passed over, whatever the seed" (seed: Int) {
+test "a place that would crowd the others out is passed over, whatever the seed" (seed: Int) {
   sketch = """
     .#o.
     x#.o
     ..o.
     """
   rooms = Regions(mask_of(marked(sketch, "#ox")))
-  expect gap_sites(rooms).size == 5 and most_gaps(rooms, 4) == 2
+  expect gap_places(rooms).size == 5 and most_gaps(rooms, 4) == 2
   expect plant(rooms, 3, seed) is none
   gaps = plant(rooms, 2, seed)?.reveal_gaps() else panic("two gaps fit")
   expect gaps.has(at(1, 2)) and gaps.count(gap => marked(sketch, "o").has(gap)) == 1
@@ -72,23 +72,23 @@ fn fit_by_paint(rooms: Regions, gaps: [Pixel]) -> Bool {
   Regions(walls).count() == rooms.count() - gaps.size
 }
 
-// Tries every choice of `sites`, and gives the size of the largest that fits, up to 4.
-fn most_by_trying(rooms: Regions, chosen: [Pixel], sites: [Pixel]) -> Size {
+// Tries every choice of `places`, and gives the size of the largest that fits, up to 4.
+fn most_by_trying(rooms: Regions, chosen: [Pixel], places: [Pixel]) -> Size {
   var most = chosen.size
-  for index, site in sites {
+  for index, place in places {
     if most == 4 { break }
-    if fit_by_paint(rooms, chosen + [site]) {
-      most = max(most, most_by_trying(rooms, chosen + [site], sites[index + 1..]))
+    if fit_by_paint(rooms, chosen + [place]) {
+      most = max(most, most_by_trying(rooms, chosen + [place], places[index + 1..]))
     }
   }
 
   most
 }
 
-test "every seed plants as many gaps as any choice of sites fits, and no more" (seed: Int) {
+test "every seed plants as many gaps as any choice of places fits, and no more" (seed: Int) {
   set_time_limit(120s)
   rooms = Regions(scribble(seed, 4))
-  most = most_by_trying(rooms, [], gap_sites(rooms))
+  most = most_by_trying(rooms, [], gap_places(rooms))
   expect most_gaps(rooms, 4) == most
   for count in 1..=4 {
     for deal in 0..5 {

@@ -109,14 +109,14 @@ test "renaming changes a title in a plain list, and no game" (renames: List<(Cho
   }
 
   before = games(portfolio)
-  for (place, letter) in renames {
+  for (index, letter) in renames {
     name = ["A", "B", "C", "D"][letter]
-    design = portfolio.designs.keys()[place]
-    if place < 3 and names[place] != name and names[..3].has(name) {
+    design = portfolio.designs.keys()[index]
+    if index < 3 and names[index] != name and names[..3].has(name) {
       expect portfolio.rename(design, name) fails Refusal.already_there
     } else {
       _ = portfolio.rename(design, name)
-      names[place] = name
+      names[index] = name
     }
 
     expect titles(portfolio) == names

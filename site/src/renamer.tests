@@ -1,11 +1,11 @@
 import test_tabs { BrowserTab, css, open_blank_tab, open_tab, role, wait }
+import ./grid { coordinates }
 import ./helpers { at }
 import ./player {
   board, box_leak, draft_key, drag, draw_box, draw_dam, drawn, notebook, open_editor,
   open_full_shelf, open_toadstool, patch, portfolio_key, pour, press_all, refusal, rename,
   reveal_gaps, saves, scoreboard, share, sizes, title,
 }
-import ./report
 import ./samples { box, box_link }
 
 with test_tabs
@@ -94,7 +94,7 @@ test "a renamed picture keeps its place, best score and stars, and the rest are 
   tab.click("B")
   link = share(tab)
   gaps = reveal_gaps(tab)
-  gap = box().first_where(it => report.place(it) == gaps) else panic("the gap isn't on the square")
+  gap = box().first_where(it => coordinates(it) == gaps) else panic("the gap isn't on the square")
   tab.click("New gaps")
   tab.visit(link)
   pour(tab, at(15, 15))

@@ -2,7 +2,7 @@
 import ./clues { Reading }
 import ./flood { fill }
 import ./game { Pour }
-import ./grid { Pixel, column, row }
+import ./grid { Pixel, coordinates }
 import ./naming { Naming }
 import ./regions { Regions }
 import ./sums { Sum }
@@ -30,15 +30,13 @@ pub fn Report.verdict(self) -> Text {
   }
 }
 
-pub fn place(pixel: Pixel) -> Text { "({column(pixel) + 1}, {row(pixel) + 1})" }
-
 pub fn sizes_in_words(basins: Regions) -> Text { basins.members.map(it => "{it.size}").join(", ") }
 
 pub fn patches_in_words(patches: [Pixel]) -> Text {
   match patches {
     [] => "no patches"
-    [only] => "a patch at {place(only)}"
-    else => "patches at {patches.map(it => place(it)).join(", ")}"
+    [only] => "a patch at {coordinates(only)}"
+    else => "patches at {patches.map(it => coordinates(it)).join(", ")}"
   }
 }
 

@@ -8,7 +8,8 @@ pub data Wash { color: Text, pixels: List<Pixel> }
 pub data Scene {
   washes: List<Wash> = [],
   ink: List<Pixel>,
-  doubts: List<Pixel> = [],
+  // The places that may have a gap, which get a dot.
+  places: List<Pixel> = [],
   leads: List<Pixel> = [],
   dams: List<Pixel> = [],
   patches: List<Pixel> = [],

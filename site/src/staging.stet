@@ -19,7 +19,7 @@ live outline = session.drawing.rooms.walls
 live shown_pour = playback.shown_pour.map(index => session.pours[index])
 
 // A dam counts while it's still being drawn, so that the sizes show what it would cut off.
-live marks = if hand.draft is some(dam) {
+live marks = if hand.dragged_dam is some(dam) {
   Marks { ..session.game.marks, dams: session.game.marks.dams + [dam] }
 } else {
   session.game.marks
@@ -53,7 +53,7 @@ fn during_the_game() -> Scene {
   Scene {
     washes,
     ink: pixels_in(@outline),
-    doubts: session.clues?.possible else [],
+    places: session.clues?.possible else [],
     leads: session.clues?.leads.flat_map(lead => lead) else [],
     dams: @marks.dam_pixels(),
     patches: @marks.patches,

@@ -15,11 +15,11 @@ pub data Door { basins: List<Size>, pixels: List<Pixel> }
 pub data Sum { basins: List<Size>, doors: List<Size> }
 
 // Groups the pixels that may be gaps into doors, leaving out those that the pour had covered.
-pub fn find_doors(basins: Regions, pour: Pour, sites: [Pixel]) -> List<Door> {
+pub fn find_doors(basins: Regions, pour: Pour, places: [Pixel]) -> List<Door> {
   is_covered = pour.marks.mask()
   var groups = Map<List<Size>, List<Pixel>>()
-  for site in sites {
-    if not is_covered[site] { groups.get_or_insert(basins.beside(site), []).push(site) }
+  for place in places {
+    if not is_covered[place] { groups.get_or_insert(basins.beside(place), []).push(place) }
   }
 
   groups.map((sides, pixels) => Door { basins: sides, pixels })

@@ -1,7 +1,7 @@
 import random
 import ./helpers { at, marked, mask_of }
 import ./marks { Dam, Marks }
-import ./planting { gap_sites }
+import ./planting { gap_places }
 
 // Rooms of 4, 6, 4 and 9 pixels. Paint is poured in the one of 6.
 const four_rooms = """
@@ -19,7 +19,7 @@ fn sums_for(area: Size, gap_count: Size, marks: Marks = Marks {}) -> List<(List<
   outline = mask_of(marked(four_rooms, "#"))
   basins = Regions(marks.laid_over(outline))
   pour = Pour { spot: at(5, 1), marks, area }
-  doors = find_doors(basins, pour, gap_sites(Regions(outline)))
+  doors = find_doors(basins, pour, gap_places(Regions(outline)))
   sums = find_sums(basins, doors, pour, gap_count) else panic("it gave up")
   sums.map(sum => (sum.basins.map(basin => basins.size_of(basin)), sum.doors.size))
 }
