@@ -2,13 +2,12 @@
 import ./grid { Pixel, coordinates }
 import ./hand
 import ./playback
-import ./report { sizes_in_words }
 import ./session
 import ./staging
 import ./surface { Caption, Gesture, Surface }
 
 live description = if session.is_playing {
-  "{session.picture.title()}, with areas of {sizes_in_words(staging.basins)}"
+  "{session.picture.title()}, with areas of {staging.basins.sizes_in_words()}"
 } else {
   "{session.picture.title()}, with gaps at {staging.current.rings.map(it => coordinates(it)).join(" and ")}"
 }

@@ -2,7 +2,7 @@
 import ./drawing { Drawing }
 import ./flood { fill }
 import ./grid { Mask, Pixel, empty_mask }
-import ./labels { hearts_of }
+import ./hearts { hearts_of }
 import ./planting { gap_places }
 import ./puzzle { separates }
 import ./regions { Regions }

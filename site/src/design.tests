@@ -1,7 +1,7 @@
 import ./gallery { Classic }
 import ./grid { Pixel, pixel_count }
 import ./helpers { at, marked, mask_of }
-import ./marks { Dam }
+import ./lines { line_between }
 import ./samples { box, drawing_of, lattice, stripes }
 
 fn faults_with(gap_count: GapCount, ink: [Pixel]) -> List<Text> {
@@ -19,7 +19,7 @@ test "a box has a place for one gap" {
 }
 
 test "a box with a wall across it has places for two" {
-  ink = box() + Dam { from: at(14, 11), to: at(14, 20) }.pixels()
+  ink = box() + line_between(at(14, 11), at(14, 20))
   expect gap_places(drawing_of(ink).rooms).size == 38 and par_of(2, ink) == 10
 }
 

@@ -3,7 +3,6 @@ import ./grid { Pixel, coordinates, pixels_in }
 import ./labels { labels_for }
 import ./pen
 import ./planting { gap_places }
-import ./report { sizes_in_words }
 import ./scene { Scene, Wash }
 import ./studio
 import ./surface { Caption, Surface }
@@ -23,7 +22,7 @@ live settled = Scene {
 }
 
 live scene = Scene { ..@settled, cursor: pen.cursor }
-live description = "Your draft, with areas of {sizes_in_words(@drawing.rooms)}"
+live description = "Your draft, with areas of {@drawing.rooms.sizes_in_words()}"
 live whereabouts = pen.cursor.map(pixel => describe(pixel)) else ""
 
 fn ring_on_chosen_room() -> List<Pixel> {

@@ -3,16 +3,12 @@ h2, p { margin: 0 }
 h2 { font-size: 1.6rem; font-weight: 800 }
 small { display: block; color: var(--muted-foreground) }
 
-.stars { display: flex; color: #c9c2b4 }
-.stars span { display: flex }
-.stars :global(svg) { width: 1em; height: 1em; fill: currentColor }
-.earned { color: #f2a516 }
-.ending .stars { gap: 0.25rem; font-size: 2.25rem }
+.ending :global(.stars) { gap: 0.25rem; font-size: 2.25rem }
 
 @media (prefers-reduced-motion: no-preference) {
-  .ending .earned { animation: pop 0.4s 0.5s backwards }
-  .ending .earned:nth-child(2) { animation-delay: 0.8s }
-  .ending .earned:nth-child(3) { animation-delay: 1.1s }
+  .ending :global(.earned) { animation: pop 0.4s 0.5s backwards }
+  .ending :global(.earned:nth-child(2)) { animation-delay: 0.8s }
+  .ending :global(.earned:nth-child(3)) { animation-delay: 1.1s }
 }
 
 @keyframes pop {

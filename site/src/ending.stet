@@ -1,10 +1,10 @@
 // What's said when a game is over.
-import icons { Icon }
 import ./dealer
 import ./lineup { next_to_win }
 import ./saves
 import ./session
-import ./stars { Stars, against_par, stars_for }
+import ./star_row { StarRow }
+import ./stars { against_par, stars_for }
 
 pub view Ending() {
   live score = session.game.score()
@@ -47,11 +47,3 @@ live breakdown = [
   .filter(it => it.0 > 0)
   .map(((count, one, many)) => count.with_noun(one, many))
   .join(" + ")
-
-pub view StarRow(count: Stars) {
-  <span class="stars" role="img" aria-label={count.with_noun("star", "stars")}>
-    for star in 1..=3 {
-      <span class.earned={star <= count}><Icon name={icons.star}/></span>
-    }
-  </span>
-}

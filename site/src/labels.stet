@@ -1,11 +1,23 @@
 // Finds where to write each basin's size.
 import ./flood { true_area }
-import ./grid { Mask, Pixel, column, neighbors, pixel_count, row, side }
+import ./grid { Pixel, column, row, side }
+import ./hearts { depths_in, heart_of }
 import ./regions { Regions }
 
 pub data Label { at: Pixel, size: Size }
 
-// Lengths here are in hundredths of a pixel. A label is never drawn wider than twice this.
+// Lengths here are whole numbers of units, so that the claims about them are exact.
+const units_a_pixel = 100
+
+// Two sizes in the same or neighboring rows keep this far apart, which is about a digit's width.
+const spacing = 80
+
+// A size keeps this far from the sides of the board.
+const side_margin = 10
+
+pub fn in_pixels(units: Int) -> F64 { F64(units) / F64(units_a_pixel) }
+
+// A label is never drawn wider than twice this.
 pub table half_width(size: Size) -> Int {
   0..=9     => 33
   10..=99   => 85
@@ -15,24 +27,30 @@ pub table half_width(size: Size) -> Int {
 
 // At the side of the board, a label moves in far enough to be read whole.
 pub fn Label.middle(self) -> Int {
-  margin = half_width(@size) + 10
-  (100 * column(@at) + 50).clamp(margin, 100 * side - margin)
+  margin = half_width(@size) + side_margin
+  (units_a_pixel * column(@at) + units_a_pixel / 2).clamp(margin, units_a_pixel * side - margin)
 }
+
+// The claims have numbers of their own, so that a slip in the code's can't change them too.
+const claimed_pixel = 100
+const claimed_spacing = 80
 
 spec fn Label.left(self) -> Int { @middle() - half_width(@size) }
 
 spec fn Label.right(self) -> Int { @middle() + half_width(@size) }
 
 spec fn is_whole_and_centered(label: Label) -> Bool {
-  0 < label.left() and label.right() < 100 * side and label.middle() / 100 == column(label.at)
+  0 < label.left()
+    and label.right() < claimed_pixel * side
+    and label.middle() / claimed_pixel == column(label.at)
 }
 
 // Two numbers read as two if there's an empty row between them, or about a digit's width.
 spec fn are_apart(a: Label, b: Label) -> Bool {
   row(a.at) + 1 < row(b.at)
     or row(b.at) + 1 < row(a.at)
-    or a.right() + 80 <= b.left()
-    or b.right() + 80 <= a.left()
+    or a.right() + claimed_spacing <= b.left()
+    or b.right() + claimed_spacing <= a.left()
 }
 
 // No two labels run together, or are in the same basin.
@@ -97,47 +115,9 @@ fn has_space(label: Label, others: [Label]) -> Bool {
     == (is_whole_and_centered(label) and every other in others { are_apart(other, label) })
 
   middle = label.middle()
-  middle / 100 == column(label.at) and others.all(other => {
+  middle / units_a_pixel == column(label.at) and others.all(other => {
     (row(label.at) - row(other.at)).abs() >= 2
-      or (middle - other.middle()).abs() >= half_width(label.size) + half_width(other.size) + 80
+      or (middle - other.middle()).abs()
+        >= half_width(label.size) + half_width(other.size) + spacing
   })
-}
-
-// A pixel in the middle of each basin, whether or not it has a label.
-pub fn hearts_of(basins: Regions) -> List<Pixel> {
-  claim result.size == basins.count()
-  claim every basin, heart in result { basins.region_of[heart] == basin }
-
-  depths = depths_in(basins.walls)
-  basins.members.map(pixels => heart_of(pixels, pixels, depths) else panic("a basin has no pixels"))
-}
-
-// Of the candidates that are furthest from any wall, the one that's nearest to the middle of
-// `pixels`.
-fn heart_of(pixels: [Pixel], candidates: [Pixel], depths: [Int]) -> Pixel? {
-  claim if result is some(heart) { candidates.has(heart) } else { candidates.is_empty() }
-
-  (total_x, total_y) = (pixels.sum(it => Int(column(it))), pixels.sum(it => Int(row(it))))
-  candidates.min_by(pixel => {
-    off_x = column(pixel) * pixels.size - total_x
-    off_y = row(pixel) * pixels.size - total_y
-    (-depths[pixel], off_x * off_x + off_y * off_y)
-  })
-}
-
-// A label needs no more space than this, so deeper pixels are no better.
-const enough_depth = 4
-
-// How many steps each pixel is from a wall or the edge of the grid. Each pass peels off a layer.
-fn depths_in(walls: Mask) -> List<Int> {
-  var depths = walls.map(is_wall => if is_wall { 0 } else { 1 })
-  for depth in 1..enough_depth {
-    for pixel in 0..pixel_count {
-      if depths[pixel] < depth { continue }
-      around = neighbors(pixel)
-      if around.size == 4 and around.all(next => depths[next] >= depth) { depths[pixel] += 1 }
-    }
-  }
-
-  depths
 }

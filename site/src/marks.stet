@@ -1,56 +1,17 @@
 // What the player puts on top of the drawing. Both dams and patches stop trial paint, but only
 // patches are there when the picture is colored in.
 import json { Json }
-import ./grid { Coordinate, Mask, Pixel, column, empty_mask, pixel_at, row, side }
+import ./grid { Mask, Pixel, empty_mask }
+import ./lines { line_between, runs_unbroken }
 
 pub data Dam { from: Pixel, to: Pixel }
 pub Dam is Json
 
-// The pixels are the same, or meet at an edge or a corner.
-spec fn touch(a: Pixel, b: Pixel) -> Bool {
-  (column(a) - column(b)).abs() <= 1 and (row(a) - row(b)).abs() <= 1
-}
-
-// A straight line, whose pixels meet at least at their corners. That's enough to hold paint.
 pub fn Dam.pixels(self) -> List<Pixel> {
   claim never panics
-  claim result.first() == @from and result.last() == @to
-  claim every later in 1..result.size { touch(result[later - 1], result[later]) }
+  claim runs_unbroken(result, @from, @to)
 
-  steps = max((column(@to) - column(@from)).abs(), (row(@to) - row(@from)).abs())
-  if steps == 0 { return [@from] }
-  prove every step in 1..=steps {
-    touch(@pixel_after(step - 1, steps), @pixel_after(step, steps))
-  } by {
-    moves_by_one(column(@from), column(@to), step, steps)
-    moves_by_one(row(@from), row(@to), step, steps)
-  }
-
-  List.filled_by(steps + 1, step => @pixel_after(step, steps))
-}
-
-fn Dam.pixel_after(self, step: Int, steps: Int) -> Pixel {
-  require 0 <= step <= steps and 0 < steps < side
-  claim column(result) == along(column(@from), column(@to), step, steps)
-  claim row(result) == along(row(@from), row(@to), step, steps)
-
-  pixel_at(along(column(@from), column(@to), step, steps), along(row(@from), row(@to), step, steps))
-}
-
-// The coordinate that's nearest to this fraction of the way.
-fn along(from: Coordinate, to: Coordinate, step: Int, steps: Int) -> Coordinate {
-  require 0 <= step <= steps and 0 < steps < side
-  claim never panics
-  claim 2 * ((result - from) * steps - (to - from) * step).abs() <= steps
-  claim if step == 0 { result == from }
-  claim if step == steps { result == to }
-
-  from + (2 * (to - from) * step + steps).floor_div(2 * steps)
-}
-
-proof fn moves_by_one(from: Coordinate, to: Coordinate, step: Int, steps: Int) {
-  require 0 < step <= steps < side and (to - from).abs() <= steps
-  claim (along(from, to, step, steps) - along(from, to, step - 1, steps)).abs() <= 1
+  line_between(@from, @to)
 }
 
 pub data Marks { dams: List<Dam> = [], patches: List<Pixel> = [] }

@@ -2,7 +2,7 @@
 import browser
 import math { tau }
 import ./grid { Pixel, column, row, side }
-import ./labels { Label, half_width }
+import ./labels { Label, half_width, in_pixels }
 import ./scene { Scene }
 
 type Context = CanvasRenderingContext2D
@@ -75,8 +75,8 @@ pub fn paint_with_loupe(canvas: HTMLCanvasElement, scene: Scene, touched: Pixel)
 
 // Whether a label is partly inside the square, and partly outside.
 fn Square.cuts(self, label: Label) -> Bool {
-  (x, y) = (F64(label.middle()) / 100.0, top(label.at) + 0.5)
-  (half_across, half_down, radius) = (F64(half_width(label.size)) / 100.0, 0.5, @size / 2.0)
+  (x, y) = (in_pixels(label.middle()), top(label.at) + 0.5)
+  (half_across, half_down, radius) = (in_pixels(half_width(label.size)), 0.5, @size / 2.0)
   (across, down) = ((x - @x - radius).abs(), (y - @y - radius).abs())
   overlaps = across < radius + half_across and down < radius + half_down
   overlaps and (across > radius - half_across or down > radius - half_down)
@@ -135,12 +135,14 @@ fn draw_cursor(context: Context, cursor: Pixel) {
   }
 }
 
-// Browsers draw a tiny font badly even when it's scaled up, so text is set at ten times the size.
+// Browsers draw a tiny font badly even when it's scaled up, so text is set this many times larger.
+const text_zoom = 10
+
 fn draw_label(context: Context, label: Label) {
   context.save()
   context.font = "700 {if label.size < 10 { 9 } else { 12 }}px system-ui, sans-serif"
-  context.translate(F64(label.middle()) / 100.0, top(label.at) + 0.56)
-  context.scale(0.1, 0.1)
+  context.translate(in_pixels(label.middle()), top(label.at) + 0.56)
+  context.scale(1.0 / F64(text_zoom), 1.0 / F64(text_zoom))
   context.text_align = :center
   context.text_baseline = :middle
   context.line_join = :round
@@ -148,7 +150,7 @@ fn draw_label(context: Context, label: Label) {
   context.stroke_style = paper
 
   // A font with wide digits is squeezed into the space that the label was given.
-  widest = F64(2 * half_width(label.size)) / 10.0
+  widest = in_pixels(2 * half_width(label.size) * text_zoom)
   context.stroke_text("{label.size}", 0, 0, max_width: widest)
   context.fill_style = "#565073"
   context.fill_text("{label.size}", 0, 0, max_width: widest)

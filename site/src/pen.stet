@@ -1,6 +1,6 @@
 // The tool that's held in the editor, and the stroke that's under way.
 import ./grid { Pixel }
-import ./marks { Dam }
+import ./lines { line_between }
 import ./sketch { Sketch }
 import ./studio
 import ./surface { Gesture, stepped }
@@ -55,9 +55,9 @@ fn move_to(pixel: Pixel) {
   @cursor = pixel
   (some(first), some(last)) = (copy @trail.first(), copy @trail.last()) else return
   if @nib == :line {
-    @trail = Dam { from: first, to: pixel }.pixels()
+    @trail = line_between(first, pixel)
   } else {
-    @trail.append(Dam { from: last, to: pixel }.pixels())
+    @trail.append(line_between(last, pixel))
   }
 }
 

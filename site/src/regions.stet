@@ -74,6 +74,9 @@ pub fn Regions.count(self) -> Size { @members.size }
 
 pub fn Regions.size_of(self, region: Size) -> Size { @members[region].size }
 
+// Every size in order, as in "1500, 64".
+pub fn Regions.sizes_in_words(self) -> Text { @members.map(it => "{it.size}").join(", ") }
+
 // The regions that share an edge with a pixel, in order and once each.
 pub fn Regions.beside(self, pixel: Pixel) -> List<Size> {
   claim every region: Size {

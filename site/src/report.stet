@@ -4,7 +4,6 @@ import ./flood { fill }
 import ./game { Pour }
 import ./grid { Pixel, coordinates }
 import ./naming { Naming }
-import ./regions { Regions }
 import ./sums { Sum }
 
 // `size` is how much the basin would hold if it had no gap.
@@ -29,8 +28,6 @@ pub fn Report.verdict(self) -> Text {
     "{@subject} holds exactly that, so nothing leaked."
   }
 }
-
-pub fn sizes_in_words(basins: Regions) -> Text { basins.members.map(it => "{it.size}").join(", ") }
 
 pub fn patches_in_words(patches: [Pixel]) -> Text {
   match patches {

@@ -2,7 +2,6 @@
 import browser
 import ./coloring
 import ./dealer
-import ./ending { StarRow }
 import ./gallery { Classic }
 import ./grid { pixels_in, side }
 import ./painter
@@ -10,6 +9,7 @@ import ./picture { Picture }
 import ./saves
 import ./scene { Scene }
 import ./session
+import ./star_row { StarRow }
 import ./stars { stars_for }
 import ./studio
 import ./wording { isolate }

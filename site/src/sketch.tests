@@ -3,7 +3,7 @@ import ./flood { fill }
 import ./gallery { Classic }
 import ./grid { pixel_count, pixels_in }
 import ./helpers { at, scribble }
-import ./marks { Dam }
+import ./lines { line_between }
 import ./samples { box, lattice, stripes }
 
 const red = "#ff0000"
@@ -25,7 +25,7 @@ fn Sketch.names(self) -> List<Text> { @drawing().swatches.map(it => it.name) }
 test "the parts of a split room keep its color, and the largest its name" {
   var sketch = inked(box())
   sketch.give(1, "hall", red)
-  sketch.stroke(Dam { from: at(14, 11), to: at(14, 20) }.pixels(), true)
+  sketch.stroke(line_between(at(14, 11), at(14, 20)), true)
   expect sketch.drawing().rooms.members.map(it => it.size) == [1500, 16, 40]
   expect sketch.names() == ["room 1", "room 2", "hall"]
   expect sketch.color_of(1) == red and sketch.color_of(2) == red and sketch.color_of(0) != red
