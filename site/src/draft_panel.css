@@ -1,10 +1,3 @@
-aside { display: flex; flex-direction: column; gap: 0.75rem; min-height: 0; overflow-wrap: anywhere }
-
-/* Beside the board, the panel is just as tall, and a long list of rooms scrolls inside it. */
-@media (width >= 62rem), (width >= 56rem) and (height >= 30rem) {
-  aside { align-self: stretch; contain: size }
-}
-
 p { margin: 0 }
 
 header { display: grid; grid-template-columns: 1fr auto; align-items: end; gap: 0.75rem }
@@ -15,25 +8,11 @@ header { display: grid; grid-template-columns: 1fr auto; align-items: end; gap: 
 .room p { grid-column: 1 / -1; color: var(--muted-foreground) }
 input:not([type="checkbox"]) { width: 100%; min-width: 0 }
 
-.rooms { min-height: 2.5rem; margin: 0; padding: 2px; list-style: none; overflow-y: auto }
-.rooms li { margin: 0 }
-
 @media (width < 56rem), (width < 62rem) and (height < 30rem) {
   .rooms { max-height: 13.5rem }
 }
 
-.rooms button {
-  display: grid;
-  grid-template-columns: 1.25rem 1fr auto;
-  align-items: center;
-  gap: 0.6rem;
-  width: 100%;
-  padding: 0.35rem 0.6rem;
-  border-radius: 8px;
-  text-align: start;
-}
-
-.rooms button:hover, .rooms [aria-pressed="true"] { background: var(--card) }
+.rooms button { grid-template-columns: 1.25rem 1fr auto; align-items: center; gap: 0.6rem }
 .rooms svg { width: 1.25rem; height: 1.25rem; border: 1px solid var(--ink); border-radius: 4px }
 .rooms small { color: var(--muted-foreground); font-variant-numeric: tabular-nums }
 

@@ -7,13 +7,14 @@ import ./design { GapCount, max_gaps }
 import ./draft { Draft }
 import ./drawing { plain_name }
 import ./saves
+import ./sidebar { Choices, Sidebar }
 import ./sketch { Color }
 import ./studio
 
 live drawing = studio.draft.sketch.drawing()
 
 pub view DraftPanel() {
-  <aside>
+  <Sidebar>
     <Heading/>
     if not studio.faults.is_empty() {
       <p id="faults" class="faults" role="alert">
@@ -51,7 +52,7 @@ pub view DraftPanel() {
         </button>
       </span>
     </footer>
-  </aside>
+  </Sidebar>
 }
 
 view StartMenu() {
@@ -116,7 +117,7 @@ view RoomFields(room: Size) {
 }
 
 view RoomList() {
-  <ol class="rooms" aria-label="Rooms">
+  <Choices class="rooms" aria-label="Rooms">
     for room, swatch in @drawing.swatches key room {
       pixels = @drawing.rooms.members[room]
       <li>
@@ -137,5 +138,5 @@ view RoomList() {
         </button>
       </li>
     }
-  </ol>
+  </Choices>
 }

@@ -1,10 +1,3 @@
-aside { display: flex; flex-direction: column; gap: 0.75rem; min-height: 0; overflow-wrap: anywhere }
-
-/* Beside the board, the panel is just as tall, and a long notebook scrolls inside it. */
-@media (width >= 62rem), (width >= 56rem) and (height >= 30rem) {
-  aside { align-self: stretch; contain: size }
-}
-
 p, h2, dl, dd { margin: 0 }
 
 header { display: flex; align-items: center; justify-content: space-between; gap: 1rem }
@@ -27,7 +20,7 @@ dd { font-size: 1.25rem; font-weight: 800; line-height: 1.1; font-variant-numeri
 
 /* In a small window, the number leaves its card for the space that's kept above the panel. */
 @media (width < 56rem), (width < 62rem) and (height < 30rem) {
-  aside { position: relative; margin-bottom: 0.5rem }
+  .game-panel { position: relative; margin-bottom: 0.5rem }
   .readout { min-height: 0 }
 
   .area {
@@ -71,22 +64,13 @@ footer { display: flex; align-items: center; justify-content: space-between; mar
 .picture-actions { display: flex; flex-wrap: wrap; justify-content: end; margin-top: auto }
 footer + .picture-actions { margin-top: -0.5rem }
 
-.notebook { min-height: 2.5rem; margin: 0; padding: 2px; list-style: none; overflow-y: auto }
-.notebook li { margin: 0 }
-
 .notebook button {
-  display: grid;
   grid-template-columns: 1.25rem 1fr auto 3.25rem;
   align-items: baseline;
   gap: 0.5rem;
-  width: 100%;
-  padding: 0.35rem 0.6rem;
-  border-radius: 8px;
-  text-align: start;
   font-variant-numeric: tabular-nums;
 }
 
-.notebook button:hover, .notebook [aria-pressed="true"] { background: var(--card) }
 .notebook small, .figures { color: var(--muted-foreground) }
 .figures strong { color: var(--foreground) }
 .outcome { text-align: end; font-weight: 700; color: var(--primary-text) }

@@ -12,11 +12,12 @@ import ./renamer { Renamer }
 import ./report { Report, patches_in_words, report_on, workings }
 import ./saves
 import ./session
+import ./sidebar { Choices, Sidebar }
 
 live reports = session.pours.map(pour => report_on(session.naming, pour))
 
 pub view Panel() {
-  <aside>
+  <Sidebar class="game-panel">
     <Scoreboard/>
     <div role="status">
       if session.is_playing { <Latest/> } else { <Ending/> }
@@ -42,7 +43,7 @@ pub view Panel() {
     }
     // If another tab deletes the picture, a title that's being typed mustn't go to the next one.
     <PictureActions key={session.picture_id}/>
-  </aside>
+  </Sidebar>
 }
 
 view PictureActions() {
@@ -140,7 +141,7 @@ view Readout(report: Report) {
 
 view Notebook() {
   if not @reports.is_empty() {
-    <ol class="notebook" aria-label="Your pours" reversed>
+    <Choices class="notebook" aria-label="Your pours" reversed>
       for index, report in reverse @reports key index {
         <li>
           <button
@@ -157,6 +158,6 @@ view Notebook() {
           </button>
         </li>
       }
-    </ol>
+    </Choices>
   }
 }
