@@ -1,4 +1,5 @@
 @import "stet/look";
+@import "./layouts.css";
 
 @palette { color: #1f6fe0; gray: warm }
 
@@ -14,9 +15,6 @@
   --patch: #6fe0b2;
   --lead: #f0327f;
   --lead-text: light-dark(#c9145f, #ff7fb2);
-
-  /* The board is as large as it can be while it and its tools fit in the window. */
-  --board-size: clamp(20rem, 100dvh - 10.5rem, 52rem);
 }
 
 body { background: none }

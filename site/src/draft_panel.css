@@ -8,10 +8,6 @@ header { display: grid; grid-template-columns: 1fr auto; align-items: end; gap: 
 .room p { grid-column: 1 / -1; color: var(--muted-foreground) }
 input:not([type="checkbox"]) { width: 100%; min-width: 0 }
 
-@media (width < 56rem), (width < 62rem) and (height < 30rem) {
-  .rooms { max-height: 13.5rem }
-}
-
 .rooms button { grid-template-columns: 1.25rem 1fr auto; align-items: center; gap: 0.6rem }
 .rooms svg { width: 1.25rem; height: 1.25rem; border: 1px solid var(--ink); border-radius: 4px }
 .rooms small { color: var(--muted-foreground); font-variant-numeric: tabular-nums }

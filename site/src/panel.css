@@ -18,26 +18,6 @@ dd { font-size: 1.25rem; font-weight: 800; line-height: 1.1; font-variant-numeri
   font-variant-numeric: tabular-nums;
 }
 
-/* In a small window, the number leaves its card for the space that's kept above the panel. */
-@media (width < 56rem), (width < 62rem) and (height < 30rem) {
-  .game-panel { position: relative; margin-bottom: 0.5rem }
-  .readout { min-height: 0 }
-
-  .area {
-    position: absolute;
-    inset: auto 8.5rem calc(100% + var(--row-gap)) 0;
-    display: flex;
-    align-items: center;
-    height: var(--number-height);
-    line-height: 1.1;
-
-    /* Scrolling back to the number brings the tools too. */
-    scroll-margin-top: 8rem;
-  }
-
-  .area strong { flex: none; font-size: 2.25rem }
-}
-
 .area.leak strong, .outcome.leak { color: var(--lead-text) }
 
 .other-patches { color: var(--lead-text) }

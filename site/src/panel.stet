@@ -17,7 +17,7 @@ import ./sidebar { Choices, Sidebar }
 live reports = session.pours.map(pour => report_on(session.naming, pour))
 
 pub view Panel() {
-  <Sidebar class="game-panel">
+  <Sidebar>
     <Scoreboard/>
     <div role="status">
       if session.is_playing { <Latest/> } else { <Ending/> }

@@ -1,4 +1,5 @@
-nav { display: flex; gap: 0.25rem }
+/* layouts.css arranges the shelf, and sets --thumbnail. */
+nav { gap: 0.25rem }
 
 button {
   display: grid;
@@ -16,39 +17,9 @@ button:hover, [aria-current] { background: var(--card) }
 [aria-current] canvas { outline: 2px solid var(--primary-text); outline-offset: 1px }
 
 canvas {
-  width: var(--thumbnail, 3.25rem);
+  width: var(--thumbnail);
   border: 1px solid var(--ink);
   border-radius: 3px;
 }
 
 small { padding-block: 0.05rem; color: var(--muted-foreground); font-size: 0.7rem; line-height: 1 }
-
-@media (width >= 62rem), (width >= 56rem) and (height >= 30rem) {
-  nav {
-    --thumbnail: min(4rem, (var(--board-size) + 4rem) / 8 - 1.75rem);
-    flex-direction: column;
-    justify-content: space-between;
-    align-self: stretch;
-  }
-
-  /* With drawn pictures the shelf scrolls, and has a second column if the board can spare it. */
-  nav.long {
-    display: grid;
-    grid-template-columns: repeat(auto-fit, minmax(4.5rem, 1fr));
-    grid-auto-rows: max-content;
-    align-content: start;
-    position: relative;
-    contain: size;
-    width: 5.5rem;
-    overflow-y: auto;
-  }
-}
-
-@media (width >= 76rem) {
-  nav.long { width: 10.5rem }
-}
-
-@media (width < 56rem), (width < 62rem) and (height < 30rem) {
-  nav { order: 1; display: grid; grid-template-columns: repeat(auto-fit, minmax(4.5rem, 1fr)) }
-  canvas { --thumbnail: 4rem }
-}

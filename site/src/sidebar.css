@@ -1,10 +1,5 @@
 aside { display: flex; flex-direction: column; gap: 0.75rem; min-height: 0; overflow-wrap: anywhere }
 
-/* Beside the board, the panel is just as tall, and a long list scrolls inside it. */
-@media (width >= 62rem), (width >= 56rem) and (height >= 30rem) {
-  aside { align-self: stretch; contain: size }
-}
-
 .choices { min-height: 2.5rem; margin: 0; padding: 2px; list-style: none; overflow-y: auto }
 .choices :global(li) { margin: 0 }
 
