@@ -3,6 +3,7 @@ import random
 import widgets/dialog
 import widgets/toasts
 import widgets/tooltips
+import ./album { Album }
 import ./board { Board }
 import ./commands
 import ./dealer
@@ -17,7 +18,6 @@ import ./panel { Panel }
 import ./planting
 import ./portfolio { Portfolio }
 import ./puzzle { Puzzle }
-import ./saves
 import ./session
 import ./shelf { Shelf }
 import ./studio
@@ -32,7 +32,8 @@ claim never uses Game.play except [session.play, session.replay_attempt]
 claim never uses session.play except [moves.pour, moves.color_in, moves.give_up, moves.set_marks]
 
 // Moves and scores are only saved from the game that's being played.
-claim never uses saves.keep except [session.save]
+claim never uses Album.keep except [session.save]
+claim never uses Portfolio.keep except [session.save]
 
 // A game that has been begun is only replaced, given up or deleted if the player has agreed to
 // that.
