@@ -6,8 +6,8 @@ import ./grid { pixel_count }
 import ./helpers { at, attempt_of }
 import ./marks { Dam, Marks }
 import ./player {
-  album_key, color_of, dot, draw_dam, gap, has_speck, in_cap, in_stalk, ink, open_toadstool, patch,
-  pink, pour,
+  album_key, color_of, dot, draw_dam, gap, has_speck, in_cap, in_stalk, ink, notebook,
+  open_toadstool, patch, pink, pour,
 }
 
 with test_tabs
@@ -25,6 +25,7 @@ test "a room that holds loses the dots on its walls" {
   expect tip(tab).starts_with("Only the pixels with a dot")
 }
 
+// This is the game that README.md walks through.
 test "following the tips goes from a leak to a win" {
   set_time_limit(120s)
   tab = open_toadstool()
@@ -35,17 +36,20 @@ test "following the tips goes from a leak to a win" {
   // These leave three pixels of the cap's top open to the pocket between them.
   for x in [20, 24] { draw_dam(tab, at(x, 1), at(x, 5)) }
   pour(tab, at(22, 2))
+  expect notebook(tab)[0] == "2 part of the sky 12 → 294 +282"
   expect tip(tab).starts_with("There's a gap among the 3 pink pixels.")
   expect color_of(tab, on_left_of_cap) == ink
 
   draw_dam(tab, at(21, 5), at(22, 5))
   pour(tab, at(22, 2))
+  expect notebook(tab)[0] == "3 part of the sky 12 → 294 +282"
   expect tip(tab).starts_with("You've pinned a gap down to one pixel")
   expect has_speck(tab, at(23, 4), pink)
   patch(tab, gap)
   expect tip(tab) == "Every gap is patched. Color it in!"
   tab.click("Color it in")
   expect tab.is_visible("Watertight!") and tab.is_visible("3 pours")
+  expect tab.has_text(css(".ending"), "You scored 3, which is 4 under par.")
 }
 
 test "with the sums turned off, there's only the number" {
