@@ -13,8 +13,8 @@ pub fn catch_up() {
   session.follow_renaming()
   session.leave_if_deleted()
 
-  // This comes last, since a game is saved under its picture as that is now. A rename alone then
-  // leaves the two attempts equal, so the paint and the steps to undo stay.
+  // This comes last, since the saved game is looked up by the picture's new title. If it was only
+  // renamed, the two attempts are equal by now, so the paint and the steps to undo stay.
   if saves.attempt_at(session.picture) is some(theirs) and theirs != session.attempt {
     session.resume(session.picture)
   }

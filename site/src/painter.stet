@@ -136,6 +136,7 @@ fn draw_cursor(context: Context, cursor: Pixel) {
 }
 
 // Browsers draw a tiny font badly even when it's scaled up, so text is set this many times larger.
+// The font's size and the line's width below are at that scale.
 const text_zoom = 10
 
 fn draw_label(context: Context, label: Label) {
